@@ -1,0 +1,84 @@
+// The folder FILE.backups. It has each copy in a file that's named by its number, and the History
+// in index.json.
+import file_changes
+import file_details
+import io
+import json
+import ./history { History, Number }
+
+const index_name = "index.json"
+
+// Copies are private, since the document may be, and read-only, so that nobody edits one by
+// mistake.
+const copy_mode = 0o400
+
+// An open folder of backups. Other runs wait until it's dropped, unless both only read.
+pub type Store { folder: io.Folder, lock: io.Lock }
+
+pub data DamagedIndex { path: Text, problem: Text }
+
+fn folder_path(file: Path) -> Path { "{file}.backups" }
+
+fn copy_name(number: Int) -> Text { "{number}" }
+
+// Returns none for any name that `copy_name` doesn't give, such as 007.
+fn number_of(name: Str) -> Number? {
+  number = try Number.of(try name.to_int())
+  if copy_name(number) == name { number } else { none }
+}
+
+// Makes the folder if it's missing.
+pub fn open_to_edit(file: Path) -> Store {
+  path = folder_path(file)
+
+  // The first call won't make the folders above a mistyped path. The second refuses a folder that
+  // another user planted, and syncs the name of one whose maker was killed.
+  file_details.make_folder(path, 0o700, durable: false) catch io.Error { reason: :exists, .. } {}
+  io.make_private_folders(path)
+
+  folder = io.Folder.open_to_edit(path)
+  lock = folder.lock()
+  _ = file_changes.remove_temps(path)
+  Store { folder, lock }
+}
+
+// Returns none if the file has never had backups.
+pub fn open_to_read(file: Path) -> Store? {
+  folder = io.Folder.open_to_read(folder_path(file)) catch io.Error { reason: :missing, .. } {
+    return none
+  }
+
+  lock = folder.lock(shared: true)
+  Store { folder, lock }
+}
+
+// Reads the index, and brings it into line with the copies that are really there.
+pub fn Store.load(self) -> History {
+  var history = @read_index()
+  on_disk = Set.of(@folder.list_names().filter_map(name => number_of(name)).map(n => Int(n)))
+  history.forget_missing(on_disk)
+  history
+}
+
+fn Store.read_index(self) -> History {
+  saved = @folder.read(index_name) catch io.Error { reason: :missing, .. } { return History.new() }
+  json.decode_saved<History>(saved) catch e {
+    fail DamagedIndex { path: @folder.name_of(index_name), problem: "{e}" }
+  }
+}
+
+pub fn Store.save_index(self, history: History) {
+  @folder.save(index_name, "{json.encode(history)}\n")
+}
+
+pub fn Store.read_copy(self, number: Int) -> List<u8> { @folder.read(copy_name(number)) }
+
+// Stores `contents` durably under a new number, and returns the number.
+pub fn Store.keep(self, edit history: History, contents: [u8]) -> Number {
+  number = history.add(contents.size, Clock.now())
+
+  // The index goes first. A crash in between then wastes the number, and can't give it out again.
+  @save_index(history)
+  @folder.save_new(copy_name(number), contents, mode: copy_mode)
+  number
+}
