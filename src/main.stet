@@ -2,6 +2,7 @@
 import cli
 import io
 import system
+import zone
 import ./document { Event, NoSuchBackup }
 import ./history { Number, OutOfNumbers }
 import ./report
@@ -9,7 +10,8 @@ import ./store { DamagedIndex }
 
 // Saves a file, and keeps its old contents as numbered backups in FILE.backups.
 type Command =
-  | save(file: cli.File, SaveOptions)     // replace FILE with standard input, after backing it up
+  | save(file: cli.File, SaveOptions)  // replace FILE with standard input, after backing it up
+  | list(file: cli.File)  // list the backups, and the lines added and lost after each
   | show(file: cli.File, number: Number)  // print a backup
 
 data SaveOptions {
@@ -28,6 +30,10 @@ fn run(command: Command, edit events: List<Event>) {
       contents = io.reader_or_stdin(options.from?.path()).read_all()
       document.save(path, contents, edit events)
     }
+    :list(file) => {
+      overview = document.overview(document.locate(file.path()))
+      print(report.listing(overview, zone.local(system.time_zone())))
+    }
     :show(file, number) => print(document.read_backup(document.locate(file.path()), number))
   }
 }
@@ -40,6 +46,7 @@ fn main() -> u8 {
   run(command, edit events) catch failure {
     problem = match failure {
       io.Error(e) => "{e}"
+      zone.UnknownZone(e) => "{e}"
       NoSuchBackup(e) => "there is no backup {e.number}"
       OutOfNumbers(_) => "the backup numbers have run out"
       DamagedIndex(e) => "{e.path} is damaged ({e.problem})"

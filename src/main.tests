@@ -71,3 +71,35 @@ test "a mistaken command line changes nothing" with scenarios {
     expect read_file("doc") == "one\n"
   })
 }
+
+// The listing's rows, without the heading, the times or the padding.
+fn listed() -> List<Text> {
+  output_of("list doc").lines()[1..].map(row => {
+    row.words().filter(word => word.count("-") != 2 and word.count(":") != 2).join(" ")
+  })
+}
+
+test "the listing shows the lines added and lost after each backup" with scenarios {
+  with_doc("a\nb\nc\n", () => {
+    expect listed() == ["file 6 B 3"]
+    _ = save("a\nb\nc\nd\ne\n")
+    _ = save("a\nB\nc\nd\n")
+    expect output_of("list doc") == """
+      backup  replaced at          size  lines  added  lost
+           1  2027-03-01 09:00:00   6 B      3     +2    -0
+           2  2027-03-01 09:00:00  10 B      5     +1    -2
+        file                        8 B      4
+
+      """
+  })
+}
+
+test "the listing follows changes that other programs made" with scenarios {
+  with_doc("a\n", () => {
+    for contents in ["a\nb\n", "a\nb\nc\n", "a\nb\nc\nd\n"] { _ = save(contents) }
+    remove_file("doc.backups/2")
+    write_file("doc", "a\nb\nx\ny\n")
+    expect listed() == ["1 2 B 1 +2 -0", "3 6 B 3 +2 -1", "file 8 B 4"]
+    expect run_command("list x") == refusal(`"x": no such file or folder`)
+  })
+}
