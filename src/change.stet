@@ -3,8 +3,31 @@
 pub data Change {
   added: Size,
   lost: Size,
-  // How many lines the earlier copy has.
   lines_before: Size,
+  bytes_before: Size,
+  bytes_after: Size,
+}
+
+// How many bytes smaller the later copy is. It's negative if the file grew.
+pub fn Change.shrinkage(self) -> Int { @bytes_before - @bytes_after }
+
+// Whether a lot of text vanished. Bytes count as well as lines, since one line may be a whole
+// paragraph or a whole document.
+pub fn Change.is_large_deletion(self) -> Bool {
+  // Wiping out the text always counts, and a save that loses nothing never does.
+  claim if @lost > 0 and @bytes_after == 0 { result }
+  claim if @lost == 0 { not result }
+
+  // Nor does fixing a typo in a file of any length.
+  claim if @lost == 1 and @shrinkage() <= 10 and @bytes_before > 20 { not result }
+
+  many_lines = @lost >= 20 or (@lost >= 5 and @lost * 4 >= @lines_before)
+  many_bytes = @shrinkage() >= 2000 or @shrinkage() * 2 >= @bytes_before
+  many_lines or (@lost > 0 and many_bytes)
+}
+
+pub fn Change.loses_more_than(self, other: Change) -> Bool {
+  @lost > other.lost or @shrinkage() > other.shrinkage()
 }
 
 // Calls `visit` with each line, without its LF. The last line needn't have one.
@@ -32,5 +55,11 @@ pub fn measure(before: [u8], after: [u8]) -> Change {
     if count > 0 { lost += count } else { added -= count }
   }
 
-  Change { added, lost, lines_before: count_lines(before) }
+  Change {
+    added,
+    lost,
+    lines_before: count_lines(before),
+    bytes_before: before.size,
+    bytes_after: after.size,
+  }
 }

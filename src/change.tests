@@ -1,14 +1,14 @@
 test "a replaced line is one lost and one added" {
-  expect measure("a\nb\nc\n", "a\nB\nc\nd\n") == Change { added: 2, lost: 1, lines_before: 3 }
+  expect measure("a\nb\nc\n", "a\nB\nc\nd\n") is Change { added: 2, lost: 1, lines_before: 3, .. }
 }
 
 test "moving lines or ending the last one changes nothing" {
-  expect measure("a\nb\nc", "c\na\nb\n") == Change { added: 0, lost: 0, lines_before: 3 }
+  expect measure("a\nb\nc", "c\na\nb\n") is Change { added: 0, lost: 0, lines_before: 3, .. }
 }
 
 test "an empty file has no lines, and a blank line is one" {
-  expect measure("", "\n") == Change { added: 1, lost: 0, lines_before: 0 }
-  expect measure("\n\n", "") == Change { added: 0, lost: 2, lines_before: 2 }
+  expect measure("", "\n") is Change { added: 1, lost: 0, lines_before: 0, .. }
+  expect measure("\n\n", "") is Change { added: 0, lost: 2, lines_before: 2, .. }
 }
 
 // There are only a few, so that they often repeat.
@@ -30,4 +30,24 @@ test "matches crossing off lines one by one" (before: List<Line>, after: List<Li
 
   change = measure(text_of(before), text_of(after))
   expect (change.added, change.lost, change.lines_before) == (unmatched.size, lost, before.size)
+}
+
+// Whether it's a large deletion to replace `lost` of a file's lines with others of the same length.
+fn is_large_rewrite(lost: Size, lines: Size) -> Bool {
+  measure("a\n".repeat(lines), "b\n".repeat(lost) + "a\n".repeat(lines - lost)).is_large_deletion()
+}
+
+test "a large deletion is 20 lines, or 5 that are a quarter of the file" {
+  expect is_large_rewrite(20, 1000) and not is_large_rewrite(19, 1000)
+  expect is_large_rewrite(5, 20) and not is_large_rewrite(5, 21) and not is_large_rewrite(4, 4)
+}
+
+fn is_large_cut(before: Size, after: Size) -> Bool {
+  measure("x".repeat(before), "x".repeat(after)).is_large_deletion()
+}
+
+test "cutting a long line by 2,000 bytes or by half is a large deletion" {
+  expect is_large_cut(10_000, 8000) and not is_large_cut(10_000, 8001)
+  expect is_large_cut(100, 50) and not is_large_cut(100, 51)
+  expect not measure("a\n", "a").is_large_deletion() and not is_large_cut(0, 0)
 }

@@ -2,12 +2,18 @@
 import file_changes
 import file_details
 import io
-import ./change
+import ./change { Change }
 import ./history { History, Number }
 import ./store { Store }
 
 // What a command did, for the user to read.
-pub type Event = created | unchanged | kept(Number)
+pub type Event =
+  | created
+  | unchanged
+  | kept(Number)
+  | protected(Number, Change)
+  | released(Number)
+  | not_protected(Number)
 
 // A file's backups, each compared with the next, and the file itself unless it's missing.
 pub data Overview { history: History, current: Extent? }
@@ -26,16 +32,24 @@ pub fn locate(name: Path) -> Path {
   file
 }
 
-// Loads the history, and compares its newest backup with the file, which other programs may have
-// changed since. A missing file counts as an empty one.
-fn load(backups: Store, current: [u8]?) -> History {
+// Loads the history, and compares it with the file. That finds a deletion that another program
+// made, or that a save made just before a crash. A missing file counts as an empty one.
+fn load(backups: Store, current: [u8]?, edit events: List<Event>) -> History {
   var history = backups.load()
   compare_neighbors(backups, edit history)
-  if history.backups.last() is some(newest) {
-    history.compare_with_file(change.measure(backups.read_copy(newest.number), current else []))
-  }
-
+  compare_with_file(backups, edit history, current else [], edit events)
   history
+}
+
+fn compare_with_file(
+  backups: Store,
+  edit history: History,
+  contents: [u8],
+  edit events: List<Event>,
+) {
+  number = history.backups.last()?.number else return
+  measured = change.measure(backups.read_copy(number), contents)
+  if history.compare_with_file(measured) { events.push(:protected(number, measured)) }
 }
 
 // Measures each pair of backups that have become neighbors.
@@ -49,32 +63,58 @@ fn compare_neighbors(backups: Store, edit history: History) {
 }
 
 pub fn save(file: Path, contents: [u8], edit events: List<Event>) {
-  backups = store.open_to_edit(file)
+  backups = store.open_or_create(file)
   current = file_changes.snapshot(file)
-  var history = load(backups, current.bytes)
+  var history = load(backups, current.bytes, edit events)
 
-  if current.bytes is some(previous) {
-    if previous == contents {
-      // Whoever wrote these contents may not have synced them.
-      io.sync(file)
-      io.sync_parent(file)
-      events.push(:unchanged)
-      return
+  if current.bytes is some(previous) and previous == contents {
+    // Whoever wrote these contents may not have synced them.
+    io.sync(file)
+    io.sync_parent(file)
+    events.push(:unchanged)
+  } else {
+    match current.bytes {
+      some(previous) => events.push(:kept(backups.keep(edit history, previous)))
+      // That the file went missing has to be recorded while it can still be seen.
+      none => backups.save_index(history)
     }
 
-    events.push(:kept(backups.keep(edit history, previous)))
+    // This fails if another program has written to the file, since its work isn't in the backup.
+    current.replace_if_unchanged(file, contents)
+    if current.bytes is none { events.push(:created) }
+    compare_with_file(backups, edit history, contents, edit events)
   }
 
-  // This fails if another program has written to the file, since its work isn't in the backup.
-  current.replace_if_unchanged(file, contents)
-  if current.bytes is none { events.push(:created) }
+  backups.save_index(history)
+}
+
+// Releases all of these backups, or none if one doesn't exist.
+pub fn release(file: Path, numbers: [Number], edit events: List<Event>) {
+  backups = store.open_to_edit(file)
+  var history = load(backups, file_changes.snapshot(file).bytes, edit events)
+  if numbers.first_where(number => not history.has(number)) is some(number) {
+    fail NoSuchBackup { number }
+  }
+
+  outcomes = numbers.map(number => {
+    if history.release(number) { Event.released(number) } else { Event.not_protected(number) }
+  })
+
+  backups.save_index(history)
+  events.append(outcomes)
 }
 
 // Changes nothing on the disk.
 pub fn overview(file: Path) -> Overview {
   backups = store.open_to_read(file)
   current = file_changes.snapshot(file).bytes
-  history = if backups is some(opened) { load(opened, current) } else { History.new() }
+  var unreported = List<Event>()
+  history = if backups is some(opened) {
+    load(opened, current, edit unreported)
+  } else {
+    History.new()
+  }
+
   if current is none and history.backups.is_empty() { fail io.error(file, :missing) }
 
   Overview {

@@ -14,6 +14,10 @@ pub data Backup {
   kept_at: Moment,
   size: Size,
   comparison: Comparison = :unmeasured,
+  // The large deletion that followed this copy. It's remembered after a release, and whichever
+  // neighbors are dropped.
+  deletion: Change? = none,
+  is_protected: Bool = false,
 }
 
 pub type History {
@@ -25,6 +29,11 @@ pub type History {
   claim every backup in @backups { backup.number <= @last_number }
   claim every i in 1..@backups.size { @backups[i - 1].number < @backups[i].number }
   claim every method { @last_number >= old @last_number }
+  claim every method except [release, forget_missing] {
+    every backup in old @backups {
+      if backup.is_protected { @protects(backup.number) }
+    }
+  }
 
 pub History is Json { is_saved = true }
 
@@ -33,6 +42,10 @@ pub data OutOfNumbers {}
 pub fn History.new() -> History { History {} }
 
 pub fn History.has(self, number: Int) -> Bool { @backups.any(backup => backup.number == number) }
+
+pub fn History.protects(self, number: Int) -> Bool {
+  @backups.any(backup => backup.number == number and backup.is_protected)
+}
 
 // Returns the change from the backup at this position to the next one, or from the newest to the
 // file itself. Returns none if that hasn't been measured.
@@ -53,12 +66,37 @@ pub fn History.compare_with_next(edit self, at: Size, change: Change) {
   @backups[at].comparison = :with_backup(@backups[at + 1].number, change)
 }
 
-// Records how the file now differs from the newest backup.
-pub fn History.compare_with_file(edit self, change: Change) {
+// Records how the file now differs from the newest backup. Returns true if that's a new large
+// deletion, which protects the backup. One that was released counts again only if it has grown.
+pub fn History.compare_with_file(edit self, change: Change) -> Bool {
   require @backups.size > 0
+  spec before = old @backups[@backups.size - 1]
+  claim if change.is_large_deletion() and before.deletion is none { result }
+  claim if result { change.is_large_deletion() and @protects(before.number) }
 
   edit newest = @backups[@backups.size - 1]
   newest.comparison = :with_file(change)
+  if not change.is_large_deletion() { return false }
+  if newest.deletion is some(known) and not change.loses_more_than(known) { return false }
+
+  newest.deletion = change
+  newest.is_protected = true
+  true
+}
+
+// Ends a backup's protection. Returns false if it had none.
+pub fn History.release(edit self, number: Int) -> Bool {
+  claim result == (old self).protects(number) and not @protects(number)
+  claim every backup in old @backups {
+    if backup.is_protected and backup.number != number { @protects(backup.number) }
+  }
+
+  was_protected = @protects(number)
+  for edit backup in @backups {
+    if backup.number == number { backup.is_protected = false }
+  }
+
+  was_protected
 }
 
 // Gives the next number to a backup of the file as it was last compared, and returns it.
@@ -82,5 +120,18 @@ pub fn History.add(edit self, size: Size, now: Moment) -> Number {
 
 // Forgets the backups whose copies aren't on the disk. Their numbers stay used.
 pub fn History.forget_missing(edit self, on_disk: Set<Int>) {
+  claim every backup in old @backups {
+    if on_disk.has(backup.number) { @backups.has(backup) }
+  }
+
+  proof rises_throughout(@backups)
   @backups.retain(backup => on_disk.has(backup.number))
+}
+
+// History's claim only compares neighbors, since it's tested each time that an index is read.
+proof fn rises_throughout(backups: [Backup]) {
+  require every i in 1..backups.size { backups[i - 1].number < backups[i].number }
+  claim backups.strictly_sorted((a, b) => a.number < b.number)
+
+  if backups.size > 1 { rises_throughout(backups[..backups.size - 1]) }
 }

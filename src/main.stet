@@ -13,6 +13,9 @@ type Command =
   | save(file: cli.File, SaveOptions)  // replace FILE with standard input, after backing it up
   | list(file: cli.File)  // list the backups, and the lines added and lost after each
   | show(file: cli.File, number: Number)  // print a backup
+  | release(file: cli.File, numbers: Numbers)  // stop protecting these backups
+
+type Numbers = List<Number> where it.size > 0
 
 data SaveOptions {
   from: cli.File?,  // read the new contents from this file instead
@@ -35,6 +38,7 @@ fn run(command: Command, edit events: List<Event>) {
       print(report.listing(overview, zone.local(system.time_zone())))
     }
     :show(file, number) => print(document.read_backup(document.locate(file.path()), number))
+    :release(file, numbers) => document.release(document.locate(file.path()), numbers, edit events)
   }
 }
 

@@ -103,3 +103,38 @@ test "the listing follows changes that other programs made" with scenarios {
     expect run_command("list x") == refusal(`"x": no such file or folder`)
   })
 }
+
+// Distinct lines of 5 bytes each, numbered from `first` up to but not including `end`.
+fn lines(first: Size, end: Size) -> Text {
+  var text = ""
+  for number in first..end { text.add("{number.zero_pad(4)}\n") }
+  text
+}
+
+test "a large deletion protects the copy from before it until that's released" with scenarios {
+  with_doc(lines(0, 100), () => {
+    expect save(lines(0, 70)) == """
+      kept the old contents as backup 1
+      large deletion: 30 of 100 lines vanished, so backup 1 is protected
+
+      """
+    expect run_command("release doc 1 2") == refusal("there is no backup 2")
+    expect listed()[0] == "1 500 B 100 +0 -30 large deletion: 30 of 100 lines vanished (protected)"
+
+    expect output_of("release doc 1") == "released backup 1\n"
+    expect save(lines(0, 69)) == "kept the old contents as backup 2\n"
+    expect listed()[0] == "1 500 B 100 +0 -30 large deletion: 30 of 100 lines vanished (released)"
+    expect output_of("release doc 2") == "backup 2 wasn't protected\n"
+  })
+}
+
+test "a deletion by another program is noticed, even after a release" with scenarios {
+  with_doc(lines(0, 100), () => {
+    _ = save(lines(0, each(70, 101)))
+    _ = output_of("release doc 1")
+    if each(true, false) { write_file("doc", "") } else { remove_file("doc") }
+
+    expect save(lines(0, 100)).starts_with("large deletion: 100 of 100 lines vanished, so backup 1")
+    expect listed()[0].ends_with("100 of 100 lines vanished (protected)")
+  })
+}

@@ -2,14 +2,28 @@
 import printf
 import unicode
 import zone { Zone }
+import ./change { Change }
 import ./document { Event, Overview }
+import ./history { Backup }
 
 pub fn describe(event: Event) -> Text {
   match event {
     :created => "created the file, so there was nothing to back up"
     :unchanged => "the file already has these contents"
     :kept(number) => "kept the old contents as backup {number}"
+    :protected(number, change) => "{deletion_text(change)}, so backup {number} is protected"
+    :released(number) => "released backup {number}"
+    :not_protected(number) => "backup {number} wasn't protected"
   }
+}
+
+fn deletion_text(change: Change) -> Text {
+  "large deletion: {change.lost} of {change.lines_before.with_noun("line", "lines")} vanished"
+}
+
+fn remark(backup: Backup) -> Text {
+  deletion = backup.deletion else return ""
+  "{deletion_text(deletion)} ({if backup.is_protected { "protected" } else { "released" }})"
 }
 
 fn size_text(bytes: Int) -> Text { printf.format_size(bytes, :binary) }
@@ -27,6 +41,7 @@ pub fn listing(overview: Overview, time_zone: Zone) -> Text {
       "{change.lines_before}",
       "+{change.added}",
       "-{change.lost}",
+      remark(backup),
     ])
   }
 

@@ -27,15 +27,19 @@ fn number_of(name: Str) -> Number? {
   if copy_name(number) == name { number } else { none }
 }
 
-// Makes the folder if it's missing.
-pub fn open_to_edit(file: Path) -> Store {
+// Opens the folder to edit it, and makes it if it's missing.
+pub fn open_or_create(file: Path) -> Store {
   path = folder_path(file)
 
   // The first call won't make the folders above a mistyped path. The second refuses a folder that
   // another user planted, and syncs the name of one whose maker was killed.
   file_details.make_folder(path, 0o700, durable: false) catch io.Error { reason: :exists, .. } {}
   io.make_private_folders(path)
+  open_to_edit(file)
+}
 
+pub fn open_to_edit(file: Path) -> Store {
+  path = folder_path(file)
   folder = io.Folder.open_to_edit(path)
   lock = folder.lock()
   _ = file_changes.remove_temps(path)
