@@ -14,6 +14,8 @@ pub type Event =
   | protected(Number, Change)
   | released(Number)
   | not_protected(Number)
+  | dropped(Number)
+  | over_budget(used: Int, budget: Size)
 
 // A file's backups, each compared with the next, and the file itself unless it's missing.
 pub data Overview { history: History, current: Extent? }
@@ -62,6 +64,19 @@ fn compare_neighbors(backups: Store, edit history: History) {
   }
 }
 
+// Drops backups until they fit the budget or no more may go, and saves the index.
+fn thin_and_record(backups: Store, edit history: History, edit events: List<Event>) {
+  while backups.drop_one(edit history) is some(number) {
+    events.push(:dropped(number))
+    compare_neighbors(backups, edit history)
+  }
+
+  backups.save_index(history)
+  if history.is_over_budget() {
+    events.push(:over_budget(history.used_bytes(), history.budget))
+  }
+}
+
 pub fn save(file: Path, contents: [u8], edit events: List<Event>) {
   backups = store.open_or_create(file)
   current = file_changes.snapshot(file)
@@ -85,7 +100,7 @@ pub fn save(file: Path, contents: [u8], edit events: List<Event>) {
     compare_with_file(backups, edit history, contents, edit events)
   }
 
-  backups.save_index(history)
+  thin_and_record(backups, edit history, edit events)
 }
 
 // Releases all of these backups, or none if one doesn't exist.
@@ -102,6 +117,14 @@ pub fn release(file: Path, numbers: [Number], edit events: List<Event>) {
 
   backups.save_index(history)
   events.append(outcomes)
+  thin_and_record(backups, edit history, edit events)
+}
+
+pub fn set_budget(file: Path, budget: Size, edit events: List<Event>) {
+  backups = store.open_or_create(file)
+  var history = load(backups, file_changes.snapshot(file).bytes, edit events)
+  history.set_budget(budget)
+  thin_and_record(backups, edit history, edit events)
 }
 
 // Changes nothing on the disk.

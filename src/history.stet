@@ -2,6 +2,8 @@
 import json { Json }
 import ./change { Change }
 
+const default_budget = 10 * 1024 * 1024
+
 pub type Number = Int where it >= 1
 
 // How a backup differs from a later copy. It names that copy, so that it can't be taken for the
@@ -21,6 +23,8 @@ pub data Backup {
 }
 
 pub type History {
+  // How many bytes the backups may hold together.
+  pub readonly budget: Size = default_budget,
   // The highest number that was ever given out, even if its backup is gone or was never written.
   pub readonly last_number: Int = 0,
   pub readonly backups: List<Backup> = [],
@@ -29,6 +33,7 @@ pub type History {
   claim every backup in @backups { backup.number <= @last_number }
   claim every i in 1..@backups.size { @backups[i - 1].number < @backups[i].number }
   claim every method { @last_number >= old @last_number }
+  claim every method except [forget_missing, drop_one] { @backups.size >= old @backups.size }
   claim every method except [release, forget_missing] {
     every backup in old @backups {
       if backup.is_protected { @protects(backup.number) }
@@ -46,6 +51,12 @@ pub fn History.has(self, number: Int) -> Bool { @backups.any(backup => backup.nu
 pub fn History.protects(self, number: Int) -> Bool {
   @backups.any(backup => backup.number == number and backup.is_protected)
 }
+
+pub fn History.used_bytes(self) -> Int { @backups.sum(backup => backup.size) }
+
+pub fn History.is_over_budget(self) -> Bool { @used_bytes() > @budget }
+
+pub fn History.set_budget(edit self, budget: Size) { @budget = budget }
 
 // Returns the change from the backup at this position to the next one, or from the newest to the
 // file itself. Returns none if that hasn't been measured.
@@ -116,6 +127,71 @@ pub fn History.add(edit self, size: Size, now: Moment) -> Number {
 
   @backups.push(Backup { number, kept_at: now, size })
   number
+}
+
+// How many lines were added or lost between the backup at this position and the next.
+fn History.distance_after(self, at: Size) -> Int {
+  change = @change_after(at) else panic("neighbors are measured before they're ranked")
+  change.added + change.lost
+}
+
+// The distances to a backup's nearer neighbor and to its other one. The second decides which of two
+// near duplicates goes. The oldest backup has nothing before it, so it wins that tie.
+fn History.distinctiveness(self, at: Size) -> (Int, Int) {
+  before = if at == 0 { Int.max_value() } else { @distance_after(at - 1) }
+  after = @distance_after(at)
+  (min(before, after), max(before, after))
+}
+
+// Returns the position of the least distinctive backup that's neither protected nor the newest. Of
+// equals, it's the oldest.
+fn History.least_distinctive(self) -> Size? {
+  claim (result is none) == every at in 0..@backups.size - 1 { @backups[at].is_protected }
+  claim if result is some(chosen) {
+    chosen < @backups.size - 1
+      and not @backups[chosen].is_protected
+      and every at in 0..@backups.size - 1 {
+        @backups[at].is_protected or @distinctiveness(chosen) <= @distinctiveness(at)
+      }
+  }
+
+  var least: Size? = none
+  for at in 0..@backups.size - 1 {
+    if @backups[at].is_protected { continue }
+    if least is some(best) and @distinctiveness(best) <= @distinctiveness(at) { continue }
+    least = at
+  }
+
+  least
+}
+
+// Drops one backup if they're over budget, and returns its number. Every pair of neighbors has to
+// have been measured, so measure the pair that this brings together before calling it again.
+pub fn History.drop_one(edit self) -> Number? {
+  spec before = old @backups
+
+  // It drops nothing within the budget, and gives up only when nothing more may go.
+  claim (result is none)
+    == (before.sum(backup => backup.size) <= @budget
+      or every at in 0..before.size - 1 { before[at].is_protected })
+
+  // What it drops is the least distinctive, and every other backup stays as it was.
+  claim if result is some(number) {
+    (old self).least_distinctive() is some(at)
+      and before[at].number == number
+      and @backups == before[..at] + before[at + 1..]
+  } else {
+    @backups == before
+  }
+
+  // The latest save can still be undone, and the copy that the caller will remove isn't protected.
+  claim @backups.last() == before.last()
+  claim if result is some(number) { not (old self).protects(number) }
+
+  if not @is_over_budget() { return none }
+  at = try @least_distinctive()
+  proof rises_throughout(@backups)
+  @backups.remove(at).number
 }
 
 // Forgets the backups whose copies aren't on the disk. Their numbers stay used.

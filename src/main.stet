@@ -1,6 +1,7 @@
 // The command line, the output and the exit codes.
 import cli
 import io
+import settings
 import system
 import zone
 import ./document { Event, NoSuchBackup }
@@ -14,11 +15,24 @@ type Command =
   | list(file: cli.File)  // list the backups, and the lines added and lost after each
   | show(file: cli.File, number: Number)  // print a backup
   | release(file: cli.File, numbers: Numbers)  // stop protecting these backups
+  | budget(file: cli.File, size: Budget)  // set the space for backups, such as 500K or 2G
 
 type Numbers = List<Number> where it.size > 0
 
 data SaveOptions {
   from: cli.File?,  // read the new contents from this file instead
+}
+
+data Budget { bytes: Size }
+
+Budget is Shown, FromText {
+  misfit = "must be a size, such as 500K or 2G"
+
+  fn text(self) -> Text { "{@bytes}" }
+
+  fn read(text: Str) -> Budget? {
+    Budget { bytes: try Size.of(try settings.SizeBase.binary.parse_size(text)) }
+  }
 }
 
 Command is cli.Cli
@@ -39,6 +53,8 @@ fn run(command: Command, edit events: List<Event>) {
     }
     :show(file, number) => print(document.read_backup(document.locate(file.path()), number))
     :release(file, numbers) => document.release(document.locate(file.path()), numbers, edit events)
+    :budget(file, size) =>
+      document.set_budget(document.locate(file.path()), size.bytes, edit events)
   }
 }
 

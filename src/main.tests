@@ -72,9 +72,11 @@ test "a mistaken command line changes nothing" with scenarios {
   })
 }
 
-// The listing's rows, without the heading, the times or the padding.
+// The listing's rows, without the heading, the total, the times or the padding.
 fn listed() -> List<Text> {
-  output_of("list doc").lines()[1..].map(row => {
+  listing = output_of("list doc")
+  rows = listing.lines()
+  rows[1..rows.size - 1].map(row => {
     row.words().filter(word => word.count("-") != 2 and word.count(":") != 2).join(" ")
   })
 }
@@ -89,6 +91,7 @@ test "the listing shows the lines added and lost after each backup" with scenari
            1  2027-03-01 09:00:00   6 B      3     +2    -0
            2  2027-03-01 09:00:00  10 B      5     +1    -2
         file                        8 B      4
+      backups use 16 B, within the budget of 10.0 MiB
 
       """
   })
@@ -136,5 +139,38 @@ test "a deletion by another program is noticed, even after a release" with scena
 
     expect save(lines(0, 100)).starts_with("large deletion: 100 of 100 lines vanished, so backup 1")
     expect listed()[0].ends_with("100 of 100 lines vanished (protected)")
+  })
+}
+
+fn listed_numbers() -> List<Int> { listed().filter_map(row => row.cut(' ').0.to_int()) }
+
+test "near duplicates go first, and new neighbors are measured again" with scenarios {
+  with_doc(lines(0, 40), () => {
+    for end in [60, 61, 63, 90, 91] { _ = save(lines(0, end)) }
+    expect output_of("budget doc 1570") == ""
+
+    // 2 and 3 are the closest pair, and 3 is also close to its other neighbor.
+    expect output_of("budget doc 1569") == "dropped backup 3 to meet the budget\n"
+    expect listed()[1] == "2 300 B 60 +3 -0"
+    expect output_of("budget doc 1K") == "dropped backup 2 to meet the budget\n"
+    expect listed_numbers() == [1, 4, 5] and read_file("doc.backups/2") is none
+    expect run_command("budget doc lots").exit_code == 2
+  })
+}
+
+test "frequent saves don't push out the copy from before a large deletion" with scenarios {
+  with_doc(lines(0, 100), () => {
+    _ = output_of("budget doc 200")
+    for end in 10..20 { _ = save(lines(0, end)) }
+    expect save(lines(0, 20)) == """
+      kept the old contents as backup 11
+      dropped backup 10 to meet the budget
+      backups use 595 B, over the budget of 200 B, since the newest backup and protected ones always stay
+
+      """
+    expect output_of("show doc 1") == lines(0, 100)
+
+    expect output_of("release doc 1") == "released backup 1\ndropped backup 1 to meet the budget\n"
+    expect listed_numbers() == [11]
   })
 }

@@ -14,11 +14,19 @@ pub fn describe(event: Event) -> Text {
     :protected(number, change) => "{deletion_text(change)}, so backup {number} is protected"
     :released(number) => "released backup {number}"
     :not_protected(number) => "backup {number} wasn't protected"
+    :dropped(number) => "dropped backup {number} to meet the budget"
+    :over_budget(used, budget) =>
+      "{usage_text(used, budget)}, since the newest backup and protected ones always stay"
   }
 }
 
 fn deletion_text(change: Change) -> Text {
   "large deletion: {change.lost} of {change.lines_before.with_noun("line", "lines")} vanished"
+}
+
+fn usage_text(used: Int, budget: Size) -> Text {
+  relation = if used > budget { "over" } else { "within" }
+  "backups use {size_text(used)}, {relation} the budget of {size_text(budget)}"
 }
 
 fn remark(backup: Backup) -> Text {
@@ -50,5 +58,6 @@ pub fn listing(overview: Overview, time_zone: Zone) -> Text {
     none => ["file", "(missing)"]
   })
 
-  unicode.format_table(rows, [:right, :left, :right, :right, :right, :right])
+  columns = unicode.format_table(rows, [:right, :left, :right, :right, :right, :right])
+  "{columns}{usage_text(history.used_bytes(), history.budget)}\n"
 }

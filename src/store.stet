@@ -66,9 +66,13 @@ pub fn Store.load(self) -> History {
 
 fn Store.read_index(self) -> History {
   saved = @folder.read(index_name) catch io.Error { reason: :missing, .. } { return History.new() }
-  json.decode_saved<History>(saved) catch e {
-    fail DamagedIndex { path: @folder.name_of(index_name), problem: "{e}" }
+  path = @folder.name_of(index_name)
+  history = json.decode_saved<History>(saved) catch e { fail DamagedIndex { path, problem: "{e}" } }
+  if history.backups.sum(backup => i128(backup.size)) > i128(Size.largest()) {
+    fail DamagedIndex { path, problem: "its sizes are impossibly large" }
   }
+
+  history
 }
 
 pub fn Store.save_index(self, history: History) {
@@ -84,5 +88,13 @@ pub fn Store.keep(self, edit history: History, contents: [u8]) -> Number {
   // The index goes first. A crash in between then wastes the number, and can't give it out again.
   @save_index(history)
   @folder.save_new(copy_name(number), contents, mode: copy_mode)
+  number
+}
+
+// Removes the next backup that the budget calls for, and returns its number. The index needn't be
+// saved first, since `load` forgets a missing copy, so this frees space even on a full disk.
+pub fn Store.drop_one(self, edit history: History) -> Number? {
+  number = try history.drop_one()
+  @folder.remove(copy_name(number))
   number
 }
