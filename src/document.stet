@@ -78,7 +78,19 @@ fn thin_and_record(backups: Store, edit history: History, edit events: List<Even
 }
 
 pub fn save(file: Path, contents: [u8], edit events: List<Event>) {
-  backups = store.open_or_create(file)
+  install(store.open_or_create(file), file, contents, none, edit events)
+}
+
+// A restore is a save like any other, so it can be undone too. If the file is missing, nothing says
+// who could read it, so it comes back private.
+pub fn restore(file: Path, number: Number, edit events: List<Event>) {
+  backups = store.open_to_edit(file)
+  if not backups.load().has(number) { fail NoSuchBackup { number } }
+  install(backups, file, backups.read_copy(number), 0o600, edit events)
+}
+
+// Replaces the file, after keeping its old contents. `mode` is for a file that doesn't exist yet.
+fn install(backups: Store, file: Path, contents: [u8], mode: Int?, edit events: List<Event>) {
   current = file_changes.snapshot(file)
   var history = load(backups, current.bytes, edit events)
 
@@ -95,7 +107,7 @@ pub fn save(file: Path, contents: [u8], edit events: List<Event>) {
     }
 
     // This fails if another program has written to the file, since its work isn't in the backup.
-    current.replace_if_unchanged(file, contents)
+    current.replace_if_unchanged(file, contents, mode)
     if current.bytes is none { events.push(:created) }
     compare_with_file(backups, edit history, contents, edit events)
   }

@@ -14,6 +14,7 @@ type Command =
   | save(file: cli.File, SaveOptions)  // replace FILE with standard input, after backing it up
   | list(file: cli.File)  // list the backups, and the lines added and lost after each
   | show(file: cli.File, number: Number)  // print a backup
+  | restore(file: cli.File, number: Number)  // save a backup's contents as FILE
   | release(file: cli.File, numbers: Numbers)  // stop protecting these backups
   | budget(file: cli.File, size: Budget)  // set the space for backups, such as 500K or 2G
 
@@ -52,6 +53,7 @@ fn run(command: Command, edit events: List<Event>) {
       print(report.listing(overview, zone.local(system.time_zone())))
     }
     :show(file, number) => print(document.read_backup(document.locate(file.path()), number))
+    :restore(file, number) => document.restore(document.locate(file.path()), number, edit events)
     :release(file, numbers) => document.release(document.locate(file.path()), numbers, edit events)
     :budget(file, size) =>
       document.set_budget(document.locate(file.path()), size.bytes, edit events)

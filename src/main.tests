@@ -174,3 +174,13 @@ test "frequent saves don't push out the copy from before a large deletion" with 
     expect listed_numbers() == [11]
   })
 }
+
+test "a restore keeps what it replaces" with scenarios {
+  with_doc("one\n", () => {
+    _ = save("two\n")
+    expect output_of("restore doc 1") == "kept the old contents as backup 2\n"
+    expect read_file("doc") == "one\n" and output_of("show doc 2") == "two\n"
+    expect run_command("restore doc 3") == refusal("there is no backup 3")
+    expect listed_numbers() == [1, 2]
+  })
+}

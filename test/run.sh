@@ -36,6 +36,12 @@ expect_text doc newer
 test -L links/doc
 test ! -e links/doc.backups
 
+# A file that was removed comes back private.
+rm doc
+expect_exit 0 "$PROGRAM" restore doc 1
+cmp doc original
+test "$(stat -c %a doc)" = 600
+
 # A named pipe is refused without waiting for its writer.
 mkfifo pipe
 expect_exit 1 "$PROGRAM" save pipe --from original
