@@ -194,8 +194,20 @@ pub fn History.drop_one(edit self) -> Number? {
   @backups.remove(at).number
 }
 
+// Takes in a copy that's on the disk but not in the index, as after the index was removed. Nothing
+// says whether a large deletion followed it, so it's protected.
+pub fn History.adopt(edit self, number: Number, size: Size, kept_at: Moment) {
+  require not @has(number)
+  claim @protects(number) and @last_number >= number
+
+  proof rises_throughout(@backups)
+  at = @backups.partition_point(backup => backup.number < number)
+  @last_number = max(@last_number, number)
+  @backups.insert(at, Backup { number, kept_at, size, is_protected: true })
+}
+
 // Forgets the backups whose copies aren't on the disk. Their numbers stay used.
-pub fn History.forget_missing(edit self, on_disk: Set<Int>) {
+pub fn History.forget_missing(edit self, on_disk: Set<Number>) {
   claim every backup in old @backups {
     if on_disk.has(backup.number) { @backups.has(backup) }
   }

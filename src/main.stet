@@ -71,7 +71,7 @@ fn main() -> u8 {
       zone.UnknownZone(e) => "{e}"
       NoSuchBackup(e) => "there is no backup {e.number}"
       OutOfNumbers(_) => "the backup numbers have run out"
-      DamagedIndex(e) => "{e.path} is damaged ({e.problem})"
+      DamagedIndex(e) => "{e.path} is damaged ({e.problem}); remove it to have it rebuilt"
     }
   }
 

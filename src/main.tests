@@ -184,3 +184,17 @@ test "a restore keeps what it replaces" with scenarios {
     expect listed_numbers() == [1, 2]
   })
 }
+
+test "without the index, every copy is protected and the numbers carry on" with scenarios {
+  with_doc(lines(0, 10), () => {
+    for end in 11..=21 { _ = save(lines(0, end)) }
+    remove_file("doc.backups/index.json")
+    write_file("doc.backups/012", "not a backup")
+
+    expect not output_of("budget doc 0").contains("dropped")
+    expect listed()[9] == "10 95 B 19 +1 -0 missing from the index (protected)"
+    expect save(lines(0, 22)).starts_with("kept the old contents as backup 12\n")
+    _ = output_of("release doc 2 3 4 5 6 7 8 9 10")
+    expect listed_numbers() == [1, 11, 12] and read_file("doc.backups/012") == "not a backup"
+  })
+}

@@ -30,8 +30,12 @@ fn usage_text(used: Int, budget: Size) -> Text {
 }
 
 fn remark(backup: Backup) -> Text {
-  deletion = backup.deletion else return ""
-  "{deletion_text(deletion)} ({if backup.is_protected { "protected" } else { "released" }})"
+  match (backup.deletion, backup.is_protected) {
+    (some(deletion), true) => "{deletion_text(deletion)} (protected)"
+    (some(deletion), false) => "{deletion_text(deletion)} (released)"
+    (none, true) => "missing from the index (protected)"
+    (none, false) => ""
+  }
 }
 
 fn size_text(bytes: Int) -> Text { printf.format_size(bytes, :binary) }

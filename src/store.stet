@@ -59,8 +59,16 @@ pub fn open_to_read(file: Path) -> Store? {
 // Reads the index, and brings it into line with the copies that are really there.
 pub fn Store.load(self) -> History {
   var history = @read_index()
-  on_disk = Set.of(@folder.list_names().filter_map(name => number_of(name)).map(n => Int(n)))
-  history.forget_missing(on_disk)
+  on_disk = @folder.list_names().filter_map(name => number_of(name)).sorted()
+  history.forget_missing(Set.of(on_disk))
+
+  indexed = Set.of(history.backups.map(backup => backup.number))
+  for number in on_disk {
+    if indexed.has(number) { continue }
+    stat = @folder.stat(copy_name(number)) else continue
+    if stat.kind is :file { history.adopt(number, stat.size, stat.modified.moment()) }
+  }
+
   history
 }
 
