@@ -1,13 +1,51 @@
 // The command line, the output and the exit codes.
 import cli
+import file_changes
+import file_details
 import io
 import settings
 import system
 import zone
 import ./document { Event, NoSuchBackup }
-import ./history { Number, OutOfNumbers }
+import ./history { History, Number, OutOfNumbers }
 import ./report
-import ./store { DamagedIndex }
+import ./store { DamagedIndex, Store }
+
+// The file is replaced only after the contents that it replaces have been kept.
+claim before file_changes.Snapshot.replace_if_unchanged(seen, _, _, _) {
+  if seen.bytes is some(previous) {
+    any Store.keep(_, _, kept) returned _ { kept == previous }
+  }
+}
+
+// A backup is removed only when the budget's rule has chosen it.
+claim before io.Folder.remove(_, name, _) {
+  last History.drop_one returned chosen
+    and chosen is some(number)
+    and name == store.copy_name(number)
+}
+
+// Only the release command ends a protection.
+claim never uses History.release except [document.release]
+
+// There is no other way to change a file.
+claim never uses io.Folder.save_new except [Store.keep]
+claim never uses io.Folder.save except [Store.save_index]
+
+claim never uses files except [
+  files.read,
+  file_changes.Snapshot.replace_if_unchanged,
+  file_changes.remove_temps,
+  file_details.make_folder,
+  io.make_private_folders,
+  io.sync,
+  io.sync_parent,
+  io.Folder.lock,
+  io.Folder.open_to_edit,
+  io.Folder.remove,
+  io.Folder.save,
+  io.Folder.save_new,
+]
 
 // Saves a file, and keeps its old contents as numbered backups in FILE.backups.
 type Command =

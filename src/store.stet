@@ -19,7 +19,7 @@ pub data DamagedIndex { path: Text, problem: Text }
 
 fn folder_path(file: Path) -> Path { "{file}.backups" }
 
-fn copy_name(number: Int) -> Text { "{number}" }
+pub fn copy_name(number: Int) -> Text { "{number}" }
 
 // Returns none for any name that `copy_name` doesn't give, such as 007.
 fn number_of(name: Str) -> Number? {
@@ -84,6 +84,8 @@ fn Store.read_index(self) -> History {
 }
 
 pub fn Store.save_index(self, history: History) {
+  claim before io.Folder.save(_, name, _, _, durable) { name == index_name and durable }
+
   @folder.save(index_name, "{json.encode(history)}\n")
 }
 
@@ -91,6 +93,19 @@ pub fn Store.read_copy(self, number: Int) -> List<u8> { @folder.read(copy_name(n
 
 // Stores `contents` durably under a new number, and returns the number.
 pub fn Store.keep(self, edit history: History, contents: [u8]) -> Number {
+  claim if succeeds {
+    any io.Folder.save_new(_, name, data, _, durable) returned _ {
+      name == copy_name(result) and data == contents and durable
+    }
+  }
+
+  // No copy is written until the index on the disk says that its number is used.
+  claim before io.Folder.save_new(_, name, _, _, _) {
+    last Store.save_index(_, saved) returned _
+      and saved.last_number > old history.last_number
+      and name == copy_name(saved.last_number)
+  }
+
   number = history.add(contents.size, Clock.now())
 
   // The index goes first. A crash in between then wastes the number, and can't give it out again.
