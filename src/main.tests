@@ -1,5 +1,7 @@
 // These tests run the real main on a simulated machine.
-import server/scenarios { CommandResult, read_file, remove_file, run_command, write_file }
+import server/scenarios {
+  CommandResult, power_loss, read_file, remove_file, run_command, write_file,
+}
 
 // Runs a test's commands on a machine where the file doc holds `contents`.
 fn with_doc(contents: Str, scene: fn()) {
@@ -196,5 +198,84 @@ test "without the index, every copy is protected and the numbers carry on" with 
     expect save(lines(0, 22)).starts_with("kept the old contents as backup 12\n")
     _ = output_of("release doc 2 3 4 5 6 7 8 9 10")
     expect listed_numbers() == [1, 11, 12] and read_file("doc.backups/012") == "not a backup"
+  })
+}
+
+// Leaves 40 lines in backup 1, 41 in backup 2, and 42 in the file, with no room for a third backup.
+fn with_full_budget(scene: fn()) {
+  with_doc(lines(0, 40), () => {
+    _ = output_of("budget doc 420")
+    for end in [41, 42] { _ = save(lines(0, end)) }
+    scene()
+  })
+}
+
+// Checks that no number has ever stood for other contents, and adds the backups to `seen`.
+fn check_backups(edit seen: Map<Int, Text>) {
+  highest = seen.keys().max() else 0
+  for number in listed_numbers() {
+    contents = output_of("show doc {number}")
+    expect seen.has(number) or number > highest
+    expect seen.get_or_insert(number, contents) == contents
+  }
+}
+
+test "whatever fails during a large deletion, the old text survives" with scenarios {
+  set_time_limit(120s)
+  with_full_budget(() => {
+    var seen = Map<Int, Text>()
+    check_backups(edit seen)
+    outcome = simulate(() => run_command("save doc", input: lines(0, 5)))
+
+    // A power cut may still take the copy of a save that didn't finish, but not free its number.
+    new_copy = read_file("doc.backups/3")
+    if new_copy is some(contents) {
+      expect contents == lines(0, 42)
+      seen[3] = contents
+    }
+
+    if each(true, false) { power_loss() }
+
+    is_replaced = read_file("doc") == lines(0, 5)
+    expect is_replaced or (outcome.exit_code != 0 and read_file("doc") == lines(0, 42))
+    if is_replaced { expect output_of("show doc 3") == lines(0, 42) }
+
+    // The user carries on, with no room for anything that isn't protected.
+    _ = output_of("budget doc 0")
+    for end in 6..=8 {
+      _ = save(lines(0, end))
+      check_backups(edit seen)
+    }
+
+    [protected, _newest] = listed_numbers() else panic("expected two backups: {listed()}")
+    expect output_of("show doc {protected}") == lines(0, 42)
+    if new_copy is not none and not is_replaced { expect protected == 4 }
+  })
+}
+
+test "whatever fails, a protected copy stays and a finished command lasts" with scenarios {
+  set_time_limit(120s)
+  with_doc(lines(0, 40), () => {
+    for end in [10, 11, 12, 2, 3] { _ = save(lines(0, end)) }
+    command = each("restore doc 2", "budget doc 0", "release doc 4")
+    outcome = simulate(() => run_command(command))
+    before_power_loss = output_of("list doc")
+    power_loss()
+
+    if outcome.exit_code == 0 { expect output_of("list doc") == before_power_loss }
+    _ = output_of("budget doc 0")
+    expect output_of("show doc 1") == lines(0, 40)
+    if command != "release doc 4" { expect output_of("show doc 4") == lines(0, 12) }
+  })
+}
+
+test "a save that finds its work done by an interrupted one makes it last" with scenarios {
+  set_time_limit(120s)
+  with_doc("one\n", () => {
+    _ = simulate(() => run_command("save doc", input: "two\n"))
+    _ = save("two\n")
+    power_loss()
+    expect read_file("doc") == "two\n"
+    expect listed_numbers().map(number => output_of("show doc {number}")).last() == "one\n"
   })
 }

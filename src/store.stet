@@ -43,6 +43,10 @@ pub fn open_to_edit(file: Path) -> Store {
   folder = io.Folder.open_to_edit(path)
   lock = folder.lock()
   _ = file_changes.remove_temps(path)
+
+  // An interrupted save may have left a copy whose name isn't durable. Nothing may be dropped on
+  // the strength of that copy until it is.
+  io.sync(path)
   Store { folder, lock }
 }
 
