@@ -197,11 +197,12 @@ pub fn History.drop_one(edit self) -> Number? {
 // Takes in a copy that's on the disk but not in the index, as after the index was removed. Nothing
 // says whether a large deletion followed it, so it's protected.
 pub fn History.adopt(edit self, number: Number, size: Size, kept_at: Moment) {
-  require not @has(number)
-  claim @protects(number) and @last_number >= number
+  claim if not (old self).has(number) { @protects(number) }
+  claim @last_number >= number
 
   proof rises_throughout(@backups)
   at = @backups.partition_point(backup => backup.number < number)
+  if @backups.get(at)?.number == number { return }
   @last_number = max(@last_number, number)
   @backups.insert(at, Backup { number, kept_at, size, is_protected: true })
 }
