@@ -8,9 +8,8 @@ import ./store { Store }
 
 // What a command did, for the user to read.
 pub type Event =
-  | created
+  | saved(backup: Number?)
   | unchanged
-  | kept(Number)
   | protected(Number, Change)
   | released(Number)
   | not_protected(Number)
@@ -100,15 +99,14 @@ fn install(backups: Store, file: Path, contents: [u8], mode: Int?, edit events: 
     io.sync_parent(file)
     events.push(:unchanged)
   } else {
-    match current.bytes {
-      some(previous) => events.push(:kept(backups.keep(edit history, previous)))
-      // That the file went missing has to be recorded while it can still be seen.
-      none => backups.save_index(history)
-    }
+    kept = current.bytes.map(previous => backups.keep(edit history, previous))
+
+    // That the file went missing has to be recorded while it can still be seen.
+    if kept is none { backups.save_index(history) }
 
     // This fails if another program has written to the file, since its work isn't in the backup.
     current.replace_if_unchanged(file, contents, mode)
-    if current.bytes is none { events.push(:created) }
+    events.push(:saved(kept))
     compare_with_file(backups, edit history, contents, edit events)
   }
 

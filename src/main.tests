@@ -24,9 +24,9 @@ fn refusal(message: Str) -> CommandResult {
 
 test "each save keeps the old contents under the next number" with scenarios {
   with_doc("one\n", () => {
-    expect save("two\n") == "kept the old contents as backup 1\n"
+    expect save("two\n") == "saved, and kept the old contents as backup 1\n"
     write_file("draft", "three")
-    expect output_of("save doc --from draft") == "kept the old contents as backup 2\n"
+    expect output_of("save doc --from draft") == "saved, and kept the old contents as backup 2\n"
     expect read_file("doc") == "three"
     expect output_of("show doc 1") == "one\n"
     expect read_file("doc.backups/2") == "two\n"
@@ -36,7 +36,7 @@ test "each save keeps the old contents under the next number" with scenarios {
 
 test "a new file or an unchanged one needs no backup" with scenarios {
   with_doc("one\n", () => {
-    expect output_of("save new", "a") == "created the file, so there was nothing to back up\n"
+    expect output_of("save new", "a") == "saved a new file, so there was nothing to back up\n"
     expect read_file("new") == "a"
     expect save("one\n") == "the file already has these contents\n"
     expect run_command("show doc 1") == refusal("there is no backup 1")
@@ -48,7 +48,7 @@ test "a number stays used after its copy is removed by hand" with scenarios {
     _ = save("two\n")
     remove_file("doc.backups/1")
     expect run_command("show doc 1") == refusal("there is no backup 1")
-    expect save("six\n") == "kept the old contents as backup 2\n"
+    expect save("six\n") == "saved, and kept the old contents as backup 2\n"
   })
 }
 
@@ -120,7 +120,7 @@ fn lines(first: Size, end: Size) -> Text {
 test "a large deletion protects the copy from before it until that's released" with scenarios {
   with_doc(lines(0, 100), () => {
     expect save(lines(0, 70)) == """
-      kept the old contents as backup 1
+      saved, and kept the old contents as backup 1
       large deletion: 30 of 100 lines vanished, so backup 1 is protected
 
       """
@@ -128,7 +128,7 @@ test "a large deletion protects the copy from before it until that's released" w
     expect listed()[0] == "1 500 B 100 +0 -30 large deletion: 30 of 100 lines vanished (protected)"
 
     expect output_of("release doc 1") == "released backup 1\n"
-    expect save(lines(0, 69)) == "kept the old contents as backup 2\n"
+    expect save(lines(0, 69)) == "saved, and kept the old contents as backup 2\n"
     expect listed()[0] == "1 500 B 100 +0 -30 large deletion: 30 of 100 lines vanished (released)"
     expect output_of("release doc 2") == "backup 2 wasn't protected\n"
   })
@@ -166,7 +166,7 @@ test "frequent saves don't push out the copy from before a large deletion" with 
     _ = output_of("budget doc 200")
     for end in 10..20 { _ = save(lines(0, end)) }
     expect save(lines(0, 20)) == """
-      kept the old contents as backup 11
+      saved, and kept the old contents as backup 11
       dropped backup 10 to meet the budget
       backups use 595 B, over the budget of 200 B, since the newest backup and protected ones always stay
 
@@ -181,7 +181,7 @@ test "frequent saves don't push out the copy from before a large deletion" with 
 test "a restore keeps what it replaces" with scenarios {
   with_doc("one\n", () => {
     _ = save("two\n")
-    expect output_of("restore doc 1") == "kept the old contents as backup 2\n"
+    expect output_of("restore doc 1") == "saved, and kept the old contents as backup 2\n"
     expect read_file("doc") == "one\n" and output_of("show doc 2") == "two\n"
     expect run_command("restore doc 3") == refusal("there is no backup 3")
     expect listed_numbers() == [1, 2]
@@ -196,7 +196,7 @@ test "without the index, every copy is protected and the numbers carry on" with 
 
     expect not output_of("budget doc 0").contains("dropped")
     expect listed()[9] == "10 95 B 19 +1 -0 missing from the index (protected)"
-    expect save(lines(0, 22)).starts_with("kept the old contents as backup 12\n")
+    expect save(lines(0, 22)).starts_with("saved, and kept the old contents as backup 12\n")
     _ = output_of("release doc 2 3 4 5 6 7 8 9 10")
     expect listed_numbers() == [1, 11, 12] and read_file("doc.backups/012") == "not a backup"
   })
@@ -239,6 +239,7 @@ test "whatever fails during a large deletion, the old text survives" with scenar
 
     is_replaced = read_file("doc") == lines(0, 5)
     expect is_replaced or (outcome.exit_code != 0 and read_file("doc") == lines(0, 42))
+    if outcome.stdout.starts_with("saved") { expect is_replaced }
     if is_replaced { expect output_of("show doc 3") == lines(0, 42) }
 
     // The user carries on, with no room for anything that isn't protected.
@@ -322,6 +323,7 @@ test "a write by another program during a save is backed up or left alone" with 
       if write is none { break }
       if outcome.exit_code != 0 {
         expect outcome.stderr.contains("changed") and read_file("doc") == edited
+        expect not outcome.stdout.contains("saved")
         refusals += 1
       } else if read_file("doc") != edited {
         newest = listed_numbers().last() else panic("a save leaves a backup")

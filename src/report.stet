@@ -8,9 +8,9 @@ import ./history { Backup }
 
 pub fn describe(event: Event) -> Text {
   match event {
-    :created => "created the file, so there was nothing to back up"
+    :saved(some(number)) => "saved, and kept the old contents as backup {number}"
+    :saved(none) => "saved a new file, so there was nothing to back up"
     :unchanged => "the file already has these contents"
-    :kept(number) => "kept the old contents as backup {number}"
     :protected(number, change) => "{deletion_text(change)}, so backup {number} is protected"
     :released(number) => "released backup {number}"
     :not_protected(number) => "backup {number} wasn't protected"
