@@ -336,3 +336,105 @@ test "a write by another program during a save is backed up or left alone" with 
     expect refusals > 0 and overwritten <= 5
   })
 }
+
+// A model of the rules, written from README.md. A document is a run of numbered lines.
+type LineCount = Int where 0 <= it <= 40
+type FirstLine = Int where 0 <= it <= 6
+data Draft { first: FirstLine, count: LineCount }
+data ModelBackup { number: Int, draft: Draft, is_protected: Bool }
+data Model { file: Draft, budget: Int, backups: List<ModelBackup> = [], saves: Int = 0 }
+
+// `restore` and `release` choose among the backups that exist.
+type Step = save(Draft) | restore(u8) | release(u8) | budget(u8)
+
+fn Draft.text(self) -> Text { lines(@first, @first + @count) }
+
+fn Draft.lines_not_in(self, other: Draft) -> Int {
+  kept = other.text()
+  own = @text()
+  own.lines().count(line => not kept.contains(line))
+}
+
+fn Model.save(edit self, draft: Draft) {
+  if draft.text() == @file.text() { return }
+  lost = @file.lines_not_in(draft)
+  is_halved = lost > 0 and draft.count * 2 <= @file.count
+  is_protected = lost >= 20 or (lost >= 5 and lost * 4 >= @file.count) or is_halved
+  @saves += 1
+  @backups.push(ModelBackup { number: @saves, draft: @file, is_protected })
+  @file = draft
+}
+
+// The distances from a backup to its two neighbors, the smaller first.
+fn Model.distances(self, at: Int) -> List<Int> {
+  draft = @backups[at].draft
+  distances = [at - 1, at + 1].map(neighbor => {
+    other = @backups.get(neighbor)?.draft else return 1_000_000
+    draft.lines_not_in(other) + other.lines_not_in(draft)
+  })
+
+  distances.sorted()
+}
+
+fn Model.thin(edit self) {
+  while @backups.sum(backup => backup.draft.text().size) > @budget {
+    var candidates = List<(List<Int>, Int)>()
+    for at, backup in @backups[..@backups.size - 1] {
+      if not backup.is_protected { candidates.push((@distances(at), at)) }
+    }
+
+    (_, least) = candidates.min() else return
+    _ = @backups.remove(least)
+  }
+}
+
+// Takes the step in both the model and the program.
+fn Model.take_step(edit self, step: Step) {
+  match step {
+    :save(draft) => {
+      _ = save(draft.text())
+      @save(draft)
+    }
+    :restore(choice) => if not @backups.is_empty() {
+      backup = @backups[Int(choice) % @backups.size]
+      _ = output_of("restore doc {backup.number}")
+      @save(backup.draft)
+    }
+    :release(choice) => if not @backups.is_empty() {
+      edit backup = @backups[Int(choice) % @backups.size]
+      _ = output_of("release doc {backup.number}")
+      backup.is_protected = false
+    }
+    :budget(fives) => {
+      @budget = Int(fives) * 5
+      _ = output_of("budget doc {@budget}")
+    }
+  }
+
+  @thin()
+}
+
+test "any run of commands keeps the backups that a model keeps" (
+  drafts: [Draft; 6],
+  steps: List<Step>,
+) with scenarios {
+  set_time_limit(120s)
+  var model = Model { file: Draft { first: 0, count: 20 }, budget: 600 }
+  with_doc(model.file.text(), () => {
+    _ = output_of("budget doc {model.budget}")
+    for step in drafts.map(draft => Step.save(draft)) + steps {
+      model.take_step(step)
+      expect listed_numbers() == model.backups.map(backup => backup.number)
+    }
+
+    expect read_file("doc") == model.file.text()
+    rows = listed()
+    for at, backup in model.backups {
+      next = model.backups.get(at + 1)?.draft else model.file
+      counts = " +{next.lines_not_in(backup.draft)} -{backup.draft.lines_not_in(next)} "
+      expect "{rows[at]} ".contains(counts)
+      expect rows[at].ends_with("(protected)") == backup.is_protected
+      expect output_of("show doc {backup.number}") == backup.draft.text()
+    }
+  })
+}
