@@ -21,7 +21,8 @@ pub fn describe(event: Event) -> Text {
 }
 
 fn deletion_text(change: Change) -> Text {
-  "large deletion: {change.lost} of {change.lines_before.with_noun("line", "lines")} vanished"
+  lines = change.lines_before.with_noun("line", "lines")
+  "large deletion: {change.lost.with_commas()} of {lines} vanished"
 }
 
 fn usage_text(used: Int, budget: Size) -> Text {
