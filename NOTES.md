@@ -7,6 +7,7 @@ SPEC.md leaves these open. Each has the answer that the program uses for now.
 - **Do many small deletions add up to a large one?** No, each save is judged alone. Otherwise every old copy would end up protected as a document drifts, and the budget would mean nothing.
 - **What does "when space runs short" mean?** That a file's backups are over their budget. On a full disk a save fails, and drops nothing to make room.
 - **May the budget drop the backup that a save has just made?** No, the newest backup always stays, even over budget.
+- **What if another program writes to the file during a save?** The save fails, and leaves that program's work in place. But a write in the instant between the last check and the rename can't be seen, and is lost.
 
 ## Rules that must always hold
 1. My file is never replaced until its old contents are safely on the disk.
@@ -15,3 +16,17 @@ SPEC.md leaves these open. Each has the answer that the program uses for now.
 4. I can always undo my latest save.
 5. Nothing is dropped while my backups fit the budget. When they don't, the least distinctive goes first, until they fit or nothing more may go.
 6. After a crash, my file is the old one or the new one, and each backup is whole.
+
+## Other rules
+- Saving the contents that the file already has makes no backup. Nor does saving a file that doesn't exist yet.
+- A deletion that another program made is noticed by the next command, which protects the newest backup. A missing file counts as an empty one. Text that was never in a backup can't be recovered.
+- A release covers the deletion as it stood. If the file loses more before the next save, the backup is protected again.
+- `release` takes several numbers, and releases none if one doesn't exist.
+- `save`, `restore`, `release` and `budget` all meet the budget before they end. `list` and `show` change nothing.
+- The budget counts the bytes in the copies, and not the index or the disk's overhead.
+- A save that fails or is interrupted may leave a spare backup, or a gap in the numbers. If a command prints `saved` and then fails, the file was replaced, and the next one finishes the thinning.
+- A symbolic link is followed, and its target has the backups. The file keeps its permissions, but its other hard links keep the old contents. Folders, pipes and devices are refused.
+- FILE.backups is private to the user who made it, and the copies are read-only. A missing file that's restored is private too.
+- A copy that's removed by hand is forgotten, and its number stays used. A copy that isn't in index.json is taken in and protected, so removing a damaged index rebuilds it, with the default budget and numbers that carry on from the highest copy.
+- Commands on the same file wait for each other, with no time limit.
+- The listing's times are local.
