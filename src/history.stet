@@ -200,7 +200,6 @@ pub fn History.adopt(edit self, number: Number, size: Size, kept_at: Moment) {
   claim if not (old self).has(number) { @protects(number) }
   claim @last_number >= number
 
-  proof rises_throughout(@backups)
   at = @backups.partition_point(backup => backup.number < number)
   if @backups.get(at)?.number == number { return }
   @last_number = max(@last_number, number)
