@@ -37,11 +37,12 @@ Each row's added and lost lines lead to the row below it.
 - The file is replaced only after a durable save of the contents that were read from it has succeeded.
 - A new backup's number is above every number that the index has recorded, and the index is saved with that number before the copy is written.
 - Once a backup is marked as protected, only `release` of that number ends that, unless its copy has gone from the disk. The budget never chooses a protected backup or the newest one, and no backup is removed that the budget didn't choose.
-- The budget chooses nothing while the recorded sizes fit, and while they don't it chooses one as long as any may go. Its choice ranks lowest among those. The ranking itself is only tested.
+- The budget chooses nothing while the recorded sizes fit, and while they don't it chooses one as long as any may go. Its choice ranks lowest among those. The ranking itself, and that each command keeps choosing until it's done, are only tested.
 - A change that's measured as a large deletion protects the newest backup, unless one was already recorded for it. Measuring, and that each save is measured, are only tested.
 
 ## What's only tested
 - That those steps survive a kill, a power cut or a failing disk. Those are simulated at each file operation, and the built program is also killed for real.
+- That the index and the list of copies read back as they were left, which carries the numbers and protections from one command to the next.
 - That commands which run at once act as if they took turns, and that a save notices another program's write.
 - The line counts, the thresholds, the ranking and the listing, against examples and a plain model.
 
