@@ -22,6 +22,13 @@ pub data Backup {
   is_protected: Bool = false,
 }
 
+// Whether a deletion of at least as many lines and bytes is already known to have followed it.
+pub spec fn Backup.has_recorded(self, change: Change) -> Bool {
+  @deletion is some(known)
+    and known.lost >= change.lost
+    and known.bytes_before - known.bytes_after >= change.bytes_before - change.bytes_after
+}
+
 pub type History {
   // How many bytes the backups may hold together.
   pub readonly budget: Size = default_budget,
@@ -82,8 +89,8 @@ pub fn History.compare_with_next(edit self, at: Size, change: Change) {
 pub fn History.compare_with_file(edit self, change: Change) -> Bool {
   require @backups.size > 0
   spec before = old @backups[@backups.size - 1]
-  claim if change.is_large_deletion() and before.deletion is none { result }
-  claim if result { change.is_large_deletion() and @protects(before.number) }
+  claim result == (change.is_large_deletion() and not before.has_recorded(change))
+  claim if result { @protects(before.number) }
 
   edit newest = @backups[@backups.size - 1]
   newest.comparison = :with_file(change)

@@ -145,6 +145,25 @@ test "a deletion by another program is noticed, even after a release" with scena
   })
 }
 
+test "a released deletion counts again if it grows, by lines or by bytes" with scenarios {
+  with_doc(lines(0, 100), () => {
+    _ = save(lines(0, 70) + "a new line\n")
+    _ = output_of("release doc 1")
+
+    // The first loses another line at the same size, and the second only shrinks by a byte.
+    (edited, status) = each(
+      (lines(0, 69) + "more\na new line\n", "(protected)"),
+      (lines(0, 70) + "a new lin\n", "(protected)"),
+      (lines(0, 70) + "a new LINE\n", "(released)"),
+      (lines(0, 71) + "a new line\n", "(released)"),
+    )
+
+    write_file("doc", edited)
+    _ = save(edited + "the end\n")
+    expect listed()[0].ends_with(status)
+  })
+}
+
 fn listed_numbers() -> List<Int> { listed().filter_map(row => row.cut(' ').0.to_int()) }
 
 test "near duplicates go first, and new neighbors are measured again" with scenarios {
