@@ -1,7 +1,9 @@
 // These tests run the real main on a simulated machine.
+import io
 import sim
 import server/scenarios {
-  CommandResult, check_concurrent, power_loss, read_file, remove_file, run_command, write_file,
+  CommandResult, check_concurrent, main_host, power_loss, read_file, remove_file, run_command,
+  write_file,
 }
 
 // Runs a test's commands on a machine where the file doc holds `contents`.
@@ -298,6 +300,45 @@ test "a save that finds its work done by an interrupted one makes it last" with 
     power_loss()
     expect read_file("doc") == "two\n"
     expect listed_numbers().map(number => output_of("show doc {number}")).last() == "one\n"
+  })
+}
+
+test "a save that finds its work done by another program makes it last" with scenarios {
+  with_doc("one\n", () => {
+    main_host().run_function(() => io.save("doc", "two\n", durable: false))
+    expect save("two\n") == "the file already has these contents\n"
+    power_loss()
+    expect read_file("doc") == "two\n"
+  })
+}
+
+test "whatever fails as a missing file is saved anew, its loss is recorded" with scenarios {
+  set_time_limit(120s)
+  with_doc(lines(0, 40), () => {
+    _ = save(lines(0, 41))
+    remove_file("doc")
+    _ = simulate(() => run_command("save doc", input: lines(0, 42)))
+    expect listed()[0].ends_with("40 of 40 lines vanished (protected)")
+  })
+}
+
+// Starts a command, and kills it as soon as `is_time` holds, while it's waiting for the disk.
+fn kill_when(arguments: Str, input: Str, is_time: fn() -> Bool) {
+  process = scenarios.start_command(arguments, piped_input: input.bytes)
+  while not is_time() { expect process.wait_for_exit(1ms) is none }
+  scenarios.kill()
+}
+
+test "a kill and then a power cut never take every backup" with scenarios {
+  with_doc("one\n", () => {
+    _ = save("two\n")
+
+    // The new copy's name isn't durable yet, and the next command drops the one before it.
+    kill_when("save doc", "six\n", () => read_file("doc.backups/2") is not none)
+    write_file("doc", "ten\n")
+    kill_when("budget doc 0", "", () => read_file("doc.backups/1") is none)
+    main_host().edit_disk(disk => disk.restart(each(0..16)))
+    expect output_of("show doc 2") == "two\n"
   })
 }
 
