@@ -1,4 +1,5 @@
 // These tests run the real main on a simulated machine.
+import file_details
 import io
 import sim
 import server/scenarios {
@@ -74,6 +75,33 @@ test "a mistaken command line changes nothing" with scenarios {
     expect run_command("save .") == refusal(`".": it's a folder`)
     expect run_command("show doc 0").exit_code == 2
     expect read_file("doc") == "one\n"
+  })
+}
+
+test "every command refuses a folder of backups that another user planted" with scenarios {
+  with_doc("one\n", () => {
+    write_file("/tmp/doc", "mine\n")
+    write_file("/tmp/doc.backups/1", "theirs\n")
+    main_host().run_function(() => {
+      file_details.chmod("/tmp", 0o1777)
+      file_details.chown("/tmp/doc.backups", 1234, none)
+    })
+
+    outcome = run_command(
+      each(
+        "save /tmp/doc",
+        "list /tmp/doc",
+        "show /tmp/doc 1",
+        "restore /tmp/doc 1",
+        "release /tmp/doc 1",
+        "budget /tmp/doc 0",
+      )
+    )
+
+    expect outcome.exit_code == 1 and outcome.stdout == ""
+    expect outcome.stderr.ends_with("keepsave: \"/tmp/doc.backups\": access is denied\n")
+    expect read_file("/tmp/doc") == "mine\n"
+    expect main_host().run_function(() => io.list_names("/tmp/doc.backups")) == ["1"]
   })
 }
 

@@ -27,37 +27,41 @@ fn number_of(name: Str) -> Number? {
   if copy_name(number) == name { number } else { none }
 }
 
-// Opens the folder to edit it, and makes it if it's missing.
+// Opens the folder to edit it, and makes it if it's missing, but not the folders above it.
 pub fn open_or_create(file: Path) -> Store {
   path = folder_path(file)
-
-  // The first call won't make the folders above a mistyped path. The second refuses a folder that
-  // another user planted, and syncs the name of one whose maker was killed.
   file_details.make_folder(path, 0o700, durable: false) catch io.Error { reason: :exists, .. } {}
-  io.make_private_folders(path)
   open_to_edit(file)
 }
 
 pub fn open_to_edit(file: Path) -> Store {
   path = folder_path(file)
+  refuse_planted(path)
   folder = io.Folder.open_to_edit(path)
   lock = folder.lock()
   _ = file_changes.remove_temps(path)
 
-  // An interrupted save may have left a copy whose name isn't durable. Nothing may be dropped on
-  // the strength of that copy until it is.
+  // An interrupted save may have left a copy whose name isn't durable, and the same goes for this
+  // folder and for the file. Nothing may be dropped on the strength of those until they are.
   io.sync(path)
+  io.sync_parent(file)
   Store { folder, lock }
 }
 
 // Returns none if the file has never had backups.
 pub fn open_to_read(file: Path) -> Store? {
-  folder = io.Folder.open_to_read(folder_path(file)) catch io.Error { reason: :missing, .. } {
-    return none
-  }
-
+  path = folder_path(file)
+  refuse_planted(path) catch io.Error { reason: :missing, .. } { return none }
+  folder = io.Folder.open_to_read(path)
   lock = folder.lock(shared: true)
   Store { folder, lock }
+}
+
+// Fails if the folder is missing, or if another user may have put it there, as in /tmp. They could
+// then pass their own text off as a backup, and remove the real ones.
+fn refuse_planted(path: Path) {
+  if not io.exists(path) { fail io.error(path, :missing) }
+  io.make_private_folders(path, durable: false)
 }
 
 // Reads the index, and brings it into line with the copies that are really there.
