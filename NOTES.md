@@ -8,6 +8,7 @@ SPEC.md leaves these open. Each has the answer that the program uses for now.
 - **What does "when space runs short" mean?** That a file's backups are over their budget. On a full disk a save fails, and drops nothing to make room.
 - **May the budget drop the backup that a save has just made?** No, the newest backup always stays, even over budget.
 - **What if another program writes to the file during a save?** The save fails, and leaves that program's work in place. But a write in the instant between the last check and the rename can't be seen, and is lost.
+- **What if a copy has changed since it was kept?** Any command that relies on it stops and names it, until it's put back or moved away. That's `list`, `show` or `restore` of that copy, every command but `show` if it's the newest, and the dropping of its neighbor. A copy that was taken in without an index entry, or kept before there were checksums, has only its size checked.
 
 ## Rules that must always hold
 1. My file is never replaced until its old contents are safely on the disk.
@@ -16,6 +17,7 @@ SPEC.md leaves these open. Each has the answer that the program uses for now.
 4. I can always undo my latest save.
 5. Nothing is dropped while my backups fit the budget. When they don't, the least distinctive goes first, until they fit or nothing more may go.
 6. After a crash, my file is the old one or the new one, and each backup is whole.
+7. A backup gives back what was kept, or says that it can't.
 
 ## Other rules
 - Saving the contents that the file already has makes no backup. Nor does saving a file that doesn't exist yet.

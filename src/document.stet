@@ -48,8 +48,9 @@ fn compare_with_file(
   contents: [u8],
   edit events: List<Event>,
 ) {
-  number = history.backups.last()?.number else return
-  measured = change.measure(backups.read_copy(number), contents)
+  newest = history.backups.last() else return
+  number = newest.number
+  measured = change.measure(backups.read_copy(newest), contents)
   if history.compare_with_file(measured) { events.push(:protected(number, measured)) }
 }
 
@@ -57,8 +58,8 @@ fn compare_with_file(
 fn compare_neighbors(backups: Store, edit history: History) {
   for at in 0..history.backups.size - 1 {
     if history.change_after(at) is not none { continue }
-    earlier = backups.read_copy(history.backups[at].number)
-    later = backups.read_copy(history.backups[at + 1].number)
+    earlier = backups.read_copy(history.backups[at])
+    later = backups.read_copy(history.backups[at + 1])
     history.compare_with_next(at, change.measure(earlier, later))
   }
 }
@@ -84,8 +85,7 @@ pub fn save(file: Path, contents: [u8], edit events: List<Event>) {
 // who could read it, so it comes back private.
 pub fn restore(file: Path, number: Number, edit events: List<Event>) {
   backups = store.open_to_edit(file)
-  if not backups.load().has(number) { fail NoSuchBackup { number } }
-  install(backups, file, backups.read_copy(number), 0o600, edit events)
+  install(backups, file, read_numbered(backups, number), 0o600, edit events)
 }
 
 // Replaces the file, after keeping its old contents. `mode` is for a file that doesn't exist yet.
@@ -143,7 +143,9 @@ pub fn overview(file: Path) -> Overview {
   current = file_changes.snapshot(file).bytes
   var unreported = List<Event>()
   history = if backups is some(opened) {
-    load(opened, current, edit unreported)
+    loaded = load(opened, current, edit unreported)
+    opened.verify(loaded.backups)
+    loaded
   } else {
     History.new()
   }
@@ -158,6 +160,10 @@ pub fn overview(file: Path) -> Overview {
 
 pub fn read_backup(file: Path, number: Int) -> List<u8> {
   backups = store.open_to_read(file) else fail NoSuchBackup { number }
-  if not backups.load().has(number) { fail NoSuchBackup { number } }
-  backups.read_copy(number)
+  read_numbered(backups, number)
+}
+
+fn read_numbered(backups: Store, number: Int) -> List<u8> {
+  backup = backups.load().find(number) else fail NoSuchBackup { number }
+  backups.read_copy(backup)
 }

@@ -1,4 +1,5 @@
 // What's known about one file's backups, and the rules for changing it. This module uses no ports.
+import crc
 import json { Json }
 import ./change { Change }
 
@@ -15,12 +16,21 @@ pub data Backup {
   // When the copy was made, which is when these contents were replaced.
   kept_at: Moment,
   size: Size,
+  // This is none if the copy was adopted, or was kept before checksums were.
+  checksum: u32? = none,
   comparison: Comparison = :unmeasured,
   // The large deletion that followed this copy. It's remembered after a release, and whichever
   // neighbors are dropped.
   deletion: Change? = none,
   is_protected: Bool = false,
 }
+
+// Whether these are the contents that were kept, as far as the index can tell.
+pub fn Backup.matches(self, contents: [u8]) -> Bool {
+  contents.size == @size and (@checksum is none or @checksum == checksum_of(contents))
+}
+
+fn checksum_of(contents: [u8]) -> u32 { crc.crc32c(0, contents) }
 
 // Whether a deletion of at least as many lines and bytes is already known to have followed it.
 pub spec fn Backup.has_recorded(self, change: Change) -> Bool {
@@ -54,6 +64,16 @@ pub data OutOfNumbers {}
 pub fn History.new() -> History { History {} }
 
 pub fn History.has(self, number: Int) -> Bool { @backups.any(backup => backup.number == number) }
+
+pub fn History.find(self, number: Int) -> Backup? {
+  @backups.first_where(backup => backup.number == number)
+}
+
+// The backups on either side of one that has been dropped.
+pub fn History.around(self, dropped: Number) -> [Backup] {
+  at = @backups.partition_point(backup => backup.number < dropped)
+  @backups[max(at - 1, 0)..min(at + 1, @backups.size)]
+}
 
 pub fn History.protects(self, number: Int) -> Bool {
   @backups.any(backup => backup.number == number and backup.is_protected)
@@ -118,7 +138,7 @@ pub fn History.release(edit self, number: Int) -> Bool {
 }
 
 // Gives the next number to a backup of the file as it was last compared, and returns it.
-pub fn History.add(edit self, size: Size, now: Moment) -> Number {
+pub fn History.add(edit self, contents: [u8], now: Moment) -> Number {
   claim if succeeds {
     result > old @last_number and result == @last_number and @has(result)
   }
@@ -132,7 +152,13 @@ pub fn History.add(edit self, size: Size, now: Moment) -> Number {
     newest.comparison = :with_backup(number, change)
   }
 
-  @backups.push(Backup { number, kept_at: now, size })
+  @backups.push(Backup {
+    number,
+    kept_at: now,
+    size: contents.size,
+    checksum: checksum_of(contents),
+  })
+
   number
 }
 

@@ -9,7 +9,7 @@ import zone
 import ./document { Event, NoSuchBackup }
 import ./history { History, Number, OutOfNumbers }
 import ./report
-import ./store { DamagedIndex, Store }
+import ./store { DamagedCopy, DamagedIndex, Store }
 
 // The file is replaced only after the contents that it replaces have been kept.
 claim before file_changes.Snapshot.replace_if_unchanged(seen, _, _, _) {
@@ -110,6 +110,7 @@ fn main() -> u8 {
       NoSuchBackup(e) => "there is no backup {e.number}"
       OutOfNumbers(_) => "the backup numbers have run out"
       DamagedIndex(e) => "{e.path} is damaged ({e.problem}); remove it to have it rebuilt"
+      DamagedCopy(e) => "{e.path} has changed since it was kept; put it back or move it away"
     }
   }
 

@@ -251,6 +251,64 @@ test "without the index, every copy is protected and the numbers carry on" with 
   })
 }
 
+// Overwrites a copy, either with one line or with other text of the same size.
+fn damage_copy(number: Int) -> CommandResult {
+  path = "doc.backups/{number}"
+  contents = read_file(path) else panic("there's no such copy")
+  write_file(path, each("x\n", contents.replace("0001", "xxxx")))
+  refusal("{path} has changed since it was kept; put it back or move it away")
+}
+
+test "a copy that has changed is never listed, shown or restored" with scenarios {
+  with_doc(lines(0, 100), () => {
+    for end in [101, 102] { _ = save(lines(0, end)) }
+    refused = damage_copy(1)
+    expect run_command(each("list doc", "show doc 1", "restore doc 1")) == refused
+    expect read_file("doc") == lines(0, 102)
+
+    // It holds up nothing that doesn't rely on it, and counts again once it's put back.
+    expect output_of("show doc 2") == lines(0, 101)
+    _ = save(lines(0, 103))
+    write_file("doc.backups/1", lines(0, 100))
+    expect listed_numbers() == [1, 2, 3]
+  })
+}
+
+test "a deletion isn't measured against a newest copy that has changed" with scenarios {
+  with_doc(lines(0, 100), () => {
+    for end in [101, 102] { _ = save(lines(0, end)) }
+    refused = damage_copy(2)
+    write_file("doc", "")
+    expect run_command(each("save doc", "budget doc 0", "release doc 1"), input: "x") == refused
+
+    remove_file("doc.backups/2")
+    expect output_of("budget doc 0").starts_with("large deletion: 100 of 100 lines vanished")
+    expect output_of("show doc 1") == lines(0, 100)
+  })
+}
+
+test "a backup isn't dropped for being like a neighbor that has changed" with scenarios {
+  with_doc(lines(0, 40), () => {
+    for end in [41, 43, 60, 61] { _ = save(lines(0, end)) }
+
+    // Backup 2 is the one that the budget would drop.
+    refused = damage_copy(each(1, 3))
+    expect run_command("budget doc 900") == refused
+    expect [1, 2, 3, 4].all(number => read_file("doc.backups/{number}") is not none)
+  })
+}
+
+test "an index from before checksums still has its copies' sizes checked" with scenarios {
+  with_doc("two\n", () => {
+    write_file("doc.backups/1", "one\n")
+    backup = `{"number":1,"kept_at":"2027-01-06T09:00:00Z","size":4}`
+    write_file("doc.backups/index.json", "\{\"last_number\":1,\"backups\":[{backup}]}")
+    expect run_command("show doc 1").stdout == "one\n"
+    write_file("doc.backups/1", "o")
+    expect run_command("show doc 1").stderr.contains("has changed since it was kept")
+  })
+}
+
 // Leaves 40 lines in backup 1, 41 in backup 2, and 42 in the file, with no room for a third backup.
 fn with_full_budget(scene: fn()) {
   with_doc(lines(0, 40), () => {

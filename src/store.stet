@@ -4,7 +4,7 @@ import file_changes
 import file_details
 import io
 import json
-import ./history { History, Number }
+import ./history { Backup, History, Number }
 
 const index_name = "index.json"
 
@@ -16,6 +16,7 @@ const copy_mode = 0o400
 pub type Store { folder: io.Folder, lock: io.Lock }
 
 pub data DamagedIndex { path: Text, problem: Text }
+pub data DamagedCopy { path: Text }
 
 fn folder_path(file: Path) -> Path { "{file}.backups" }
 
@@ -97,7 +98,17 @@ pub fn Store.save_index(self, history: History) {
   @folder.save(index_name, "{json.encode(history)}\n")
 }
 
-pub fn Store.read_copy(self, number: Int) -> List<u8> { @folder.read(copy_name(number)) }
+pub fn Store.read_copy(self, backup: Backup) -> List<u8> {
+  name = copy_name(backup.number)
+  contents = @folder.read(name)
+  if not backup.matches(contents) { fail DamagedCopy { path: @folder.name_of(name) } }
+  contents
+}
+
+// Fails if any of these copies has changed since it was kept.
+pub fn Store.verify(self, backups: [Backup]) {
+  for backup in backups { _ = @read_copy(backup) }
+}
 
 // Stores `contents` durably under a new number, and returns the number.
 pub fn Store.keep(self, edit history: History, contents: [u8]) -> Number {
@@ -114,7 +125,7 @@ pub fn Store.keep(self, edit history: History, contents: [u8]) -> Number {
       and name == copy_name(saved.last_number)
   }
 
-  number = history.add(contents.size, Clock.now())
+  number = history.add(contents, Clock.now())
 
   // The index goes first. A crash in between then wastes the number, and can't give it out again.
   @save_index(history)
@@ -126,6 +137,9 @@ pub fn Store.keep(self, edit history: History, contents: [u8]) -> Number {
 // saved first, since `load` forgets a missing copy, so this frees space even on a full disk.
 pub fn Store.drop_one(self, edit history: History) -> Number? {
   number = try history.drop_one()
+
+  // It was chosen for being like its neighbors, so they have to be what they were.
+  @verify(history.around(number))
   @folder.remove(copy_name(number))
   number
 }
