@@ -27,7 +27,7 @@ SPEC.md leaves these open. Each has the answer that the program uses for now.
 - `save`, `restore`, `release` and `budget` all meet the budget before they end. `list` and `show` change nothing.
 - The budget counts the bytes in the copies, and not the index or the disk's overhead.
 - A save that fails or is interrupted may leave a spare backup, or a gap in the numbers. If a command prints `saved` and then fails, the file was replaced, and the next one finishes the thinning.
-- A symbolic link is followed, and its target has the backups. The file keeps its permissions, but its other hard links keep the old contents. Folders, pipes and devices are refused.
+- A symbolic link is followed, and its target has the backups. The file keeps its permissions, but its other hard links keep the old contents. Folders, pipes and devices are refused, and so is a number or index.json in a folder whose name ends in .backups.
 - FILE.backups is private to the user who made it, and the copies are read-only. A missing file that's restored is private too.
 - In a folder that other users can write to, every command refuses a FILE.backups that's a link or belongs to another user.
 - A copy that's removed by hand is forgotten, and its number stays used. A copy that isn't in index.json is taken in and protected, so removing a damaged index rebuilds it, with the default budget and numbers that carry on from the highest copy.

@@ -21,6 +21,7 @@ pub data Overview { history: History, current: Extent? }
 pub data Extent { size: Size, lines: Size }
 
 pub data NoSuchBackup { number: Int }
+pub data Reserved { path: Text }
 
 // Follows a symbolic link, so that a file has one history and one lock by whichever name it's
 // saved. The file needn't exist.
@@ -30,6 +31,7 @@ pub fn locate(name: Path) -> Path {
     fail io.error(name, if stat.kind is :folder { :is_folder } else { :not_file })
   }
 
+  if store.is_reserved(file) { fail Reserved { path: file.display() } }
   file
 }
 

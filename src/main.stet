@@ -6,7 +6,7 @@ import io
 import settings
 import system
 import zone
-import ./document { Event, NoSuchBackup }
+import ./document { Event, NoSuchBackup, Reserved }
 import ./history { History, Number, OutOfNumbers }
 import ./report
 import ./store { DamagedCopy, DamagedIndex, Store }
@@ -108,6 +108,7 @@ fn main() -> u8 {
       io.Error(e) => "{e}"
       zone.UnknownZone(e) => "{e}"
       NoSuchBackup(e) => "there is no backup {e.number}"
+      Reserved(e) => "{e.path} is part of another file's backups"
       OutOfNumbers(_) => "the backup numbers have run out"
       DamagedIndex(e) => "{e.path} is damaged ({e.problem}); remove it to have it rebuilt"
       DamagedCopy(e) => "{e.path} has changed since it was kept; put it back or move it away"

@@ -78,6 +78,24 @@ test "a mistaken command line changes nothing" with scenarios {
   })
 }
 
+test "a save can't overwrite or add to another file's backups" with scenarios {
+  with_doc("one\n", () => {
+    _ = save("two\n")
+    main_host().run_function(() => {
+      file_details.make_symlink("doc.backups", "folder")
+      file_details.make_symlink("doc.backups/1", "copy")
+    })
+
+    path = each("doc.backups/1", "doc.backups/2", "doc.backups/index.json", "folder/1", "copy")
+    outcome = run_command("save {path}", input: "x")
+    expect outcome.exit_code == 1 and outcome.stderr.ends_with("part of another file's backups\n")
+    expect output_of("show doc 1") == "one\n" and listed_numbers() == [1]
+
+    // Elsewhere, those are names like any other.
+    _ = output_of("save {each("1", "index.json")}", "x")
+  })
+}
+
 test "every command refuses a folder of backups that another user planted" with scenarios {
   with_doc("one\n", () => {
     write_file("/tmp/doc", "mine\n")

@@ -20,6 +20,16 @@ pub data DamagedCopy { path: Text }
 
 fn folder_path(file: Path) -> Path { "{file}.backups" }
 
+// Whether this path is where some file's index or one of its copies goes.
+pub fn is_reserved(path: Path) -> Bool {
+  name = "{path.name() else return false}"
+  if name != index_name and number_of(name) is none { return false }
+
+  // Either the folder's own name or that of a link to it may be the one that says what it is.
+  folder: Path = path.parent() else "."
+  folder.display().ends_with(".backups") or io.real_path(folder).ends_with(".backups")
+}
+
 pub fn copy_name(number: Int) -> Text { "{number}" }
 
 // Returns none for any name that `copy_name` doesn't give, such as 007.

@@ -36,6 +36,14 @@ expect_text doc newer
 test -L links/doc
 test ! -e links/doc.backups
 
+# A copy can't be saved over from inside its folder, or where that folder is a link.
+(cd doc.backups && "$PROGRAM" save 1 --from ../doc) 2> err && exit 1
+expect_text err "another file's backups"
+mkdir -m 700 elsewhere
+ln -s elsewhere moved.backups
+expect_exit 1 "$PROGRAM" save moved.backups/1 --from doc
+expect_text err "another file's backups"
+
 # A file that was removed comes back private.
 rm doc
 expect_exit 0 "$PROGRAM" restore doc 1
