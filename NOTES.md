@@ -26,7 +26,7 @@ SPEC.md leaves these open. Each has the answer that the program uses for now.
 - `release` takes several numbers, and releases none if one doesn't exist.
 - `save`, `restore`, `release` and `budget` all meet the budget before they end. `list` and `show` change nothing.
 - The budget counts the bytes in the copies, and not the index or the disk's overhead.
-- A save that fails or is interrupted may leave a spare backup, or a gap in the numbers. If a command prints `saved` and then fails, the file was replaced, and the next one finishes the thinning.
+- A save that fails or is interrupted may leave a spare backup, or a gap in the numbers. A spare doesn't take the place of the backup that undoes the last finished save, so both stay, even over budget, until the file changes again. If a command prints `saved` and then fails, the file was replaced, and the next one finishes the thinning.
 - A symbolic link is followed, and its target has the backups. The file keeps its permissions, but its other hard links keep the old contents. Folders, pipes and devices are refused, and so is a number or index.json in a folder whose name ends in .backups.
 - FILE.backups is private to the user who made it, and the copies are read-only. A missing file that's restored is private too.
 - In a folder that other users can write to, every command refuses a FILE.backups that's a link or belongs to another user.

@@ -51,9 +51,10 @@ fn compare_with_file(
   edit events: List<Event>,
 ) {
   newest = history.backups.last() else return
-  number = newest.number
-  measured = change.measure(backups.read_copy(newest), contents)
-  if history.compare_with_file(measured) { events.push(:protected(number, measured)) }
+  kept = backups.read_copy(newest)
+  measured = change.measure(kept, contents)
+  if history.compare_with_file(measured) { events.push(:protected(newest.number, measured)) }
+  if kept != contents { history.confirm_newest() }
 }
 
 // Measures each pair of backups that have become neighbors.

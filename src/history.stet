@@ -45,6 +45,9 @@ pub type History {
   // The highest number that was ever given out, even if its backup is gone or was never written.
   pub readonly last_number: Int = 0,
   pub readonly backups: List<Backup> = [],
+  // The backup that undoes the latest save, or 0 if that isn't known. It's the newest, unless a
+  // save that didn't finish has left a spare copy of the file after it.
+  pub readonly undo_number: Int = 0,
 }
   claim @last_number >= 0
   claim every backup in @backups { backup.number <= @last_number }
@@ -122,6 +125,13 @@ pub fn History.compare_with_file(edit self, change: Change) -> Bool {
   true
 }
 
+// Records that the file differs from the newest backup, which therefore isn't a spare copy.
+pub fn History.confirm_newest(edit self) {
+  require @backups.size > 0
+
+  @undo_number = @backups[@backups.size - 1].number
+}
+
 // Ends a backup's protection. Returns false if it had none.
 pub fn History.release(edit self, number: Int) -> Bool {
   claim result == (old self).protects(number) and not @protects(number)
@@ -176,21 +186,25 @@ fn History.distinctiveness(self, at: Size) -> (Int, Int) {
   (min(before, after), max(before, after))
 }
 
-// Returns the position of the least distinctive backup that's neither protected nor the newest. Of
-// equals, it's the oldest.
+// Whether the budget has to leave the backup at this position alone.
+pub spec fn History.must_stay(self, at: Int) -> Bool {
+  require 0 <= at < @backups.size
+
+  at == @backups.size - 1 or @backups[at].is_protected or @backups[at].number == @undo_number
+}
+
+// Returns the position of the least distinctive backup that may go. Of equals, it's the oldest.
 fn History.least_distinctive(self) -> Size? {
-  claim (result is none) == every at in 0..@backups.size - 1 { @backups[at].is_protected }
+  claim (result is none) == every at in 0..@backups.size { @must_stay(at) }
   claim if result is some(chosen) {
-    chosen < @backups.size - 1
-      and not @backups[chosen].is_protected
-      and every at in 0..@backups.size - 1 {
-        @backups[at].is_protected or @distinctiveness(chosen) <= @distinctiveness(at)
-      }
+    chosen < @backups.size and not @must_stay(chosen) and every at in 0..@backups.size {
+      @must_stay(at) or @distinctiveness(chosen) <= @distinctiveness(at)
+    }
   }
 
   var least: Size? = none
   for at in 0..@backups.size - 1 {
-    if @backups[at].is_protected { continue }
+    if @backups[at].is_protected or @backups[at].number == @undo_number { continue }
     if least is some(best) and @distinctiveness(best) <= @distinctiveness(at) { continue }
     least = at
   }
@@ -206,7 +220,7 @@ pub fn History.drop_one(edit self) -> Number? {
   // It drops nothing within the budget, and gives up only when nothing more may go.
   claim (result is none)
     == (before.sum(backup => backup.size) <= @budget
-      or every at in 0..before.size - 1 { before[at].is_protected })
+      or every at in 0..before.size { (old self).must_stay(at) })
 
   // What it drops is the least distinctive, and every other backup stays as it was.
   claim if result is some(number) {
@@ -219,7 +233,7 @@ pub fn History.drop_one(edit self) -> Number? {
 
   // The latest save can still be undone, and the copy that the caller will remove isn't protected.
   claim @backups.last() == before.last()
-  claim if result is some(number) { not (old self).protects(number) }
+  claim if result is some(number) { number != @undo_number and not (old self).protects(number) }
 
   if not @is_over_budget() { return none }
   at = try @least_distinctive()

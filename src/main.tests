@@ -433,6 +433,20 @@ fn kill_when(arguments: Str, input: Str, is_time: fn() -> Bool) {
   scenarios.kill()
 }
 
+test "a save that was killed doesn't cost the undo of the one before it" with scenarios {
+  with_doc("one\n", () => {
+    _ = output_of("budget doc 0")
+    _ = save("two\n")
+    kill_when("save doc", "six\n", () => read_file("doc.backups/2") is not none)
+    expect read_file("doc") == "two\n"
+
+    _ = output_of(each("budget doc 0", "release doc 2", "save doc"), "two\n")
+    expect output_of("show doc 1") == "one\n"
+    _ = save("ten\n")
+    expect listed_numbers() == [3]
+  })
+}
+
 test "a kill and then a power cut never take every backup" with scenarios {
   with_doc("one\n", () => {
     _ = save("two\n")
