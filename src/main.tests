@@ -515,50 +515,108 @@ test "a write by another program during a save is backed up or left alone" with 
   })
 }
 
-// A model of the rules, written from README.md. A document is a run of numbered lines.
+// A model of the rules, written from README.md and NOTES.md. A draft is a run of numbered lines of
+// several lengths, and then perhaps one long line, so that bytes can matter where lines don't.
 type LineCount = Int where 0 <= it <= 40
 type FirstLine = Int where 0 <= it <= 6
-data Draft { first: FirstLine, count: LineCount }
-data ModelBackup { number: Int, draft: Draft, is_protected: Bool }
-data Model { file: Draft, budget: Int, backups: List<ModelBackup> = [], saves: Int = 0 }
 
-// `restore` and `release` choose among the backups that exist.
-type Step = save(Draft) | restore(u8) | release(u8) | budget(u8)
-
-fn Draft.text(self) -> Text { lines(@first, @first + @count) }
-
-fn Draft.lines_not_in(self, other: Draft) -> Int {
-  kept = other.text()
-  own = @text()
-  own.lines().count(line => not kept.contains(line))
+table Paragraph | size: Size {
+  absent        | 0
+  short         | 150
+  long          | 2000
+  longer        | 2150
+  longest       | 4200
 }
 
-fn Model.save(edit self, draft: Draft) {
-  if draft.text() == @file.text() { return }
-  lost = @file.lines_not_in(draft)
-  is_halved = lost > 0 and draft.count * 2 <= @file.count
-  is_protected = lost >= 20 or (lost >= 5 and lost * 4 >= @file.count) or is_halved
-  @saves += 1
-  @backups.push(ModelBackup { number: @saves, draft: @file, is_protected })
-  @file = draft
+data Draft { first: FirstLine, count: LineCount, paragraph: Paragraph }
+data Loss { lines: Int, bytes: Int }
+data ModelBackup { number: Int, text: Text, is_protected: Bool = false, deletion: Loss? = none }
+
+data Model {
+  file: Text?,
+  budget: Int,
+  backups: List<ModelBackup> = [],
+  last_number: Int = 0,
+  undo_number: Int = 0,
+}
+
+// A u8 chooses among the backups that exist, or is the budget in units of 40 bytes.
+type Step =
+  | save(Draft)
+  | restore(u8)
+  | release(u8)
+  | budget(u8)
+  | killed_save
+  | edit_by_hand(Draft)
+  | remove_by_hand
+  | remove_copy_by_hand(u8)
+
+fn Draft.text(self) -> Text {
+  var text = ""
+  for number in @first..@first + @count { text.add("{number}{".".repeat(number % 7)}\n") }
+  text + "p".repeat(@paragraph.size)
+}
+
+// No line appears twice in a draft.
+fn lines_not_in(text: Str, other: Str) -> Int {
+  kept = other.lines()
+  text.lines().count(line => not kept.has(line))
+}
+
+// Compares the file with the newest backup, as each command does.
+fn Model.notice(edit self) {
+  file = @file else ""
+  edit newest = @backups.last() else return
+  if newest.text != file { @undo_number = newest.number }
+
+  loss = Loss { lines: lines_not_in(newest.text, file), bytes: newest.text.size - file.size }
+  is_large = loss.lines >= 20
+    or (loss.lines >= 5 and loss.lines * 4 >= newest.text.lines().size)
+    or (loss.lines > 0 and (loss.bytes >= 2000 or file.size * 2 <= newest.text.size))
+
+  if not is_large { return }
+  if newest.deletion is some(known) and loss.lines <= known.lines and loss.bytes <= known.bytes {
+    return
+  }
+
+  newest.deletion = loss
+  newest.is_protected = true
+}
+
+fn Model.keep_file(edit self) {
+  text = @file else return
+  @last_number += 1
+  @backups.push(ModelBackup { number: @last_number, text })
+}
+
+fn Model.save(edit self, text: Str) {
+  @notice()
+  if @file != text {
+    @keep_file()
+    @file = text
+    @notice()
+  }
+
+  @thin()
 }
 
 // The distances from a backup to its two neighbors, the smaller first.
 fn Model.distances(self, at: Int) -> List<Int> {
-  draft = @backups[at].draft
+  text = @backups[at].text
   distances = [at - 1, at + 1].map(neighbor => {
-    other = @backups.get(neighbor)?.draft else return 1_000_000
-    draft.lines_not_in(other) + other.lines_not_in(draft)
+    other = @backups.get(neighbor)?.text else return 1_000_000
+    lines_not_in(text, other) + lines_not_in(other, text)
   })
 
   distances.sorted()
 }
 
 fn Model.thin(edit self) {
-  while @backups.sum(backup => backup.draft.text().size) > @budget {
+  while @backups.sum(backup => backup.text.size) > @budget {
     var candidates = List<(List<Int>, Int)>()
     for at, backup in @backups[..@backups.size - 1] {
-      if not backup.is_protected { candidates.push((@distances(at), at)) }
+      if backup.is_protected or backup.number == @undo_number { continue }
+      candidates.push((@distances(at), at))
     }
 
     (_, least) = candidates.min() else return
@@ -566,53 +624,82 @@ fn Model.thin(edit self) {
   }
 }
 
+fn Model.position(self, choice: u8) -> Int? {
+  if @backups.is_empty() { none } else { Int(choice) % @backups.size }
+}
+
 // Takes the step in both the model and the program.
 fn Model.take_step(edit self, step: Step) {
   match step {
     :save(draft) => {
       _ = save(draft.text())
-      @save(draft)
+      @save(draft.text())
     }
-    :restore(choice) => if not @backups.is_empty() {
-      backup = @backups[Int(choice) % @backups.size]
-      _ = output_of("restore doc {backup.number}")
-      @save(backup.draft)
+    :restore(choice) => if @position(choice) is some(at) {
+      _ = output_of("restore doc {@backups[at].number}")
+      @save(@backups[at].text)
     }
-    :release(choice) => if not @backups.is_empty() {
-      edit backup = @backups[Int(choice) % @backups.size]
-      _ = output_of("release doc {backup.number}")
-      backup.is_protected = false
+    :release(choice) => if @position(choice) is some(at) {
+      _ = output_of("release doc {@backups[at].number}")
+      @notice()
+      @backups[at].is_protected = false
+      @thin()
     }
-    :budget(fives) => {
-      @budget = Int(fives) * 5
+    :budget(units) => {
+      @budget = Int(units) * 40
       _ = output_of("budget doc {@budget}")
+      @notice()
+      @thin()
+    }
+    :killed_save => if @file is not none {
+      spare = "doc.backups/{@last_number + 1}"
+      kill_when("save doc", "never saved\n", () => read_file(spare) is not none)
+      @notice()
+      @keep_file()
+    }
+    :edit_by_hand(draft) => {
+      write_file("doc", draft.text())
+      @file = draft.text()
+    }
+    :remove_by_hand => if @file.take() is not none { remove_file("doc") }
+    :remove_copy_by_hand(choice) => if @position(choice) is some(at) {
+      remove_file("doc.backups/{@backups.remove(at).number}")
     }
   }
-
-  @thin()
 }
 
-test "any run of commands keeps the backups that a model keeps" (
+// Compares the file, the copies and the listing with the model. What `list` notices isn't recorded,
+// so this takes a copy of the model.
+fn Model.check(take self) {
+  expect read_file("doc") == @file
+  if @file is none and @backups.is_empty() { return }
+
+  @notice()
+  rows = listed()
+  expect rows.filter_map(row => row.cut(' ').0.to_int()) == @backups.map(backup => backup.number)
+  for at, backup in @backups {
+    next = @backups.get(at + 1)?.text else @file else ""
+    counts = " +{lines_not_in(next, backup.text)} -{lines_not_in(backup.text, next)} "
+    expect "{rows[at]} ".contains(counts)
+    expect rows[at].ends_with("(protected)") == backup.is_protected
+    expect read_file("doc.backups/{backup.number}") == backup.text
+  }
+}
+
+test "any run of commands and outside changes keeps the backups that a model keeps" (
   drafts: [Draft; 6],
   steps: List<Step>,
 ) with scenarios {
   set_time_limit(120s)
-  var model = Model { file: Draft { first: 0, count: 20 }, budget: 600 }
-  with_doc(model.file.text(), () => {
+  original = Draft { first: 0, count: 20, paragraph: :absent }.text()
+  var model = Model { file: original, budget: 4800 }
+  with_doc(original, () => {
     _ = output_of("budget doc {model.budget}")
     for step in drafts.map(draft => Step.save(draft)) + steps {
       model.take_step(step)
-      expect listed_numbers() == model.backups.map(backup => backup.number)
+      model.check()
     }
 
-    expect read_file("doc") == model.file.text()
-    rows = listed()
-    for at, backup in model.backups {
-      next = model.backups.get(at + 1)?.draft else model.file
-      counts = " +{next.lines_not_in(backup.draft)} -{backup.draft.lines_not_in(next)} "
-      expect "{rows[at]} ".contains(counts)
-      expect rows[at].ends_with("(protected)") == backup.is_protected
-      expect output_of("show doc {backup.number}") == backup.draft.text()
-    }
+    for backup in model.backups { expect output_of("show doc {backup.number}") == backup.text }
   })
 }
