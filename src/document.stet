@@ -35,9 +35,20 @@ pub fn locate(name: Path) -> Path {
   file
 }
 
+// Whether the newest backup, if there is one, records the change from its copy to `contents`.
+pub spec fn is_measured(history: History, contents: [u8]) -> Bool {
+  if history.backups.last() is some(newest) {
+    any Store.read_copy(_, backup) returned kept {
+      backup.number == newest.number and newest.accounts_for(change.measure(kept, contents))
+    }
+  }
+}
+
 // Loads the history, and compares it with the file. That finds a deletion that another program
 // made, or that a save made just before a crash. A missing file counts as an empty one.
 fn load(backups: Store, current: [u8]?, edit events: List<Event>) -> History {
+  claim if succeeds { is_measured(result, current else []) }
+
   var history = backups.load()
   compare_neighbors(backups, edit history)
   compare_with_file(backups, edit history, current else [], edit events)
@@ -50,6 +61,8 @@ fn compare_with_file(
   contents: [u8],
   edit events: List<Event>,
 ) {
+  claim if succeeds { is_measured(history, contents) }
+
   newest = history.backups.last() else return
   kept = backups.read_copy(newest)
   measured = change.measure(kept, contents)
@@ -60,6 +73,9 @@ fn compare_with_file(
 // Measures each pair of backups that have become neighbors.
 fn compare_neighbors(backups: Store, edit history: History) {
   for at in 0..history.backups.size - 1 {
+    invariant history.backups.size == old history.backups.size
+    invariant history.backups.last() == (old history).backups.last()
+
     if history.change_after(at) is not none { continue }
     earlier = backups.read_copy(history.backups[at])
     later = backups.read_copy(history.backups[at + 1])
@@ -70,6 +86,8 @@ fn compare_neighbors(backups: Store, edit history: History) {
 // Drops backups until they fit the budget or no more may go, and saves the index.
 fn thin_and_record(backups: Store, edit history: History, edit events: List<Event>) {
   while backups.drop_one(edit history) is some(number) {
+    invariant history.backups.last() == (old history).backups.last()
+
     events.push(:dropped(number))
     compare_neighbors(backups, edit history)
   }

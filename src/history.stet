@@ -39,6 +39,11 @@ pub spec fn Backup.has_recorded(self, change: Change) -> Bool {
     and known.bytes_before - known.bytes_after >= change.bytes_before - change.bytes_after
 }
 
+// Whether this is its change to the file, and is recorded as a deletion if it's a large one.
+pub spec fn Backup.accounts_for(self, change: Change) -> Bool {
+  @comparison == :with_file(change) and (@has_recorded(change) or not change.is_large_deletion())
+}
+
 pub type History {
   // How many bytes the backups may hold together.
   pub readonly budget: Size = default_budget,
@@ -57,6 +62,15 @@ pub type History {
   claim every method except [release, forget_missing] {
     every backup in old @backups {
       if backup.is_protected { @protects(backup.number) }
+    }
+  }
+  // Recording a deletion protects its backup, so only a release leaves one recorded and
+  // unprotected.
+  claim every method except [release] {
+    every backup in @backups {
+      backup.is_protected or backup.deletion is none or any earlier in old @backups {
+        earlier.number == backup.number and earlier.deletion == backup.deletion
+      }
     }
   }
 

@@ -18,6 +18,20 @@ claim before file_changes.Snapshot.replace_if_unchanged(seen, _, _, _) {
   }
 }
 
+// Before a backup is added or dropped, the file as it then stands has been measured against the
+// newest copy, and any large deletion has been recorded.
+claim before History.add(history, _, _) { is_up_to_date(history) }
+claim before History.drop_one(history) { is_up_to_date(history) }
+
+spec fn is_up_to_date(history: History) -> Bool {
+  if file_changes.Snapshot.replace_if_unchanged called {
+    last file_changes.Snapshot.replace_if_unchanged(_, _, contents, _) returned _
+      and document.is_measured(history, contents)
+  } else {
+    last file_changes.snapshot returned seen and document.is_measured(history, seen.bytes else [])
+  }
+}
+
 // A backup is removed only when the budget's rule has chosen it.
 claim before io.Folder.remove(_, name, _) {
   last History.drop_one returned chosen

@@ -109,6 +109,14 @@ pub fn Store.save_index(self, history: History) {
 }
 
 pub fn Store.read_copy(self, backup: Backup) -> List<u8> {
+  claim if succeeds {
+    any io.Folder.read(folder, name, _) returned contents {
+      identical(folder, @folder) and name == "{backup.number}" and contents == result
+    }
+  }
+
+  claim if succeeds { backup.matches(result) }
+
   name = copy_name(backup.number)
   contents = @folder.read(name)
   if not backup.matches(contents) { fail DamagedCopy { path: @folder.name_of(name) } }
