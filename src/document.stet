@@ -72,10 +72,9 @@ fn compare_with_file(
 
 // Measures each pair of backups that have become neighbors.
 fn compare_neighbors(backups: Store, edit history: History) {
-  for at in 0..history.backups.size - 1 {
-    invariant history.backups.size == old history.backups.size
-    invariant history.backups.last() == (old history).backups.last()
+  claim history.backups.last() == (old history).backups.last()
 
+  for at in 0..history.backups.size - 1 {
     if history.change_after(at) is not none { continue }
     earlier = backups.read_copy(history.backups[at])
     later = backups.read_copy(history.backups[at + 1])
@@ -111,6 +110,15 @@ pub fn restore(file: Path, number: Number, edit events: List<Event>) {
 
 // Replaces the file, after keeping its old contents. `mode` is for a file that doesn't exist yet.
 fn install(backups: Store, file: Path, contents: [u8], mode: Int?, edit events: List<Event>) {
+  // On success the file durably has these contents. `replace_if_unchanged` does its own syncing.
+  claim if succeeds {
+    file_changes.Snapshot.replace_if_unchanged(path: file, data: contents) returned _
+      or (last file_changes.snapshot(file) returned seen
+        and seen.bytes == contents
+        and io.sync(file) returned _
+        and io.sync_parent(file) returned _)
+  }
+
   current = file_changes.snapshot(file)
   var history = load(backups, current.bytes, edit events)
 

@@ -117,6 +117,7 @@ pub fn History.change_after(self, at: Size) -> Change? {
 pub fn History.compare_with_next(edit self, at: Size, change: Change) {
   require at < @backups.size - 1
   claim @change_after(at) == change
+  claim @backups.last() == (old @backups).last()
 
   @backups[at].comparison = :with_backup(@backups[at + 1].number, change)
 }

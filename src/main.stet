@@ -11,10 +11,35 @@ import ./history { History, Number, OutOfNumbers }
 import ./report
 import ./store { DamagedCopy, DamagedIndex, Store }
 
-// The file is replaced only after the contents that it replaces have been kept.
-claim before file_changes.Snapshot.replace_if_unchanged(seen, _, _, _) {
-  if seen.bytes is some(previous) {
-    any Store.keep(_, _, kept) returned _ { kept == previous }
+// Every file that's read or replaced is the one that the command names, and so are its backups.
+claim before file_changes.snapshot(file, _) { last document.locate returned file }
+claim before io.Folder.open_to_edit(path) { is_trusted_folder(path) }
+claim before io.Folder.open_to_read(path) { is_trusted_folder(path) }
+
+// `make_private_folders` fails for a folder that another user may have planted.
+spec fn is_trusted_folder(path: Path) -> Bool {
+  last document.locate returned file
+    and path == store.folder_path(file)
+    and io.make_private_folders(path) returned _
+}
+
+// The file is replaced only after the contents that it replaces are durable among its own backups.
+// If it was missing, the index has recorded that instead.
+claim before file_changes.Snapshot.replace_if_unchanged(seen, file, _, _) {
+  last file_changes.snapshot(file) returned latest
+    and identical(latest, seen)
+    and if seen.bytes is some(previous) {
+      any io.Folder.save_new(folder, _, kept, _, durable) returned _ {
+        is_backups_of(folder, file) and kept == previous and durable
+      }
+    } else {
+      last Store.save_index(_, saved) returned _ and document.is_measured(saved, [])
+    }
+}
+
+spec fn is_backups_of(folder: io.Folder, file: Path) -> Bool {
+  any io.Folder.open_to_edit(path) returned opened {
+    identical(opened, folder) and path == store.folder_path(file)
   }
 }
 

@@ -18,7 +18,7 @@ pub type Store { folder: io.Folder, lock: io.Lock }
 pub data DamagedIndex { path: Text, problem: Text }
 pub data DamagedCopy { path: Text }
 
-fn folder_path(file: Path) -> Path { "{file}.backups" }
+pub fn folder_path(file: Path) -> Path { "{file}.backups" }
 
 // Whether this path is where some file's index or one of its copies goes.
 pub fn is_reserved(path: Path) -> Bool {
@@ -46,6 +46,17 @@ pub fn open_or_create(file: Path) -> Store {
 }
 
 pub fn open_to_edit(file: Path) -> Store {
+  // It has the folder to itself, and has since made durable whatever the last command left.
+  claim if succeeds {
+    any io.Folder.lock(folder, _, shared) returned lock {
+      identical(folder, result.folder) and identical(lock, result.lock) and not shared
+    }
+  }
+
+  claim after io.Folder.lock(_, _, _) returned _ {
+    fails or (io.sync(folder_path(file)) returned _ and io.sync_parent(file) returned _)
+  }
+
   path = folder_path(file)
   refuse_planted(path)
   folder = io.Folder.open_to_edit(path)
@@ -131,8 +142,8 @@ pub fn Store.verify(self, backups: [Backup]) {
 // Stores `contents` durably under a new number, and returns the number.
 pub fn Store.keep(self, edit history: History, contents: [u8]) -> Number {
   claim if succeeds {
-    any io.Folder.save_new(_, name, data, _, durable) returned _ {
-      name == copy_name(result) and data == contents and durable
+    any io.Folder.save_new(folder, name, data, _, durable) returned _ {
+      identical(folder, @folder) and name == copy_name(result) and data == contents and durable
     }
   }
 
