@@ -48,6 +48,9 @@ pub spec fn is_measured(history: History, contents: [u8]) -> Bool {
 // made, or that a save made just before a crash. A missing file counts as an empty one.
 fn load(backups: Store, current: [u8]?, edit events: List<Event>) -> History {
   claim if succeeds { is_measured(result, current else []) }
+  claim if succeeds {
+    last Store.load returned loaded and result.follows(loaded, released: [])
+  }
 
   var history = backups.load()
   compare_neighbors(backups, edit history)
@@ -62,6 +65,7 @@ fn compare_with_file(
   edit events: List<Event>,
 ) {
   claim if succeeds { is_measured(history, contents) }
+  claim history.follows(old history, released: [])
 
   newest = history.backups.last() else return
   kept = backups.read_copy(newest)
@@ -73,6 +77,7 @@ fn compare_with_file(
 // Measures each pair of backups that have become neighbors.
 fn compare_neighbors(backups: Store, edit history: History) {
   claim history.backups.last() == (old history).backups.last()
+  claim history.follows(old history, released: [])
 
   for at in 0..history.backups.size - 1 {
     if history.change_after(at) is not none { continue }
@@ -86,6 +91,7 @@ fn compare_neighbors(backups: Store, edit history: History) {
 fn thin_and_record(backups: Store, edit history: History, edit events: List<Event>) {
   while backups.drop_one(edit history) is some(number) {
     invariant history.backups.last() == (old history).backups.last()
+    invariant history.follows(old history, released: [])
 
     events.push(:dropped(number))
     compare_neighbors(backups, edit history)
@@ -144,16 +150,25 @@ fn install(backups: Store, file: Path, contents: [u8], mode: Int?, edit events: 
 
 // Releases all of these backups, or none if one doesn't exist.
 pub fn release(file: Path, numbers: [Number], edit events: List<Event>) {
+  claim before History.drop_one(now) {
+    last Store.load returned loaded and now.follows(loaded, numbers)
+  }
+
   backups = store.open_to_edit(file)
   var history = load(backups, file_changes.snapshot(file).bytes, edit events)
   if numbers.first_where(number => not history.has(number)) is some(number) {
     fail NoSuchBackup { number }
   }
 
-  outcomes = numbers.map(number => {
-    if history.release(number) { Event.released(number) } else { Event.not_protected(number) }
-  })
+  var outcomes = List<Event>()
+  spec unreleased = history
+  for number in numbers {
+    invariant history.follows(unreleased, numbers)
 
+    outcomes.push(if history.release(number) { :released(number) } else { :not_protected(number) })
+  }
+
+  prove last Store.load returned loaded and history.follows(loaded, numbers)
   backups.save_index(history)
   events.append(outcomes)
   thin_and_record(backups, edit history, edit events)

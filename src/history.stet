@@ -96,6 +96,14 @@ pub fn History.protects(self, number: Int) -> Bool {
   @backups.any(backup => backup.number == number and backup.is_protected)
 }
 
+// Whether it has every number that an earlier history had used, and every protection but those
+// that were released.
+pub spec fn History.follows(self, earlier: History, released: [Number]) -> Bool {
+  @last_number >= earlier.last_number and every number: Int {
+    if earlier.protects(number) { @protects(number) or released.has(number) }
+  }
+}
+
 pub fn History.used_bytes(self) -> Int { @backups.sum(backup => backup.size) }
 
 pub fn History.is_over_budget(self) -> Bool { @used_bytes() > @budget }

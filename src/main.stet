@@ -12,6 +12,10 @@ import ./report
 import ./store { DamagedCopy, DamagedIndex, Store }
 
 // Every file that's read or replaced is the one that the command names, and so are its backups.
+claim before document.locate(name) {
+  last cli.read<Command> returned command and name == command.file().path()
+}
+
 claim before file_changes.snapshot(file, _) { last document.locate returned file }
 claim before io.Folder.open_to_edit(path) { is_trusted_folder(path) }
 claim before io.Folder.open_to_read(path) { is_trusted_folder(path) }
@@ -64,7 +68,26 @@ claim before io.Folder.remove(_, name, _) {
     and name == store.copy_name(number)
 }
 
-// Only the release command ends a protection.
+// What's saved or thinned has every number and protection that was loaded, apart from the backups
+// that were released.
+claim before Store.save_index(_, history) { carries_on(history) }
+claim before History.drop_one(history) { carries_on(history) }
+
+spec fn carries_on(history: History) -> Bool {
+  last Store.load returned loaded
+    and last cli.read<Command> returned command
+    and history.follows(loaded, command.released())
+}
+
+// Only the user ends a protection or changes the budget.
+claim before History.release(_, number) {
+  last cli.read<Command> returned command and command.released().has(number)
+}
+
+claim before History.set_budget(_, budget) {
+  last cli.read<Command> returned :budget(_, size) and size.bytes == budget
+}
+
 claim never uses History.release except [document.release]
 
 // There is no other way to change a file.
@@ -94,6 +117,17 @@ type Command =
   | restore(file: cli.File, number: Number)  // save a backup's contents as FILE
   | release(file: cli.File, numbers: Numbers)  // stop protecting these backups
   | budget(file: cli.File, size: Budget)  // set the space for backups, such as 500K or 2G
+
+spec fn Command.file(self) -> cli.File {
+  match self {
+    :save(file, _) | :list(file) | :show(file, _) => file
+    :restore(file, _) | :release(file, _) | :budget(file, _) => file
+  }
+}
+
+spec fn Command.released(self) -> [Number] {
+  if self is :release(_, numbers) { numbers } else { [] }
+}
 
 type Numbers = List<Number> where it.size > 0
 

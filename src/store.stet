@@ -88,6 +88,19 @@ fn refuse_planted(path: Path) {
 
 // Reads the index, and brings it into line with the copies that are really there.
 pub fn Store.load(self) -> History {
+  // The index's numbers stay used, and its protections last as long as their copies do.
+  claim if succeeds {
+    last Store.read_index returned saved
+      and last io.Folder.list_names returned names
+      and result.last_number >= saved.last_number
+      and result.budget == saved.budget
+      and every backup in saved.backups {
+        if backup.is_protected and names.any(name => number_of(name) == backup.number) {
+          result.protects(backup.number)
+        }
+      }
+  }
+
   var history = @read_index()
   on_disk = @folder.list_names().filter_map(name => number_of(name)).sorted()
   history.forget_missing(Set.of(on_disk))
@@ -147,6 +160,8 @@ pub fn Store.keep(self, edit history: History, contents: [u8]) -> Number {
     }
   }
 
+  claim history.follows(old history, released: [])
+
   // No copy is written until the index on the disk says that its number is used.
   claim before io.Folder.save_new(_, name, _, _, _) {
     last Store.save_index(_, saved) returned _
@@ -165,6 +180,8 @@ pub fn Store.keep(self, edit history: History, contents: [u8]) -> Number {
 // Removes the next backup that the budget calls for, and returns its number. The index needn't be
 // saved first, since `load` forgets a missing copy, so this frees space even on a full disk.
 pub fn Store.drop_one(self, edit history: History) -> Number? {
+  claim history.follows(old history, released: [])
+
   number = try history.drop_one()
 
   // It was chosen for being like its neighbors, so they have to be what they were.
