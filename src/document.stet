@@ -47,7 +47,10 @@ pub spec fn is_measured(history: History, contents: [u8]) -> Bool {
 // Loads the history, and compares it with the file. That finds a deletion that another program
 // made, or that a save made just before a crash. A missing file counts as an empty one.
 fn load(backups: Store, current: [u8]?, edit events: List<Event>) -> History {
-  claim if succeeds { is_measured(result, current else []) }
+  claim if succeeds {
+    result.is_fully_measured() and is_measured(result, current else [])
+  }
+
   claim if succeeds {
     last Store.load returned loaded and result.follows(loaded, released: [])
   }
@@ -65,6 +68,7 @@ fn compare_with_file(
   edit events: List<Event>,
 ) {
   claim if succeeds { is_measured(history, contents) }
+  claim if (old history).has_measured_neighbors() { history.has_measured_neighbors() }
   claim history.follows(old history, released: [])
 
   newest = history.backups.last() else return
@@ -76,6 +80,7 @@ fn compare_with_file(
 
 // Measures each pair of backups that have become neighbors.
 fn compare_neighbors(backups: Store, edit history: History) {
+  claim if succeeds { history.has_measured_neighbors() }
   claim history.backups.last() == (old history).backups.last()
   claim history.follows(old history, released: [])
 
@@ -89,9 +94,17 @@ fn compare_neighbors(backups: Store, edit history: History) {
 
 // Drops backups until they fit the budget or no more may go, and saves the index.
 fn thin_and_record(backups: Store, edit history: History, edit events: List<Event>) {
+  proved require history.has_measured_neighbors()
+  claim if succeeds {
+    last Store.save_index(_, saved) returned _
+      and (saved.backups.sum(backup => backup.size) <= (old history).budget
+        or every at in 0..saved.backups.size { saved.must_stay(at) })
+  }
+
   while backups.drop_one(edit history) is some(number) {
     invariant history.backups.last() == (old history).backups.last()
     invariant history.follows(old history, released: [])
+    invariant history.has_measured_neighbors() and history.budget == (old history).budget
 
     events.push(:dropped(number))
     compare_neighbors(backups, edit history)
@@ -134,7 +147,9 @@ fn install(backups: Store, file: Path, contents: [u8], mode: Int?, edit events: 
     io.sync_parent(file)
     events.push(:unchanged)
   } else {
+    prove history.is_fully_measured()
     kept = current.bytes.map(previous => backups.keep(edit history, previous))
+    prove history.has_measured_neighbors()
 
     // That the file went missing has to be recorded while it can still be seen.
     if kept is none { backups.save_index(history) }
@@ -143,6 +158,7 @@ fn install(backups: Store, file: Path, contents: [u8], mode: Int?, edit events: 
     current.replace_if_unchanged(file, contents, mode)
     events.push(:saved(kept))
     compare_with_file(backups, edit history, contents, edit events)
+    prove history.has_measured_neighbors()
   }
 
   thin_and_record(backups, edit history, edit events)
@@ -154,8 +170,13 @@ pub fn release(file: Path, numbers: [Number], edit events: List<Event>) {
     last Store.load returned loaded and now.follows(loaded, numbers)
   }
 
+  claim before History.drop_one(now) {
+    last file_changes.snapshot returned seen and is_measured(now, seen.bytes else [])
+  }
+
   backups = store.open_to_edit(file)
-  var history = load(backups, file_changes.snapshot(file).bytes, edit events)
+  current = file_changes.snapshot(file).bytes
+  var history = load(backups, current, edit events)
   if numbers.first_where(number => not history.has(number)) is some(number) {
     fail NoSuchBackup { number }
   }
@@ -164,6 +185,7 @@ pub fn release(file: Path, numbers: [Number], edit events: List<Event>) {
   spec unreleased = history
   for number in numbers {
     invariant history.follows(unreleased, numbers)
+    invariant is_measured(history, current else [])
 
     outcomes.push(if history.release(number) { :released(number) } else { :not_protected(number) })
   }

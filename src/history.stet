@@ -122,6 +122,17 @@ pub fn History.change_after(self, at: Size) -> Change? {
   }
 }
 
+pub spec fn History.has_measured_neighbors(self) -> Bool {
+  every at in 0..@backups.size - 1 {
+    @backups[at].comparison is :with_backup(next, _) and next == @backups[at + 1].number
+  }
+}
+
+pub spec fn History.is_fully_measured(self) -> Bool {
+  @has_measured_neighbors()
+    and if @backups.last() is some(newest) { newest.comparison is :with_file(_) }
+}
+
 pub fn History.compare_with_next(edit self, at: Size, change: Change) {
   require at < @backups.size - 1
   claim @change_after(at) == change
@@ -218,6 +229,7 @@ pub spec fn History.must_stay(self, at: Int) -> Bool {
 
 // Returns the position of the least distinctive backup that may go. Of equals, it's the oldest.
 fn History.least_distinctive(self) -> Size? {
+  proved require @has_measured_neighbors()
   claim (result is none) == every at in 0..@backups.size { @must_stay(at) }
   claim if result is some(chosen) {
     chosen < @backups.size and not @must_stay(chosen) and every at in 0..@backups.size {
@@ -238,6 +250,7 @@ fn History.least_distinctive(self) -> Size? {
 // Drops one backup if they're over budget, and returns its number. Every pair of neighbors has to
 // have been measured, so measure the pair that this brings together before calling it again.
 pub fn History.drop_one(edit self) -> Number? {
+  proved require @has_measured_neighbors()
   spec before = old @backups
 
   // It drops nothing within the budget, and gives up only when nothing more may go.

@@ -161,6 +161,7 @@ pub fn Store.keep(self, edit history: History, contents: [u8]) -> Number {
   }
 
   claim history.follows(old history, released: [])
+  claim if succeeds and (old history).is_fully_measured() { history.has_measured_neighbors() }
 
   // No copy is written until the index on the disk says that its number is used.
   claim before io.Folder.save_new(_, name, _, _, _) {
@@ -180,6 +181,7 @@ pub fn Store.keep(self, edit history: History, contents: [u8]) -> Number {
 // Removes the next backup that the budget calls for, and returns its number. The index needn't be
 // saved first, since `load` forgets a missing copy, so this frees space even on a full disk.
 pub fn Store.drop_one(self, edit history: History) -> Number? {
+  proved require history.has_measured_neighbors()
   claim history.follows(old history, released: [])
 
   number = try history.drop_one()
