@@ -203,8 +203,9 @@ pub fn set_budget(file: Path, budget: Size, edit events: List<Event>) {
   thin_and_record(backups, edit history, edit events)
 }
 
-// Changes nothing on the disk.
 pub fn overview(file: Path) -> Overview {
+  claim never uses files except [files.read, store.open_to_read]
+
   backups = store.open_to_read(file)
   current = file_changes.snapshot(file).bytes
   var unreported = List<Event>()
@@ -225,11 +226,19 @@ pub fn overview(file: Path) -> Overview {
 }
 
 pub fn read_backup(file: Path, number: Int) -> List<u8> {
+  claim never uses files except [files.read, store.open_to_read]
+
   backups = store.open_to_read(file) else fail NoSuchBackup { number }
   read_numbered(backups, number)
 }
 
 fn read_numbered(backups: Store, number: Int) -> List<u8> {
+  claim if succeeds {
+    any Store.read_copy(_, backup) returned contents {
+      backup.number == number and contents == result
+    }
+  }
+
   backup = backups.load().find(number) else fail NoSuchBackup { number }
   backups.read_copy(backup)
 }

@@ -90,6 +90,9 @@ claim before History.set_budget(_, budget) {
 
 claim never uses History.release except [document.release]
 
+// No copy is read without being checked against the index.
+claim never uses io.Folder.read except [Store.read_copy, Store.read_index]
+
 // There is no other way to change a file.
 claim never uses io.Folder.save_new except [Store.keep]
 claim never uses io.Folder.save except [Store.save_index]

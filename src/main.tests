@@ -245,6 +245,20 @@ test "frequent saves don't push out the copy from before a large deletion" with 
   })
 }
 
+test "list and show change nothing, even when there's something to notice" with scenarios {
+  with_doc(lines(0, 40), () => {
+    for end in [41, 42] { _ = save(lines(0, end)) }
+    write_file("doc", "")
+    remove_file("doc.backups/1")
+    write_file("new", "")
+    files = main_host().edit_disk(disk => copy disk.files)
+
+    for command in ["list doc", "show doc 2", "list new"] { _ = output_of(command) }
+    expect main_host().edit_disk(disk => copy disk.files) == files
+    expect not main_host().edit_disk(disk => disk.is_folder("new.backups"))
+  })
+}
+
 test "a restore keeps what it replaces" with scenarios {
   with_doc("one\n", () => {
     _ = save("two\n")

@@ -72,6 +72,8 @@ pub fn open_to_edit(file: Path) -> Store {
 
 // Returns none if the file has never had backups.
 pub fn open_to_read(file: Path) -> Store? {
+  claim never uses files except [files.read, io.Folder.lock, refuse_planted]
+
   path = folder_path(file)
   refuse_planted(path) catch io.Error { reason: :missing, .. } { return none }
   folder = io.Folder.open_to_read(path)
