@@ -166,6 +166,7 @@ fn install(backups: Store, file: Path, contents: [u8], mode: Int?, edit events: 
 
 // Releases all of these backups, or none if one doesn't exist.
 pub fn release(file: Path, numbers: [Number], edit events: List<Event>) {
+  // These two restate rules from main.stet, whose proofs need them here.
   claim before History.drop_one(now) {
     last Store.load returned loaded and now.follows(loaded, numbers)
   }

@@ -88,6 +88,7 @@ claim before History.set_budget(_, budget) {
   last cli.read<Command> returned :budget(_, size) and size.bytes == budget
 }
 
+// No other command releases a backup.
 claim never uses History.release except [document.release]
 
 // No copy is read without being checked against the index.
