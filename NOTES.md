@@ -22,7 +22,7 @@ SPEC.md leaves these open. Each has the answer that the program uses for now.
 ## Other rules
 - Saving the contents that the file already has makes no backup. Nor does saving a file that doesn't exist yet.
 - A deletion that another program made is noticed by the next command, which protects the newest backup. A missing file counts as an empty one. Text that was never in a backup can't be recovered.
-- A release covers the deletion as it stood. If the file loses more before the next save, the backup is protected again.
+- A release covers the deletion as it stood. If the file loses more lines or more bytes than that before the next save, the backup is protected again.
 - `release` takes several numbers, and releases none if one doesn't exist.
 - `save`, `restore`, `release` and `budget` all meet the budget before they end. `list` and `show` change nothing.
 - The budget counts the bytes in the copies, and not the index or the disk's overhead.

@@ -30,22 +30,32 @@ Each row's added and lost lines lead to the row below it.
 
 ## What stays and what goes
 - **A large deletion** is a save that loses 20 lines or more, or at least 5 that are a quarter of the file, or that loses any line and shrinks the file by 2,000 bytes or by half. A changed line counts as one lost and one added. A line that only moved counts as neither.
-- **Protected backups and the newest one always stay,** even over budget.
+- **Protected backups and the newest one always stay,** even over budget. So does the one that undoes the latest save, if an unfinished save has left a spare copy after it.
 - **Of the rest, the least distinctive goes first.** That's the one with the fewest lines added and lost between it and its nearer neighbor. In a tie it's the one that's closer to its other neighbor, and then the older. The copies that this brings together are measured again before the next is chosen.
+- **A copy that has changed since it was kept** is never shown or restored. A command that relies on it stops and names it, until you put it back or move it away.
 
 ## What's proved
-- The file is replaced only after a durable save of the contents that were read from it has succeeded.
-- A new backup's number is above every number that the index has recorded, and the index is saved with that number before the copy is written.
-- Once a backup is marked as protected, only `release` of that number ends that, unless its copy has gone from the disk. The budget never chooses a protected backup or the newest one, and no backup is removed that the budget didn't choose.
-- The budget chooses nothing while the recorded sizes fit, and while they don't it chooses one as long as any may go. Its choice ranks lowest among those. The ranking itself, and that each command keeps choosing until it's done, are only tested.
-- A change that's measured as a large deletion protects the newest backup, unless one was already recorded for it. Measuring, and that each save is measured, are only tested.
+Each proof is about one command. It takes the standard library at its word that a durable write, a sync or a lock does its job, and it says nothing of other programs.
+
+- **The old contents come first.** The file is replaced only after the contents that were read from it have been written durably to its own folder of backups. If it was missing, the index has recorded that first. Following a link to the file, and the folder's name, are only tested.
+- **A save that succeeds is on the disk.** Either the library's durable replacement succeeded, or the file already had those contents and was synced, along with its folder. That the new contents are the ones that you supplied is only tested.
+- **Numbers rise.** A new backup's number is above every number in the index that was read, and the index is saved with that number before the copy is written.
+- **No deletion is skipped.** Before a backup is added or dropped, the file as it was last read or written has been measured against the newest copy. A large deletion protects that backup, unless one of at least as many lines and bytes was already recorded for it. Counting the lines, and the exact thresholds, are only tested.
+- **A protection lasts.** One that's in the index is in every index that's saved, and its backup isn't dropped, unless you gave its number to `release` or its copy has gone from the disk. No step that thins the backups ends a new one either.
+- **Only the budget removes a backup.** It never chooses a protected backup, the newest, or the one that's marked as undoing the latest save. Marking that one is only tested.
+- **The budget is met.** It chooses nothing while the recorded sizes fit, and thinning goes on until they do or nothing more may go. Each choice ranks lowest among those that may go, with all neighbors measured. The ranking itself, and that each command thins, are only tested.
+- **A folder of backups is checked before it's opened,** by the library's test for one that another user planted. To edit it, a command first locks and syncs it.
+
+## What's checked on each run
+- The index is checked each time it's read, and a damaged one stops the command before it changes the file or a backup.
+- A copy is checked each time it's read, against the size and the CRC-32C in the index. That's meant for accidents, and not for forgery. It's proved that no read skips the check.
 
 ## What's only tested
 - That those steps survive a kill, a power cut or a failing disk. Those are simulated at each file operation, and the built program is also killed for real.
 - That the index and the list of copies read back as they were left, which carries the numbers and protections from one command to the next.
 - That commands which run at once act as if they took turns, and that a save notices another program's write.
-- The line counts, the thresholds, the ranking and the listing, against examples and a plain model.
-
-The index is checked each time it's read, and a damaged one stops the command before it changes the file or a backup.
+- That `list` checks every copy, that a backup's neighbors are checked before it's dropped, and that a save refuses to overwrite a copy or an index.
+- That `list` and `show` change nothing, and that `release` ends each protection that it's asked to.
+- The line counts, the thresholds, the ranking and the listing, against examples and a plain model. The model's runs include killed saves, and edits and removals by other programs.
 
 Files are held in memory. Saving one of 200 MB takes about 3 seconds and 1.1 GB.
