@@ -8,7 +8,7 @@ SPEC.md leaves these open. Each has the answer that the program uses for now.
 - **What does "when space runs short" mean?** That a file's backups are over their budget. On a full disk a save fails, and drops nothing to make room.
 - **May the budget drop the backup that a save has just made?** No, the newest backup always stays, even over budget.
 - **What if another program writes to the file during a save?** The save fails, and leaves that program's work in place. But a write in the instant between the last check and the rename can't be seen, and is lost.
-- **What if a copy has changed since it was kept?** Any command that relies on it stops and names it, until it's put back or moved away. That's `list`, `show` or `restore` of that copy, every command but `show` if it's the newest, and the dropping of its neighbor. A copy that was taken in without an index entry, or kept before there were checksums, has only its size checked.
+- **What if a copy has changed since it was kept?** Any command that relies on it stops and names it, until it's put back or moved away. So `list` stops, as do `show` and `restore` of that copy, and a command that would drop its neighbor. If it's the newest, even `save` stops, since a deletion couldn't be measured. A copy that was taken in without an index entry, or kept before there were checksums, has only its size checked.
 
 ## Rules that must always hold
 1. My file is never replaced until its old contents are safely on the disk.

@@ -48,7 +48,7 @@ Each proof is about one command. It takes the standard library at its word that 
 
 ## What's checked on each run
 - The index is checked each time it's read, and a damaged one stops the command before it changes the file or a backup.
-- A copy is checked each time it's read, against the size and the CRC-32C in the index. That's meant for accidents, and not for forgery. It's proved that no read skips the check.
+- A copy is checked each time it's read, against the size and the CRC-32C in the index. That's meant for accidents, and not for forgery.
 
 ## What's only tested
 - That those steps survive a kill, a power cut or a failing disk. Those are simulated at each file operation, and the built program is also killed for real.
