@@ -245,6 +245,19 @@ test "frequent saves don't push out the copy from before a large deletion" with 
   })
 }
 
+// The same text as `lines`, all in one line.
+fn paragraph(first: Size, end: Size) -> Text { lines(first, end).replace("\n", " ") + "\n" }
+
+test "a document of a few long lines is protected when another overwrites it" with scenarios {
+  essay = paragraph(0, 1000) + paragraph(1000, 2000)
+  with_doc(essay, () => {
+    _ = output_of("budget doc 0")
+    other = paragraph(5000, 6000) + paragraph(6000, 7100)
+    for ending in ["", "the end\n"] { _ = save(other + ending) }
+    expect run_command("show doc 1").stdout == essay
+  })
+}
+
 test "list and show change nothing, even when there's something to notice" with scenarios {
   with_doc(lines(0, 40), () => {
     for end in [41, 42] { _ = save(lines(0, end)) }
