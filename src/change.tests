@@ -51,3 +51,42 @@ test "cutting a long line by 2,000 bytes or by half is a large deletion" {
   expect is_large_cut(100, 50) and not is_large_cut(100, 51)
   expect not measure("a\n", "a").is_large_deletion() and not is_large_cut(0, 0)
 }
+
+// The words numbered from `first` up to but not including `end`. Each takes 8 bytes, and every
+// `per_line`th ends a line.
+fn words(first: Size, end: Size, per_line: WordsPerLine) -> Text {
+  var text = ""
+  for number in first..end {
+    text.add("w{number.zero_pad(6)}{if (number + 1) % per_line == 0 { "\n" } else { " " }}")
+  }
+
+  text
+}
+
+type WordCount = Int where 0 <= it <= 3000
+type WordsPerLine = Int where 1 <= it <= 4000
+
+test "losing 2,400 bytes of text is a large deletion, whatever its lines and whatever is added" (
+  ahead: WordCount,
+  beyond_300: WordCount,
+  behind: WordCount,
+  added: WordCount,
+  per_line: WordsPerLine,
+) {
+  cut_end = ahead + 300 + beyond_300
+  end = cut_end + behind
+  pasted = words(500_000, 500_000 + added, per_line)
+  after = words(0, ahead, per_line) + pasted + words(cut_end, end, per_line)
+  expect measure(words(0, end, per_line), after).is_large_deletion()
+}
+
+test "changing a word or adding text isn't a large deletion, however long the lines are" (
+  ahead: WordCount,
+  behind: WordCount,
+  added: WordCount,
+  per_line: WordsPerLine,
+) {
+  (head, tail) = (words(0, ahead + 3, per_line), words(ahead + 3, ahead + 3 + behind, per_line))
+  replacement = each("a typo ", "teh " + words(500_000, 500_000 + added, per_line))
+  expect not measure(head + "teh " + tail, head + replacement + tail).is_large_deletion()
+}
