@@ -3,7 +3,7 @@
 ## Open questions
 SPEC.md leaves these open. Each has the answer that the program uses for now.
 
-- **How large is a large deletion?** A save that loses 20 lines or more, or at least 5 lines that are a quarter of the file. So that files with few, long lines are covered too, it's also one that loses any line and shrinks the file by 2,000 bytes or by half. Lines that were replaced count as lost, so overwriting a document with another is a large deletion.
+- **How large is a large deletion?** A save that loses 20 lines or more, or at least 5 lines that are a quarter of the file. So that files with few, long lines are covered too, it's also one that loses 2,000 bytes of text, or 200 that are half of the file, and one that loses any line and shrinks the file by 2,000 bytes or by half. Text that was replaced counts as lost, so overwriting a document with another is a large deletion, unless it has under 5 lines and under about 200 bytes.
 - **Do many small deletions add up to a large one?** No, each save is judged alone. Otherwise every old copy would end up protected as a document drifts, and the budget would mean nothing.
 - **What does "when space runs short" mean?** That a file's backups are over their budget. On a full disk a save fails, and drops nothing to make room.
 - **May the budget drop the backup that a save has just made?** No, the newest backup always stays, even over budget.
@@ -21,6 +21,7 @@ SPEC.md leaves these open. Each has the answer that the program uses for now.
 
 ## Other rules
 - Saving the contents that the file already has makes no backup. Nor does saving a file that doesn't exist yet.
+- Lost text is counted by cutting the lost lines into pieces of 16 bytes, and looking for each in the added lines. So rewrapping long paragraphs can count as a large deletion.
 - A deletion that another program made is noticed by the next command, which protects the newest backup. A missing file counts as an empty one. Text that was never in a backup can't be recovered.
 - A release covers the deletion as it stood. If the file loses more lines or more bytes than that before the next save, the backup is protected again.
 - `release` takes several numbers, and releases none if one doesn't exist.

@@ -29,7 +29,10 @@ Each row's added and lost lines lead to the row below it.
 `save` reads standard input, or the file that `--from` names. A budget is a size such as `500K` or `2G`, and starts at 10 MiB for each file. The exit code is 0 for success, 1 for a failure and 2 for a mistake in the command line. The backups of FILE are plain files in the folder FILE.backups.
 
 ## What stays and what goes
-- **A large deletion** is a save that loses 20 lines or more, or at least 5 that are a quarter of the file, or that loses any line and shrinks the file by 2,000 bytes or by half. A changed line counts as one lost and one added. A line that only moved counts as neither.
+- **A large deletion** is a save that does any of the following. A changed line counts as one lost and one added. A line that only moved counts as neither.
+  - It loses 20 lines or more, or at least 5 that are a quarter of the file.
+  - It loses about 2,000 bytes of text, or 200 that are half of the file, however much it adds. Text that lives on in an edited line isn't lost.
+  - It loses any line, and shrinks the file by 2,000 bytes or by half.
 - **Protected backups and the newest one always stay,** even over budget. So does the one that undoes the latest save, if an unfinished save has left a spare copy after it.
 - **Of the rest, the least distinctive goes first.** That's the one with the fewest lines added and lost between it and its nearer neighbor. In a tie it's the one that's closer to its other neighbor, and then the older. The copies that this brings together are measured again before the next is chosen.
 - **A copy that has changed since it was kept** is never shown or restored. A command that relies on it stops and names it, until you put it back or move it away.
@@ -40,7 +43,7 @@ Each proof is about one command. It takes the standard library at its word that 
 - **The old contents come first.** The file is replaced only after the contents that were read from it have been written durably to its own folder of backups. If it was missing, the index has recorded that first. Following a link to the file, and the folder's name, are only tested.
 - **A save that succeeds is on the disk.** Either the library's durable replacement succeeded, or the file already had those contents and was synced, along with its folder. That the new contents are the ones that you supplied is only tested.
 - **Numbers rise.** A new backup's number is above every number in the index that was read, and the index is saved with that number before the copy is written.
-- **No deletion is skipped.** Before a backup is added or dropped, the file as it was last read or written has been measured against the newest copy. A large deletion protects that backup, unless one of at least as many lines and bytes was already recorded for it. Counting the lines, and the exact thresholds, are only tested.
+- **No deletion is skipped.** Before a backup is added or dropped, the file as it was last read or written has been measured against the newest copy. A large deletion protects that backup, unless one of at least as many lines and bytes was already recorded for it. Counting the lines and bytes, and the exact thresholds, are only tested.
 - **A protection lasts.** One that's in the index is in every index that's saved, and its backup isn't dropped, unless you gave its number to `release` or its copy has gone from the disk. No step that thins the backups ends a new one either.
 - **Only the budget removes a backup.** It never chooses a protected backup, the newest, or the one that's marked as undoing the latest save. Marking that one is only tested.
 - **The budget is met.** It chooses nothing while the recorded sizes fit, and thinning goes on until they do or nothing more may go. Each choice ranks lowest among those that may go, with all neighbors measured. The ranking itself, and that each command thins, are only tested.
@@ -58,4 +61,4 @@ Each proof is about one command. It takes the standard library at its word that 
 - That `list` and `show` change nothing, and that `release` ends each protection that it's asked to.
 - The line counts, the thresholds, the ranking and the listing, against examples and a plain model. The model's runs include killed saves, and edits and removals by other programs.
 
-Files are held in memory. Saving one of 200 MB takes about 3 seconds and 1.1 GB.
+Files are held in memory. Saving one of 200 MB takes about 3 seconds and 1.1 GB. If its lines are very short, or it's all one line, that grows to about 15 seconds and 2.3 GB.

@@ -52,6 +52,26 @@ test "cutting a long line by 2,000 bytes or by half is a large deletion" {
   expect not measure("a\n", "a").is_large_deletion() and not is_large_cut(0, 0)
 }
 
+// Whether it's a large deletion to overwrite the start of a line with other text of the same
+// length.
+fn is_large_overwrite(gone: Size, size: Size) -> Bool {
+  rest = "z".repeat(size - gone)
+  measure("x".repeat(gone) + rest, "y".repeat(gone) + rest).is_large_deletion()
+}
+
+test "overwriting 2,000 bytes, or 200 that are half of the file, is a large deletion" {
+  expect is_large_overwrite(2000, 10_000) and not is_large_overwrite(1984, 10_000)
+  expect is_large_overwrite(208, 416) and not is_large_overwrite(208, 417)
+  expect not is_large_overwrite(192, 192)
+}
+
+test "the text of a lost line isn't gone if an added line has it, and each repeat counts" {
+  (one, two) = ("the first 16 one", "and 16 more, two")
+  expect measure("{one}{two}\n", "> {two}\n>> {one}\n").bytes_gone == 0
+  expect measure("{one}{two}\n".repeat(3), "> {two}\n").bytes_gone == 48
+  expect measure("{one}, and so on\n".repeat(20), "> {one}\n").bytes_gone == 20 * 27
+}
+
 // The words numbered from `first` up to but not including `end`. Each takes 8 bytes, and every
 // `per_line`th ends a line.
 fn words(first: Size, end: Size, per_line: WordsPerLine) -> Text {

@@ -37,6 +37,7 @@ pub spec fn Backup.has_recorded(self, change: Change) -> Bool {
   @deletion is some(known)
     and known.lost >= change.lost
     and known.bytes_before - known.bytes_after >= change.bytes_before - change.bytes_after
+    and known.bytes_gone >= change.bytes_gone
 }
 
 // Whether this is its change to the file, and is recorded as a deletion if it's a large one.

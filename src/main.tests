@@ -212,6 +212,15 @@ test "a released deletion counts again if it grows, by lines or by bytes" with s
   })
 }
 
+test "a released deletion counts again if the rest of a long line is overwritten" with scenarios {
+  with_doc(paragraph(0, 1000), () => {
+    _ = save(paragraph(0, 500))
+    _ = output_of("release doc 1")
+    write_file("doc", paragraph(5000, 5500))
+    expect output_of("budget doc 0").starts_with("large deletion: 1 of 1 line vanished")
+  })
+}
+
 fn listed_numbers() -> List<Int> { listed().filter_map(row => row.cut(' ').0.to_int()) }
 
 test "near duplicates go first, and new neighbors are measured again" with scenarios {
@@ -547,16 +556,18 @@ test "a write by another program during a save is backed up or left alone" with 
 type LineCount = Int where 0 <= it <= 40
 type FirstLine = Int where 0 <= it <= 6
 
-table Paragraph | size: Size {
-  absent        | 0
-  short         | 150
-  long          | 2000
-  longer        | 2150
-  longest       | 4200
+table Paragraph | size: Size | letter: Str {
+  absent        | 0          | "p"
+  short         | 150        | "p"
+  long          | 2000       | "p"
+  longer        | 2150       | "p"
+  longest       | 4200       | "p"
+  other_short   | 250        | "q"
+  other_long    | 2150       | "q"
 }
 
 data Draft { first: FirstLine, count: LineCount, paragraph: Paragraph }
-data Loss { lines: Int, bytes: Int }
+data Loss { lines: Int, bytes: Int, text: Int }
 data ModelBackup { number: Int, text: Text, is_protected: Bool = false, deletion: Loss? = none }
 
 data Model {
@@ -581,7 +592,7 @@ type Step =
 fn Draft.text(self) -> Text {
   var text = ""
   for number in @first..@first + @count { text.add("{number}{".".repeat(number % 7)}\n") }
-  text + "p".repeat(@paragraph.size)
+  text + @paragraph.letter.repeat(@paragraph.size)
 }
 
 // No line appears twice in a draft.
@@ -590,20 +601,36 @@ fn lines_not_in(text: Str, other: Str) -> Int {
   text.lines().count(line => not kept.has(line))
 }
 
+// Only a paragraph is long enough to cut into pieces, and all of its pieces are alike.
+fn text_not_in(text: Str, other: Str) -> Int {
+  lost = text.lines().filter(line => not other.lines().has(line))
+  if lost.size >= 20 { return lost.sum(line => line.size) }
+  lost.sum(line => if other.contains(line.first_bytes(16)) { 0 } else { line.size / 16 * 16 })
+}
+
 // Compares the file with the newest backup, as each command does.
 fn Model.notice(edit self) {
   file = @file else ""
   edit newest = @backups.last() else return
   if newest.text != file { @undo_number = newest.number }
 
-  loss = Loss { lines: lines_not_in(newest.text, file), bytes: newest.text.size - file.size }
+  loss = Loss {
+    lines: lines_not_in(newest.text, file),
+    bytes: newest.text.size - file.size,
+    text: text_not_in(newest.text, file),
+  }
+
   is_large = loss.lines >= 20
     or (loss.lines >= 5 and loss.lines * 4 >= newest.text.lines().size)
     or (loss.lines > 0 and (loss.bytes >= 2000 or file.size * 2 <= newest.text.size))
+    or loss.text >= 2000
+    or (loss.text >= 200 and loss.text * 2 >= newest.text.size)
 
   if not is_large { return }
-  if newest.deletion is some(known) and loss.lines <= known.lines and loss.bytes <= known.bytes {
-    return
+  if newest.deletion is some(known) {
+    if loss.lines <= known.lines and loss.bytes <= known.bytes and loss.text <= known.text {
+      return
+    }
   }
 
   newest.deletion = loss
