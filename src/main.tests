@@ -352,6 +352,49 @@ test "a backup isn't dropped for being like a neighbor that has changed" with sc
   })
 }
 
+// Puts back most of the 100 lines by hand, and then saves with no room for an unprotected backup.
+fn carry_on_with_90_lines() {
+  write_file("doc", lines(0, 90))
+  _ = save(lines(0, 91))
+  _ = output_of("budget doc 0")
+}
+
+test "a protection that a refused release reports is real" with scenarios {
+  with_doc(lines(0, 100), () => {
+    _ = save(lines(0, 101))
+    write_file("doc", "")
+    outcome = run_command("release doc 9")
+    expect outcome.exit_code == 1 and outcome.stdout.ends_with("so backup 1 is protected\n")
+
+    carry_on_with_90_lines()
+    expect run_command("show doc 1").stdout == lines(0, 100)
+  })
+}
+
+test "a save's protection is real even if its thinning fails" with scenarios {
+  with_doc(lines(0, 98), () => {
+    _ = output_of("budget doc 1000")
+    for end in [99, 100] { _ = save(lines(0, end)) }
+    write_file("doc.backups/1", "damaged")
+    outcome = run_command("save doc", input: "")
+    expect outcome.exit_code == 1 and outcome.stdout.ends_with("so backup 3 is protected\n")
+
+    remove_file("doc.backups/1")
+    carry_on_with_90_lines()
+    expect run_command("show doc 3").stdout == lines(0, 100)
+  })
+}
+
+test "the listing doesn't call a backup protected until that's recorded" with scenarios {
+  with_doc(lines(0, 100), () => {
+    _ = save(lines(0, 101))
+    write_file("doc", "")
+    expect listed()[0].ends_with("100 of 100 lines vanished (not protected yet)")
+    _ = output_of("budget doc 1M")
+    expect listed()[0].ends_with("100 of 100 lines vanished (protected)")
+  })
+}
+
 test "an index from before checksums still has its copies' sizes checked" with scenarios {
   with_doc("two\n", () => {
     write_file("doc.backups/1", "one\n")
