@@ -475,6 +475,30 @@ test "whatever fails, a protected copy stays and a finished command lasts" with 
   })
 }
 
+// The backups that a command's output calls protected.
+fn called_protected(output: Str) -> List<Int> {
+  output.lines().filter_map(line => {
+    if line.ends_with("(protected)") { return line.words().first()?.to_int() }
+    (try line.strip_suffix(" is protected")).words().last()?.to_int()
+  })
+}
+
+test "whatever fails, a backup that's called protected stays, even once its text is back"
+    with scenarios {
+  set_time_limit(120s)
+  with_full_budget(() => {
+    write_file("doc", lines(100, 140))
+    command = each("save doc", "restore doc 1", "release doc 9", "budget doc 0", "list doc")
+    outcome = simulate(() => run_command(command))
+
+    // No deletion is left for a later command to find.
+    write_file("doc", lines(0, 140))
+    for end in [141, 142] { _ = save(lines(0, end)) }
+    _ = output_of("budget doc 0")
+    expect called_protected(outcome.stdout).all(number => listed_numbers().has(number))
+  })
+}
+
 test "a save that finds its work done by an interrupted one makes it last" with scenarios {
   set_time_limit(120s)
   with_doc("one\n", () => {
