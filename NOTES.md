@@ -13,7 +13,7 @@ SPEC.md leaves these open. Each has the answer that the program uses for now.
 ## Rules that must always hold
 1. My file is never replaced until its old contents are safely on the disk.
 2. Backup numbers only rise. No number is ever used twice, even after a crash.
-3. The copy from just before a large deletion stays until I release it, even over budget.
+3. The copy from just before a large deletion stays until I release it, even over budget. So does any backup that I'm told is protected.
 4. I can always undo my latest save.
 5. Nothing is dropped while my backups fit the budget. When they don't, the least distinctive goes first, until they fit or nothing more may go.
 6. After a crash, my file is the old one or the new one, and each backup is whole.
@@ -22,7 +22,7 @@ SPEC.md leaves these open. Each has the answer that the program uses for now.
 ## Other rules
 - Saving the contents that the file already has makes no backup. Nor does saving a file that doesn't exist yet.
 - Lost text is counted by cutting the lost lines into pieces of 16 bytes, and looking for each in the added lines. So rewrapping long paragraphs can count as a large deletion.
-- A deletion that another program made is noticed by the next command, which protects the newest backup. A missing file counts as an empty one. Text that was never in a backup can't be recovered.
+- A deletion that another program made is noticed by the next `save`, `restore`, `release` or `budget`, which protects the newest backup. Until then, `list` marks it "not protected yet". The same goes for a save that's killed just after it replaces the file. A missing file counts as an empty one. Text that was never in a backup can't be recovered.
 - A release covers the deletion as it stood. If the file loses more lines or more bytes than that before the next save, the backup is protected again.
 - `release` takes several numbers, and releases none if one doesn't exist.
 - `save`, `restore`, `release` and `budget` all meet the budget before they end. `list` and `show` change nothing.

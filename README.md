@@ -58,6 +58,7 @@ Each proof is about one command. It takes the standard library at its word that 
 - That the index and the list of copies read back as they were left, which carries the numbers and protections from one command to the next.
 - That commands which run at once act as if they took turns, and that a save notices another program's write.
 - That `list` checks every copy, that a backup's neighbors are checked before it's dropped, and that a save refuses to overwrite a copy or an index.
+- That a backup is called protected only once the index says so.
 - That `list` and `show` change nothing, and that `release` ends each protection that it's asked to.
 - The line counts, the thresholds, the ranking and the listing, against examples and a plain model. The model's runs include killed saves, and edits and removals by other programs.
 

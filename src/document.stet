@@ -17,7 +17,13 @@ pub type Event =
   | over_budget(used: Int, budget: Size)
 
 // A file's backups, each compared with the next, and the file itself unless it's missing.
-pub data Overview { history: History, current: Extent? }
+pub data Overview {
+  history: History,
+  current: Extent?,
+  // The backup that's protected here, but not yet in the index.
+  unrecorded: Number?,
+}
+
 pub data Extent { size: Size, lines: Size }
 
 pub data NoSuchBackup { number: Int }
@@ -57,11 +63,13 @@ fn load(backups: Store, current: [u8]?, edit events: List<Event>) -> History {
 
   var history = backups.load()
   compare_neighbors(backups, edit history)
-  compare_with_file(backups, edit history, current else [], edit events)
+  notice_deletion(backups, edit history, current else [], edit events)
   history
 }
 
-fn compare_with_file(
+// Compares the file with the newest backup, and records a large deletion at once, since the command
+// may yet fail and the file may have changed again by the next one.
+fn notice_deletion(
   backups: Store,
   edit history: History,
   contents: [u8],
@@ -71,11 +79,24 @@ fn compare_with_file(
   claim if (old history).has_measured_neighbors() { history.has_measured_neighbors() }
   claim history.follows(old history, released: [])
 
-  newest = history.backups.last() else return
+  (number, deletion) = compare_with_file(backups, edit history, contents) else return
+
+  // A full disk mustn't stop `budget` from freeing space. The index is saved again after that.
+  backups.save_index(history) catch io.Error { reason: :full, .. } { return }
+  events.push(:protected(number, deletion))
+}
+
+// If this finds a new large deletion, it returns that and the backup that it protects.
+fn compare_with_file(backups: Store, edit history: History, contents: [u8]) -> (Number, Change)? {
+  claim if succeeds { is_measured(history, contents) }
+  claim if (old history).has_measured_neighbors() { history.has_measured_neighbors() }
+  claim history.follows(old history, released: [])
+
+  newest = try history.backups.last()
   kept = backups.read_copy(newest)
   measured = change.measure(kept, contents)
-  if history.compare_with_file(measured) { events.push(:protected(newest.number, measured)) }
   if kept != contents { history.confirm_newest() }
+  if history.compare_with_file(measured) { (newest.number, measured) } else { none }
 }
 
 // Measures each pair of backups that have become neighbors.
@@ -157,7 +178,7 @@ fn install(backups: Store, file: Path, contents: [u8], mode: Int?, edit events: 
     // This fails if another program has written to the file, since its work isn't in the backup.
     current.replace_if_unchanged(file, contents, mode)
     events.push(:saved(kept))
-    compare_with_file(backups, edit history, contents, edit events)
+    notice_deletion(backups, edit history, contents, edit events)
     prove history.has_measured_neighbors()
   }
 
@@ -209,13 +230,16 @@ pub fn overview(file: Path) -> Overview {
 
   backups = store.open_to_read(file)
   current = file_changes.snapshot(file).bytes
-  var unreported = List<Event>()
-  history = if backups is some(opened) {
-    loaded = load(opened, current, edit unreported)
-    opened.verify(loaded.backups)
-    loaded
-  } else {
-    History.new()
+  var history = History.new(), unrecorded: Number? = none
+  if backups is some(opened) {
+    recorded = opened.load()
+    history = recorded
+    compare_neighbors(opened, edit history)
+    if compare_with_file(opened, edit history, current else []) is some((number, _)) {
+      if not recorded.protects(number) { unrecorded = number }
+    }
+
+    opened.verify(history.backups)
   }
 
   if current is none and history.backups.is_empty() { fail io.error(file, :missing) }
@@ -223,6 +247,7 @@ pub fn overview(file: Path) -> Overview {
   Overview {
     history,
     current: current.map(bytes => Extent { size: bytes.size, lines: change.count_lines(bytes) }),
+    unrecorded,
   }
 }
 

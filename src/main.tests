@@ -395,6 +395,16 @@ test "the listing doesn't call a backup protected until that's recorded" with sc
   })
 }
 
+test "a lower budget frees a full disk, even with a deletion to record" with scenarios {
+  with_doc(lines(0, 1000), () => {
+    for end in [1001, 1002] { _ = save(lines(0, end)) }
+    write_file("doc", "")
+    main_host().edit_disk(disk => { disk.free_bytes = 0 })
+    expect output_of("budget doc 0").starts_with("dropped backup 1 to meet the budget\n")
+    expect listed() is [row, _] and row.ends_with("1,001 of 1,001 lines vanished (protected)")
+  })
+}
+
 test "an index from before checksums still has its copies' sizes checked" with scenarios {
   with_doc("two\n", () => {
     write_file("doc.backups/1", "one\n")
@@ -525,6 +535,7 @@ test "whatever fails as a missing file is saved anew, its loss is recorded" with
     _ = save(lines(0, 41))
     remove_file("doc")
     _ = simulate(() => run_command("save doc", input: lines(0, 42)))
+    if read_file("doc") is none { _ = output_of("budget doc 1M") }
     expect listed()[0].ends_with("40 of 40 lines vanished (protected)")
   })
 }
@@ -795,6 +806,7 @@ fn Model.check(take self) {
   expect read_file("doc") == @file
   if @file is none and @backups.is_empty() { return }
 
+  recorded = @backups.map(backup => backup.is_protected)
   @notice()
   rows = listed()
   expect rows.filter_map(row => row.cut(' ').0.to_int()) == @backups.map(backup => backup.number)
@@ -802,7 +814,8 @@ fn Model.check(take self) {
     next = @backups.get(at + 1)?.text else @file else ""
     counts = " +{lines_not_in(next, backup.text)} -{lines_not_in(backup.text, next)} "
     expect "{rows[at]} ".contains(counts)
-    expect rows[at].ends_with("(protected)") == backup.is_protected
+    expect rows[at].ends_with("(protected)") == recorded[at]
+    expect rows[at].ends_with("(not protected yet)") == (backup.is_protected and not recorded[at])
     expect read_file("doc.backups/{backup.number}") == backup.text
   }
 }

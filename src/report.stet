@@ -30,8 +30,9 @@ fn usage_text(used: Int, budget: Size) -> Text {
   "backups use {size_text(used)}, {relation} the budget of {size_text(budget)}"
 }
 
-fn remark(backup: Backup) -> Text {
+fn remark(backup: Backup, is_unrecorded: Bool) -> Text {
   match (backup.deletion, backup.is_protected) {
+    (some(deletion), true) if is_unrecorded => "{deletion_text(deletion)} (not protected yet)"
     (some(deletion), true) => "{deletion_text(deletion)} (protected)"
     (some(deletion), false) => "{deletion_text(deletion)} (released)"
     (none, true) => "missing from the index (protected)"
@@ -54,7 +55,7 @@ pub fn listing(overview: Overview, time_zone: Zone) -> Text {
       "{change.lines_before}",
       "+{change.added}",
       "-{change.lost}",
-      remark(backup),
+      remark(backup, is_unrecorded: overview.unrecorded == backup.number),
     ])
   }
 
