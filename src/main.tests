@@ -561,6 +561,19 @@ test "a save that was killed doesn't cost the undo of the one before it" with sc
   })
 }
 
+test "saves that keep failing don't pile up copies" with scenarios {
+  with_full_budget(() => {
+    main_host().run_function(() => file_details.chmod("doc", 0o444))
+    for _ in 0..10 {
+      expect run_command("save doc", input: "x").stderr.contains("denied")
+    }
+
+    // That's the undo of the last save that finished, a spare within the budget, and the latest
+    // one.
+    expect listed_numbers() == [2, 11, 12]
+  })
+}
+
 test "a kill and then a power cut never take every backup" with scenarios {
   with_doc("one\n", () => {
     _ = save("two\n")
