@@ -228,6 +228,11 @@ pub spec fn History.must_stay(self, at: Int) -> Bool {
   at == @backups.size - 1 or @backups[at].is_protected or @backups[at].number == @undo_number
 }
 
+// Whether the backups fit the budget, or nothing more may go.
+pub spec fn History.is_thinned(self) -> Bool {
+  @backups.sum(backup => backup.size) <= @budget or every at in 0..@backups.size { @must_stay(at) }
+}
+
 // Returns the position of the least distinctive backup that may go. Of equals, it's the oldest.
 fn History.least_distinctive(self) -> Size? {
   proved require @has_measured_neighbors()

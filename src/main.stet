@@ -61,6 +61,12 @@ spec fn is_up_to_date(history: History) -> Bool {
   }
 }
 
+// However earlier commands ended, a backup is added only to ones that meet the budget, unless a
+// copy couldn't be read back or removed.
+claim before History.add(history, _, _) {
+  history.is_thinned() or Store.read_copy failed _ or io.Folder.remove failed _
+}
+
 // A backup is removed only when the budget's rule has chosen it.
 claim before io.Folder.remove(_, name, _) {
   last History.drop_one returned chosen
