@@ -25,7 +25,7 @@ SPEC.md leaves these open. Each has the answer that the program uses for now.
 - A deletion that another program made is noticed by the next `save`, `restore`, `release` or `budget`, which protects the newest backup. Until then, `list` marks it "not protected yet". The same goes for a save that's killed just after it replaces the file. A missing file counts as an empty one. Text that was never in a backup can't be recovered.
 - A release covers the deletion as it stood. If the file loses more lines or more bytes than that before the next save, the backup is protected again.
 - `release` takes several numbers, and releases none if one doesn't exist.
-- `save`, `restore`, `release` and `budget` all meet the budget before they end. `list` and `show` change nothing.
+- `save`, `restore`, `release` and `budget` all meet the budget before they succeed. A save also meets it before it adds a backup, so saves that keep failing leave only one copy too many. `list` and `show` change nothing.
 - The budget counts the bytes in the copies, and not the index or the disk's overhead.
 - A save that fails or is interrupted may leave a spare backup, or a gap in the numbers. A spare doesn't take the place of the backup that undoes the last finished save, so both stay, even over budget, until the file changes again. If a command prints `saved` and then fails, the file was replaced, and the next one finishes the thinning.
 - A symbolic link is followed, and its target has the backups. The file keeps its permissions, but its other hard links keep the old contents. Folders, pipes and devices are refused, and so is a number or index.json in a folder whose name ends in .backups.

@@ -46,7 +46,7 @@ Each proof is about one command. It takes the standard library at its word that 
 - **No deletion is skipped.** Before a backup is added or dropped, the file as it was last read or written has been measured against the newest copy. A large deletion protects that backup, unless one of at least as many lines and bytes was already recorded for it. Counting the lines and bytes, and the exact thresholds, are only tested.
 - **A protection lasts.** One that's in the index is in every index that's saved, and its backup isn't dropped, unless you gave its number to `release` or its copy has gone from the disk. No step that thins the backups ends a new one either.
 - **Only the budget removes a backup.** It never chooses a protected backup, the newest, or the one that's marked as undoing the latest save. Marking that one is only tested.
-- **The budget is met.** It chooses nothing while the recorded sizes fit, and thinning goes on until they do or nothing more may go. Each choice ranks lowest among those that may go, with all neighbors measured. The ranking itself, and that each command thins, are only tested.
+- **The budget is met.** It chooses nothing while the recorded sizes fit, and thinning goes on until they do or nothing more may go. Each choice ranks lowest among those that may go, with all neighbors measured. It's also met before a backup is added, unless a copy couldn't be read back or removed. The ranking itself, and that each command ends by thinning, are only tested.
 - **A folder of backups is checked before it's opened,** by the library's test for one that another user planted. To edit it, a command first locks and syncs it.
 
 ## What's checked on each run

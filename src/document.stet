@@ -53,10 +53,8 @@ pub spec fn is_measured(history: History, contents: [u8]) -> Bool {
 // Loads the history, and compares it with the file. That finds a deletion that another program
 // made, or that a save made just before a crash. A missing file counts as an empty one.
 fn load(backups: Store, current: [u8]?, edit events: List<Event>) -> History {
-  claim if succeeds {
-    result.is_fully_measured() and is_measured(result, current else [])
-  }
-
+  claim if succeeds { result.is_fully_measured() }
+  claim if succeeds { is_measured(result, current else []) }
   claim if succeeds {
     last Store.load returned loaded and result.follows(loaded, released: [])
   }
@@ -113,13 +111,18 @@ fn compare_neighbors(backups: Store, edit history: History) {
   }
 }
 
-// Drops backups until they fit the budget or no more may go, and saves the index.
-fn thin_and_record(backups: Store, edit history: History, edit events: List<Event>) {
+// Drops backups until they fit the budget or no more may go.
+fn thin(backups: Store, edit history: History, edit events: List<Event>) {
   proved require history.has_measured_neighbors()
+  claim if succeeds and (old history).is_fully_measured() { history.is_fully_measured() }
   claim if succeeds {
-    last Store.save_index(_, saved) returned _
-      and (saved.backups.sum(backup => backup.size) <= (old history).budget
-        or every at in 0..saved.backups.size { saved.must_stay(at) })
+    history.is_thinned()
+      and history.has_measured_neighbors()
+      and history.budget == (old history).budget
+      and history.backups.last() == (old history).backups.last()
+      and history.follows(old history, released: [])
+  } else {
+    Store.read_copy failed _ or io.Folder.remove failed _
   }
 
   while backups.drop_one(edit history) is some(number) {
@@ -130,7 +133,17 @@ fn thin_and_record(backups: Store, edit history: History, edit events: List<Even
     events.push(:dropped(number))
     compare_neighbors(backups, edit history)
   }
+}
 
+fn thin_and_record(backups: Store, edit history: History, edit events: List<Event>) {
+  proved require history.has_measured_neighbors()
+  claim if succeeds {
+    last Store.save_index(_, saved) returned _
+      and saved.is_thinned()
+      and saved.budget == (old history).budget
+  }
+
+  thin(backups, edit history, edit events)
   backups.save_index(history)
   if history.is_over_budget() {
     events.push(:over_budget(history.used_bytes(), history.budget))
@@ -168,6 +181,12 @@ fn install(backups: Store, file: Path, contents: [u8], mode: Int?, edit events: 
     io.sync_parent(file)
     events.push(:unchanged)
   } else {
+    // Saves that didn't finish have left their thinning undone, and mustn't pile up copies. Trouble
+    // with an old copy is no reason to refuse this save, and the thinning after it reports that.
+    thin(backups, edit history, edit events) catch _ {
+      history = load(backups, current.bytes, edit events)
+    }
+
     prove history.is_fully_measured()
     kept = current.bytes.map(previous => backups.keep(edit history, previous))
     prove history.has_measured_neighbors()

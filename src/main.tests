@@ -405,6 +405,19 @@ test "a lower budget frees a full disk, even with a deletion to record" with sce
   })
 }
 
+test "a changed copy that holds up the thinning doesn't hold up saves" with scenarios {
+  with_full_budget(() => {
+    refused = damage_copy(1)
+    for end in [43, 44] {
+      outcome = run_command("save doc", input: lines(0, end))
+      expect outcome.stderr == refused.stderr and read_file("doc") == lines(0, end)
+    }
+
+    write_file("doc.backups/1", lines(0, 40))
+    expect listed_numbers() == [1, 2, 3, 4] and not output_of("list doc").contains("protected")
+  })
+}
+
 test "an index from before checksums still has its copies' sizes checked" with scenarios {
   with_doc("two\n", () => {
     write_file("doc.backups/1", "one\n")
@@ -737,6 +750,7 @@ fn Model.keep_file(edit self) {
 fn Model.save(edit self, text: Str) {
   @notice()
   if @file != text {
+    @thin()
     @keep_file()
     @file = text
     @notice()
@@ -800,6 +814,7 @@ fn Model.take_step(edit self, step: Step) {
       spare = "doc.backups/{@last_number + 1}"
       kill_when("save doc", "never saved\n", () => read_file(spare) is not none)
       @notice()
+      @thin()
       @keep_file()
     }
     :edit_by_hand(draft) => {
