@@ -59,6 +59,7 @@ pub type History {
   claim every backup in @backups { backup.number <= @last_number }
   claim every i in 1..@backups.size { @backups[i - 1].number < @backups[i].number }
   claim every method { @last_number >= old @last_number }
+  claim every method except [set_budget] { @budget == old @budget }
   claim every method except [forget_missing, drop_one] { @backups.size >= old @backups.size }
   claim every method except [release, forget_missing] {
     every backup in old @backups {
@@ -109,7 +110,11 @@ pub fn History.used_bytes(self) -> Int { @backups.sum(backup => backup.size) }
 
 pub fn History.is_over_budget(self) -> Bool { @used_bytes() > @budget }
 
-pub fn History.set_budget(edit self, budget: Size) { @budget = budget }
+pub fn History.set_budget(edit self, budget: Size) {
+  claim @budget == budget
+
+  @budget = budget
+}
 
 // Returns the change from the backup at this position to the next one, or from the newest to the
 // file itself. Returns none if that hasn't been measured.
@@ -188,6 +193,7 @@ pub fn History.add(edit self, contents: [u8], now: Moment) -> Number {
     result > old @last_number and result == @last_number and @has(result)
   }
 
+  claim if succeeds { @backups.last()?.size == contents.size }
   claim fails == (old @last_number == Int.max_value())
 
   if @last_number == Int.max_value() { fail OutOfNumbers {} }
