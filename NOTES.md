@@ -5,6 +5,10 @@ SPEC.md leaves these open. Each has the answer that the program uses for now.
 
 - **How large is a large deletion?** A save that loses 20 lines or more, or at least 5 lines that are a quarter of the file. So that files with few, long lines are covered too, it's also one that loses 2,000 bytes of text, or 200 that are half of the file, and one that loses any line and shrinks the file by 2,000 bytes or by half. Text that was replaced counts as lost, so overwriting a document with another is a large deletion, unless it has under 5 lines and under about 200 bytes.
 - **Do many small deletions add up to a large one?** No, each save is judged alone. Otherwise every old copy would end up protected as a document drifts, and the budget would mean nothing.
+- **Should scrambling the lines protect a copy?** It doesn't, since no line is lost. After an accidental `sort`, the copy from before it ranks as an exact duplicate, and is among the first to go. The alternative is to count moved lines in the ranking.
+- **Should a save keep the new contents too?** It keeps only the old ones. If another program then wipes what the latest save added, that text is in no backup, and the listing doesn't show that it vanished.
+- **What if a save is killed just after it replaces the file?** Its large deletion is found by the next command. If enough text has been put back by hand by then, it no longer counts. The alternative is to protect first, which would also protect the spares of saves that failed.
+- **May root save a file whose backups belong to a user?** It may, but the new copy is root's and only root can read it. That stops the user's own commands until it's given to them or moved away. The alternatives are to refuse, or to give it to the folder's owner.
 - **What does "when space runs short" mean?** That a file's backups are over their budget. On a full disk a save fails, and drops nothing to make room.
 - **May the budget drop the backup that a save has just made?** No, the newest backup always stays, even over budget.
 - **What if another program writes to the file during a save?** The save fails, and leaves that program's work in place. But a write in the instant between the last check and the rename can't be seen, and is lost.
@@ -22,10 +26,10 @@ SPEC.md leaves these open. Each has the answer that the program uses for now.
 ## Other rules
 - Saving the contents that the file already has makes no backup. Nor does saving a file that doesn't exist yet.
 - Lost text is counted by cutting the lost lines into pieces of 16 bytes, and looking for each in the added lines. So rewrapping long paragraphs can count as a large deletion.
-- A deletion that another program made is noticed by the next `save`, `restore`, `release` or `budget`, which protects the newest backup. Until then, `list` marks it "not protected yet". The same goes for a save that's killed just after it replaces the file. A missing file counts as an empty one. Text that was never in a backup can't be recovered.
+- A deletion that another program made is noticed by the next `save`, `restore`, `release` or `budget`, which protects the newest backup. Until then, `list` marks it "not protected yet". A missing file counts as an empty one. Text that was never in a backup can't be recovered.
 - A release covers the deletion as it stood. If the file loses more lines or more bytes than that before the next save, the backup is protected again.
 - `release` takes several numbers, and releases none if one doesn't exist.
-- `save`, `restore`, `release` and `budget` all meet the budget before they succeed. A save also meets it before it adds a backup, so saves that keep failing leave only one copy too many. `list` and `show` change nothing.
+- `save`, `restore`, `release` and `budget` all meet the budget before they succeed. A save also meets it before it adds a backup, so saves that keep failing don't pile up copies. `list` and `show` change nothing.
 - The budget counts the bytes in the copies, and not the index or the disk's overhead.
 - A save that fails or is interrupted may leave a spare backup, or a gap in the numbers. A spare doesn't take the place of the backup that undoes the last finished save, so both stay, even over budget, until the file changes again. If a command prints `saved` and then fails, the file was replaced, and the next one finishes the thinning.
 - A symbolic link is followed, and its target has the backups. The file keeps its permissions, but its other hard links keep the old contents. Folders, pipes and devices are refused, and so is a number or index.json in a folder whose name ends in .backups.

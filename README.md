@@ -19,7 +19,7 @@ backup  replaced at           size  lines  added  lost
 backups use 609 B, within the budget of 10.0 MiB
 ```
 
-Each row's added and lost lines lead to the row below it.
+Each row's added and lost lines lead to the row below it. A deletion that another program made is marked "not protected yet" until you run `save`, `restore`, `release` or `budget`.
 
     keepsave budget notes 100        # drops backup 1, and keeps 2 although it's over budget
     keepsave show notes 2            # prints it
@@ -44,13 +44,13 @@ Each proof is about one command. It takes the standard library at its word that 
 - **A save that succeeds is on the disk.** Either the library's durable replacement succeeded, or the file already had those contents and was synced, along with its folder. That the new contents are the ones that you supplied is only tested.
 - **Numbers rise.** A new backup's number is above every number in the index that was read, and the index is saved with that number before the copy is written.
 - **No deletion is skipped.** Before a backup is added or dropped, the file as it was last read or written has been measured against the newest copy. A large deletion protects that backup, unless one of at least as many lines and bytes was already recorded for it. Counting the lines and bytes, and the exact thresholds, are only tested.
-- **A protection lasts.** One that's in the index is in every index that's saved, and its backup isn't dropped, unless you gave its number to `release` or its copy has gone from the disk. No step that thins the backups ends a new one either.
+- **A protection lasts.** One that's in the index that was read is in every index that's saved, and its backup isn't dropped, unless you gave its number to `release` or its copy has gone from the disk. No step that thins the backups ends a new one either.
 - **Only the budget removes a backup.** It never chooses a protected backup, the newest, or the one that's marked as undoing the latest save. Marking that one is only tested.
 - **The budget is met.** It chooses nothing while the recorded sizes fit, and thinning goes on until they do or nothing more may go. Each choice ranks lowest among those that may go, with all neighbors measured. It's also met before a backup is added, unless a copy couldn't be read back or removed. The ranking itself, and that each command ends by thinning, are only tested.
 - **A folder of backups is checked before it's opened,** by the library's test for one that another user planted. To edit it, a command first locks and syncs it.
 
 ## What's checked on each run
-- The index is checked each time it's read, and a damaged one stops the command before it changes the file or a backup.
+- The index's form is checked each time it's read, and one that fails stops the command before it changes the file or a backup. It has no checksum, so an edit that leaves it well formed is believed.
 - A copy is checked each time it's read, against the size and the CRC-32C in the index. That's meant for accidents, and not for forgery.
 
 ## What's only tested
