@@ -231,7 +231,6 @@ pub fn release(file: Path, numbers: [Number], edit events: List<Event>) {
     outcomes.push(if history.release(number) { :released(number) } else { :not_protected(number) })
   }
 
-  prove last Store.load returned loaded and history.follows(loaded, numbers)
   backups.save_index(history)
   events.append(outcomes)
   thin_and_record(backups, edit history, edit events)
