@@ -267,6 +267,49 @@ test "a document of a few long lines is protected when another overwrites it" wi
   })
 }
 
+test "an accidental sort doesn't cost the copy from before it" with scenarios {
+  unsorted = lines(0, 310).lines().sorted_by(line => line.bytes.reversed()).map(line => "{line}\n")
+  with_doc(unsorted[..300].join(""), () => {
+    _ = output_of("budget doc 16K")
+    for end in 301..=310 { _ = save(unsorted[..end].join("")) }
+    for end in [310, 311, 312] { _ = save(lines(0, end)) }
+    expect run_command("show doc 11").stdout == unsorted.join("")
+  })
+}
+
+// The numbers from 1 to `count`, one on each line, with the first `reversed` of them backward.
+fn counted(count: Size, reversed: Size = 0) -> Text {
+  var text = ""
+  for number in 1..=count {
+    text.add("{if number <= reversed { reversed + 1 - number } else { number }}\n")
+  }
+
+  text
+}
+
+test "a scramble protects the copy from before it until that's released" with scenarios {
+  with_doc(counted(30), () => {
+    expect save(counted(30, reversed: 20)) == """
+      saved, and kept the old contents as backup 1
+      scrambled: 20 of 30 lines changed order, so backup 1 is protected
+
+      """
+    expect save(counted(31, reversed: 20)) == "saved, and kept the old contents as backup 2\n"
+    expect listed()[0] == "1 81 B 30 +0 -0 scrambled: 20 of 30 lines changed order (protected)"
+
+    why = "over the budget of 0 B, since the newest backup and protected ones always stay"
+    expect output_of("budget doc 0") == "backups use 162 B, {why}\n"
+    expect output_of("release doc 1")
+      == "released backup 1\ndropped backup 1 to meet the budget\nbackups use 81 B, {why}\n"
+  })
+}
+
+test "19 lines that change order aren't a scramble" with scenarios {
+  with_doc(counted(30), () => {
+    expect save(counted(30, reversed: 19)) == "saved, and kept the old contents as backup 1\n"
+  })
+}
+
 test "list and show change nothing, even when there's something to notice" with scenarios {
   with_doc(lines(0, 40), () => {
     for end in [41, 42] { _ = save(lines(0, end)) }
