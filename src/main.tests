@@ -1,6 +1,7 @@
 // These tests run the real main on a simulated machine.
 import file_details
 import io
+import random
 import sim
 import server/scenarios {
   CommandResult, check_concurrent, main_host, power_loss, read_file, remove_file, run_command,
@@ -714,7 +715,7 @@ table Paragraph | size: Size | letter: Str {
 }
 
 data Draft { first: FirstLine, count: LineCount, paragraph: Paragraph }
-data Loss { lines: Int, bytes: Int, text: Int }
+data Loss { lines: Int, bytes: Int, text: Int, order: Int }
 data ModelBackup { number: Int, text: Text, is_protected: Bool = false, deletion: Loss? = none }
 
 data Model {
@@ -725,14 +726,18 @@ data Model {
   undo_number: Int = 0,
 }
 
+type Reordering = sort | shuffle(seed: u8) | reverse_first(LineCount) | move_to_end(LineCount)
+
 // A u8 chooses among the backups that exist, or is the budget in units of 40 bytes.
 type Step =
   | save(Draft)
+  | save_reordered(Reordering)
   | restore(u8)
   | release(u8)
   | budget(u8)
   | killed_save
   | edit_by_hand(Draft)
+  | reorder_by_hand(Reordering)
   | remove_by_hand
   | remove_copy_by_hand(u8)
 
@@ -741,6 +746,34 @@ fn Draft.text(self) -> Text {
   for number in @first..@first + @count { text.add("{number}{".".repeat(number % 7)}\n") }
   text + @paragraph.letter.repeat(@paragraph.size)
 }
+
+fn Reordering.apply(self, text: Str) -> Text {
+  var rows = text.lines().map(line => "{line}\n")
+  match self {
+    :sort => rows.sort()
+    :shuffle(seed) => {
+      var rng = random.new(seed)
+      rng.shuffle(edit rows)
+    }
+    :reverse_first(count) => rows[..min(count, rows.size)].reverse()
+    :move_to_end(count) => rows = rows.split_off(min(count, rows.size)) + rows
+  }
+
+  rows.join("")
+}
+
+// Of the lines that each text has exactly once, how many are followed by a different one.
+fn lines_out_of_order(text: Str, other: Str) -> Int {
+  (ours, theirs) = (text.lines(), other.lines())
+  followed = ours.filter(line => {
+    ours.count(row => row == line) == 1 and theirs.count(row => row == line) == 1
+  })
+
+  their_order = theirs.filter(line => followed.has(line))
+  followed.count(line => line_after(line, followed) != line_after(line, their_order))
+}
+
+fn line_after(line: Str, rows: [Str]) -> Text? { try rows.get((try rows.find(line)) + 1) }
 
 // No line appears twice in a draft.
 fn lines_not_in(text: Str, other: Str) -> Int {
@@ -765,6 +798,7 @@ fn Model.notice(edit self) {
     lines: lines_not_in(newest.text, file),
     bytes: newest.text.size - file.size,
     text: text_not_in(newest.text, file),
+    order: lines_out_of_order(newest.text, file),
   }
 
   is_large = loss.lines >= 20
@@ -773,11 +807,10 @@ fn Model.notice(edit self) {
     or loss.text >= 2000
     or (loss.text >= 200 and loss.text * 2 >= newest.text.size)
 
-  if not is_large { return }
-  if newest.deletion is some(known) {
-    if loss.lines <= known.lines and loss.bytes <= known.bytes and loss.text <= known.text {
-      return
-    }
+  known = newest.deletion else Loss { lines: 0, bytes: 0, text: 0, order: 0 }
+  loses_more = loss.lines > known.lines or loss.bytes > known.bytes or loss.text > known.text
+  if not (is_large and loses_more) and not (loss.order >= 20 and loss.order > known.order) {
+    return
   }
 
   newest.deletion = loss
@@ -837,6 +870,11 @@ fn Model.take_step(edit self, step: Step) {
       _ = save(draft.text())
       @save(draft.text())
     }
+    :save_reordered(reordering) => if @file is some(text) {
+      reordered = reordering.apply(text)
+      _ = save(reordered)
+      @save(reordered)
+    }
     :restore(choice) => if @position(choice) is some(at) {
       _ = output_of("restore doc {@backups[at].number}")
       @save(@backups[at].text)
@@ -863,6 +901,11 @@ fn Model.take_step(edit self, step: Step) {
     :edit_by_hand(draft) => {
       write_file("doc", draft.text())
       @file = draft.text()
+    }
+    :reorder_by_hand(reordering) => if @file is some(text) {
+      reordered = reordering.apply(text)
+      write_file("doc", reordered)
+      @file = reordered
     }
     :remove_by_hand => if @file.take() is not none { remove_file("doc") }
     :remove_copy_by_hand(choice) => if @position(choice) is some(at) {
@@ -906,5 +949,27 @@ test "any run of commands and outside changes keeps the backups that a model kee
     }
 
     for backup in model.backups { expect output_of("show doc {backup.number}") == backup.text }
+  })
+}
+
+test "however lines are reordered, and by whom, the copy stays if 20 of them changed order" (
+  distinct: LineCount,
+  repeated: [LineCount; 6],
+  reordering: Reordering,
+  is_by_hand: Bool,
+) with scenarios {
+  original = counted(15 + distinct) + repeated.map(number => "{number}\n").join("")
+  reordered = reordering.apply(original) + "the end\n"
+  with_doc(original, () => {
+    _ = save(if is_by_hand { original + "the end\n" } else { reordered })
+    write_file("doc", reordered)
+    _ = output_of("budget doc 0")
+    _ = save(reordered + "or not\n")
+
+    changed = lines_out_of_order(original, reordered)
+    expect read_file("doc.backups/1") == if changed >= 20 { original } else { none }
+    if changed >= 20 {
+      expect listed()[0].contains("scrambled: {changed} of {21 + distinct} lines")
+    }
   })
 }
