@@ -5,7 +5,6 @@ SPEC.md leaves these open. Each has the answer that the program uses for now.
 
 - **How large is a large deletion?** A save that loses 20 lines or more, or at least 5 lines that are a quarter of the file. So that files with few, long lines are covered too, it's also one that loses 2,000 bytes of text, or 200 that are half of the file, and one that loses any line and shrinks the file by 2,000 bytes or by half. Text that was replaced counts as lost, so overwriting a document with another is a large deletion, unless it has under 5 lines and under about 200 bytes.
 - **Do many small deletions add up to a large one?** No, each save is judged alone. Otherwise every old copy would end up protected as a document drifts, and the budget would mean nothing.
-- **Should scrambling the lines protect a copy?** It doesn't, since no line is lost. After an accidental `sort`, the copy from before it ranks as an exact duplicate, and is among the first to go. The alternative is to count moved lines in the ranking.
 - **Should a save keep the new contents too?** It keeps only the old ones. If another program then wipes what the latest save added, that text is in no backup, and the listing doesn't show that it vanished.
 - **What if a save is killed just after it replaces the file?** Its large deletion is found by the next command. If enough text has been put back by hand by then, it no longer counts. The alternative is to protect first, which would also protect the spares of saves that failed.
 - **May root save a file whose backups belong to a user?** It may, but the new copy is root's and only root can read it. That stops the user's own commands until it's given to them or moved away. The alternatives are to refuse, or to give it to the folder's owner.
@@ -17,7 +16,7 @@ SPEC.md leaves these open. Each has the answer that the program uses for now.
 ## Rules that must always hold
 1. My file is never replaced until its old contents are safely on the disk.
 2. Backup numbers only rise. No number is ever used twice, even after a crash.
-3. The copy from just before a large deletion stays until I release it, even over budget. So does any backup that I'm told is protected.
+3. The copy from just before a large deletion or a scramble stays until I release it, even over budget. So does any backup that I'm told is protected.
 4. I can always undo my latest save.
 5. Nothing is dropped while my backups fit the budget. When they don't, the least distinctive goes first, until they fit or nothing more may go.
 6. After a crash, my file is the old one or the new one, and each backup is whole.
@@ -26,8 +25,8 @@ SPEC.md leaves these open. Each has the answer that the program uses for now.
 ## Other rules
 - Saving the contents that the file already has makes no backup. Nor does saving a file that doesn't exist yet.
 - Lost text is counted by cutting the lost lines into pieces of 16 bytes, and looking for each in the added lines. So rewrapping long paragraphs can count as a large deletion.
-- A deletion that another program made is noticed by the next `save`, `restore`, `release` or `budget`, which protects the newest backup. Until then, `list` marks it "not protected yet". A missing file counts as an empty one. Text that was never in a backup can't be recovered.
-- A release covers the deletion as it stood. If the file loses more lines or more bytes than that before the next save, the backup is protected again.
+- A deletion or a scramble that another program made is noticed by the next `save`, `restore`, `release` or `budget`, which protects the newest backup. Until then, `list` marks it "not protected yet". A missing file counts as an empty one. Text that was never in a backup can't be recovered.
+- A release covers the deletion or the scramble as it stood. The backup is protected again if, before the next save, the file shows a large deletion of more lines or more bytes than that, or a scramble of more lines.
 - `release` takes several numbers, and releases none if one doesn't exist.
 - `save`, `restore`, `release` and `budget` all meet the budget before they succeed. A save also meets it before it adds a backup, so saves that keep failing don't pile up copies. `list` and `show` change nothing.
 - The budget counts the bytes in the copies, and not the index or the disk's overhead.

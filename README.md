@@ -1,6 +1,6 @@
 # keepsave
 
-A save command for Linux that keeps a file's old contents as numbered backups. When they outgrow their budget it drops near duplicates, but never the copy from just before a large deletion.
+A save command for Linux that keeps a file's old contents as numbered backups. When they outgrow their budget it drops near duplicates, but never the copy from just before a large deletion or a scramble, such as an accidental sort.
 
 Build it with `stet build`, and copy tmp/main to a folder on your PATH as `keepsave`.
 
@@ -19,7 +19,7 @@ backup  replaced at           size  lines  added  lost
 backups use 609 B, within the budget of 10.0 MiB
 ```
 
-Each row's added and lost lines lead to the row below it. A deletion that another program made is marked "not protected yet" until you run `save`, `restore`, `release` or `budget`.
+Each row's added and lost lines lead to the row below it. A deletion or a scramble that another program made is marked "not protected yet" until you run `save`, `restore`, `release` or `budget`.
 
     keepsave budget notes 100        # drops backup 1, and keeps 2 although it's over budget
     keepsave show notes 2            # prints it
@@ -33,6 +33,7 @@ Each row's added and lost lines lead to the row below it. A deletion that anothe
   - It loses 20 lines or more, or at least 5 that are a quarter of the file.
   - It loses about 2,000 bytes of text, or 200 that are half of the file, however much it adds. Text that lives on in an edited line isn't lost.
   - It loses any line, and shrinks the file by 2,000 bytes or by half.
+- **A scramble** is a save in which 20 lines or more change order, and it protects the copy as a large deletion does. Only lines that appear exactly once in each of the two copies are followed, so repeated lines aren't. A line has changed order if the next such line after it is a different one, so moving one block is never a scramble. A save that's both is called a large deletion.
 - **Protected backups and the newest one always stay,** even over budget. So does the one that undoes the latest save, if an unfinished save has left a spare copy after it.
 - **Of the rest, the least distinctive goes first.** That's the one with the fewest lines added and lost between it and its nearer neighbor. In a tie it's the one that's closer to its other neighbor, and then the older. The copies that this brings together are measured again before the next is chosen.
 - **A copy that has changed since it was kept** is never shown or restored. A command that relies on it stops and names it, until you put it back or move it away.

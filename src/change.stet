@@ -3,6 +3,9 @@
 // Losing this many lines is a large deletion, whatever else happens.
 const many_lines = 20
 
+// It's a scramble if this many lines change order. Moving one block changes three at most.
+const scrambled_lines = 20
+
 // A lost line's text is looked for among the added lines in pieces of this many bytes.
 const piece_size = 16
 
@@ -14,6 +17,8 @@ pub data Change {
   bytes_after: Size,
   // How many bytes of the lost lines are gone, as opposed to living on in an edited line.
   bytes_gone: Size = 0,
+  // Of the lines that each copy has exactly once, how many are followed by a different one.
+  reordered: Size = 0,
 }
 
 // How many bytes smaller the later copy is. It's negative if the file grew.
@@ -40,8 +45,20 @@ pub fn Change.is_large_deletion(self) -> Bool {
   by_lines or (@lost > 0 and (by_size or by_text))
 }
 
-pub fn Change.loses_more_than(self, other: Change) -> Bool {
-  @lost > other.lost or @shrinkage() > other.shrinkage() or @bytes_gone > other.bytes_gone
+pub fn Change.is_scramble(self) -> Bool {
+  claim result == (@reordered >= 20)
+
+  @reordered >= scrambled_lines
+}
+
+// Whether the earlier copy should be protected.
+pub fn Change.is_mishap(self) -> Bool { @is_large_deletion() or @is_scramble() }
+
+// Whether it's a large deletion that loses more than `other`, or a scramble that reorders more.
+pub fn Change.goes_beyond(self, other: Change) -> Bool {
+  loses_more =
+    @lost > other.lost or @shrinkage() > other.shrinkage() or @bytes_gone > other.bytes_gone
+  (@is_large_deletion() and loses_more) or (@is_scramble() and @reordered > other.reordered)
 }
 
 // Calls `visit` with each line, without its LF. The last line needn't have one.
@@ -56,19 +73,30 @@ pub fn count_lines(text: [u8]) -> Size {
   count
 }
 
-// How many more times each line appears in the earlier copy than in the later one.
-type Surplus = Map<List<u8>, Int>
+// How often a line appears in each copy, and where it last does in the later one.
+data Tally { before: Size = 0, after: Size = 0, position: Size = 0 }
+
+// How many more times the line appears in the earlier copy than in the later one.
+fn Tally.surplus(self) -> Int { @before - @after }
+
+// The earlier copy's lines come first, in its order.
+type Tallies = Map<List<u8>, Tally>
 
 // Lines are matched wherever they are, so text that only moved is neither added nor lost. A line
 // that appears several times counts each time.
 pub fn measure(before: [u8], after: [u8]) -> Change {
-  var surplus: Surplus = Map()
-  each_line(before, line => surplus.get_or_insert(line, 0) += 1)
-  each_line(after, line => surplus.get_or_insert(line, 0) -= 1)
+  var tallies: Tallies = Map(), position: Size = 0
+  each_line(before, line => tallies.get_or_insert(line, Tally {}).before += 1)
+  each_line(after, line => {
+    edit tally = tallies.get_or_insert(line, Tally {})
+    tally.after += 1
+    tally.position = position
+    position += 1
+  })
 
   var added: Size = 0, lost: Size = 0
-  for _, count in surplus {
-    if count > 0 { lost += count } else { added -= count }
+  for _, tally in tallies {
+    if tally.surplus() > 0 { lost += tally.surplus() } else { added -= tally.surplus() }
   }
 
   Change {
@@ -78,14 +106,36 @@ pub fn measure(before: [u8], after: [u8]) -> Change {
     bytes_before: before.size,
     bytes_after: after.size,
     // The search is slow, and can't matter once that many lines are lost.
-    bytes_gone: if lost < many_lines { unmatched_bytes(surplus) } else { lost_bytes(surplus) },
+    bytes_gone: if lost < many_lines { unmatched_bytes(tallies) } else { lost_bytes(tallies) },
+    reordered: count_reordered(tallies),
   }
 }
 
-fn lost_bytes(surplus: Surplus) -> Size {
+fn count_reordered(tallies: Tallies) -> Size {
+  // Where each line that's followed has gone, in the earlier copy's order.
+  positions = tallies.filter_map((_, tally) => {
+    if tally.before == 1 and tally.after == 1 { tally.position } else { none }
+  })
+
+  if positions.is_sorted() { return 0 }
+
+  // Those lines in the later copy's order, numbered as in the earlier one. The end comes last.
+  var order = List.filled_by(positions.size, number => number)
+  order.sort_by_int(number => positions[number])
+  order.push(positions.size)
+
+  var count: Size = 0
+  for at in 0..positions.size {
+    if order[at + 1] != order[at] + 1 { count += 1 }
+  }
+
+  count
+}
+
+fn lost_bytes(tallies: Tallies) -> Size {
   var bytes: Size = 0
-  for line, count in surplus {
-    if count > 0 { bytes += line.size * count }
+  for line, tally in tallies {
+    if tally.surplus() > 0 { bytes += line.size * tally.surplus() }
   }
 
   bytes
@@ -93,17 +143,17 @@ fn lost_bytes(surplus: Surplus) -> Size {
 
 // Cuts the lost lines into pieces, and returns the size of those that no added line contains.
 // What's left over at the end of a line is too short to look for, and isn't counted.
-fn unmatched_bytes(surplus: Surplus) -> Size {
+fn unmatched_bytes(tallies: Tallies) -> Size {
   var unmatched = Map<List<u8>, Int>()
-  for line, count in surplus {
-    if count <= 0 { continue }
+  for line, tally in tallies {
+    if tally.surplus() <= 0 { continue }
     for piece in line.chunks(piece_size) {
-      if piece.size == piece_size { unmatched.get_or_insert(piece, 0) += count }
+      if piece.size == piece_size { unmatched.get_or_insert(piece, 0) += tally.surplus() }
     }
   }
 
-  for line, count in surplus {
-    if count >= 0 { continue }
+  for line, tally in tallies {
+    if tally.surplus() >= 0 { continue }
     for at in 0..=line.size - piece_size {
       if unmatched.is_empty() { return 0 }
       _ = unmatched.swap_remove(line[at..at + piece_size])

@@ -11,6 +11,25 @@ test "an empty file has no lines, and a blank line is one" {
   expect measure("\n\n", "") is Change { added: 0, lost: 2, lines_before: 2, .. }
 }
 
+test "only lines that each copy has once are followed, and the last has no next" {
+  expect measure("a\nb\nc\n", "b\na\nc\n").reordered == 2
+  expect measure("a\nb\nc\n", "a\nc\nb\n").reordered == 3
+  expect measure("a\nb\nc\nd\n", "c\na\nnew\nb\nc\n").reordered == 0
+  expect measure("a\nb\na\nc\n", "b\nc\na\n").reordered == 0
+}
+
+test "moving one block changes the order of three lines at most" (
+  ahead: WordCount,
+  block: WordCount,
+  passed: WordCount,
+  behind: WordCount,
+) {
+  (middle, end) = (ahead + block, ahead + block + passed)
+  swapped = words(middle, end, 1) + words(ahead, middle, 1)
+  after = words(0, ahead, 1) + swapped + words(end, end + behind, 1)
+  expect measure(words(0, end + behind, 1), after).reordered <= 3
+}
+
 // There are only a few, so that they often repeat.
 table Line | text: Str {
   blank    | "\n"

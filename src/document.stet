@@ -50,7 +50,7 @@ pub spec fn is_measured(history: History, contents: [u8]) -> Bool {
   }
 }
 
-// Loads the history, and compares it with the file. That finds a deletion that another program
+// Loads the history, and compares it with the file. That finds a mishap that another program
 // made, or that a save made just before a crash. A missing file counts as an empty one.
 fn load(backups: Store, current: [u8]?, edit events: List<Event>) -> History {
   claim if succeeds { result.is_fully_measured() }
@@ -61,30 +61,25 @@ fn load(backups: Store, current: [u8]?, edit events: List<Event>) -> History {
 
   var history = backups.load()
   compare_neighbors(backups, edit history)
-  notice_deletion(backups, edit history, current else [], edit events)
+  notice_mishap(backups, edit history, current else [], edit events)
   history
 }
 
-// Compares the file with the newest backup, and records a large deletion at once, since the command
+// Compares the file with the newest backup, and records a mishap at once, since the command
 // may yet fail and the file may have changed again by the next one.
-fn notice_deletion(
-  backups: Store,
-  edit history: History,
-  contents: [u8],
-  edit events: List<Event>,
-) {
+fn notice_mishap(backups: Store, edit history: History, contents: [u8], edit events: List<Event>) {
   claim if succeeds { is_measured(history, contents) }
   claim if (old history).has_measured_neighbors() { history.has_measured_neighbors() }
   claim history.follows(old history, released: [])
 
-  (number, deletion) = compare_with_file(backups, edit history, contents) else return
+  (number, mishap) = compare_with_file(backups, edit history, contents) else return
 
   // A full disk mustn't stop `budget` from freeing space. The index is saved again after that.
   backups.save_index(history) catch io.Error { reason: :full, .. } { return }
-  events.push(:protected(number, deletion))
+  events.push(:protected(number, mishap))
 }
 
-// If this finds a new large deletion, it returns that and the backup that it protects.
+// If this finds a new mishap, it returns that and the backup that it protects.
 fn compare_with_file(backups: Store, edit history: History, contents: [u8]) -> (Number, Change)? {
   claim if succeeds { is_measured(history, contents) }
   claim if (old history).has_measured_neighbors() { history.has_measured_neighbors() }
@@ -197,7 +192,7 @@ fn install(backups: Store, file: Path, contents: [u8], mode: Int?, edit events: 
     // This fails if another program has written to the file, since its work isn't in the backup.
     current.replace_if_unchanged(file, contents, mode)
     events.push(:saved(kept))
-    notice_deletion(backups, edit history, contents, edit events)
+    notice_mishap(backups, edit history, contents, edit events)
     prove history.has_measured_neighbors()
   }
 

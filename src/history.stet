@@ -19,11 +19,13 @@ pub data Backup {
   // This is none if the copy was adopted, or was kept before checksums were.
   checksum: u32? = none,
   comparison: Comparison = :unmeasured,
-  // The large deletion that followed this copy. It's remembered after a release, and whichever
-  // neighbors are dropped.
-  deletion: Change? = none,
+  // The large deletion or the scramble that followed this copy. It's remembered after a release,
+  // and whichever neighbors are dropped.
+  mishap: Change? = none,
   is_protected: Bool = false,
 }
+
+pub Backup is Json { mishap as "deletion" }
 
 // Whether these are the contents that were kept, as far as the index can tell.
 pub fn Backup.matches(self, contents: [u8]) -> Bool {
@@ -32,17 +34,22 @@ pub fn Backup.matches(self, contents: [u8]) -> Bool {
 
 fn checksum_of(contents: [u8]) -> u32 { crc.crc32c(0, contents) }
 
-// Whether a deletion of at least as many lines and bytes is already known to have followed it.
+// Whether a mishap is already known to have followed it, and lost at least as many lines and bytes
+// if this is a large deletion, and reordered at least as many lines if this is a scramble.
 pub spec fn Backup.has_recorded(self, change: Change) -> Bool {
-  @deletion is some(known)
-    and known.lost >= change.lost
-    and known.bytes_before - known.bytes_after >= change.bytes_before - change.bytes_after
-    and known.bytes_gone >= change.bytes_gone
+  @mishap is some(known)
+    and (not change.is_scramble() or known.reordered >= change.reordered)
+    and if change.is_large_deletion() {
+      known.lost >= change.lost
+        and known.bytes_before - known.bytes_after >= change.bytes_before - change.bytes_after
+        and known.bytes_gone >= change.bytes_gone
+    }
 }
 
-// Whether this is its change to the file, and is recorded as a deletion if it's a large one.
+// Whether this is its change to the file, and is recorded if it's a large deletion or a scramble.
 pub spec fn Backup.accounts_for(self, change: Change) -> Bool {
-  @comparison == :with_file(change) and (@has_recorded(change) or not change.is_large_deletion())
+  @comparison == :with_file(change)
+    and if change.is_large_deletion() or change.is_scramble() { @has_recorded(change) }
 }
 
 pub type History {
@@ -66,12 +73,11 @@ pub type History {
       if backup.is_protected { @protects(backup.number) }
     }
   }
-  // Recording a deletion protects its backup, so only a release leaves one recorded and
-  // unprotected.
+  // Recording a mishap protects its backup, so only a release leaves one recorded and unprotected.
   claim every method except [release] {
     every backup in @backups {
-      backup.is_protected or backup.deletion is none or any earlier in old @backups {
-        earlier.number == backup.number and earlier.deletion == backup.deletion
+      backup.is_protected or backup.mishap is none or any earlier in old @backups {
+        earlier.number == backup.number and earlier.mishap == backup.mishap
       }
     }
   }
@@ -147,20 +153,20 @@ pub fn History.compare_with_next(edit self, at: Size, change: Change) {
   @backups[at].comparison = :with_backup(@backups[at + 1].number, change)
 }
 
-// Records how the file now differs from the newest backup. Returns true if that's a new large
-// deletion, which protects the backup. One that was released counts again only if it has grown.
+// Records how the file now differs from the newest backup. Returns true if that's a new mishap,
+// which protects the backup. One that was released counts again only if it has grown.
 pub fn History.compare_with_file(edit self, change: Change) -> Bool {
   require @backups.size > 0
   spec before = old @backups[@backups.size - 1]
-  claim result == (change.is_large_deletion() and not before.has_recorded(change))
+  claim result == (change.is_mishap() and not before.has_recorded(change))
   claim if result { @protects(before.number) }
 
   edit newest = @backups[@backups.size - 1]
   newest.comparison = :with_file(change)
-  if not change.is_large_deletion() { return false }
-  if newest.deletion is some(known) and not change.loses_more_than(known) { return false }
+  if not change.is_mishap() { return false }
+  if newest.mishap is some(known) and not change.goes_beyond(known) { return false }
 
-  newest.deletion = change
+  newest.mishap = change
   newest.is_protected = true
   true
 }
@@ -290,7 +296,7 @@ pub fn History.drop_one(edit self) -> Number? {
 }
 
 // Takes in a copy that's on the disk but not in the index, as after the index was removed. Nothing
-// says whether a large deletion followed it, so it's protected.
+// says whether a mishap followed it, so it's protected.
 pub fn History.adopt(edit self, number: Number, size: Size, kept_at: Moment) {
   claim if not (old self).has(number) { @protects(number) }
   claim @last_number >= number

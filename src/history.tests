@@ -26,4 +26,5 @@ test "an index that an earlier build wrote keeps its protections" {
   index = `{"budget":10485760,"last_number":1,"backups":[` + backup + `],"undo_number":1}`
   history = json.decode_saved<History>(index)
   expect history.protects(1) and history.change_after(0)?.lost == 97
+  expect history.find(1)?.mishap?.lost == 97
 }

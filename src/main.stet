@@ -48,7 +48,7 @@ spec fn is_backups_of(folder: io.Folder, file: Path) -> Bool {
 }
 
 // Before a backup is added or dropped, the file as it then stands has been measured against the
-// newest copy, and any large deletion has been recorded.
+// newest copy, and any large deletion or scramble has been recorded.
 claim before History.add(history, _, _) { is_up_to_date(history) }
 claim before History.drop_one(history) { is_up_to_date(history) }
 

@@ -311,6 +311,36 @@ test "19 lines that change order aren't a scramble" with scenarios {
   })
 }
 
+test "a save that's both is only called a large deletion" with scenarios {
+  with_doc(counted(60), () => {
+    expect save(counted(30, reversed: 30)) == """
+      saved, and kept the old contents as backup 1
+      large deletion: 30 of 60 lines vanished, so backup 1 is protected
+
+      """
+    expect not output_of("list doc").contains("scrambled")
+  })
+}
+
+test "a release covers a scramble or a deletion until that grows or the other happens"
+    with scenarios {
+  (scrambled, cut) = (counted(100, reversed: 30), counted(70))
+  (saved, edited, remark) = each(
+    (scrambled, counted(100, reversed: 31), "31 of 100 lines changed order (not protected yet)"),
+    (scrambled, counted(99, reversed: 30), "30 of 100 lines changed order (released)"),
+    (scrambled, cut, "30 of 100 lines vanished (not protected yet)"),
+    (cut, counted(70, reversed: 19), "30 of 100 lines vanished (released)"),
+    (cut, counted(70, reversed: 20), "30 of 100 lines vanished (not protected yet)"),
+  )
+
+  with_doc(counted(100), () => {
+    _ = save(saved)
+    _ = output_of("release doc 1")
+    write_file("doc", edited)
+    expect listed()[0].ends_with(remark)
+  })
+}
+
 test "list and show change nothing, even when there's something to notice" with scenarios {
   with_doc(lines(0, 40), () => {
     for end in [41, 42] { _ = save(lines(0, end)) }
@@ -716,7 +746,7 @@ table Paragraph | size: Size | letter: Str {
 
 data Draft { first: FirstLine, count: LineCount, paragraph: Paragraph }
 data Loss { lines: Int, bytes: Int, text: Int, order: Int }
-data ModelBackup { number: Int, text: Text, is_protected: Bool = false, deletion: Loss? = none }
+data ModelBackup { number: Int, text: Text, is_protected: Bool = false, mishap: Loss? = none }
 
 data Model {
   file: Text?,
@@ -807,13 +837,13 @@ fn Model.notice(edit self) {
     or loss.text >= 2000
     or (loss.text >= 200 and loss.text * 2 >= newest.text.size)
 
-  known = newest.deletion else Loss { lines: 0, bytes: 0, text: 0, order: 0 }
+  known = newest.mishap else Loss { lines: 0, bytes: 0, text: 0, order: 0 }
   loses_more = loss.lines > known.lines or loss.bytes > known.bytes or loss.text > known.text
   if not (is_large and loses_more) and not (loss.order >= 20 and loss.order > known.order) {
     return
   }
 
-  newest.deletion = loss
+  newest.mishap = loss
   newest.is_protected = true
 }
 

@@ -11,7 +11,7 @@ pub fn describe(event: Event) -> Text {
     :saved(some(number)) => "saved, and kept the old contents as backup {number}"
     :saved(none) => "saved a new file, so there was nothing to back up"
     :unchanged => "the file already has these contents"
-    :protected(number, change) => "{deletion_text(change)}, so backup {number} is protected"
+    :protected(number, change) => "{mishap_text(change)}, so backup {number} is protected"
     :released(number) => "released backup {number}"
     :not_protected(number) => "backup {number} wasn't protected"
     :dropped(number) => "dropped backup {number} to meet the budget"
@@ -20,9 +20,14 @@ pub fn describe(event: Event) -> Text {
   }
 }
 
-fn deletion_text(change: Change) -> Text {
+// One that's both a large deletion and a scramble is only called a large deletion.
+fn mishap_text(change: Change) -> Text {
   lines = change.lines_before.with_noun("line", "lines")
-  "large deletion: {change.lost.with_commas()} of {lines} vanished"
+  if change.is_large_deletion() {
+    "large deletion: {change.lost.with_commas()} of {lines} vanished"
+  } else {
+    "scrambled: {change.reordered.with_commas()} of {lines} changed order"
+  }
 }
 
 fn usage_text(used: Int, budget: Size) -> Text {
@@ -31,10 +36,10 @@ fn usage_text(used: Int, budget: Size) -> Text {
 }
 
 fn remark(backup: Backup, is_unrecorded: Bool) -> Text {
-  match (backup.deletion, backup.is_protected) {
-    (some(deletion), true) if is_unrecorded => "{deletion_text(deletion)} (not protected yet)"
-    (some(deletion), true) => "{deletion_text(deletion)} (protected)"
-    (some(deletion), false) => "{deletion_text(deletion)} (released)"
+  match (backup.mishap, backup.is_protected) {
+    (some(mishap), true) if is_unrecorded => "{mishap_text(mishap)} (not protected yet)"
+    (some(mishap), true) => "{mishap_text(mishap)} (protected)"
+    (some(mishap), false) => "{mishap_text(mishap)} (released)"
     (none, true) => "missing from the index (protected)"
     (none, false) => ""
   }
