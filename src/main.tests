@@ -380,21 +380,33 @@ test "without the index, every copy is protected and the numbers carry on" with 
 }
 
 // Overwrites a copy, either with one line or with other text of the same size.
-fn damage_copy(number: Int) -> CommandResult {
+fn damage_copy(number: Int) {
   path = "doc.backups/{number}"
   contents = read_file(path) else panic("there's no such copy")
   write_file(path, each("x\n", contents.replace("0001", "xxxx")))
-  refusal("{path} has changed since it was kept; put it back or move it away")
 }
 
-test "a copy that has changed is never listed, shown or restored" with scenarios {
+// What a command prints on standard error when it meets a damaged copy.
+fn warning(number: Int) -> Text {
+  "keepsave: doc.backups/{number} has changed since it was kept; put it back or move it away\n"
+}
+
+// Runs a command that has to succeed and name just this damaged copy, and returns what it printed.
+fn output_despite(damaged: Int, arguments: Str, input: Str = "") -> Text {
+  outcome = run_command(arguments, input: input)
+  expect outcome.stderr == warning(damaged) and outcome.exit_code == 0
+  outcome.stdout
+}
+
+test "a copy that has changed is never shown or restored" with scenarios {
   with_doc(lines(0, 100), () => {
     for end in [101, 102] { _ = save(lines(0, end)) }
-    refused = damage_copy(1)
-    expect run_command(each("list doc", "show doc 1", "restore doc 1")) == refused
+    damage_copy(1)
+    expect run_command(each("show doc 1", "restore doc 1"))
+      == CommandResult { exit_code: 1, stderr: warning(1) }
     expect read_file("doc") == lines(0, 102)
 
-    // It holds up nothing that doesn't rely on it, and counts again once it's put back.
+    // It holds up nothing else, and counts again once it's put back.
     expect output_of("show doc 2") == lines(0, 101)
     _ = save(lines(0, 103))
     write_file("doc.backups/1", lines(0, 100))
@@ -402,27 +414,75 @@ test "a copy that has changed is never listed, shown or restored" with scenarios
   })
 }
 
-test "a deletion isn't measured against a newest copy that has changed" with scenarios {
+test "the listing has every row, and its counts lead from one good copy to the next"
+    with scenarios {
+  with_doc(lines(0, 40), () => {
+    for end in [41, 43, 46, 6] { _ = save(lines(0, end)) }
+    for number in [2, 4] { damage_copy(number) }
+    expect run_command("list doc") == CommandResult {
+      exit_code: 1,
+      stderr: warning(2) + warning(4),
+      stdout: """
+        backup  replaced at           size  lines  added  lost
+             1  2027-03-01 09:00:00  200 B     40     +3    -0
+             2  2027-03-01 09:00:00  205 B      ?      ?     ?  damaged
+             3  2027-03-01 09:00:00  215 B     43     +0   -37  large deletion: 37 of 43 lines vanished (not protected yet)
+             4  2027-03-01 09:00:00  230 B      ?      ?     ?  damaged; large deletion: 40 of 46 lines vanished (protected)
+          file                        30 B      6
+        backups use 850 B, within the budget of 10.0 MiB
+
+        """,
+    }
+  })
+}
+
+test "a damaged newest copy stops neither a save nor the restore of a good one" with scenarios {
+  with_doc(counted(12), () => {
+    write_file("doc.backups/1", counted(10))
+    write_file("doc.backups/2", counted(11) + "x\n")
+
+    // An earlier build wrote this index.
+    write_file(
+      "doc.backups/index.json",
+      `{"budget":10485760,"last_number":2,"backups":[{"number":1,`
+        + `"kept_at":"2027-01-06T09:23:38.134306Z","size":21,"checksum":2649606823,`
+        + `"comparison":{"with_backup":[2,{"added":1,"lost":0,"lines_before":10,`
+        + `"bytes_before":21,"bytes_after":24,"bytes_gone":0}]},"is_protected":false},{"number":2,`
+        + `"kept_at":"2027-01-06T09:23:38.138360Z","size":24,"checksum":2428753559,`
+        + `"comparison":{"with_file":{"added":1,"lost":0,"lines_before":11,"bytes_before":24,`
+        + `"bytes_after":27,"bytes_gone":0}},"is_protected":false}],"undo_number":2}`,
+    )
+
+    kept = "saved, and kept the old contents as backup"
+    expect output_despite(2, "save doc", counted(13)) == "{kept} 3\n"
+    expect output_despite(2, "restore doc 1") == "{kept} 4\n"
+    expect read_file("doc") == counted(10)
+    expect run_command("show doc 2") == CommandResult { exit_code: 1, stderr: warning(2) }
+  })
+}
+
+test "a deletion is measured against the last good copy" with scenarios {
   with_doc(lines(0, 100), () => {
     for end in [101, 102] { _ = save(lines(0, end)) }
-    refused = damage_copy(2)
+    damage_copy(2)
     write_file("doc", "")
-    expect run_command(each("save doc", "budget doc 0", "release doc 1"), input: "x") == refused
+    output = output_despite(2, each("save doc", "budget doc 0", "release doc 2"), "x")
+    expect output.starts_with("large deletion: 100 of 100 lines vanished, so backup 1 is protected")
 
     remove_file("doc.backups/2")
-    expect output_of("budget doc 0").starts_with("large deletion: 100 of 100 lines vanished")
+    _ = output_of("budget doc 0")
     expect output_of("show doc 1") == lines(0, 100)
   })
 }
 
 test "a backup isn't dropped for being like a neighbor that has changed" with scenarios {
   with_doc(lines(0, 40), () => {
-    for end in [41, 43, 60, 61] { _ = save(lines(0, end)) }
+    for end in [50, 51, 70, 75, 90] { _ = save(lines(0, end)) }
 
-    // Backup 2 is the one that the budget would drop.
-    refused = damage_copy(each(1, 3))
-    expect run_command("budget doc 900") == refused
-    expect [1, 2, 3, 4].all(number => read_file("doc.backups/{number}") is not none)
+    // The budget would have dropped 2 for being like 3. Of the good copies, 4 and 5 are closest.
+    damage_copy(3)
+    expect output_despite(3, "budget doc 1400") == "dropped backup 4 to meet the budget\n"
+    expect [1, 2, 3, 5].all(number => read_file("doc.backups/{number}") is not none)
   })
 }
 
@@ -449,7 +509,7 @@ test "a save's protection is real even if its thinning fails" with scenarios {
   with_doc(lines(0, 98), () => {
     _ = output_of("budget doc 1000")
     for end in [99, 100] { _ = save(lines(0, end)) }
-    write_file("doc.backups/1", "damaged")
+    main_host().run_function(() => file_details.chmod("doc.backups/1", 0))
     outcome = run_command("save doc", input: "")
     expect outcome.exit_code == 1 and outcome.stdout.ends_with("so backup 3 is protected\n")
 
@@ -479,16 +539,17 @@ test "a lower budget frees a full disk, even with a deletion to record" with sce
   })
 }
 
-test "a changed copy that holds up the thinning doesn't hold up saves" with scenarios {
+test "a damaged copy stays and counts at its recorded size, until it's put back" with scenarios {
   with_full_budget(() => {
-    refused = damage_copy(1)
+    damage_copy(1)
     for end in [43, 44] {
-      outcome = run_command("save doc", input: lines(0, end))
-      expect outcome.stderr == refused.stderr and read_file("doc") == lines(0, end)
+      expect output_despite(1, "save doc", lines(0, end)).contains("dropped backup {end - 41} ")
+      expect read_file("doc") == lines(0, end)
     }
 
     write_file("doc.backups/1", lines(0, 40))
-    expect listed_numbers() == [1, 2, 3, 4] and not output_of("list doc").contains("protected")
+    expect listed_numbers() == [1, 4] and not output_of("list doc").contains("protected")
+    expect output_of("budget doc 400") == "dropped backup 1 to meet the budget\n"
   })
 }
 
