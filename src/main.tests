@@ -1064,3 +1064,72 @@ test "however lines are reordered, and by whom, the copy stays if 20 of them cha
     }
   })
 }
+
+type Damage = appended | emptied | overwritten | now_a_folder | now_a_link
+
+fn Damage.apply(self, number: Int) {
+  path = "doc.backups/{number}"
+  contents = read_file(path) else panic("there's no such copy")
+  match self {
+    :appended => write_file(path, contents + "x\n")
+    :emptied => write_file(path, "")
+    :overwritten => write_file(path, "x".repeat(contents.size))
+    :now_a_folder | :now_a_link => {
+      remove_file(path)
+      main_host().run_function(() => match self {
+        :now_a_folder => io.make_folders("doc.backups/{number}")
+        else => file_details.make_symlink("../doc", "doc.backups/{number}")
+      })
+    }
+  }
+}
+
+// A version of a document has this many lines and one more, and a line that's its own.
+data Version { count: LineCount, is_damaged: Bool, damage: Damage }
+
+test "whichever copies are damaged, and however, the good ones can be found, restored and kept" (
+  versions: [Version; 5],
+) with scenarios {
+  set_time_limit(120s)
+  texts = List.filled_by(5, at => lines(0, versions[at].count + 1) + "v{at}\n") + ["the file\n"]
+  with_doc(texts[0], () => {
+    for text in texts[1..] { _ = save(text) }
+    var good = List<Int>(), damaged = List<Int>()
+    for at, version in versions {
+      if version.is_damaged {
+        version.damage.apply(at + 1)
+        damaged.push(at + 1)
+      } else {
+        good.push(at + 1)
+      }
+    }
+
+    listing = run_command("list doc")
+    expect listing.stderr == damaged.map(number => warning(number)).join("")
+    expect listing.exit_code == if damaged.is_empty() { 0 } else { 1 }
+    rows = listing.stdout.lines()
+    expect rows.size == 8 and damaged.all(number => rows[number].contains("?  damaged"))
+
+    // Each command has its usual outcome, and names no copy twice.
+    commands =
+      good.first_items(1).map(number => "restore doc {number}") + ["save doc", "budget doc 0"]
+    for command in commands {
+      outcome = run_command(command, input: "new\n")
+      named = damaged.filter(number => outcome.stderr.contains(warning(number)))
+      expect outcome.exit_code == 0 and outcome.stderr.lines().size == named.size
+    }
+
+    expect read_file("doc") == "new\n"
+    names = main_host().run_function(() => io.list_names("doc.backups"))
+    expect damaged.all(number => names.has("{number}"))
+
+    // Where text vanished across damaged copies, the good one from before them has stayed.
+    for at, number in good {
+      next = good.get(at + 1) else 6
+      counts = "+{lines_not_in(texts[next - 1], texts[number - 1])}"
+      lost = lines_not_in(texts[number - 1], texts[next - 1])
+      expect rows[number].words().list().join(" ").contains("{counts} -{lost}")
+      if lost >= 20 { expect output_of("show doc {number}") == texts[number - 1] }
+    }
+  })
+}
