@@ -11,7 +11,6 @@ SPEC.md leaves these open. Each has the answer that the program uses for now.
 - **What does "when space runs short" mean?** That a file's backups are over their budget. On a full disk a save fails, and drops nothing to make room.
 - **May the budget drop the backup that a save has just made?** No, the newest backup always stays, even over budget.
 - **What if another program writes to the file during a save?** The save fails, and leaves that program's work in place. But a write in the instant between the last check and the rename can't be seen, and is lost.
-- **What if a copy has changed since it was kept?** Any command that relies on it stops and names it, until it's put back or moved away. So `list` stops, as do `show` and `restore` of that copy, and a command that would drop its neighbor. If it's the newest, even `save` stops, since a deletion couldn't be measured. A copy that was taken in without an index entry, or kept before there were checksums, has only its size checked.
 
 ## Rules that must always hold
 1. My file is never replaced until its old contents are safely on the disk.
@@ -21,6 +20,7 @@ SPEC.md leaves these open. Each has the answer that the program uses for now.
 5. Nothing is dropped while my backups fit the budget. When they don't, the least distinctive goes first, until they fit or nothing more may go.
 6. After a crash, my file is the old one or the new one, and each backup is whole.
 7. A backup gives back what was kept, or says that it can't.
+8. A damaged copy never keeps me from saving, or from finding and restoring a good one.
 
 ## Other rules
 - Saving the contents that the file already has makes no backup. Nor does saving a file that doesn't exist yet.
@@ -34,6 +34,12 @@ SPEC.md leaves these open. Each has the answer that the program uses for now.
 - A symbolic link is followed, and its target has the backups. The file keeps its permissions, but its other hard links keep the old contents. Folders, pipes and devices are refused, and so is a number or index.json in a folder whose name ends in .backups.
 - FILE.backups is private to the user who made it, and the copies are read-only. A missing file that's restored is private too.
 - In a folder that other users can write to, every command refuses a FILE.backups that's a link or belongs to another user.
+- A copy that was taken in without an index entry, or kept before there were checksums, has only its size checked. One that has become a folder, a link or a pipe is damaged.
+- Only `list` reads every copy. The other commands that compare them meet the newest good one, those with a new neighbor, one that's about to be dropped and its neighbors, the one after a backup that's being released, and those already known to be damaged. So a deletion or a scramble that `list` finds across a damaged copy stays "not protected yet" until a command meets that copy, which it does before dropping either neighbor.
+- While the newest backup is damaged, the newest good one stays too, even over budget.
+- The good copies on either side of a damaged one are judged when the damage is found, and not again as their neighbors are dropped. A protection that this gives lasts until it's released, even if the damaged copy is put back.
+- A copy that's put back is judged against the next good one if it was the newest when its damage was found, or if other damaged copies lie between them.
+- A damaged copy's remark goes on with its usual one, as in `damaged; large deletion: 40 of 46 lines vanished (protected)`.
 - A copy that's removed by hand is forgotten, and its number stays used. A copy that isn't in index.json is taken in and protected, so removing a damaged index rebuilds it, with the default budget and numbers that carry on from the highest copy.
 - Commands on the same file wait for each other, with no time limit.
 - The listing's times are local.

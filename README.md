@@ -19,7 +19,7 @@ backup  replaced at           size  lines  added  lost
 backups use 609 B, within the budget of 10.0 MiB
 ```
 
-Each row's added and lost lines lead to the row below it. A deletion or a scramble that another program made is marked "not protected yet" until you run `save`, `restore`, `release` or `budget`.
+Each row's added and lost lines lead to the next good row. A deletion or a scramble that another program made is marked "not protected yet" until you run `save`, `restore`, `release` or `budget`.
 
     keepsave budget notes 100        # drops backup 1, and keeps 2 although it's over budget
     keepsave show notes 2            # prints it
@@ -36,7 +36,7 @@ Each row's added and lost lines lead to the row below it. A deletion or a scramb
 - **A scramble** is a save in which 20 lines or more change order, and it protects the copy as a large deletion does. Only lines that appear exactly once in each of the two copies are followed, so repeated lines aren't. A line has changed order if the next such line after it is a different one, so moving one block is never a scramble. A save that's both is called a large deletion.
 - **Protected backups and the newest one always stay,** even over budget. So does the one that undoes the latest save, if an unfinished save has left a spare copy after it.
 - **Of the rest, the least distinctive goes first.** That's the one with the fewest lines added and lost between it and its nearer neighbor. In a tie it's the one that's closer to its other neighbor, and then the older. The copies that this brings together are measured again before the next is chosen.
-- **A copy that has changed since it was kept** is never shown or restored. A command that relies on it stops and names it, until you put it back or move it away.
+- **A damaged copy,** one that has changed since it was kept, is never shown, restored or dropped. It keeps its protection and counts toward the budget at its recorded size, until you put it back or move it away. Other commands work around it, and name it on standard error if they meet it. They compare the good copies on either side of it, and protect the earlier one if that shows a large deletion or a scramble. `list` marks it `damaged`, with `?` for its counts, and exits with 1.
 
 ## What's proved
 Each proof is about one command. It takes the standard library at its word that a durable write, a sync or a lock does its job, and it says nothing of other programs.

@@ -3,8 +3,8 @@ import file_changes
 import file_details
 import io
 import ./change { Change }
-import ./history { History, Number }
-import ./store { Store }
+import ./history { Backup, History, Number, OutOfNumbers }
+import ./store { DamagedCopy, DamagedIndex, Store }
 
 // What a command did, for the user to read.
 pub type Event =
@@ -15,13 +15,14 @@ pub type Event =
   | not_protected(Number)
   | dropped(Number)
   | over_budget(used: Int, budget: Size)
+  | damaged(DamagedCopy)
 
-// A file's backups, each compared with the next, and the file itself unless it's missing.
+// A file's backups, each good one compared with the next, and the file itself unless it's missing.
 pub data Overview {
   history: History,
   current: Extent?,
-  // The backup that's protected here, but not yet in the index.
-  unrecorded: Number?,
+  // The backups that are protected here, but not yet in the index.
+  unrecorded: List<Number>,
 }
 
 pub data Extent { size: Size, lines: Size }
@@ -41,7 +42,7 @@ pub fn locate(name: Path) -> Path {
   file
 }
 
-// Whether the newest backup, if there is one, records the change from its copy to `contents`.
+// Whether the newest good backup, if any, records the change from its copy to `contents`.
 pub spec fn is_measured(history: History, contents: [u8]) -> Bool {
   if history.backups.last() is some(newest) {
     any Store.read_copy(_, backup) returned kept {
@@ -59,37 +60,107 @@ fn load(backups: Store, current: [u8]?, edit events: List<Event>) -> History {
     last Store.load returned loaded and result.follows(loaded, released: [])
   }
 
-  var history = backups.load()
-  compare_neighbors(backups, edit history)
-  notice_mishap(backups, edit history, current else [], edit events)
+  var history = load_and_recheck(backups, edit events)
+  notice_mishaps(backups, edit history, current else [], edit events)
   history
 }
 
-// Compares the file with the newest backup, and records a mishap at once, since the command
-// may yet fail and the file may have changed again by the next one.
-fn notice_mishap(backups: Store, edit history: History, contents: [u8], edit events: List<Event>) {
-  claim if succeeds { is_measured(history, contents) }
-  claim if (old history).has_measured_neighbors() { history.has_measured_neighbors() }
+// Loads the history, and takes back each damaged copy that has been put back.
+fn load_and_recheck(backups: Store, edit events: List<Event>) -> History {
+  claim if succeeds {
+    last Store.load returned loaded and result.follows(loaded, released: [])
+  }
+
+  var history = backups.load()
+  for backup in copy history.damaged {
+    // One that can't be read hasn't been put back, and mustn't stop the command either.
+    _ = backups.read_copy(backup) catch _ {
+      events.push_unique(:damaged(backups.damage_to(backup)))
+      continue
+    }
+
+    history.put_back(backup.number)
+  }
+
+  history
+}
+
+// Sets aside any of these backups whose copy has changed.
+fn check_copies(
+  backups: Store,
+  edit history: History,
+  suspects: [Backup],
+  edit events: List<Event>,
+) {
   claim history.follows(old history, released: [])
 
-  (number, mishap) = compare_with_file(backups, edit history, contents) else return
+  for backup in suspects {
+    _ = backups.read_copy(backup) catch DamagedCopy(damaged) {
+      set_aside(edit history, damaged, edit events)
+    }
+  }
+}
+
+fn set_aside(edit history: History, damaged: DamagedCopy, edit events: List<Event>) {
+  history.set_aside(damaged.number)
+  events.push_unique(:damaged(damaged))
+}
+
+// Brings the comparisons up to date, and records any mishap at once, since the command may yet fail
+// and the file may have changed again by the next one.
+fn notice_mishaps(backups: Store, edit history: History, contents: [u8], edit events: List<Event>) {
+  claim if succeeds {
+    is_measured(history, contents) and history.is_fully_measured()
+  }
+
+  claim history.follows(old history, released: [])
+
+  found = find_mishaps(backups, edit history, contents, edit events)
+  if found.is_empty() { return }
 
   // A full disk mustn't stop `budget` from freeing space. The index is saved again after that.
   backups.save_index(history) catch io.Error { reason: :full, .. } { return }
-  events.push(:protected(number, mishap))
+  for (number, mishap) in found { events.push(:protected(number, mishap)) }
 }
 
-// If this finds a new mishap, it returns that and the backup that it protects.
-fn compare_with_file(backups: Store, edit history: History, contents: [u8]) -> (Number, Change)? {
+// Compares each good copy with the next and the last with the file, and sets aside any that it
+// finds to be damaged. Returns the new mishaps, with the backups that they protect.
+fn find_mishaps(
+  backups: Store,
+  edit history: History,
+  contents: [u8],
+  edit events: List<Event>,
+) -> List<(Number, Change)> {
+  claim if succeeds {
+    is_measured(history, contents) and history.is_fully_measured()
+  }
+
+  claim history.follows(old history, released: [])
+
+  known = Set.of(history.mishaps())
+  loop {
+    {
+      compare_neighbors(backups, edit history)
+      compare_with_file(backups, edit history, contents)
+    } catch DamagedCopy(damaged) {
+      set_aside(edit history, damaged, edit events)
+      continue
+    }
+
+    history.confirm_damaged(contents)
+    return history.mishaps().filter(mishap => not known.has(mishap))
+  }
+}
+
+fn compare_with_file(backups: Store, edit history: History, contents: [u8]) {
   claim if succeeds { is_measured(history, contents) }
   claim if (old history).has_measured_neighbors() { history.has_measured_neighbors() }
   claim history.follows(old history, released: [])
 
-  newest = try history.backups.last()
+  newest = history.backups.last() else return
   kept = backups.read_copy(newest)
-  measured = change.measure(kept, contents)
   if kept != contents { history.confirm_newest() }
-  if history.compare_with_file(measured) { (newest.number, measured) } else { none }
+  history.compare_with_file(change.measure(kept, contents))
 }
 
 // Measures each pair of backups that have become neighbors.
@@ -106,39 +177,45 @@ fn compare_neighbors(backups: Store, edit history: History) {
   }
 }
 
-// Drops backups until they fit the budget or no more may go.
-fn thin(backups: Store, edit history: History, edit events: List<Event>) {
-  proved require history.has_measured_neighbors()
-  claim if succeeds and (old history).is_fully_measured() { history.is_fully_measured() }
+// Drops backups until they fit the budget or no more may go. `contents` is what the file holds.
+fn thin(backups: Store, edit history: History, contents: [u8], edit events: List<Event>) {
+  proved require history.is_fully_measured()
   claim if succeeds {
     history.is_thinned()
-      and history.has_measured_neighbors()
+      and history.is_fully_measured()
       and history.budget == (old history).budget
-      and history.backups.last() == (old history).backups.last()
       and history.follows(old history, released: [])
-  } else {
-    Store.read_copy failed _ or io.Folder.remove failed _
   }
 
-  while backups.drop_one(edit history) is some(number) {
-    invariant history.backups.last() == (old history).backups.last()
+  loop {
     invariant history.follows(old history, released: [])
-    invariant history.has_measured_neighbors() and history.budget == (old history).budget
+    invariant history.is_fully_measured() and history.budget == (old history).budget
 
-    events.push(:dropped(number))
-    compare_neighbors(backups, edit history)
+    {
+      number = backups.drop_one(edit history) else return
+      events.push(:dropped(number))
+      compare_neighbors(backups, edit history)
+    } catch DamagedCopy(damaged) {
+      set_aside(edit history, damaged, edit events)
+      notice_mishaps(backups, edit history, contents, edit events)
+    }
   }
 }
 
-fn thin_and_record(backups: Store, edit history: History, edit events: List<Event>) {
-  proved require history.has_measured_neighbors()
+fn thin_and_record(
+  backups: Store,
+  edit history: History,
+  contents: [u8],
+  edit events: List<Event>,
+) {
+  proved require history.is_fully_measured()
   claim if succeeds {
     last Store.save_index(_, saved) returned _
       and saved.is_thinned()
       and saved.budget == (old history).budget
   }
 
-  thin(backups, edit history, edit events)
+  thin(backups, edit history, contents, edit events)
   backups.save_index(history)
   if history.is_over_budget() {
     events.push(:over_budget(history.used_bytes(), history.budget))
@@ -157,7 +234,9 @@ pub fn restore(file: Path, number: Number, edit events: List<Event>) {
 }
 
 // Replaces the file, after keeping its old contents. `mode` is for a file that doesn't exist yet.
-fn install(backups: Store, file: Path, contents: [u8], mode: Int?, edit events: List<Event>) {
+// The failures are listed here and below so that a damaged copy can't become one of them.
+fn install(backups: Store, file: Path, contents: [u8], mode: Int?, edit events: List<Event>)
+    fails io.Error | DamagedIndex | OutOfNumbers {
   // On success the file durably has these contents. `replace_if_unchanged` does its own syncing.
   claim if succeeds {
     file_changes.Snapshot.replace_if_unchanged(path: file, data: contents) returned _
@@ -178,7 +257,7 @@ fn install(backups: Store, file: Path, contents: [u8], mode: Int?, edit events: 
   } else {
     // Saves that didn't finish have left their thinning undone, and mustn't pile up copies. Trouble
     // with an old copy is no reason to refuse this save, and the thinning after it reports that.
-    thin(backups, edit history, edit events) catch _ {
+    thin(backups, edit history, current.bytes else [], edit events) catch _ {
       history = load(backups, current.bytes, edit events)
     }
 
@@ -192,27 +271,32 @@ fn install(backups: Store, file: Path, contents: [u8], mode: Int?, edit events: 
     // This fails if another program has written to the file, since its work isn't in the backup.
     current.replace_if_unchanged(file, contents, mode)
     events.push(:saved(kept))
-    notice_mishap(backups, edit history, contents, edit events)
-    prove history.has_measured_neighbors()
+    notice_mishaps(backups, edit history, contents, edit events)
   }
 
-  thin_and_record(backups, edit history, edit events)
+  thin_and_record(backups, edit history, contents, edit events)
 }
 
 // Releases all of these backups, or none if one doesn't exist.
-pub fn release(file: Path, numbers: [Number], edit events: List<Event>) {
+pub fn release(file: Path, numbers: [Number], edit events: List<Event>)
+    fails io.Error | DamagedIndex | NoSuchBackup {
   // These two restate rules from main.stet, whose proofs need them here.
-  claim before History.drop_one(now) {
+  claim before History.drop(now, _) {
     last Store.load returned loaded and now.follows(loaded, numbers)
   }
 
-  claim before History.drop_one(now) {
+  claim before History.drop(now, _) {
     last file_changes.snapshot returned seen and is_measured(now, seen.bytes else [])
   }
 
   backups = store.open_to_edit(file)
   current = file_changes.snapshot(file).bytes
-  var history = load(backups, current, edit events)
+  var history = load_and_recheck(backups, edit events)
+
+  // A release also covers a mishap that shows only once the next copy is known to be damaged.
+  next_copies = numbers.filter_map(number => history.after(number))
+  check_copies(backups, edit history, next_copies, edit events)
+  notice_mishaps(backups, edit history, current else [], edit events)
   if numbers.first_where(number => not history.has(number)) is some(number) {
     fail NoSuchBackup { number }
   }
@@ -228,34 +312,34 @@ pub fn release(file: Path, numbers: [Number], edit events: List<Event>) {
 
   backups.save_index(history)
   events.append(outcomes)
-  thin_and_record(backups, edit history, edit events)
+  thin_and_record(backups, edit history, current else [], edit events)
 }
 
-pub fn set_budget(file: Path, budget: Size, edit events: List<Event>) {
+pub fn set_budget(file: Path, budget: Size, edit events: List<Event>)
+    fails io.Error | DamagedIndex {
   backups = store.open_or_create(file)
-  var history = load(backups, file_changes.snapshot(file).bytes, edit events)
+  current = file_changes.snapshot(file).bytes
+  var history = load(backups, current, edit events)
   history.set_budget(budget)
-  thin_and_record(backups, edit history, edit events)
+  thin_and_record(backups, edit history, current else [], edit events)
 }
 
-pub fn overview(file: Path) -> Overview {
+pub fn overview(file: Path, edit events: List<Event>) -> Overview fails io.Error | DamagedIndex {
   claim never uses files except [files.read, store.open_to_read]
 
   backups = store.open_to_read(file)
   current = file_changes.snapshot(file).bytes
-  var history = History.new(), unrecorded: Number? = none
+  var history = History.new(), unrecorded = List<Number>()
   if backups is some(opened) {
-    recorded = opened.load()
+    recorded = load_and_recheck(opened, edit events)
     history = recorded
-    compare_neighbors(opened, edit history)
-    if compare_with_file(opened, edit history, current else []) is some((number, _)) {
-      if not recorded.protects(number) { unrecorded = number }
+    check_copies(opened, edit history, recorded.backups, edit events)
+    for (number, _) in find_mishaps(opened, edit history, current else [], edit events) {
+      if not recorded.protects(number) { unrecorded.push(number) }
     }
-
-    opened.verify(history.backups)
   }
 
-  if current is none and history.backups.is_empty() { fail io.error(file, :missing) }
+  if current is none and history.all().is_empty() { fail io.error(file, :missing) }
 
   Overview {
     history,

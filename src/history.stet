@@ -9,7 +9,12 @@ pub type Number = Int where it >= 1
 
 // How a backup differs from a later copy. It names that copy, so that it can't be taken for the
 // change to another one once the neighbor is gone.
-pub type Comparison = unmeasured | with_backup(Number, Change) | with_file(Change)
+pub type Comparison =
+  | unmeasured
+  // Damage has hidden what followed it, so its change to the next good copy may show a mishap.
+  | unjudged
+  | with_backup(Number, Change)
+  | with_file(Change)
 
 pub data Backup {
   number: Number,
@@ -52,12 +57,30 @@ pub spec fn Backup.accounts_for(self, change: Change) -> Bool {
     and if change.is_large_deletion() or change.is_scramble() { @has_recorded(change) }
 }
 
+// Protects it if this is a new mishap. One that was released counts again only if it has grown.
+fn Backup.judge(edit self, change: Change) {
+  claim self == (old self).judged(change)
+
+  if not change.is_mishap() { return }
+  if @mishap is some(known) and not change.goes_beyond(known) { return }
+  @mishap = change
+  @is_protected = true
+}
+
+spec fn Backup.judged(self, change: Change) -> Backup {
+  is_new = (change.is_large_deletion() or change.is_scramble()) and not @has_recorded(change)
+  if is_new { Backup { ..self, mishap: change, is_protected: true } } else { self }
+}
+
 pub type History {
   // How many bytes the backups may hold together.
   pub readonly budget: Size = default_budget,
   // The highest number that was ever given out, even if its backup is gone or was never written.
   pub readonly last_number: Int = 0,
+  // The backups that are good, as far as is known. Only these are compared, ranked and dropped.
   pub readonly backups: List<Backup> = [],
+  // Those whose copies were found to have changed, until they're put back.
+  pub readonly damaged: List<Backup> = [],
   // The backup that undoes the latest save, or 0 if that isn't known. It's the newest, unless a
   // save that didn't finish has left a spare copy of the file after it.
   pub readonly undo_number: Int = 0,
@@ -65,22 +88,34 @@ pub type History {
   claim @last_number >= 0
   claim every backup in @backups { backup.number <= @last_number }
   claim every i in 1..@backups.size { @backups[i - 1].number < @backups[i].number }
+  // allow(slow-guard): few copies are ever damaged, and mostly none.
+  claim every backup in @damaged {
+    backup.number <= @last_number and every good in @backups { good.number != backup.number }
+  }
+  claim every i in 1..@damaged.size { @damaged[i - 1].number < @damaged[i].number }
   claim every method { @last_number >= old @last_number }
   claim every method except [set_budget] { @budget == old @budget }
-  claim every method except [forget_missing, drop_one] { @backups.size >= old @backups.size }
+  claim every method except [forget_missing, drop] {
+    @backups.size + @damaged.size >= old @backups.size + old @damaged.size
+  }
   claim every method except [release, forget_missing] {
-    every backup in old @backups {
-      if backup.is_protected { @protects(backup.number) }
+    every number: Int {
+      if (old self).protects(number) { @protects(number) }
     }
   }
   // Recording a mishap protects its backup, so only a release leaves one recorded and unprotected.
   claim every method except [release] {
-    every backup in @backups {
-      backup.is_protected or backup.mishap is none or any earlier in old @backups {
-        earlier.number == backup.number and earlier.mishap == backup.mishap
-      }
-    }
+    every backup in @backups { (old self).explains(backup) }
+      and every backup in @damaged { (old self).explains(backup) }
   }
+
+// Whether a backup is protected, or has no mishap but the one that it has here.
+spec fn History.explains(self, backup: Backup) -> Bool {
+  backup.is_protected
+    or backup.mishap is none
+    or @backups.any(earlier => earlier.number == backup.number and earlier.mishap == backup.mishap)
+    or @damaged.any(earlier => earlier.number == backup.number and earlier.mishap == backup.mishap)
+}
 
 pub History is Json { is_saved = true }
 
@@ -88,20 +123,44 @@ pub data OutOfNumbers {}
 
 pub fn History.new() -> History { History {} }
 
-pub fn History.has(self, number: Int) -> Bool { @backups.any(backup => backup.number == number) }
+// The good backups and the damaged ones, oldest first.
+pub fn History.all(self) -> List<Backup> {
+  (@backups + @damaged).sorted_by(backup => backup.number)
+}
+
+pub fn History.has(self, number: Int) -> Bool {
+  @backups.any(backup => backup.number == number) or @is_damaged(number)
+}
+
+pub fn History.is_damaged(self, number: Int) -> Bool {
+  @damaged.any(backup => backup.number == number)
+}
 
 pub fn History.find(self, number: Int) -> Backup? {
   @backups.first_where(backup => backup.number == number)
+    else @damaged.first_where(backup => backup.number == number)
 }
 
-// The backups on either side of one that has been dropped.
-pub fn History.around(self, dropped: Number) -> [Backup] {
-  at = @backups.partition_point(backup => backup.number < dropped)
-  @backups[max(at - 1, 0)..min(at + 1, @backups.size)]
+// The first good backup with a higher number.
+pub fn History.after(self, number: Int) -> Backup? {
+  @backups.get(@backups.partition_point(backup => backup.number <= number))
+}
+
+// The backup at this position, and those on either side of it.
+pub fn History.around(self, at: Size) -> [Backup] {
+  require at < @backups.size
+
+  @backups[max(at - 1, 0)..min(at + 2, @backups.size)]
 }
 
 pub fn History.protects(self, number: Int) -> Bool {
   @backups.any(backup => backup.number == number and backup.is_protected)
+    or @damaged.any(backup => backup.number == number and backup.is_protected)
+}
+
+// Each mishap that's recorded, with the backup from before it.
+pub fn History.mishaps(self) -> List<(Number, Change)> {
+  @all().filter_map(backup => (backup.number, try backup.mishap))
 }
 
 // Whether it has every number that an earlier history had used, and every protection but those
@@ -112,7 +171,9 @@ pub spec fn History.follows(self, earlier: History, released: [Number]) -> Bool 
   }
 }
 
-pub fn History.used_bytes(self) -> Int { @backups.sum(backup => backup.size) }
+pub fn History.used_bytes(self) -> Int {
+  @backups.sum(backup => backup.size) + @damaged.sum(backup => backup.size)
+}
 
 pub fn History.is_over_budget(self) -> Bool { @used_bytes() > @budget }
 
@@ -145,48 +206,87 @@ pub spec fn History.is_fully_measured(self) -> Bool {
     and if @backups.last() is some(newest) { newest.comparison is :with_file(_) }
 }
 
+// Records how a backup differs from the next. That's judged only if damage came between them, since
+// otherwise each save in between was judged by itself.
 pub fn History.compare_with_next(edit self, at: Size, change: Change) {
   require at < @backups.size - 1
+  spec before = old @backups[at]
   claim @change_after(at) == change
   claim @backups.last() == (old @backups).last()
+  claim Backup { ..@backups[at], comparison: before.comparison }
+    == if before.comparison is :unjudged { before.judged(change) } else { before }
 
+  if @backups[at].comparison is :unjudged { @backups[at].judge(change) }
   @backups[at].comparison = :with_backup(@backups[at + 1].number, change)
 }
 
-// Records how the file now differs from the newest backup. Returns true if that's a new mishap,
-// which protects the backup. One that was released counts again only if it has grown.
-pub fn History.compare_with_file(edit self, change: Change) -> Bool {
+// Records how the file now differs from the newest good backup, and judges that.
+pub fn History.compare_with_file(edit self, change: Change) {
   require @backups.size > 0
   spec before = old @backups[@backups.size - 1]
-  claim result == (change.is_mishap() and not before.has_recorded(change))
-  claim if result { @protects(before.number) }
+  claim @backups.last() == Backup { ..before.judged(change), comparison: :with_file(change) }
 
   edit newest = @backups[@backups.size - 1]
+  newest.judge(change)
   newest.comparison = :with_file(change)
-  if not change.is_mishap() { return false }
-  if newest.mishap is some(known) and not change.goes_beyond(known) { return false }
-
-  newest.mishap = change
-  newest.is_protected = true
-  true
 }
 
-// Records that the file differs from the newest backup, which therefore isn't a spare copy.
+// Records that the file differs from the newest good backup, so that one isn't a spare copy.
 pub fn History.confirm_newest(edit self) {
   require @backups.size > 0
 
   @undo_number = @backups[@backups.size - 1].number
 }
 
+// Does the same for a later backup that's damaged, by its checksum, since it may be put back.
+pub fn History.confirm_damaged(edit self, file: [u8]) {
+  newest = @damaged.last_where(backup => not backup.matches(file)) else return
+  @undo_number = max(@undo_number, newest.number)
+}
+
+// Takes a backup whose copy has changed out of the comparisons and the ranking.
+pub fn History.set_aside(edit self, number: Number) {
+  at = @backups.find_where(backup => backup.number == number) else return
+  backup = @backups.remove(at)
+  @damaged.insert(@damaged.partition_point(other => other.number < number), backup)
+  if at > 0 { @backups[at - 1].comparison = :unjudged }
+}
+
+// Makes a damaged backup an ordinary one again.
+pub fn History.put_back(edit self, number: Number) {
+  var backup = @damaged.remove(@damaged.find_where(other => other.number == number) else return)
+  at = @backups.partition_point(other => other.number < number)
+
+  // The save that followed it may never have been judged, or may now be hidden by other damage.
+  next = @backups.get(at)?.number else Int.max_value()
+  if backup.comparison is not :with_backup(_, _) or @has_damage_between(number, next) {
+    backup.comparison = :unjudged
+  }
+
+  if at > 0 and @has_damage_between(@backups[at - 1].number, number) {
+    @backups[at - 1].comparison = :unjudged
+  }
+
+  @backups.insert(at, backup)
+}
+
+fn History.has_damage_between(self, earlier: Int, later: Int) -> Bool {
+  @damaged.any(backup => earlier < backup.number < later)
+}
+
 // Ends a backup's protection. Returns false if it had none.
 pub fn History.release(edit self, number: Int) -> Bool {
   claim result == (old self).protects(number) and not @protects(number)
-  claim every backup in old @backups {
-    if backup.is_protected and backup.number != number { @protects(backup.number) }
+  claim every other: Int {
+    if (old self).protects(other) and other != number { @protects(other) }
   }
 
   was_protected = @protects(number)
   for edit backup in @backups {
+    if backup.number == number { backup.is_protected = false }
+  }
+
+  for edit backup in @damaged {
     if backup.number == number { backup.is_protected = false }
   }
 
@@ -242,7 +342,8 @@ pub spec fn History.must_stay(self, at: Int) -> Bool {
 
 // Whether the backups fit the budget, or nothing more may go.
 pub spec fn History.is_thinned(self) -> Bool {
-  @backups.sum(backup => backup.size) <= @budget or every at in 0..@backups.size { @must_stay(at) }
+  @backups.sum(backup => backup.size) + @damaged.sum(backup => backup.size) <= @budget
+    or every at in 0..@backups.size { @must_stay(at) }
 }
 
 // Returns the position of the least distinctive backup that may go. Of equals, it's the oldest.
@@ -265,32 +366,34 @@ fn History.least_distinctive(self) -> Size? {
   least
 }
 
-// Drops one backup if they're over budget, and returns its number. Every pair of neighbors has to
-// have been measured, so measure the pair that this brings together before calling it again.
-pub fn History.drop_one(edit self) -> Number? {
+// Returns the position of the backup that the budget calls for. Every pair of neighbors has to have
+// been measured, so measure the pair that a drop brings together before calling it again.
+pub fn History.next_to_drop(self) -> Size? {
   proved require @has_measured_neighbors()
-  spec before = old @backups
 
-  // It drops nothing within the budget, and gives up only when nothing more may go.
-  claim (result is none)
-    == (before.sum(backup => backup.size) <= @budget
-      or every at in 0..before.size { (old self).must_stay(at) })
-
-  // What it drops is the least distinctive, and every other backup stays as it was.
-  claim if result is some(number) {
-    (old self).least_distinctive() is some(at)
-      and before[at].number == number
-      and @backups == before[..at] + before[at + 1..]
-  } else {
-    @backups == before
+  // It chooses nothing within the budget, and gives up only when nothing more may go.
+  claim (result is none) == @is_thinned()
+  claim if result is some(at) {
+    @least_distinctive() == at and at < @backups.size and not @must_stay(at)
   }
 
-  // The latest save can still be undone, and the copy that the caller will remove isn't protected.
-  claim @backups.last() == before.last()
-  claim if result is some(number) { number != @undo_number and not (old self).protects(number) }
+  if @is_over_budget() { @least_distinctive() } else { none }
+}
 
-  if not @is_over_budget() { return none }
-  at = try @least_distinctive()
+// Drops the backup that `next_to_drop` chose, and returns its number.
+pub fn History.drop(edit self, at: Size) -> Number {
+  proved require @has_measured_neighbors() and @next_to_drop() == at
+  spec before = old @backups
+
+  // Every other backup stays as it was.
+  claim result == before[at].number and @backups == before[..at] + before[at + 1..]
+  claim @damaged == old @damaged
+
+  // The latest save can still be undone, and the copy that the caller will remove is neither
+  // protected nor damaged.
+  claim @backups.last() == before.last()
+  claim result != @undo_number and not (old self).protects(result) and not @is_damaged(result)
+
   proof rises_throughout(@backups)
   @backups.remove(at).number
 }
@@ -302,7 +405,7 @@ pub fn History.adopt(edit self, number: Number, size: Size, kept_at: Moment) {
   claim @last_number >= number
 
   at = @backups.partition_point(backup => backup.number < number)
-  if @backups.get(at)?.number == number { return }
+  if @backups.get(at)?.number == number or @is_damaged(number) { return }
   @last_number = max(@last_number, number)
   @backups.insert(at, Backup { number, kept_at, size, is_protected: true })
 }
@@ -313,8 +416,14 @@ pub fn History.forget_missing(edit self, on_disk: Set<Number>) {
     if on_disk.has(backup.number) { @backups.has(backup) }
   }
 
+  claim every backup in old @damaged {
+    if on_disk.has(backup.number) { @damaged.has(backup) }
+  }
+
   proof rises_throughout(@backups)
+  proof rises_throughout(@damaged)
   @backups.retain(backup => on_disk.has(backup.number))
+  @damaged.retain(backup => on_disk.has(backup.number))
 }
 
 // History's claim only compares neighbors, since it's tested each time that an index is read.

@@ -3,10 +3,11 @@ test "the index reads back as it was written" (changes: List<Change>, budget: Si
   history.set_budget(budget)
   history.adopt(7, 0, Clock.now())
   for at, change in changes {
-    _ = history.compare_with_file(change)
+    history.compare_with_file(change)
     history.confirm_newest()
     if at % 3 == 1 { _ = history.release(history.last_number) }
-    _ = history.add("copy {at}", Clock.now())
+    number = history.add("copy {at}", Clock.now())
+    if at % 4 == 2 { history.set_aside(number) }
     expect json.decode_saved<History>(json.encode(history)) == history
   }
 }

@@ -50,7 +50,7 @@ spec fn is_backups_of(folder: io.Folder, file: Path) -> Bool {
 // Before a backup is added or dropped, the file as it then stands has been measured against the
 // newest copy, and any large deletion or scramble has been recorded.
 claim before History.add(history, _, _) { is_up_to_date(history) }
-claim before History.drop_one(history) { is_up_to_date(history) }
+claim before History.drop(history, _) { is_up_to_date(history) }
 
 spec fn is_up_to_date(history: History) -> Bool {
   if file_changes.Snapshot.replace_if_unchanged called {
@@ -69,15 +69,13 @@ claim before History.add(history, _, _) {
 
 // A backup is removed only when the budget's rule has chosen it.
 claim before io.Folder.remove(_, name, _) {
-  last History.drop_one returned chosen
-    and chosen is some(number)
-    and name == store.copy_name(number)
+  last History.drop returned number and name == store.copy_name(number)
 }
 
 // What's saved or thinned has every number and protection that was loaded, apart from the backups
 // that were released.
 claim before Store.save_index(_, history) { carries_on(history) }
-claim before History.drop_one(history) { carries_on(history) }
+claim before History.drop(history, _) { carries_on(history) }
 
 spec fn carries_on(history: History) -> Bool {
   last Store.load returned loaded
@@ -171,7 +169,7 @@ fn run(command: Command, edit events: List<Event>) {
       document.save(path, contents, edit events)
     }
     :list(file) => {
-      overview = document.overview(document.locate(file.path()))
+      overview = document.overview(document.locate(file.path()), edit events)
       print(report.listing(overview, zone.local(system.time_zone())))
     }
     :show(file, number) => print(document.read_backup(document.locate(file.path()), number))
@@ -195,13 +193,26 @@ fn main() -> u8 {
       Reserved(e) => "{e.path} is part of another file's backups"
       OutOfNumbers(_) => "the backup numbers have run out"
       DamagedIndex(e) => "{e.path} is damaged ({e.problem}); remove it to have it rebuilt"
-      DamagedCopy(e) => "{e.path} has changed since it was kept; put it back or move it away"
+      DamagedCopy(e) => report.describe(:damaged(e))
     }
   }
 
   // A command that failed still says how far it got.
-  for event in events { Console.print(report.describe(event)) }
+  for event in events {
+    if event is :damaged(_) {
+      complain(report.describe(event))
+    } else {
+      Console.print(report.describe(event))
+    }
+  }
 
-  message = problem else return 0
-  io.report(1, "keepsave: {system.unquoted_line(message)}")
+  if problem is some(message) {
+    complain(message)
+    return 1
+  }
+
+  // Other commands work around damage, but a listing that has any is incomplete.
+  if command is :list(_) and events.any(event => event is :damaged(_)) { 1 } else { 0 }
 }
+
+fn complain(message: Str) { Log.line("keepsave: {system.unquoted_line(message)}") }

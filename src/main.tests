@@ -486,6 +486,80 @@ test "a backup isn't dropped for being like a neighbor that has changed" with sc
   })
 }
 
+test "the good copy from before a damaged one takes over its protection, until it's released"
+    with scenarios {
+  with_doc(lines(0, 90), () => {
+    for end in [99, 100, 10, 11] { _ = save(lines(0, end)) }
+    damage_copy(3)
+
+    // Nothing has met the damage yet, and the release covers what the listing showed.
+    expect output_despite(3, "release doc 2") == """
+      large deletion: 89 of 99 lines vanished, so backup 2 is protected
+      released backup 2
+
+      """
+
+    // The deletion has been released, so it doesn't pass on to the copy before that.
+    expect output_despite(3, "budget doc 1100") == "dropped backup 2 to meet the budget\n"
+    write_file("doc.backups/3", lines(0, 100))
+    expect listed_numbers() == [1, 3, 4] and called_protected(output_of("list doc")) == [3]
+  })
+}
+
+test "a scramble is found across a damaged copy, which stays even once it's released"
+    with scenarios {
+  with_doc(lines(0, 40), () => {
+    _ = save(lines(0, 41))
+    sorted = Reordering.reverse_first(40).apply(lines(0, 41))
+    for ending in ["", "the end\n"] { _ = save(sorted + ending) }
+    damage_copy(2)
+    expect output_despite(2, "budget doc 0").starts_with("scrambled: 40 of 40 lines changed order")
+    expect output_despite(2, "release doc 2").starts_with("released backup 2\nbackups use 610 B")
+  })
+}
+
+test "a deletion that followed a damaged copy is found once that's put back" with scenarios {
+  with_doc(lines(0, 10), () => {
+    for end in [100, 101] { _ = save(lines(0, end)) }
+    damage_copy(2)
+    write_file("doc", lines(0, 11))
+    expect not output_despite(2, "save doc", lines(0, 12)).contains("protected")
+
+    write_file("doc.backups/2", lines(0, 100))
+    expect output_of("budget doc 0").starts_with("large deletion: 89 of 100 lines vanished")
+    expect listed_numbers() == [2, 3]
+  })
+}
+
+test "a damaged copy that's put back still undoes the latest save" with scenarios {
+  with_full_budget(() => {
+    damage_copy(2)
+    kill_when("save doc", "never saved\n", () => read_file("doc.backups/3") is not none)
+    write_file("doc.backups/2", lines(0, 41))
+    _ = output_of("budget doc 0")
+    expect listed_numbers() == [2, 3]
+  })
+}
+
+test "a damaged copy that becomes unreadable doesn't stop a save" with scenarios {
+  with_full_budget(() => {
+    damage_copy(2)
+    _ = output_despite(2, "budget doc 1M")
+    main_host().run_function(() => file_details.chmod("doc.backups/2", 0))
+    expect output_despite(2, "save doc", lines(0, 43)).starts_with("saved")
+  })
+}
+
+test "an unreadable copy that holds up the thinning doesn't hold up saves" with scenarios {
+  with_full_budget(() => {
+    main_host().run_function(() => file_details.chmod("doc.backups/1", 0))
+    for end in [43, 44] {
+      outcome = run_command("save doc", input: lines(0, end))
+      expect outcome.stderr.contains("denied") and read_file("doc") == lines(0, end)
+    }
+  })
+}
+
 // Puts back most of the 100 lines by hand, and then saves with no room for an unprotected backup.
 fn carry_on_with_90_lines() {
   write_file("doc", lines(0, 90))

@@ -17,6 +17,7 @@ pub fn describe(event: Event) -> Text {
     :dropped(number) => "dropped backup {number} to meet the budget"
     :over_budget(used, budget) =>
       "{usage_text(used, budget)}, since the newest backup and protected ones always stay"
+    :damaged(damaged) => "{damaged.path} has changed since it was kept; put it back or move it away"
   }
 }
 
@@ -47,21 +48,25 @@ fn remark(backup: Backup, is_unrecorded: Bool) -> Text {
 
 fn size_text(bytes: Int) -> Text { printf.format_size(bytes, :binary) }
 
-// A table of the backups, oldest first, and then the file. A row's changes lead to the next row.
+// A table of the backups, oldest first, and then the file. A good row's changes lead to the next
+// good row.
 pub fn listing(overview: Overview, time_zone: Zone) -> Text {
   history = overview.history
+  changes = Map.of_pairs(List.filled_by(history.backups.size, at => {
+    change = history.change_after(at) else panic("an overview has every good backup measured")
+    (history.backups[at].number, change)
+  }))
+
   var rows: List<List<Text>> = [["backup", "replaced at", "size", "lines", "added", "lost"]]
-  for at, backup in history.backups {
-    change = history.change_after(at) else panic("an overview has every backup measured")
-    rows.push([
-      "{backup.number}",
-      time_zone.format("%Y-%m-%d %H:%M:%S", backup.kept_at),
-      size_text(backup.size),
-      "{change.lines_before}",
-      "+{change.added}",
-      "-{change.lost}",
-      remark(backup, is_unrecorded: overview.unrecorded == backup.number),
-    ])
+  for backup in history.all() {
+    kept_at = time_zone.format("%Y-%m-%d %H:%M:%S", backup.kept_at)
+    status = remark(backup, is_unrecorded: overview.unrecorded.has(backup.number))
+    details: List<Text> = match changes.get(backup.number) {
+      some(change) => ["{change.lines_before}", "+{change.added}", "-{change.lost}", status]
+      none => ["?", "?", "?", if status.is_empty() { "damaged" } else { "damaged; {status}" }]
+    }
+
+    rows.push(["{backup.number}", kept_at, size_text(backup.size)] + details)
   }
 
   rows.push(match overview.current {

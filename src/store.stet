@@ -16,7 +16,7 @@ const copy_mode = 0o400
 pub type Store { folder: io.Folder, lock: io.Lock }
 
 pub data DamagedIndex { path: Text, problem: Text }
-pub data DamagedCopy { path: Text }
+pub data DamagedCopy { number: Number, path: Text }
 
 pub fn folder_path(file: Path) -> Path { "{file}.backups" }
 
@@ -96,9 +96,9 @@ pub fn Store.load(self) -> History {
       and last io.Folder.list_names returned names
       and result.last_number >= saved.last_number
       and result.budget == saved.budget
-      and every backup in saved.backups {
-        if backup.is_protected and names.any(name => number_of(name) == backup.number) {
-          result.protects(backup.number)
+      and every number: Int {
+        if saved.protects(number) and names.any(name => number_of(name) == number) {
+          result.protects(number)
         }
       }
   }
@@ -107,7 +107,7 @@ pub fn Store.load(self) -> History {
   on_disk = @folder.list_names().filter_map(name => number_of(name)).sorted()
   history.forget_missing(Set.of(on_disk))
 
-  indexed = Set.of(history.backups.map(backup => backup.number))
+  indexed = Set.of(history.all().map(backup => backup.number))
   for number in on_disk {
     if indexed.has(number) { continue }
     stat = @folder.stat(copy_name(number)) else continue
@@ -121,7 +121,7 @@ fn Store.read_index(self) -> History {
   saved = @folder.read(index_name) catch io.Error { reason: :missing, .. } { return History.new() }
   path = @folder.name_of(index_name)
   history = json.decode_saved<History>(saved) catch e { fail DamagedIndex { path, problem: "{e}" } }
-  if history.backups.sum(backup => i128(backup.size)) > i128(Size.largest()) {
+  if history.all().sum(backup => i128(backup.size)) > i128(Size.largest()) {
     fail DamagedIndex { path, problem: "its sizes are impossibly large" }
   }
 
@@ -143,15 +143,17 @@ pub fn Store.read_copy(self, backup: Backup) -> List<u8> {
 
   claim if succeeds { backup.matches(result) }
 
-  name = copy_name(backup.number)
-  contents = @folder.read(name)
-  if not backup.matches(contents) { fail DamagedCopy { path: @folder.name_of(name) } }
+  contents = @folder.read(copy_name(backup.number), max_bytes: backup.size) catch e {
+    if e.reason is :too_large | :is_folder | :link | :not_file { fail @damage_to(backup) }
+    fail e
+  }
+
+  if not backup.matches(contents) { fail @damage_to(backup) }
   contents
 }
 
-// Fails if any of these copies has changed since it was kept.
-pub fn Store.verify(self, backups: [Backup]) {
-  for backup in backups { _ = @read_copy(backup) }
+pub fn Store.damage_to(self, backup: Backup) -> DamagedCopy {
+  DamagedCopy { number: backup.number, path: @folder.name_of(copy_name(backup.number)) }
 }
 
 // Stores `contents` durably under a new number, and returns the number.
@@ -186,10 +188,12 @@ pub fn Store.drop_one(self, edit history: History) -> Number? {
   proved require history.has_measured_neighbors()
   claim history.follows(old history, released: [])
 
-  number = try history.drop_one()
+  at = try history.next_to_drop()
 
-  // It was chosen for being like its neighbors, so they have to be what they were.
-  @verify(history.around(number))
+  // It was chosen for being like its neighbors, so all of them have to be what they were.
+  for backup in history.around(at) { _ = @read_copy(backup) }
+
+  number = history.drop(at)
   @folder.remove(copy_name(number))
   number
 }
