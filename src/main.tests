@@ -124,9 +124,10 @@ test "every command refuses a folder of backups that another user planted" with 
   })
 }
 
-// The listing's rows, without the heading, the total, the times or the padding.
-fn listed() -> List<Text> {
-  listing = output_of("list doc")
+fn listed() -> List<Text> { rows_of(output_of("list doc")) }
+
+// A listing's rows, without the heading, the total, the times or the padding.
+fn rows_of(listing: Str) -> List<Text> {
   rows = listing.lines()
   rows[1..rows.size - 1].map(row => {
     row.words().filter(word => word.count("-") != 2 and word.count(":") != 2).join(" ")
@@ -881,7 +882,19 @@ table Paragraph | size: Size | letter: Str {
 
 data Draft { first: FirstLine, count: LineCount, paragraph: Paragraph }
 data Loss { lines: Int, bytes: Int, text: Int, order: Int }
-data ModelBackup { number: Int, text: Text, is_protected: Bool = false, mishap: Loss? = none }
+
+data ModelBackup {
+  number: Int,
+  text: Text,
+  is_protected: Bool = false,
+  mishap: Loss? = none,
+  // Whether its copy has changed, and whether a command has met it since.
+  is_damaged: Bool = false,
+  is_set_aside: Bool = false,
+  // The backup that it was last compared with, or none for the file.
+  compared_with: Int? = none,
+  must_be_judged: Bool = false,
+}
 
 data Model {
   file: Text?,
@@ -905,6 +918,7 @@ type Step =
   | reorder_by_hand(Reordering)
   | remove_by_hand
   | remove_copy_by_hand(u8)
+  | damage_or_put_back(u8)
 
 fn Draft.text(self) -> Text {
   var text = ""
@@ -953,42 +967,103 @@ fn text_not_in(text: Str, other: Str) -> Int {
   lost.sum(line => if other.contains(line.first_bytes(16)) { 0 } else { line.size / 16 * 16 })
 }
 
-// Compares the file with the newest backup, as each command does.
-fn Model.notice(edit self) {
-  file = @file else ""
-  edit newest = @backups.last() else return
-  if newest.text != file { @undo_number = newest.number }
+fn ModelBackup.on_disk(self) -> Text {
+  if @is_damaged { "{@text}damage" } else { @text }
+}
 
+fn ModelBackup.judge(edit self, later: Str) {
   loss = Loss {
-    lines: lines_not_in(newest.text, file),
-    bytes: newest.text.size - file.size,
-    text: text_not_in(newest.text, file),
-    order: lines_out_of_order(newest.text, file),
+    lines: lines_not_in(@text, later),
+    bytes: @text.size - later.size,
+    text: text_not_in(@text, later),
+    order: lines_out_of_order(@text, later),
   }
 
   is_large = loss.lines >= 20
-    or (loss.lines >= 5 and loss.lines * 4 >= newest.text.lines().size)
-    or (loss.lines > 0 and (loss.bytes >= 2000 or file.size * 2 <= newest.text.size))
+    or (loss.lines >= 5 and loss.lines * 4 >= @text.lines().size)
+    or (loss.lines > 0 and (loss.bytes >= 2000 or later.size * 2 <= @text.size))
     or loss.text >= 2000
-    or (loss.text >= 200 and loss.text * 2 >= newest.text.size)
+    or (loss.text >= 200 and loss.text * 2 >= @text.size)
 
-  known = newest.mishap else Loss { lines: 0, bytes: 0, text: 0, order: 0 }
+  known = @mishap else Loss { lines: 0, bytes: 0, text: 0, order: 0 }
   loses_more = loss.lines > known.lines or loss.bytes > known.bytes or loss.text > known.text
-  if not (is_large and loses_more) and not (loss.order >= 20 and loss.order > known.order) {
-    return
+  if (is_large and loses_more) or (loss.order >= 20 and loss.order > known.order) {
+    @mishap = loss
+    @is_protected = true
+  }
+}
+
+// The positions of the backups that aren't known to be damaged.
+fn Model.good(self) -> List<Int> {
+  List.filled_by(@backups.size, at => at).filter(at => not @backups[at].is_set_aside)
+}
+
+// Reads these copies until one is damaged, and returns whether one was.
+fn Model.meets_damage(edit self, positions: [Int]) -> Bool {
+  at = positions.first_where(position => @backups[position].is_damaged) else return false
+  @backups[at].is_set_aside = true
+  if @good().last_where(good => good < at) is some(earlier) {
+    @backups[earlier].must_be_judged = true
   }
 
-  newest.mishap = loss
-  newest.is_protected = true
+  true
+}
+
+// Takes back the copies that have been put back, as each command does first.
+fn Model.recheck(edit self) {
+  for at in 0..@backups.size {
+    if not @backups[at].is_set_aside or @backups[at].is_damaged { continue }
+    @backups[at].is_set_aside = false
+    if @backups[at].compared_with is none or @backups.get(at + 1)?.is_set_aside == true {
+      @backups[at].must_be_judged = true
+    }
+
+    if @good().last_where(good => good < at) is some(earlier) and earlier < at - 1 {
+      @backups[earlier].must_be_judged = true
+    }
+  }
+}
+
+// Compares each good backup with the next, and the last with the file, as each command does.
+fn Model.notice(edit self) {
+  (file, good) = (Text(@file else ""), @good())
+  for rank, at in good {
+    next = good.get(rank + 1) else break
+    if @backups[at].compared_with == @backups[next].number and not @backups[at].must_be_judged {
+      continue
+    }
+
+    if @meets_damage([at, next]) { return @notice() }
+    if @backups[at].must_be_judged { @backups[at].judge(copy @backups[next].text) }
+    @backups[at].compared_with = @backups[next].number
+    @backups[at].must_be_judged = false
+  }
+
+  if good.last() is some(at) {
+    if @meets_damage([at]) { return @notice() }
+    edit newest = @backups[at]
+    if newest.text != file { @undo_number = newest.number }
+    newest.judge(file)
+    newest.compared_with = none
+    newest.must_be_judged = false
+  }
+
+  for backup in @backups {
+    if backup.is_set_aside and backup.text != file {
+      @undo_number = max(@undo_number, backup.number)
+    }
+  }
 }
 
 fn Model.keep_file(edit self) {
   text = @file else return
   @last_number += 1
+  if @good().last() is some(at) { @backups[at].compared_with = @last_number }
   @backups.push(ModelBackup { number: @last_number, text })
 }
 
 fn Model.save(edit self, text: Str) {
+  @recheck()
   @notice()
   if @file != text {
     @thin()
@@ -1000,11 +1075,11 @@ fn Model.save(edit self, text: Str) {
   @thin()
 }
 
-// The distances from a backup to its two neighbors, the smaller first.
-fn Model.distances(self, at: Int) -> List<Int> {
-  text = @backups[at].text
-  distances = [at - 1, at + 1].map(neighbor => {
-    other = @backups.get(neighbor)?.text else return 1_000_000
+// The distances from a good backup to its two good neighbors, the smaller first.
+fn Model.distances(self, good: [Int], rank: Int) -> List<Int> {
+  text = @backups[good[rank]].text
+  distances = [rank - 1, rank + 1].map(neighbor => {
+    other = @backups[good.get(neighbor) else return 1_000_000].text
     lines_not_in(text, other) + lines_not_in(other, text)
   })
 
@@ -1013,15 +1088,34 @@ fn Model.distances(self, at: Int) -> List<Int> {
 
 fn Model.thin(edit self) {
   while @backups.sum(backup => backup.text.size) > @budget {
+    good = @good()
     var candidates = List<(List<Int>, Int)>()
-    for at, backup in @backups[..@backups.size - 1] {
+    for rank in 0..good.size - 1 {
+      backup = @backups[good[rank]]
       if backup.is_protected or backup.number == @undo_number { continue }
-      candidates.push((@distances(at), at))
+      candidates.push((@distances(good, rank), rank))
     }
 
     (_, least) = candidates.min() else return
-    _ = @backups.remove(least)
+    if not @meets_damage(good[max(least - 1, 0)..least + 2]) { _ = @backups.remove(good[least]) }
+    @notice()
   }
+}
+
+// Runs a command that has to succeed, and returns the copies that it named.
+fn copies_named_by(arguments: Str, input: Str = "") -> List<Text> {
+  outcome = run_command(arguments, input: input)
+  expect outcome.exit_code == 0
+  outcome.stderr.lines().map(line => "{line}\n").sorted()
+}
+
+fn Model.warnings(self) -> List<Text> {
+  @backups.filter(backup => backup.is_set_aside).map(backup => warning(backup.number)).sorted()
+}
+
+fn Model.save_in_both(edit self, text: Str) {
+  @save(text)
+  expect copies_named_by("save doc", text) == @warnings()
 }
 
 fn Model.position(self, choice: u8) -> Int? {
@@ -1031,34 +1125,38 @@ fn Model.position(self, choice: u8) -> Int? {
 // Takes the step in both the model and the program.
 fn Model.take_step(edit self, step: Step) {
   match step {
-    :save(draft) => {
-      _ = save(draft.text())
-      @save(draft.text())
-    }
-    :save_reordered(reordering) => if @file is some(text) {
-      reordered = reordering.apply(text)
-      _ = save(reordered)
-      @save(reordered)
-    }
+    :save(draft) => @save_in_both(draft.text())
+    :save_reordered(reordering) => if @file is some(text) { @save_in_both(reordering.apply(text)) }
     :restore(choice) => if @position(choice) is some(at) {
-      _ = output_of("restore doc {@backups[at].number}")
-      @save(@backups[at].text)
+      backup = @backups[at]
+      if backup.is_damaged {
+        expect run_command("restore doc {backup.number}")
+          == CommandResult { exit_code: 1, stderr: warning(backup.number) }
+      } else {
+        @save(backup.text)
+        expect copies_named_by("restore doc {backup.number}") == @warnings()
+      }
     }
     :release(choice) => if @position(choice) is some(at) {
-      _ = output_of("release doc {@backups[at].number}")
+      named = copies_named_by("release doc {@backups[at].number}")
+      @recheck()
+      _ = @meets_damage(@good().filter(good => good > at).first_items(1))
       @notice()
       @backups[at].is_protected = false
       @thin()
+      expect named == @warnings()
     }
     :budget(units) => {
       @budget = Int(units) * 40
-      _ = output_of("budget doc {@budget}")
+      @recheck()
       @notice()
       @thin()
+      expect copies_named_by("budget doc {@budget}") == @warnings()
     }
     :killed_save => if @file is not none {
       spare = "doc.backups/{@last_number + 1}"
       kill_when("save doc", "never saved\n", () => read_file(spare) is not none)
+      @recheck()
       @notice()
       @thin()
       @keep_file()
@@ -1076,6 +1174,11 @@ fn Model.take_step(edit self, step: Step) {
     :remove_copy_by_hand(choice) => if @position(choice) is some(at) {
       remove_file("doc.backups/{@backups.remove(at).number}")
     }
+    :damage_or_put_back(choice) => if @position(choice) is some(at) {
+      edit backup = @backups[at]
+      backup.is_damaged = not backup.is_damaged
+      write_file("doc.backups/{backup.number}", backup.on_disk())
+    }
   }
 }
 
@@ -1086,16 +1189,23 @@ fn Model.check(take self) {
   if @file is none and @backups.is_empty() { return }
 
   recorded = @backups.map(backup => backup.is_protected)
+  @recheck()
+  while @meets_damage(@good()) {}
   @notice()
-  rows = listed()
+
+  listing = run_command("list doc")
+  expect listing.stderr.lines().map(line => "{line}\n").sorted() == @warnings()
+  expect listing.exit_code == if @warnings().is_empty() { 0 } else { 1 }
+
+  rows = rows_of(listing.stdout)
   expect rows.filter_map(row => row.cut(' ').0.to_int()) == @backups.map(backup => backup.number)
   for at, backup in @backups {
-    next = @backups.get(at + 1)?.text else @file else ""
+    next = @backups[at + 1..].first_where(later => not later.is_damaged)?.text else @file else ""
     counts = " +{lines_not_in(next, backup.text)} -{lines_not_in(backup.text, next)} "
-    expect "{rows[at]} ".contains(counts)
+    expect "{rows[at]} ".contains(if backup.is_damaged { " ? ? ? damaged" } else { counts })
     expect rows[at].ends_with("(protected)") == recorded[at]
     expect rows[at].ends_with("(not protected yet)") == (backup.is_protected and not recorded[at])
-    expect read_file("doc.backups/{backup.number}") == backup.text
+    expect read_file("doc.backups/{backup.number}") == backup.on_disk()
   }
 }
 
@@ -1113,7 +1223,14 @@ test "any run of commands and outside changes keeps the backups that a model kee
       model.check()
     }
 
-    for backup in model.backups { expect output_of("show doc {backup.number}") == backup.text }
+    for backup in model.backups {
+      expect run_command("show doc {backup.number}")
+        == if backup.is_damaged {
+          CommandResult { exit_code: 1, stderr: warning(backup.number) }
+        } else {
+          CommandResult { stdout: backup.text }
+        }
+    }
   })
 }
 
