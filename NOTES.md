@@ -38,7 +38,7 @@ SPEC.md leaves these open. Each has the answer that the program uses for now.
 - Only `list` reads every copy. The other commands that compare them meet the newest good one, those with a new neighbor, one that's about to be dropped and its neighbors, the one after a backup that's being released, and those already known to be damaged. So a deletion or a scramble that `list` finds across a damaged copy stays "not protected yet" until a command meets that copy, which it does before dropping either neighbor.
 - While the newest backup is damaged, the newest good one stays too, even over budget.
 - The good copies on either side of a damaged one are judged when the damage is found, and not again as their neighbors are dropped. A protection that this gives lasts until it's released, even if the damaged copy is put back.
-- A copy that's put back is judged against the next good one if it was the newest when its damage was found, or if other damaged copies lie between them.
+- A copy that's put back is judged against the next good one if it was the newest good one when its damage was found, or if other damaged copies lie between them.
 - A damaged copy's remark goes on with its usual one, as in `damaged; large deletion: 40 of 46 lines vanished (protected)`.
 - A copy that's removed by hand is forgotten, and its number stays used. A copy that isn't in index.json is taken in and protected, so removing a damaged index rebuilds it, with the default budget and numbers that carry on from the highest copy.
 - Commands on the same file wait for each other, with no time limit.

@@ -247,9 +247,12 @@ pub fn History.confirm_damaged(edit self, file: [u8]) {
 // Takes a backup whose copy has changed out of the comparisons and the ranking.
 pub fn History.set_aside(edit self, number: Number) {
   at = @backups.find_where(backup => backup.number == number) else return
-  backup = @backups.remove(at)
-  @damaged.insert(@damaged.partition_point(other => other.number < number), backup)
+  var backup = @backups.remove(at)
   if at > 0 { @backups[at - 1].comparison = :unjudged }
+
+  // The newest can't be compared with the file, which may be saved before it's put back.
+  if at == @backups.size { backup.comparison = :unjudged }
+  @damaged.insert(@damaged.partition_point(other => other.number < number), backup)
 }
 
 // Makes a damaged backup an ordinary one again.
@@ -257,12 +260,9 @@ pub fn History.put_back(edit self, number: Number) {
   var backup = @damaged.remove(@damaged.find_where(other => other.number == number) else return)
   at = @backups.partition_point(other => other.number < number)
 
-  // The save that followed it may never have been judged, or may now be hidden by other damage.
+  // It may now be the good copy on one side of other damage.
   next = @backups.get(at)?.number else Int.max_value()
-  if backup.comparison is not :with_backup(_, _) or @has_damage_between(number, next) {
-    backup.comparison = :unjudged
-  }
-
+  if @has_damage_between(number, next) { backup.comparison = :unjudged }
   if at > 0 and @has_damage_between(@backups[at - 1].number, number) {
     @backups[at - 1].comparison = :unjudged
   }

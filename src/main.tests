@@ -522,13 +522,20 @@ test "a scramble is found across a damaged copy, which stays even once it's rele
 test "a deletion that followed a damaged copy is found once that's put back" with scenarios {
   with_doc(lines(0, 10), () => {
     for end in [100, 101] { _ = save(lines(0, end)) }
+
+    // The index may still have it leading to a later copy that has gone.
+    if each(false, true) {
+      _ = save(lines(0, 102))
+      remove_file("doc.backups/3")
+    }
+
     damage_copy(2)
     write_file("doc", lines(0, 11))
     expect not output_despite(2, "save doc", lines(0, 12)).contains("protected")
 
     write_file("doc.backups/2", lines(0, 100))
     expect output_of("budget doc 0").starts_with("large deletion: 89 of 100 lines vanished")
-    expect listed_numbers() == [2, 3]
+    expect listed_numbers() is [2, _]
   })
 }
 
@@ -1001,6 +1008,7 @@ fn Model.good(self) -> List<Int> {
 // Reads these copies until one is damaged, and returns whether one was.
 fn Model.meets_damage(edit self, positions: [Int]) -> Bool {
   at = positions.first_where(position => @backups[position].is_damaged) else return false
+  if @good().last() == at { @backups[at].must_be_judged = true }
   @backups[at].is_set_aside = true
   if @good().last_where(good => good < at) is some(earlier) {
     @backups[earlier].must_be_judged = true
@@ -1014,10 +1022,7 @@ fn Model.recheck(edit self) {
   for at in 0..@backups.size {
     if not @backups[at].is_set_aside or @backups[at].is_damaged { continue }
     @backups[at].is_set_aside = false
-    if @backups[at].compared_with is none or @backups.get(at + 1)?.is_set_aside == true {
-      @backups[at].must_be_judged = true
-    }
-
+    if @backups.get(at + 1)?.is_set_aside == true { @backups[at].must_be_judged = true }
     if @good().last_where(good => good < at) is some(earlier) and earlier < at - 1 {
       @backups[earlier].must_be_judged = true
     }
