@@ -51,6 +51,10 @@ pub spec fn is_measured(history: History, contents: [u8]) -> Bool {
   }
 }
 
+pub spec fn has_failed_check(number: Int) -> Bool {
+  any Store.read_copy(_, backup) failed DamagedCopy(_) { backup.number == number }
+}
+
 // Loads the history, and compares it with the file. That finds a mishap that another program
 // made, or that a save made just before a crash. A missing file counts as an empty one.
 fn load(backups: Store, current: [u8]?, edit events: List<Event>) -> History {
@@ -113,7 +117,8 @@ fn notice_mishaps(backups: Store, edit history: History, contents: [u8], edit ev
     is_measured(history, contents) and history.is_fully_measured()
   }
 
-  claim history.follows(old history, released: [])
+  claim if fails { has_met_disk_trouble() }
+  claim history.follows(old history, released: []) and history.budget == (old history).budget
 
   found = find_mishaps(backups, edit history, contents, edit events)
   if found.is_empty() { return }
@@ -135,7 +140,8 @@ fn find_mishaps(
     is_measured(history, contents) and history.is_fully_measured()
   }
 
-  claim history.follows(old history, released: [])
+  claim if fails { Store.read_copy failed io.Error(_) }
+  claim history.follows(old history, released: []) and history.budget == (old history).budget
 
   known = Set.of(history.mishaps())
   loop {
@@ -154,6 +160,7 @@ fn find_mishaps(
 
 fn compare_with_file(backups: Store, edit history: History, contents: [u8]) {
   claim if succeeds { is_measured(history, contents) }
+  claim if fails DamagedCopy(damaged) { has_failed_check(damaged.number) }
   claim if (old history).has_measured_neighbors() { history.has_measured_neighbors() }
   claim history.follows(old history, released: [])
 
@@ -166,6 +173,7 @@ fn compare_with_file(backups: Store, edit history: History, contents: [u8]) {
 // Measures each pair of backups that have become neighbors.
 fn compare_neighbors(backups: Store, edit history: History) {
   claim if succeeds { history.has_measured_neighbors() }
+  claim if fails DamagedCopy(damaged) { has_failed_check(damaged.number) }
   claim history.backups.last() == (old history).backups.last()
   claim history.follows(old history, released: [])
 
@@ -177,28 +185,59 @@ fn compare_neighbors(backups: Store, edit history: History) {
   }
 }
 
+// A damaged copy doesn't count as trouble, and nor does the full disk that `notice_mishaps` allows.
+pub spec fn has_met_disk_trouble() -> Bool {
+  Store.read_copy failed io.Error(_)
+    or io.Folder.remove failed _
+    or any Store.save_index failed e { e.reason is not :full }
+}
+
 // Drops backups until they fit the budget or no more may go. `contents` is what the file holds.
 fn thin(backups: Store, edit history: History, contents: [u8], edit events: List<Event>) {
-  proved require history.is_fully_measured()
+  proved require history.has_measured_neighbors()
+  claim if succeeds and (old history).is_fully_measured() { history.is_fully_measured() }
   claim if succeeds {
     history.is_thinned()
-      and history.is_fully_measured()
+      and history.has_measured_neighbors()
       and history.budget == (old history).budget
+      and (history.backups.last() == (old history).backups.last() or is_measured(history, contents))
       and history.follows(old history, released: [])
+  } else {
+    has_met_disk_trouble()
   }
 
   loop {
     invariant history.follows(old history, released: [])
-    invariant history.is_fully_measured() and history.budget == (old history).budget
+    invariant history.backups.last() == (old history).backups.last()
+      or is_measured(history, contents)
+    invariant history.has_measured_neighbors() and history.budget == (old history).budget
+    invariant if (old history).is_fully_measured() { history.is_fully_measured() }
 
-    {
-      number = backups.drop_one(edit history) else return
-      events.push(:dropped(number))
-      compare_neighbors(backups, edit history)
-    } catch DamagedCopy(damaged) {
+    drop_good_copies(backups, edit history, edit events) catch DamagedCopy(damaged) {
       set_aside(edit history, damaged, edit events)
       notice_mishaps(backups, edit history, contents, edit events)
+      continue
     }
+
+    return
+  }
+}
+
+// Does that until it meets a damaged copy.
+fn drop_good_copies(backups: Store, edit history: History, edit events: List<Event>) {
+  proved require history.has_measured_neighbors()
+  claim if succeeds { history.is_thinned() and history.has_measured_neighbors() }
+  claim if fails DamagedCopy(damaged) { has_failed_check(damaged.number) }
+  claim history.backups.last() == (old history).backups.last()
+  claim history.follows(old history, released: []) and history.budget == (old history).budget
+
+  while backups.drop_one(edit history) is some(number) {
+    invariant history.backups.last() == (old history).backups.last()
+    invariant history.follows(old history, released: [])
+    invariant history.has_measured_neighbors() and history.budget == (old history).budget
+
+    events.push(:dropped(number))
+    compare_neighbors(backups, edit history)
   }
 }
 
@@ -208,7 +247,7 @@ fn thin_and_record(
   contents: [u8],
   edit events: List<Event>,
 ) {
-  proved require history.is_fully_measured()
+  proved require history.has_measured_neighbors()
   claim if succeeds {
     last Store.save_index(_, saved) returned _
       and saved.is_thinned()
@@ -272,6 +311,7 @@ fn install(backups: Store, file: Path, contents: [u8], mode: Int?, edit events: 
     current.replace_if_unchanged(file, contents, mode)
     events.push(:saved(kept))
     notice_mishaps(backups, edit history, contents, edit events)
+    prove history.has_measured_neighbors()
   }
 
   thin_and_record(backups, edit history, contents, edit events)
@@ -305,7 +345,7 @@ pub fn release(file: Path, numbers: [Number], edit events: List<Event>)
   spec unreleased = history
   for number in numbers {
     invariant history.follows(unreleased, numbers)
-    invariant is_measured(history, current else [])
+    invariant is_measured(history, current else []) and history.has_measured_neighbors()
 
     outcomes.push(if history.release(number) { :released(number) } else { :not_protected(number) })
   }

@@ -149,6 +149,9 @@ pub fn History.after(self, number: Int) -> Backup? {
 // The backup at this position, and those on either side of it.
 pub fn History.around(self, at: Size) -> [Backup] {
   require at < @backups.size
+  claim result.has(@backups[at])
+  claim if at > 0 { result.has(@backups[at - 1]) }
+  claim if at < @backups.size - 1 { result.has(@backups[at + 1]) }
 
   @backups[max(at - 1, 0)..min(at + 2, @backups.size)]
 }
@@ -196,6 +199,8 @@ pub fn History.change_after(self, at: Size) -> Change? {
 }
 
 pub spec fn History.has_measured_neighbors(self) -> Bool {
+  opaque
+
   every at in 0..@backups.size - 1 {
     @backups[at].comparison is :with_backup(next, _) and next == @backups[at + 1].number
   }
@@ -277,6 +282,7 @@ fn History.has_damage_between(self, earlier: Int, later: Int) -> Bool {
 // Ends a backup's protection. Returns false if it had none.
 pub fn History.release(edit self, number: Int) -> Bool {
   claim result == (old self).protects(number) and not @protects(number)
+  claim if (old self).has_measured_neighbors() { @has_measured_neighbors() }
   claim every other: Int {
     if (old self).protects(other) and other != number { @protects(other) }
   }

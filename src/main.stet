@@ -61,16 +61,15 @@ spec fn is_up_to_date(history: History) -> Bool {
   }
 }
 
-// However earlier commands ended, a backup is added only to ones that meet the budget, unless a
-// copy couldn't be read back or removed.
-claim before History.add(history, _, _) {
-  history.is_thinned() or Store.read_copy failed _ or io.Folder.remove failed _
-}
+// However earlier commands ended, a backup is added only to ones that meet the budget, unless the
+// disk refused to read or remove a copy, or to record a protection.
+claim before History.add(history, _, _) { history.is_thinned() or document.has_met_disk_trouble() }
 
-// A backup is removed only when the budget's rule has chosen it.
-claim before io.Folder.remove(_, name, _) {
-  last History.drop returned number and name == store.copy_name(number)
-}
+// A backup is removed only when the budget's rule has chosen it, as that function claims.
+claim never uses io.Folder.remove except [Store.drop_one]
+
+// Only a copy that has failed its check is left out of the comparisons.
+claim before History.set_aside(_, number) { document.has_failed_check(number) }
 
 // What's saved or thinned has every number and protection that was loaded, apart from the backups
 // that were released.

@@ -142,6 +142,7 @@ pub fn Store.read_copy(self, backup: Backup) -> List<u8> {
   }
 
   claim if succeeds { backup.matches(result) }
+  claim if fails DamagedCopy(damaged) { damaged.number == backup.number }
 
   contents = @folder.read(copy_name(backup.number), max_bytes: backup.size) catch e {
     if e.reason is :too_large | :is_folder | :link | :not_file { fail @damage_to(backup) }
@@ -154,6 +155,23 @@ pub fn Store.read_copy(self, backup: Backup) -> List<u8> {
 
 pub fn Store.damage_to(self, backup: Backup) -> DamagedCopy {
   DamagedCopy { number: backup.number, path: @folder.name_of(copy_name(backup.number)) }
+}
+
+// Fails if any of these copies has changed since it was kept.
+fn Store.verify(self, backups: [Backup]) {
+  claim if succeeds { are_checked(backups) }
+
+  for at, backup in backups {
+    invariant are_checked(backups[..at])
+
+    _ = @read_copy(backup)
+  }
+}
+
+spec fn are_checked(backups: [Backup]) -> Bool {
+  every backup in backups {
+    any Store.read_copy(_, checked) returned _ { checked.number == backup.number }
+  }
 }
 
 // Stores `contents` durably under a new number, and returns the number.
@@ -188,11 +206,16 @@ pub fn Store.drop_one(self, edit history: History) -> Number? {
   proved require history.has_measured_neighbors()
   claim history.follows(old history, released: [])
 
-  at = try history.next_to_drop()
-
   // It was chosen for being like its neighbors, so all of them have to be what they were.
-  for backup in history.around(at) { _ = @read_copy(backup) }
+  claim before io.Folder.remove(_, name, _) {
+    last History.drop(_, chosen) returned dropped
+      and name == copy_name(dropped)
+      and (old history).next_to_drop() == chosen
+      and are_checked((old history).around(chosen))
+  }
 
+  at = try history.next_to_drop()
+  @verify(history.around(at))
   number = history.drop(at)
   @folder.remove(copy_name(number))
   number
