@@ -124,6 +124,19 @@ test "every command refuses a folder of backups that another user planted" with 
   })
 }
 
+test "another user's backups can be read by root, but not changed" with scenarios {
+  with_full_budget(() => {
+    main_host().run_function(() => file_details.chown("doc.backups", 1234, none))
+    write_file("doc", "")
+    files = main_host().edit_disk(disk => copy disk.files)
+
+    command = each("save doc", "restore doc 1", "release doc 1", "budget doc 0")
+    expect run_command(command, input: "x") == refusal("doc.backups belongs to another user")
+    expect main_host().edit_disk(disk => copy disk.files) == files
+    expect listed_numbers() == [1, 2] and output_of("show doc 1") == lines(0, 40)
+  })
+}
+
 fn listed() -> List<Text> { rows_of(output_of("list doc")) }
 
 // A listing's rows, without the heading, the total, the times or the padding.
