@@ -5,6 +5,7 @@ import file_details
 import io
 import settings
 import system
+import unix { Process }
 import zone
 import ./document { Event, NoSuchBackup, Reserved }
 import ./history { History, Number, OutOfNumbers }
@@ -25,6 +26,17 @@ spec fn is_trusted_folder(path: Path) -> Bool {
   last document.locate returned file
     and path == store.folder_path(file)
     and io.make_private_folders(path) returned _
+}
+
+// Nothing in a folder of backups is changed, and so no file is replaced, unless the folder belongs
+// to the user who runs the command. What anyone else left there could lock its owner out.
+claim before io.Folder.open_to_edit(path) { is_own_folder(path) }
+claim before file_changes.remove_temps(path) { is_own_folder(path) }
+
+spec fn is_own_folder(path: Path) -> Bool {
+  last file_details.metadata(path, true) returned found
+    and last Process.user returned user
+    and found?.user == user
 }
 
 // The file is replaced only after the contents that it replaces are durable among its own backups.
