@@ -7,7 +7,6 @@ SPEC.md leaves these open. Each has the answer that the program uses for now.
 - **Do many small deletions add up to a large one?** No, each save is judged alone. Otherwise every old copy would end up protected as a document drifts, and the budget would mean nothing.
 - **Should a save keep the new contents too?** It keeps only the old ones. If another program then wipes what the latest save added, that text is in no backup, and the listing doesn't show that it vanished.
 - **What if a save is killed just after it replaces the file?** Its large deletion is found by the next command. If enough text has been put back by hand by then, it no longer counts. The alternative is to protect first, which would also protect the spares of saves that failed.
-- **May root save a file whose backups belong to a user?** It may, but the new copy is root's and only root can read it. That stops the user's own commands until it's given to them or moved away. The alternatives are to refuse, or to give it to the folder's owner.
 - **What does "when space runs short" mean?** That a file's backups are over their budget. On a full disk a save fails, and drops nothing to make room.
 - **May the budget drop the backup that a save has just made?** No, the newest backup always stays, even over budget.
 - **What if another program writes to the file during a save?** The save fails, and leaves that program's work in place. But a write in the instant between the last check and the rename can't be seen, and is lost.
@@ -33,7 +32,7 @@ SPEC.md leaves these open. Each has the answer that the program uses for now.
 - A save that fails or is interrupted may leave a spare backup, or a gap in the numbers. A spare doesn't take the place of the backup that undoes the last finished save, so both stay, even over budget, until the file changes again. If a command prints `saved` and then fails, the file was replaced, and the next one finishes the thinning.
 - A symbolic link is followed, and its target has the backups. The file keeps its permissions, but its other hard links keep the old contents. Folders, pipes and devices are refused, and so is a number or index.json in a folder whose name ends in .backups.
 - FILE.backups is private to the user who made it, and the copies are read-only. A missing file that's restored is private too.
-- In a folder that other users can write to, every command refuses a FILE.backups that's a link or belongs to another user.
+- In a folder that other users can write to, every command refuses a FILE.backups that's a link or belongs to another user. That includes root's `list` and `show`. Elsewhere, a FILE.backups that's a link belongs to whoever owns its target.
 - A copy that was taken in without an index entry, or kept before there were checksums, has only its size checked. One that has become a folder, a link or a pipe is damaged.
 - Only `list` reads every copy. The other commands that compare them meet the newest good one, those with a new neighbor, one that's about to be dropped and its neighbors, the one after a backup that's being released, and those already known to be damaged. So a deletion or a scramble that `list` finds across a damaged copy stays "not protected yet" until a command meets that copy, which it does before dropping either neighbor.
 - While the newest backup is damaged, the newest good one stays too, even over budget.

@@ -26,7 +26,7 @@ Each row's added and lost lines lead to the next good row. A deletion or a scram
     keepsave restore notes 2         # saves it as notes, and keeps what that replaces
     keepsave release notes 2         # now the budget may drop it, and does
 
-`save` reads standard input, or the file that `--from` names. A budget is a size such as `500K` or `2G`, and starts at 10 MiB for each file. The exit code is 0 for success, 1 for a failure and 2 for a mistake in the command line. The backups of FILE are plain files in the folder FILE.backups.
+`save` reads standard input, or the file that `--from` names. A budget is a size such as `500K` or `2G`, and starts at 10 MiB for each file. The exit code is 0 for success, 1 for a failure and 2 for a mistake in the command line. The backups of FILE are plain files in the folder FILE.backups. Only the user who owns that folder may run `save`, `restore`, `release` or `budget` on it, though root may use `list` and `show`.
 
 ## What stays and what goes
 - **A large deletion** is a save that does any of the following. A changed line counts as one lost and one added. A line that only moved counts as neither.

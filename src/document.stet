@@ -4,7 +4,7 @@ import file_details
 import io
 import ./change { Change }
 import ./history { Backup, History, Number, OutOfNumbers }
-import ./store { DamagedCopy, DamagedIndex, Store }
+import ./store { DamagedCopy, DamagedIndex, NotOwner, Store }
 
 // What a command did, for the user to read.
 pub type Event =
@@ -319,7 +319,7 @@ fn install(backups: Store, file: Path, contents: [u8], mode: Int?, edit events: 
 
 // Releases all of these backups, or none if one doesn't exist.
 pub fn release(file: Path, numbers: [Number], edit events: List<Event>)
-    fails io.Error | DamagedIndex | NoSuchBackup {
+    fails io.Error | DamagedIndex | NotOwner | NoSuchBackup {
   // These two restate rules from main.stet, whose proofs need them here.
   claim before History.drop(now, _) {
     last Store.load returned loaded and now.follows(loaded, numbers)
@@ -356,7 +356,7 @@ pub fn release(file: Path, numbers: [Number], edit events: List<Event>)
 }
 
 pub fn set_budget(file: Path, budget: Size, edit events: List<Event>)
-    fails io.Error | DamagedIndex {
+    fails io.Error | DamagedIndex | NotOwner {
   backups = store.open_or_create(file)
   current = file_changes.snapshot(file).bytes
   var history = load(backups, current, edit events)

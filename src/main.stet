@@ -10,7 +10,7 @@ import zone
 import ./document { Event, NoSuchBackup, Reserved }
 import ./history { History, Number, OutOfNumbers }
 import ./report
-import ./store { DamagedCopy, DamagedIndex, Store }
+import ./store { DamagedCopy, DamagedIndex, NotOwner, Store }
 
 // Every file that's read or replaced is the one that the command names, and so are its backups.
 claim before document.locate(name) {
@@ -202,6 +202,7 @@ fn main() -> u8 {
       zone.UnknownZone(e) => "{e}"
       NoSuchBackup(e) => "there is no backup {e.number}"
       Reserved(e) => "{e.path} is part of another file's backups"
+      NotOwner(e) => "{e.path} belongs to another user"
       OutOfNumbers(_) => "the backup numbers have run out"
       DamagedIndex(e) => "{e.path} is damaged ({e.problem}); remove it to have it rebuilt"
       DamagedCopy(e) => report.describe(:damaged(e))

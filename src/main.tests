@@ -106,19 +106,20 @@ test "every command refuses a folder of backups that another user planted" with 
       file_details.chown("/tmp/doc.backups", 1234, none)
     })
 
-    outcome = run_command(
-      each(
-        "save /tmp/doc",
-        "list /tmp/doc",
-        "show /tmp/doc 1",
-        "restore /tmp/doc 1",
-        "release /tmp/doc 1",
-        "budget /tmp/doc 0",
-      )
+    (denied, not_owner) =
+      (`"/tmp/doc.backups": access is denied`, "/tmp/doc.backups belongs to another user")
+    (command, message) = each(
+      ("save /tmp/doc", not_owner),
+      ("list /tmp/doc", denied),
+      ("show /tmp/doc 1", denied),
+      ("restore /tmp/doc 1", not_owner),
+      ("release /tmp/doc 1", not_owner),
+      ("budget /tmp/doc 0", not_owner),
     )
 
+    outcome = run_command(command)
     expect outcome.exit_code == 1 and outcome.stdout == ""
-    expect outcome.stderr.ends_with("keepsave: \"/tmp/doc.backups\": access is denied\n")
+    expect outcome.stderr.ends_with("keepsave: {message}\n")
     expect read_file("/tmp/doc") == "mine\n"
     expect main_host().run_function(() => io.list_names("/tmp/doc.backups")) == ["1"]
   })

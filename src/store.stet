@@ -4,6 +4,7 @@ import file_changes
 import file_details
 import io
 import json
+import unix { Process }
 import ./history { Backup, History, Number }
 
 const index_name = "index.json"
@@ -17,6 +18,7 @@ pub type Store { folder: io.Folder, lock: io.Lock }
 
 pub data DamagedIndex { path: Text, problem: Text }
 pub data DamagedCopy { number: Number, path: Text }
+pub data NotOwner { path: Text }
 
 pub fn folder_path(file: Path) -> Path { "{file}.backups" }
 
@@ -58,6 +60,7 @@ pub fn open_to_edit(file: Path) -> Store {
   }
 
   path = folder_path(file)
+  refuse_unless_owner(path)
   refuse_planted(path)
   folder = io.Folder.open_to_edit(path)
   lock = folder.lock()
@@ -79,6 +82,12 @@ pub fn open_to_read(file: Path) -> Store? {
   folder = io.Folder.open_to_read(path)
   lock = folder.lock(shared: true)
   Store { folder, lock }
+}
+
+// Even root is refused, since the owner couldn't read a copy that root had made.
+fn refuse_unless_owner(path: Path) {
+  found = file_details.metadata(path, follow: true) else fail io.error(path, :missing)
+  if found.user != Process.user() { fail NotOwner { path: path.display() } }
 }
 
 // Fails if the folder is missing, or if another user may have put it there, as in /tmp. They could

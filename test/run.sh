@@ -50,6 +50,24 @@ expect_exit 0 "$PROGRAM" restore doc 1
 cmp doc original
 test "$(stat -c %a doc)" = 600
 
+# A copy that has become a named pipe is damaged, and nothing waits for its writer.
+rm -f doc.backups/2
+mkfifo doc.backups/2
+echo newest | expect_exit 0 "$PROGRAM" save doc
+expect_exit 1 "$PROGRAM" list doc
+expect_text out damaged
+expect_text err doc.backups/2
+
+# Root can read another user's backups, but not change them, even through a link.
+if chown 1234 doc.backups 2> /dev/null; then
+  ln -s doc.backups alias.backups
+  for file in doc alias; do
+    expect_exit 1 "$PROGRAM" save "$file" --from original
+    expect_text err 'belongs to another user'
+  done
+  expect_exit 0 "$PROGRAM" show doc 1
+fi
+
 # A named pipe is refused without waiting for its writer.
 mkfifo pipe
 expect_exit 1 "$PROGRAM" save pipe --from original
