@@ -1,15 +1,11 @@
 # Notes
 
 ## Open questions
-SPEC.md leaves these open. Each has the answer that the program uses for now.
+Each has the answer that the program uses for now.
 
-- **How large is a large deletion?** A save that loses 20 lines or more, or at least 5 lines that are a quarter of the file. So that files with few, long lines are covered too, it's also one that loses 2,000 bytes of text, or 200 that are half of the file, and one that loses any line and shrinks the file by 2,000 bytes or by half. Text that was replaced counts as lost, so overwriting a document with another is a large deletion, unless it has under 5 lines and under about 200 bytes.
-- **Do many small deletions add up to a large one?** No, each save is judged alone. Otherwise every old copy would end up protected as a document drifts, and the budget would mean nothing.
-- **Should a save keep the new contents too?** It keeps only the old ones. If another program then wipes what the latest save added, that text is in no backup, and the listing doesn't show that it vanished.
-- **What if a save is killed just after it replaces the file?** Its large deletion is found by the next command. If enough text has been put back by hand by then, it no longer counts. The alternative is to protect first, which would also protect the spares of saves that failed.
-- **What does "when space runs short" mean?** That a file's backups are over their budget. On a full disk a save fails, and drops nothing to make room.
-- **May the budget drop the backup that a save has just made?** No, the newest backup always stays, even over budget.
-- **What if another program writes to the file during a save?** The save fails, and leaves that program's work in place. But a write in the instant between the last check and the rename can't be seen, and is lost.
+- **Is a copy that can't be read damaged?** No, since it may not have changed and the trouble may pass. A disk error or "access is denied" still stops `list`, and a command that needs that copy, which for the newest is even `save`. So a copy that root has left in a user's folder still has to be given to them or moved away. The alternative is to work around it, which would protect its neighbor after a passing error.
+- **May root make the first backup of another user's file?** It may, and FILE.backups is then root's, so the user's commands are refused until it's given to them. The alternative is to refuse unless the file is root's too.
+- **Should saves from before scrambles were counted be searched for them?** Only the latest is, when the newest copy is next compared with the file. An earlier sort stays unprotected.
 
 ## Rules that must always hold
 1. My file is never replaced until its old contents are safely on the disk.
@@ -20,8 +16,15 @@ SPEC.md leaves these open. Each has the answer that the program uses for now.
 6. After a crash, my file is the old one or the new one, and each backup is whole.
 7. A backup gives back what was kept, or says that it can't.
 8. A damaged copy never keeps me from saving, or from finding and restoring a good one.
+9. No other user's command changes my backups, not even root's.
 
 ## Other rules
+- Each save is judged alone, so small deletions don't add up to a large one.
+- Text that was replaced counts as lost, so overwriting a document with another is a large deletion, unless it has under 5 lines and under about 200 bytes.
+- A save keeps only the old contents. If another program then wipes what the latest save added, that text is in no backup, and the listing doesn't show that it vanished.
+- If a save is killed just after it replaces the file, the next command finds its large deletion or scramble. If enough has been put back by hand by then, it no longer counts.
+- Space runs short when a file's backups are over their budget. On a full disk a save fails, and drops nothing to make room.
+- If another program writes to the file during a save, the save fails and leaves that program's work in place. But a write in the instant between the last check and the rename can't be seen, and is lost.
 - Saving the contents that the file already has makes no backup. Nor does saving a file that doesn't exist yet.
 - Lost text is counted by cutting the lost lines into pieces of 16 bytes, and looking for each in the added lines. So rewrapping long paragraphs can count as a large deletion.
 - A deletion or a scramble that another program made is noticed by the next `save`, `restore`, `release` or `budget`, which protects the newest backup. Until then, `list` marks it "not protected yet". A missing file counts as an empty one. Text that was never in a backup can't be recovered.
@@ -34,7 +37,7 @@ SPEC.md leaves these open. Each has the answer that the program uses for now.
 - FILE.backups is private to the user who made it, and the copies are read-only. A missing file that's restored is private too.
 - In a folder that other users can write to, every command refuses a FILE.backups that's a link or belongs to another user. That includes root's `list` and `show`. Elsewhere, a FILE.backups that's a link belongs to whoever owns its target.
 - A copy that was taken in without an index entry, or kept before there were checksums, has only its size checked. One that has become a folder, a link or a pipe is damaged.
-- Only `list` reads every copy. The other commands that compare them meet the newest good one, those with a new neighbor, one that's about to be dropped and its neighbors, the one after a backup that's being released, and those already known to be damaged. So a deletion or a scramble that `list` finds across a damaged copy stays "not protected yet" until a command meets that copy, which it does before dropping either neighbor.
+- Only `list` reads every copy. The other commands that compare them meet the newest good one, those with a new neighbor, one that's about to be dropped and its neighbors, the one after a backup that's being released, and those already known to be damaged. So a deletion or a scramble that `list` finds across a damaged copy stays "not protected yet" until a command meets that copy, which it does before dropping either neighbor. If it's moved away first, its neighbors aren't judged.
 - While the newest backup is damaged, the newest good one stays too, even over budget.
 - The good copies on either side of a damaged one are judged when the damage is found, and not again as their neighbors are dropped. A protection that this gives lasts until it's released, even if the damaged copy is put back.
 - A copy that's put back is judged against the next good one if it was the newest good one when its damage was found, or if other damaged copies lie between them.
