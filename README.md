@@ -26,7 +26,7 @@ Each row's added and lost lines lead to the next good row. A deletion or a scram
     keepsave restore notes 2         # saves it as notes, and keeps what that replaces
     keepsave release notes 2         # now the budget may drop it, and does
 
-`save` reads standard input, or the file that `--from` names. A budget is a size such as `500K` or `2G`, and starts at 10 MiB for each file. The exit code is 0 for success, 1 for a failure and 2 for a mistake in the command line. The backups of FILE are plain files in the folder FILE.backups. Only the user who owns that folder may run `save`, `restore`, `release` or `budget` on it, though root may use `list` and `show`.
+`save` reads standard input, or the file that `--from` names. A budget is a size such as `500K` or `2G`, and starts at 10 MiB for each file. The exit code is 0 for success, 1 for a failure or a listing with a damaged copy, and 2 for a mistake in the command line. The backups of FILE are plain files in the folder FILE.backups. Only the user who owns that folder may run `save`, `restore`, `release` or `budget` on it, though root may use `list` and `show`.
 
 ## What stays and what goes
 - **A large deletion** is a save that does any of the following. A changed line counts as one lost and one added. A line that only moved counts as neither.
@@ -44,11 +44,13 @@ Each proof is about one command. It takes the standard library at its word that 
 - **The old contents come first.** The file is replaced only after the contents that were read from it have been written durably to its own folder of backups. If it was missing, the index has recorded that first. Following a link to the file, and the folder's name, are only tested.
 - **A save that succeeds is on the disk.** Either the library's durable replacement succeeded, or the file already had those contents and was synced, along with its folder. That the new contents are the ones that you supplied is only tested.
 - **Numbers rise.** A new backup's number is above every number in the index that was read, and the index is saved with that number before the copy is written.
-- **No deletion is skipped.** Before a backup is added or dropped, the file as it was last read or written has been measured against the newest copy. A large deletion protects that backup, unless one of at least as many lines and bytes was already recorded for it. Counting the lines and bytes, and the exact thresholds, are only tested.
+- **No deletion or scramble is skipped.** Before a backup is added or dropped, the file as it was last read or written has been measured against the newest good copy. A large deletion protects that backup, unless a change of at least as many lines and bytes was already recorded for it. So do 20 lines that changed order, unless at least as many were. Counting the lines and bytes, and a large deletion's exact thresholds, are only tested.
 - **A protection lasts.** One that's in the index that was read is in every index that's saved, and its backup isn't dropped, unless you gave its number to `release` or its copy has gone from the disk. No step that thins the backups ends a new one either.
-- **Only the budget removes a backup.** It never chooses a protected backup, the newest, or the one that's marked as undoing the latest save. Marking that one is only tested.
-- **The budget is met.** It chooses nothing while the recorded sizes fit, and thinning goes on until they do or nothing more may go. Each choice ranks lowest among those that may go, with all neighbors measured. It's also met before a backup is added, unless a copy couldn't be read back or removed. The ranking itself, and that each command ends by thinning, are only tested.
-- **A folder of backups is checked before it's opened,** by the library's test for one that another user planted. To edit it, a command first locks and syncs it.
+- **Only the budget removes a backup.** It never chooses a protected backup, one that's known to be damaged, the newest good one, or the one that's marked as undoing the latest save. Marking that one is only tested.
+- **No copy goes for resembling a damaged one.** A copy is removed only after it and the two that it was ranked against have been read and have passed their check. A copy is marked as damaged only if its check said so.
+- **A damaged copy isn't a failure** that saving, `release`, `budget` or the reading for `list` can end with. That they then print the right things is only tested.
+- **The budget is met.** It chooses nothing while the recorded sizes fit, those of damaged copies included, and thinning goes on until they do or nothing more may go. Each choice ranks lowest among those that may go, with all good neighbors measured. It's also met before a backup is added, unless the disk refused to read or remove a copy, or to save the index for a reason other than being full. The ranking itself, and that each command ends by thinning, are only tested.
+- **A folder of backups is checked before it's opened,** by the library's test for one that another user planted. To edit it, a command first finds that it belongs to the user, and then locks and syncs it.
 
 ## What's checked on each run
 - The index's form is checked each time it's read, and one that fails stops the command before it changes the file or a backup. It has no checksum, so an edit that leaves it well formed is believed.
@@ -58,9 +60,10 @@ Each proof is about one command. It takes the standard library at its word that 
 - That those steps survive a kill, a power cut or a failing disk. Those are simulated at each file operation, and the built program is also killed for real.
 - That the index and the list of copies read back as they were left, which carries the numbers and protections from one command to the next.
 - That commands which run at once act as if they took turns, and that a save notices another program's write.
-- That `list` checks every copy, that a backup's neighbors are checked before it's dropped, and that a save refuses to overwrite a copy or an index.
+- That `list` checks every copy, and that a save refuses to overwrite a copy or an index.
+- That a deletion or a scramble is found across a damaged copy, that each one that's met is named once, and that one that's put back is an ordinary backup again.
 - That a backup is called protected only once the index says so.
 - That `list` and `show` change nothing, and that `release` ends each protection that it's asked to.
-- The line counts, the thresholds, the ranking and the listing, against examples and a plain model. The model's runs include killed saves, and edits and removals by other programs.
+- The line counts, the thresholds, the ranking and the listing, against examples and a plain model. The model's runs include killed saves, damaged copies, and edits, reorderings and removals by other programs.
 
-Files are held in memory. Saving one of 200 MB takes about 3 seconds and 1.1 GB. If its lines are very short, or it's all one line, that grows to about 15 seconds and 2.3 GB.
+Files are held in memory. Saving one of 200 MB takes about 3 seconds and 1.1 GB. If its lines are very short, or it's all one line, that grows to about 15 seconds and 3 GB.
