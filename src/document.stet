@@ -119,6 +119,7 @@ fn notice_mishaps(backups: Store, edit history: History, contents: [u8], edit ev
 
   claim if fails { has_met_disk_trouble() }
   claim history.follows(old history, released: []) and history.budget == (old history).budget
+  claim before Store.save_index(_, now) { now.follows(old history, released: []) }
 
   found = find_mishaps(backups, edit history, contents, edit events)
   if found.is_empty() { return }
@@ -142,6 +143,7 @@ fn find_mishaps(
 
   claim if fails { Store.read_copy failed io.Error(_) }
   claim history.follows(old history, released: []) and history.budget == (old history).budget
+  claim before History.set_aside(_, number) { has_failed_check(number) }
 
   known = Set.of(history.mishaps())
   loop {
@@ -194,8 +196,6 @@ pub spec fn has_met_disk_trouble() -> Bool {
 
 // Drops backups until they fit the budget or no more may go. `contents` is what the file holds.
 fn thin(backups: Store, edit history: History, contents: [u8], edit events: List<Event>) {
-  proved require history.has_measured_neighbors()
-  claim if succeeds and (old history).is_fully_measured() { history.is_fully_measured() }
   claim if succeeds {
     history.is_thinned()
       and history.has_measured_neighbors()
@@ -206,12 +206,19 @@ fn thin(backups: Store, edit history: History, contents: [u8], edit events: List
     has_met_disk_trouble()
   }
 
+  // The rules in main.stet are proved from these, without looking inside the loops.
+  claim before History.drop(now, _) {
+    now.follows(old history, released: [])
+      and (now.backups.last() == (old history).backups.last() or is_measured(now, contents))
+  }
+
+  claim before Store.save_index(_, now) { now.follows(old history, released: []) }
+  claim before History.set_aside(_, number) { has_failed_check(number) }
+
   loop {
-    invariant history.follows(old history, released: [])
+    invariant history.follows(old history, released: []) and history.budget == (old history).budget
     invariant history.backups.last() == (old history).backups.last()
       or is_measured(history, contents)
-    invariant history.has_measured_neighbors() and history.budget == (old history).budget
-    invariant if (old history).is_fully_measured() { history.is_fully_measured() }
 
     drop_good_copies(backups, edit history, edit events) catch DamagedCopy(damaged) {
       set_aside(edit history, damaged, edit events)
@@ -225,19 +232,22 @@ fn thin(backups: Store, edit history: History, contents: [u8], edit events: List
 
 // Does that until it meets a damaged copy.
 fn drop_good_copies(backups: Store, edit history: History, edit events: List<Event>) {
-  proved require history.has_measured_neighbors()
   claim if succeeds { history.is_thinned() and history.has_measured_neighbors() }
   claim if fails DamagedCopy(damaged) { has_failed_check(damaged.number) }
+  claim if fails io.Error(_) { has_met_disk_trouble() }
   claim history.backups.last() == (old history).backups.last()
   claim history.follows(old history, released: []) and history.budget == (old history).budget
+  claim before History.drop(now, _) {
+    now.follows(old history, released: []) and now.backups.last() == (old history).backups.last()
+  }
 
-  while backups.drop_one(edit history) is some(number) {
+  loop {
     invariant history.backups.last() == (old history).backups.last()
-    invariant history.follows(old history, released: [])
-    invariant history.has_measured_neighbors() and history.budget == (old history).budget
+    invariant history.follows(old history, released: []) and history.budget == (old history).budget
 
-    events.push(:dropped(number))
     compare_neighbors(backups, edit history)
+    number = backups.drop_one(edit history) else return
+    events.push(:dropped(number))
   }
 }
 
@@ -247,7 +257,6 @@ fn thin_and_record(
   contents: [u8],
   edit events: List<Event>,
 ) {
-  proved require history.has_measured_neighbors()
   claim if succeeds {
     last Store.save_index(_, saved) returned _
       and saved.is_thinned()
@@ -300,9 +309,7 @@ fn install(backups: Store, file: Path, contents: [u8], mode: Int?, edit events: 
       history = load(backups, current.bytes, edit events)
     }
 
-    prove history.is_fully_measured()
     kept = current.bytes.map(previous => backups.keep(edit history, previous))
-    prove history.has_measured_neighbors()
 
     // That the file went missing has to be recorded while it can still be seen.
     if kept is none { backups.save_index(history) }
@@ -311,7 +318,6 @@ fn install(backups: Store, file: Path, contents: [u8], mode: Int?, edit events: 
     current.replace_if_unchanged(file, contents, mode)
     events.push(:saved(kept))
     notice_mishaps(backups, edit history, contents, edit events)
-    prove history.has_measured_neighbors()
   }
 
   thin_and_record(backups, edit history, contents, edit events)
@@ -345,7 +351,7 @@ pub fn release(file: Path, numbers: [Number], edit events: List<Event>)
   spec unreleased = history
   for number in numbers {
     invariant history.follows(unreleased, numbers)
-    invariant is_measured(history, current else []) and history.has_measured_neighbors()
+    invariant is_measured(history, current else [])
 
     outcomes.push(if history.release(number) { :released(number) } else { :not_protected(number) })
   }

@@ -282,7 +282,6 @@ fn History.has_damage_between(self, earlier: Int, later: Int) -> Bool {
 // Ends a backup's protection. Returns false if it had none.
 pub fn History.release(edit self, number: Int) -> Bool {
   claim result == (old self).protects(number) and not @protects(number)
-  claim if (old self).has_measured_neighbors() { @has_measured_neighbors() }
   claim every other: Int {
     if (old self).protects(other) and other != number { @protects(other) }
   }
