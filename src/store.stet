@@ -170,11 +170,7 @@ pub fn Store.damage_to(self, backup: Backup) -> DamagedCopy {
 fn Store.verify(self, backups: [Backup]) {
   claim if succeeds { are_checked(backups) }
 
-  for at, backup in backups {
-    invariant are_checked(backups[..at])
-
-    _ = @read_copy(backup)
-  }
+  for backup in backups { _ = @read_copy(backup) }
 }
 
 spec fn are_checked(backups: [Backup]) -> Bool {
