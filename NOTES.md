@@ -3,40 +3,46 @@
 ## Open questions
 Each has the answer that the program uses for now.
 
-- **Is a copy that can't be read damaged?** No, since it may not have changed and the trouble may pass. A disk error or "access is denied" still stops `list`, and a command that needs that copy, which for the newest is even `save`. So a copy that root has left in a user's folder still has to be given to them or moved away. The alternative is to work around it, which would protect its neighbor after a passing error.
-- **May root make the first backup of another user's file?** It may, and FILE.backups is then root's, so the user's commands are refused until it's given to them. The alternative is to refuse unless the file is root's too.
-- **Should saves from before scrambles were counted be searched for them?** Only the latest is, when the newest copy is next compared with the file. An earlier sort stays unprotected.
+- **What if `watch` has to keep a file in the middle of an editor's save?** That can happen as it starts or stops, and every 30 seconds for a file that never rests. If the file is then missing, or shows a large deletion or a scramble, it gets one more second to come right, and is then kept as it stands. The alternative is to keep it at once, and sometimes protect a backup for a deletion that never was.
+- **Should `watch` stop if nobody reads its output?** It doesn't, since the backups matter more. It leaves out lines that it can't print within a second, and that doesn't change its exit code.
 
 ## Rules that must always hold
 1. My file is never replaced until its old contents are safely on the disk.
 2. Backup numbers only rise. No number is ever used twice, even after a crash.
-3. The copy from just before a large deletion or a scramble stays until I release it, even over budget. So does any backup that I'm told is protected.
+3. The copy from just before a large deletion or a scramble stays until I release it, even over budget, whether a save or my editor made it. So does any backup that I'm told is protected.
 4. I can always undo my latest save.
 5. Nothing is dropped while my backups fit the budget. When they don't, the least distinctive goes first, until they fit or nothing more may go.
 6. After a crash, my file is the old one or the new one, and each backup is whole.
 7. A backup gives back what was kept, or says that it can't.
 8. A damaged copy never keeps me from saving, or from finding and restoring a good one.
 9. No other user's command changes my backups, not even root's.
+10. `keep` and `watch` never write to my file.
+11. When I'm told that a backup has my contents, they are whole and safely on the disk.
 
 ## Other rules
 - Each save is judged alone, so small deletions don't add up to a large one.
 - Text that was replaced counts as lost, so overwriting a document with another is a large deletion, unless it has under 5 lines and under about 200 bytes.
-- A save keeps only the old contents. If another program then wipes what the latest save added, that text is in no backup, and the listing doesn't show that it vanished.
+- A save keeps only the old contents. If another program wipes what the latest save added before `keep` or `watch` has kept it, that text is in no backup, and the listing doesn't show that it vanished.
 - If a save is killed just after it replaces the file, the next command finds its large deletion or scramble. If enough has been put back by hand by then, it no longer counts.
-- Space runs short when a file's backups are over their budget. On a full disk a save fails, and drops nothing to make room.
+- Space runs short when a file's backups are over their budget. On a full disk a save or a keep fails, and drops nothing to make room.
 - If another program writes to the file during a save, the save fails and leaves that program's work in place. But a write in the instant between the last check and the rename can't be seen, and is lost.
 - Saving the contents that the file already has makes no backup. Nor does saving a file that doesn't exist yet.
 - Lost text is counted by cutting the lost lines into pieces of 16 bytes, and looking for each in the added lines. So rewrapping long paragraphs can count as a large deletion.
-- A deletion or a scramble that another program made is noticed by the next `save`, `restore`, `release` or `budget`, which protects the newest backup. Until then, `list` marks it "not protected yet". A missing file counts as an empty one. Text that was never in a backup can't be recovered.
-- A release covers the deletion or the scramble as it stood. The backup is protected again if, before the next save, the file shows a large deletion of more lines or more bytes than that, or a scramble of more lines.
+- A deletion or a scramble that another program made is noticed by the next `keep`, `watch`, `save`, `restore`, `release` or `budget`, which protects the newest backup. Until then, `list` marks it "not protected yet". A missing file counts as an empty one. Text that was never in a backup can't be recovered.
+- A release covers the deletion or the scramble as it stood. The backup is protected again if, before the next save, the file shows a large deletion of more lines or more bytes than that, or a scramble of more lines. Once `keep`, `watch`, `save` or `restore` has found that the file matches the newest good backup again, any large deletion or scramble is a new one. `release`, `budget` and `list` don't look for that.
+- `keep`, `watch`, `save` and `restore` make no second copy of the newest backup if it's good. If it's damaged they add one, even if the good one before it has the same contents.
+- When a keep adds a backup, the good one before it stays, even over budget, until the file changes again. That's the one that undoes the latest save, so a mere duplicate of the new backup is passed over. If it's damaged or removed meanwhile, the good one before it stays instead.
 - `release` takes several numbers, and releases none if one doesn't exist.
-- `save`, `restore`, `release` and `budget` all meet the budget before they succeed. A save also meets it before it adds a backup, so saves that keep failing don't pile up copies. `list` and `show` change nothing.
+- `keep`, `save`, `restore`, `release` and `budget` all meet the budget before they succeed. A save or a keep also meets it before it adds a backup, so saves that keep failing don't pile up copies. `list` and `show` change nothing.
 - The budget counts the bytes in the copies, and not the index or the disk's overhead.
 - A save that fails or is interrupted may leave a spare backup, or a gap in the numbers. A spare doesn't take the place of the backup that undoes the last finished save, so both stay, even over budget, until the file changes again. If a command prints `saved` and then fails, the file was replaced, and the next one finishes the thinning.
 - A symbolic link is followed, and its target has the backups. The file keeps its permissions, but its other hard links keep the old contents. Folders, pipes and devices are refused, and so is a number or index.json in a folder whose name ends in .backups.
 - FILE.backups is private to the user who made it, and the copies are read-only. A missing file that's restored is private too.
 - In a folder that other users can write to, every command refuses a FILE.backups that's a link or belongs to another user. That includes root's `list` and `show`. Elsewhere, a FILE.backups that's a link belongs to whoever owns its target.
-- A copy that was taken in without an index entry, or kept before there were checksums, has only its size checked. One that has become a folder, a link or a pipe is damaged.
+- A copy that was taken in without an index entry, or kept before there were checksums, has only its size checked, until a keep or a save finds that it matches the file. One that has become a folder, a link or a pipe is damaged.
+- A copy that can't be read isn't damaged, since it may not have changed and the trouble may pass. A disk error or "access is denied" stops `list`, and any command that needs that copy, which for the newest is even `save` or `keep`. So a copy that root has left in a user's folder has to be given to them or moved away.
+- Root may make the first backup of another user's file. FILE.backups is then root's, so the user's commands are refused until it's given to them.
+- Of the saves from before scrambles were counted, only the latest is searched for one, when the newest copy is next compared with the file. An earlier sort stays unprotected.
 - Only `list` reads every copy. The other commands that compare them meet the newest good one, those with a new neighbor, one that's about to be dropped and its neighbors, the one after a backup that's being released, and those already known to be damaged. So a deletion or a scramble that `list` finds across a damaged copy stays "not protected yet" until a command meets that copy, which it does before dropping either neighbor. If it's moved away first, its neighbors aren't judged.
 - While the newest backup is damaged, the newest good one stays too, even over budget.
 - The good copies on either side of a damaged one are judged when the damage is found, and not again as their neighbors are dropped. A protection that this gives lasts until it's released, even if the damaged copy is put back.
@@ -44,4 +50,7 @@ Each has the answer that the program uses for now.
 - A damaged copy's remark goes on with its usual one, as in `damaged; large deletion: 40 of 46 lines vanished (protected)`.
 - A copy that's removed by hand is forgotten, and its number stays used. A copy that isn't in index.json is taken in and protected, so removing a damaged index rebuilds it, with the default budget and numbers that carry on from the highest copy.
 - Commands on the same file wait for each other, with no time limit.
-- The listing's times are local.
+- The listing's times are local. Each is when the copy was made, and doesn't change when a later command uses that copy.
+- `watch` tries every file before it exits for a failure at the start. It follows a link afresh at each keep.
+- `watch` tries a failed keep again every 3 seconds. It reports each kind of failure once, until a keep of that file passes.
+- After `watching`, a keep that finds its contents already kept says nothing of the budget or of damaged copies. It still says so if it drops or protects a backup.
