@@ -11,7 +11,7 @@ Build it with `stet build`, and copy tmp/main to a folder on your PATH as `keeps
     keepsave list notes
 
 ```text
-backup  replaced at           size  lines  added  lost
+backup  kept at               size  lines  added  lost
      1  2027-01-06 09:00:00  292 B    100     +1    -0
      2  2027-01-06 09:00:05  296 B    101     +0   -91  large deletion: 91 of 101 lines vanished (protected)
      3  2027-01-06 09:00:09   21 B     10     +1    -0

@@ -18,7 +18,7 @@ pub type Comparison =
 
 pub data Backup {
   number: Number,
-  // When the copy was made, which is when these contents were replaced.
+  // When the copy was made.
   kept_at: Moment,
   size: Size,
   // This is none if the copy was adopted, or was kept before checksums were.

@@ -154,7 +154,7 @@ test "the listing shows the lines added and lost after each backup" with scenari
     _ = save("a\nb\nc\nd\ne\n")
     _ = save("a\nB\nc\nd\n")
     expect output_of("list doc") == """
-      backup  replaced at          size  lines  added  lost
+      backup  kept at              size  lines  added  lost
            1  2027-03-01 09:00:00   6 B      3     +2    -0
            2  2027-03-01 09:00:00  10 B      5     +1    -2
         file                        8 B      4
@@ -438,7 +438,7 @@ test "the listing has every row, and its counts lead from one good copy to the n
       exit_code: 1,
       stderr: warning(2) + warning(4),
       stdout: """
-        backup  replaced at           size  lines  added  lost
+        backup  kept at               size  lines  added  lost
              1  2027-03-01 09:00:00  200 B     40     +3    -0
              2  2027-03-01 09:00:00  205 B      ?      ?     ?  damaged
              3  2027-03-01 09:00:00  215 B     43     +0   -37  large deletion: 37 of 43 lines vanished (not protected yet)

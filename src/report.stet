@@ -57,7 +57,7 @@ pub fn listing(overview: Overview, time_zone: Zone) -> Text {
     (history.backups[at].number, change)
   }))
 
-  var rows: List<List<Text>> = [["backup", "replaced at", "size", "lines", "added", "lost"]]
+  var rows: List<List<Text>> = [["backup", "kept at", "size", "lines", "added", "lost"]]
   for backup in history.all() {
     kept_at = time_zone.format("%Y-%m-%d %H:%M:%S", backup.kept_at)
     status = remark(backup, is_unrecorded: overview.unrecorded.has(backup.number))
