@@ -270,6 +270,32 @@ fn thin_and_record(
   }
 }
 
+// Returns the newest good backup's number if its copy has exactly the file's contents, and records
+// that it has.
+fn notice_match(backups: Store, edit history: History, contents: [u8]) -> Number? {
+  newest = try history.backups.last()
+  if not newest.matches(contents) { return none }
+
+  // Different contents can have the same checksum.
+  kept = backups.read_copy(newest) catch DamagedCopy(_) { return none }
+  if kept != contents { return none }
+  history.match_newest(contents)
+  newest.number
+}
+
+// Makes sure that the newest backup durably has the file's contents, and returns its number. It
+// adds one unless the newest is good and has them already.
+fn back_up(backups: Store, edit history: History, contents: [u8]) -> Number {
+  if notice_match(backups, edit history, contents) is some(number)
+      and not history.has_damage_after(number) {
+    backups.sync_copy(number)
+    backups.save_index(history)
+    return number
+  }
+
+  backups.keep(edit history, contents)
+}
+
 pub fn save(file: Path, contents: [u8], edit events: List<Event>) {
   install(store.open_or_create(file), file, contents, none, edit events)
 }
@@ -309,7 +335,7 @@ fn install(backups: Store, file: Path, contents: [u8], mode: Int?, edit events: 
       history = load(backups, current.bytes, edit events)
     }
 
-    kept = current.bytes.map(previous => backups.keep(edit history, previous))
+    kept = current.bytes.map(previous => back_up(backups, edit history, previous))
 
     // That the file went missing has to be recorded while it can still be seen.
     if kept is none { backups.save_index(history) }

@@ -141,6 +141,11 @@ pub fn History.find(self, number: Int) -> Backup? {
     else @damaged.first_where(backup => backup.number == number)
 }
 
+// Whether a copy that's later than this number has been set aside.
+pub fn History.has_damage_after(self, number: Int) -> Bool {
+  @damaged.any(backup => backup.number > number)
+}
+
 // The first good backup with a higher number.
 pub fn History.after(self, number: Int) -> Backup? {
   @backups.get(@backups.partition_point(backup => backup.number <= number))
@@ -247,6 +252,16 @@ pub fn History.confirm_newest(edit self) {
 pub fn History.confirm_damaged(edit self, file: [u8]) {
   newest = @damaged.last_where(backup => not backup.matches(file)) else return
   @undo_number = max(@undo_number, newest.number)
+}
+
+// Records that the file and the newest good copy both have these contents.
+pub fn History.match_newest(edit self, contents: [u8]) {
+  require @backups.size > 0
+
+  edit newest = @backups[@backups.size - 1]
+
+  // An adopted copy has no checksum yet, and may now stand in for a new one.
+  newest.checksum = checksum_of(contents)
 }
 
 // Takes a backup whose copy has changed out of the comparisons and the ranking.

@@ -127,6 +127,7 @@ claim never uses files except [
   io.Folder.remove,
   io.Folder.save,
   io.Folder.save_new,
+  io.Folder.sync,
 ]
 
 // Saves a file, and keeps its old contents as numbered backups in FILE.backups.

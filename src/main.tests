@@ -1,11 +1,12 @@
 // These tests run the real main on a simulated machine.
+import crc
 import file_details
 import io
 import random
 import sim
 import server/scenarios {
-  CommandResult, check_concurrent, main_host, power_loss, read_file, remove_file, run_command,
-  write_file,
+  CommandResult, check_concurrent, main_host, power_loss, read_file, read_file_bytes, remove_file,
+  run_command, write_file,
 }
 
 // Runs a test's commands on a machine where the file doc holds `contents`.
@@ -699,6 +700,7 @@ test "whatever fails during a large deletion, the old text survives" with scenar
     expect is_replaced or (outcome.exit_code != 0 and read_file("doc") == lines(0, 42))
     if outcome.stdout.starts_with("saved") { expect is_replaced }
     if is_replaced { expect output_of("show doc 3") == lines(0, 42) }
+    has_lasted = read_file("doc.backups/3") is not none
 
     // The user carries on, with no room for anything that isn't protected.
     _ = output_of("budget doc 0")
@@ -709,7 +711,9 @@ test "whatever fails during a large deletion, the old text survives" with scenar
 
     [protected, _newest] = listed_numbers() else panic("expected two backups: {listed()}")
     expect output_of("show doc {protected}") == lines(0, 42)
-    if new_copy is not none and not is_replaced { expect protected == 4 }
+    if new_copy is not none and not is_replaced {
+      expect protected == if has_lasted { 3 } else { 4 }
+    }
   })
 }
 
@@ -801,7 +805,7 @@ test "a save that was killed doesn't cost the undo of the one before it" with sc
     _ = output_of(each("budget doc 0", "release doc 2", "save doc"), "two\n")
     expect output_of("show doc 1") == "one\n"
     _ = save("ten\n")
-    expect listed_numbers() == [3]
+    expect listed_numbers() == [2]
   })
 }
 
@@ -812,9 +816,76 @@ test "saves that keep failing don't pile up copies" with scenarios {
       expect run_command("save doc", input: "x").stderr.contains("denied")
     }
 
-    // That's the undo of the last save that finished, a spare within the budget, and the latest
-    // one.
-    expect listed_numbers() == [2, 11, 12]
+    // That's the undo of the last save that finished, and one spare that the others used again.
+    expect listed_numbers() == [2, 3]
+  })
+}
+
+// Runs a save that backs up the file, and then can't replace it.
+fn fail_to_save() {
+  main_host().run_function(() => file_details.chmod("doc", 0o444))
+  expect run_command("save doc", input: "never saved\n").stderr.contains("denied")
+  main_host().run_function(() => file_details.chmod("doc", 0o644))
+}
+
+test "failing saves don't pile up copies of a file that's edited in between" with scenarios {
+  with_full_budget(() => {
+    for end in 43..53 {
+      write_file("doc", lines(0, end))
+      fail_to_save()
+    }
+
+    expect listed_numbers() == [11, 12]
+  })
+}
+
+test "a save or a restore uses the newest backup if it has the old contents" with scenarios {
+  with_doc("one\n", () => {
+    for contents in ["two\n", "six\n"] { _ = save(contents) }
+    write_file("doc", "two\n")
+    expect output_of(each("save doc", "restore doc 1"), "one\n")
+      == "saved, and kept the old contents as backup 2\n"
+    expect listed_numbers() == [1, 2] and read_file("doc") == "one\n"
+
+    // An older one that has them won't do.
+    expect save("ten\n") == "saved, and kept the old contents as backup 3\n"
+  })
+}
+
+test "a save adds a backup if the newest is damaged, whichever the file matches" with scenarios {
+  with_full_budget(() => {
+    damage_copy(2)
+    contents = lines(0, each(40, 41))
+    write_file("doc", contents)
+    expect output_despite(2, "save doc", lines(0, 43)).contains("old contents as backup 3\n")
+    expect output_of("show doc 3") == contents
+  })
+}
+
+test "a copy with the file's size and checksum isn't taken for its contents" with scenarios {
+  // These differ by the CRC's own polynomial.
+  (first, second): (List<u8>, List<u8>) = ([0, 0, 0, 0, 0], [0xf1, 0x76, 0xec, 0x05, 0x01])
+  expect crc.crc32c(0, first) == crc.crc32c(0, second)
+  with_doc("", () => {
+    write_file("doc", first)
+    _ = save("next\n")
+    write_file("doc", second)
+    expect save("next\n") == "saved, and kept the old contents as backup 2\n"
+    expect read_file_bytes("doc.backups/2") == second
+  })
+}
+
+test "a copy that was added by hand is made to last before a save relies on it" with scenarios {
+  with_doc("one\n", () => {
+    _ = save("two\n")
+    main_host().run_function(() => io.save("doc.backups/2", "two\n", durable: false))
+    expect save("six\n") == "saved, and kept the old contents as backup 2\n"
+    main_host().edit_disk(disk => disk.restart(each(0..8)))
+    expect output_of("show doc 2") == "two\n"
+
+    // It now has a checksum, as a new copy would.
+    write_file("doc.backups/2", "ten\n")
+    expect run_command("show doc 2").stderr == warning(2)
   })
 }
 
@@ -1074,8 +1145,13 @@ fn Model.notice(edit self) {
   }
 }
 
+fn Model.is_kept(self) -> Bool {
+  @backups.last() is some(newest) and not newest.is_damaged and newest.text == @file
+}
+
 fn Model.keep_file(edit self) {
   text = @file else return
+  if @is_kept() { return }
   @last_number += 1
   if @good().last() is some(at) { @backups[at].compared_with = @last_number }
   @backups.push(ModelBackup { number: @last_number, text })
@@ -1173,8 +1249,14 @@ fn Model.take_step(edit self, step: Step) {
       expect copies_named_by("budget doc {@budget}") == @warnings()
     }
     :killed_save => if @file is not none {
-      spare = "doc.backups/{@last_number + 1}"
-      kill_when("save doc", "never saved\n", () => read_file(spare) is not none)
+      if @is_kept() {
+        // There will be no new copy to wait for, so this stops it at the same point.
+        fail_to_save()
+      } else {
+        spare = "doc.backups/{@last_number + 1}"
+        kill_when("save doc", "never saved\n", () => read_file(spare) is not none)
+      }
+
       @recheck()
       @notice()
       @thin()

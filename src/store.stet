@@ -179,6 +179,9 @@ spec fn are_checked(backups: [Backup]) -> Bool {
   }
 }
 
+// Makes a copy durable. One that was added or put back by hand may never have been synced.
+pub fn Store.sync_copy(self, number: Number) { @folder.sync(copy_name(number)) }
+
 // Stores `contents` durably under a new number, and returns the number.
 pub fn Store.keep(self, edit history: History, contents: [u8]) -> Number {
   claim if succeeds {
