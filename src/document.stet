@@ -289,6 +289,8 @@ fn back_up(backups: Store, edit history: History, contents: [u8]) -> Number {
   if notice_match(backups, edit history, contents) is some(number)
       and not history.has_damage_after(number) {
     backups.sync_copy(number)
+
+    // Once the file is replaced, nothing else would show that it had matched.
     backups.save_index(history)
     return number
   }
@@ -346,6 +348,8 @@ fn install(backups: Store, file: Path, contents: [u8], mode: Int?, edit events: 
     notice_mishaps(backups, edit history, contents, edit events)
   }
 
+  // This is recorded at once, since the thinning may fail.
+  if notice_match(backups, edit history, contents) is not none { backups.save_index(history) }
   thin_and_record(backups, edit history, contents, edit events)
 }
 

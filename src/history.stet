@@ -28,6 +28,8 @@ pub data Backup {
   // and whichever neighbors are dropped.
   mishap: Change? = none,
   is_protected: Bool = false,
+  // Whether the file has matched this copy again since that mishap, so that any later one is new.
+  is_mishap_undone: Bool = false,
 }
 
 pub Backup is Json { mishap as "deletion" }
@@ -39,10 +41,11 @@ pub fn Backup.matches(self, contents: [u8]) -> Bool {
 
 fn checksum_of(contents: [u8]) -> u32 { crc.crc32c(0, contents) }
 
-// Whether a mishap is already known to have followed it, and lost at least as many lines and bytes
-// if this is a large deletion, and reordered at least as many lines if this is a scramble.
+// Whether a mishap that hasn't been undone is already known to have followed it, and lost at least
+// as many lines and bytes if this is a large deletion, and reordered as many if it's a scramble.
 pub spec fn Backup.has_recorded(self, change: Change) -> Bool {
   @mishap is some(known)
+    and not @is_mishap_undone
     and (not change.is_scramble() or known.reordered >= change.reordered)
     and if change.is_large_deletion() {
       known.lost >= change.lost
@@ -57,19 +60,29 @@ pub spec fn Backup.accounts_for(self, change: Change) -> Bool {
     and if change.is_large_deletion() or change.is_scramble() { @has_recorded(change) }
 }
 
-// Protects it if this is a new mishap. One that was released counts again only if it has grown.
+fn Backup.standing_mishap(self) -> Change? {
+  if @is_mishap_undone { none } else { @mishap }
+}
+
+// Protects it if this is a new mishap. One that was released counts again only if it has grown, or
+// was undone in between.
 fn Backup.judge(edit self, change: Change) {
   claim self == (old self).judged(change)
 
   if not change.is_mishap() { return }
-  if @mishap is some(known) and not change.goes_beyond(known) { return }
+  if @standing_mishap() is some(known) and not change.goes_beyond(known) { return }
   @mishap = change
+  @is_mishap_undone = false
   @is_protected = true
 }
 
 spec fn Backup.judged(self, change: Change) -> Backup {
   is_new = (change.is_large_deletion() or change.is_scramble()) and not @has_recorded(change)
-  if is_new { Backup { ..self, mishap: change, is_protected: true } } else { self }
+  if is_new {
+    Backup { ..self, mishap: change, is_protected: true, is_mishap_undone: false }
+  } else {
+    self
+  }
 }
 
 pub type History {
@@ -166,9 +179,9 @@ pub fn History.protects(self, number: Int) -> Bool {
     or @damaged.any(backup => backup.number == number and backup.is_protected)
 }
 
-// Each mishap that's recorded, with the backup from before it.
+// Each mishap that's recorded and hasn't been undone, with the backup from before it.
 pub fn History.mishaps(self) -> List<(Number, Change)> {
-  @all().filter_map(backup => (backup.number, try backup.mishap))
+  @all().filter_map(backup => (backup.number, try backup.standing_mishap()))
 }
 
 // Whether it has every number that an earlier history had used, and every protection but those
@@ -259,6 +272,7 @@ pub fn History.match_newest(edit self, contents: [u8]) {
   require @backups.size > 0
 
   edit newest = @backups[@backups.size - 1]
+  newest.is_mishap_undone = newest.mishap is not none
 
   // An adopted copy has no checksum yet, and may now stand in for a new one.
   newest.checksum = checksum_of(contents)

@@ -6,6 +6,7 @@ test "the index reads back as it was written" (changes: List<Change>, budget: Si
     history.compare_with_file(change)
     history.confirm_newest()
     if at % 3 == 1 { _ = history.release(history.last_number) }
+    if at % 2 == 1 { history.match_newest("copy {at - 1}") }
     number = history.add("copy {at}", Clock.now())
     if at % 4 == 2 { history.set_aside(number) }
     expect json.decode_saved<History>(json.encode(history)) == history

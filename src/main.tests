@@ -357,6 +357,53 @@ test "a release covers a scramble or a deletion until that grows or the other ha
   })
 }
 
+test "once a save finds the file matching its backup again, the same mishap is a new one"
+    with scenarios {
+  (spoiled, mishap) = each(
+    (counted(70), "large deletion: 30 of 100 lines vanished"),
+    (counted(100, reversed: 30), "scrambled: 30 of 100 lines changed order"),
+  )
+
+  with_doc(counted(100), () => {
+    _ = save(spoiled)
+    status = each("released", "protected")
+    if status == "released" { _ = output_of("release doc 1") }
+    write_file("doc", counted(100))
+    if each(true, false) {
+      expect output_of("restore doc 1") == "the file already has these contents\n"
+      expect listed()[0].ends_with("{mishap} ({status})")
+    }
+
+    expect save(spoiled)
+      == "saved, and kept the old contents as backup 1\n{mishap}, so backup 1 is protected\n"
+    expect output_of("release doc 1") == "released backup 1\n"
+    expect output_of("budget doc 1M") == ""
+  })
+}
+
+test "a missing file that's restored and goes missing again is a new deletion" with scenarios {
+  with_doc(counted(100), () => {
+    _ = save(counted(101))
+    remove_file("doc")
+    for command in ["release doc 1", "restore doc 1"] { _ = output_of(command) }
+    remove_file("doc")
+    expect output_of("budget doc 1M")
+      == "large deletion: 100 of 100 lines vanished, so backup 1 is protected\n"
+  })
+}
+
+test "whatever fails as a released deletion is made again, its backup is protected" with scenarios {
+  set_time_limit(120s)
+  with_doc(counted(40), () => {
+    _ = save(counted(5))
+    _ = output_of("release doc 1")
+    main_host().run_function(() => io.save("doc", counted(40)))
+    _ = simulate(() => run_command("save doc", input: counted(5)))
+    _ = output_of("budget doc 0")
+    expect listed()[0].ends_with("(protected)") == (read_file("doc") == counted(5))
+  })
+}
+
 test "list and show change nothing, even when there's something to notice" with scenarios {
   with_doc(lines(0, 40), () => {
     for end in [41, 42] { _ = save(lines(0, end)) }
@@ -1008,6 +1055,7 @@ type Step =
   | killed_save
   | edit_by_hand(Draft)
   | reorder_by_hand(Reordering)
+  | revert_by_hand
   | remove_by_hand
   | remove_copy_by_hand(u8)
   | damage_or_put_back(u8)
@@ -1149,8 +1197,14 @@ fn Model.is_kept(self) -> Bool {
   @backups.last() is some(newest) and not newest.is_damaged and newest.text == @file
 }
 
+// Any mishap after the file has matched the newest good backup again is a new one.
+fn Model.notice_match(edit self) {
+  if @good().last() is some(at) and @backups[at].text == @file { @backups[at].mishap = none }
+}
+
 fn Model.keep_file(edit self) {
   text = @file else return
+  @notice_match()
   if @is_kept() { return }
   @last_number += 1
   if @good().last() is some(at) { @backups[at].compared_with = @last_number }
@@ -1167,6 +1221,7 @@ fn Model.save(edit self, text: Str) {
     @notice()
   }
 
+  @notice_match()
   @thin()
 }
 
@@ -1270,6 +1325,10 @@ fn Model.take_step(edit self, step: Step) {
       reordered = reordering.apply(text)
       write_file("doc", reordered)
       @file = reordered
+    }
+    :revert_by_hand => if @backups.last() is some(newest) {
+      write_file("doc", newest.text)
+      @file = newest.text
     }
     :remove_by_hand => if @file.take() is not none { remove_file("doc") }
     :remove_copy_by_hand(choice) => if @position(choice) is some(at) {
