@@ -85,6 +85,17 @@ type Tallies = Map<List<u8>, Tally>
 // Lines are matched wherever they are, so text that only moved is neither added nor lost. A line
 // that appears several times counts each time.
 pub fn measure(before: [u8], after: [u8]) -> Change {
+  if before == after {
+    lines_before = count_lines(before)
+    return Change {
+      added: 0,
+      lost: 0,
+      lines_before,
+      bytes_before: before.size,
+      bytes_after: after.size,
+    }
+  }
+
   var tallies: Tallies = Map(), position: Size = 0
   each_line(before, line => tallies.get_or_insert(line, Tally {}).before += 1)
   each_line(after, line => {

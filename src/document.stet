@@ -10,6 +10,9 @@ import ./store { DamagedCopy, DamagedIndex, NotOwner, Store }
 pub type Event =
   | saved(backup: Number?)
   | unchanged
+  | kept(Number)
+  | already_kept(Number)
+  | nothing_to_keep
   | protected(Number, Change)
   | released(Number)
   | not_protected(Number)
@@ -251,6 +254,14 @@ fn drop_good_copies(backups: Store, edit history: History, edit events: List<Eve
   }
 }
 
+// Commands that didn't finish have left their thinning undone, and mustn't pile up copies. Trouble
+// with an old copy is no reason to refuse a new one, and the thinning after it reports that.
+fn make_room(backups: Store, edit history: History, contents: [u8], edit events: List<Event>) {
+  thin(backups, edit history, contents, edit events) catch _ {
+    history = load(backups, contents, edit events)
+  }
+}
+
 fn thin_and_record(
   backups: Store,
   edit history: History,
@@ -298,6 +309,31 @@ fn back_up(backups: Store, edit history: History, contents: [u8]) -> Number {
   backups.keep(edit history, contents)
 }
 
+// Stores the file as it stands, unless the newest backup has its contents already.
+pub fn keep(name: Path, edit events: List<Event>)
+    fails io.Error | Reserved | NotOwner | DamagedIndex | OutOfNumbers {
+  file = locate(name)
+  if not io.exists(file) and not io.exists(store.folder_path(file)) {
+    fail io.error(name, :missing)
+  }
+
+  backups = store.open_or_create(file)
+  current = file_changes.snapshot(file).bytes
+  var history = load(backups, current, edit events)
+  if current is some(contents) {
+    make_room(backups, edit history, contents, edit events)
+    last_number = history.last_number
+    number = back_up(backups, edit history, contents)
+    events.push(if number > last_number { :kept(number) } else { :already_kept(number) })
+    notice_mishaps(backups, edit history, contents, edit events)
+  } else {
+    if history.all().is_empty() { fail io.error(name, :missing) }
+    events.push(:nothing_to_keep)
+  }
+
+  thin_and_record(backups, edit history, current else [], edit events)
+}
+
 pub fn save(file: Path, contents: [u8], edit events: List<Event>) {
   install(store.open_or_create(file), file, contents, none, edit events)
 }
@@ -331,12 +367,7 @@ fn install(backups: Store, file: Path, contents: [u8], mode: Int?, edit events: 
     io.sync_parent(file)
     events.push(:unchanged)
   } else {
-    // Saves that didn't finish have left their thinning undone, and mustn't pile up copies. Trouble
-    // with an old copy is no reason to refuse this save, and the thinning after it reports that.
-    thin(backups, edit history, current.bytes else [], edit events) catch _ {
-      history = load(backups, current.bytes, edit events)
-    }
-
+    make_room(backups, edit history, current.bytes else [], edit events)
     kept = current.bytes.map(previous => back_up(backups, edit history, previous))
 
     // That the file went missing has to be recorded while it can still be seen.

@@ -133,6 +133,7 @@ claim never uses files except [
 // Saves a file, and keeps its old contents as numbered backups in FILE.backups.
 type Command =
   | save(file: cli.File, SaveOptions)  // replace FILE with standard input, after backing it up
+  | keep(file: cli.File)  // back up FILE as it stands
   | list(file: cli.File)  // list the backups, and the lines added and lost after each
   | show(file: cli.File, number: Number)  // print a backup
   | restore(file: cli.File, number: Number)  // save a backup's contents as FILE
@@ -141,7 +142,7 @@ type Command =
 
 spec fn Command.file(self) -> cli.File {
   match self {
-    :save(file, _) | :list(file) | :show(file, _) => file
+    :save(file, _) | :keep(file) | :list(file) | :show(file, _) => file
     :restore(file, _) | :release(file, _) | :budget(file, _) => file
   }
 }
@@ -180,6 +181,7 @@ fn run(command: Command, edit events: List<Event>) {
       contents = io.reader_or_stdin(options.from?.path()).read_all()
       document.save(path, contents, edit events)
     }
+    :keep(file) => document.keep(file.path(), edit events)
     :list(file) => {
       overview = document.overview(document.locate(file.path()), edit events)
       print(report.listing(overview, zone.local(system.time_zone())))

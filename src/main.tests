@@ -111,6 +111,7 @@ test "every command refuses a folder of backups that another user planted" with 
       (`"/tmp/doc.backups": access is denied`, "/tmp/doc.backups belongs to another user")
     (command, message) = each(
       ("save /tmp/doc", not_owner),
+      ("keep /tmp/doc", not_owner),
       ("list /tmp/doc", denied),
       ("show /tmp/doc 1", denied),
       ("restore /tmp/doc 1", not_owner),
@@ -132,7 +133,7 @@ test "another user's backups can be read by root, but not changed" with scenario
     write_file("doc", "")
     files = main_host().edit_disk(disk => copy disk.files)
 
-    command = each("save doc", "restore doc 1", "release doc 1", "budget doc 0")
+    command = each("save doc", "keep doc", "restore doc 1", "release doc 1", "budget doc 0")
     expect run_command(command, input: "x") == refusal("doc.backups belongs to another user")
     expect main_host().edit_disk(disk => copy disk.files) == files
     expect listed_numbers() == [1, 2] and output_of("show doc 1") == lines(0, 40)
@@ -793,7 +794,8 @@ test "whatever fails, a backup that's called protected stays, even once its text
   set_time_limit(120s)
   with_full_budget(() => {
     write_file("doc", lines(100, 140))
-    command = each("save doc", "restore doc 1", "release doc 9", "budget doc 0", "list doc")
+    command =
+      each("save doc", "keep doc", "restore doc 1", "release doc 9", "budget doc 0", "list doc")
     outcome = simulate(() => run_command(command))
 
     // No deletion is left for a later command to find.
@@ -949,9 +951,96 @@ test "a kill and then a power cut never take every backup" with scenarios {
   })
 }
 
+fn keep(contents: Str) -> Text {
+  write_file("doc", contents)
+  output_of("keep doc")
+}
+
+test "keep stores the file as it stands, and notices an editor's deletion" with scenarios {
+  with_doc(counted(30), () => {
+    expect output_of("keep doc") == "kept the file as backup 1\n"
+    expect output_of("keep doc") == "backup 1 already has these contents\n"
+    expect save(counted(31)) == "saved, and kept the old contents as backup 1\n"
+    expect output_of("keep doc") == "kept the file as backup 2\n"
+
+    why = "over the budget of 0 B, since the newest backup and protected ones always stay"
+    expect output_of("budget doc 0") == "backups use 165 B, {why}\n"
+    expect keep(counted(3)) == """
+      large deletion: 28 of 31 lines vanished, so backup 2 is protected
+      dropped backup 1 to meet the budget
+      kept the file as backup 3
+      backups use 90 B, {why}
+
+      """
+    expect output_of("show doc 2") == counted(31)
+  })
+}
+
+test "keep notices that the file is missing, and that it's back" with scenarios {
+  with_doc(counted(30), () => {
+    _ = output_of("keep doc")
+    missing = "the file is missing, so there is nothing to keep\n"
+    for _ in 0..2 {
+      remove_file("doc")
+      expect output_of("keep doc")
+        == "large deletion: 30 of 30 lines vanished, so backup 1 is protected\n{missing}"
+      expect output_of("release doc 1") == "released backup 1\n"
+      expect output_of("keep doc") == missing and read_file("doc") is none
+      expect keep(counted(30)) == "backup 1 already has these contents\n"
+    }
+  })
+}
+
+test "keep creates nothing for a file that's missing and has no backups" with scenarios {
+  with_doc("", () => {
+    has_folder = each(false, true)
+    if has_folder { _ = output_of("budget typo 1M") }
+    files = main_host().edit_disk(disk => copy disk.files)
+    expect run_command("keep typo") == refusal(`"typo": no such file or folder`)
+    expect main_host().edit_disk(disk => copy disk.files) == files
+    expect main_host().edit_disk(disk => disk.is_folder("typo.backups")) == has_folder
+  })
+}
+
+test "keep follows a link, and leaves even a read-only file untouched" with scenarios {
+  with_doc("one\n", () => {
+    before = main_host().run_function(() => {
+      file_details.make_symlink("doc", "link")
+      file_details.chmod("doc", 0o444)
+      io.stat("doc")
+    })
+
+    expect output_of("keep link") == "kept the file as backup 1\n"
+    expect output_of("show doc 1") == "one\n"
+    expect main_host().run_function(() => io.stat("doc")) == before
+  })
+}
+
+test "whatever fails, what keep says is kept lasts, and so does the copy from before a deletion"
+    with scenarios {
+  set_time_limit(120s)
+  with_full_budget(() => {
+    main_host().run_function(() => io.save("doc", lines(0, 5)))
+    var output = simulate(() => run_command("keep doc")).stdout
+    if each(false, true) { output = output_of("keep doc") }
+    power_loss()
+
+    for number in [3, 4] {
+      if output.contains("as backup {number}") or output.contains("backup {number} already") {
+        expect output_of("show doc {number}") == lines(0, 5)
+      }
+    }
+
+    _ = output_of("budget doc 0")
+    for end in 6..=8 { _ = keep(lines(0, end)) }
+    expect output_of("show doc 2") == lines(0, 41)
+  })
+}
+
 table Concurrent | arguments: Str {
   save_short     | "save doc --from short"
   save_long      | "save doc --from long"
+  keep           | "keep doc"
   restore        | "restore doc 1"
   release        | "release doc 2"
   budget         | "budget doc 0"
@@ -1049,6 +1138,8 @@ type Reordering = sort | shuffle(seed: u8) | reverse_first(LineCount) | move_to_
 type Step =
   | save(Draft)
   | save_reordered(Reordering)
+  | keep
+  | edit_and_keep(Draft)
   | restore(u8)
   | release(u8)
   | budget(u8)
@@ -1268,6 +1359,21 @@ fn Model.save_in_both(edit self, text: Str) {
   expect copies_named_by("save doc", text) == @warnings()
 }
 
+fn Model.keep_in_both(edit self) {
+  if @file is none and @backups.is_empty() {
+    expect run_command("keep doc") == refusal(`"doc": no such file or folder`)
+    return
+  }
+
+  @recheck()
+  @notice()
+  @thin()
+  @keep_file()
+  @notice()
+  @thin()
+  expect copies_named_by("keep doc") == @warnings()
+}
+
 fn Model.position(self, choice: u8) -> Int? {
   if @backups.is_empty() { none } else { Int(choice) % @backups.size }
 }
@@ -1277,6 +1383,11 @@ fn Model.take_step(edit self, step: Step) {
   match step {
     :save(draft) => @save_in_both(draft.text())
     :save_reordered(reordering) => if @file is some(text) { @save_in_both(reordering.apply(text)) }
+    :keep => @keep_in_both()
+    :edit_and_keep(draft) => {
+      @take_step(:edit_by_hand(draft))
+      @keep_in_both()
+    }
     :restore(choice) => if @position(choice) is some(at) {
       backup = @backups[at]
       if backup.is_damaged {

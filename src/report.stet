@@ -11,6 +11,9 @@ pub fn describe(event: Event) -> Text {
     :saved(some(number)) => "saved, and kept the old contents as backup {number}"
     :saved(none) => "saved a new file, so there was nothing to back up"
     :unchanged => "the file already has these contents"
+    :kept(number) => "kept the file as backup {number}"
+    :already_kept(number) => "backup {number} already has these contents"
+    :nothing_to_keep => "the file is missing, so there is nothing to keep"
     :protected(number, change) => "{mishap_text(change)}, so backup {number} is protected"
     :released(number) => "released backup {number}"
     :not_protected(number) => "backup {number} wasn't protected"
