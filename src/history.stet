@@ -95,7 +95,7 @@ pub type History {
   // Those whose copies were found to have changed, until they're put back.
   pub readonly damaged: List<Backup> = [],
   // The backup that undoes the latest save, or 0 if that isn't known. It's the newest, unless a
-  // save that didn't finish has left a spare copy of the file after it.
+  // keep, or a save that didn't finish, has left a copy of the file as it stands after it.
   pub readonly undo_number: Int = 0,
 }
   claim @last_number >= 0
@@ -254,7 +254,7 @@ pub fn History.compare_with_file(edit self, change: Change) {
   newest.comparison = :with_file(change)
 }
 
-// Records that the file differs from the newest good backup, so that one isn't a spare copy.
+// Records that the file differs from the newest good backup, so that one undoes the change.
 pub fn History.confirm_newest(edit self) {
   require @backups.size > 0
 
@@ -371,7 +371,17 @@ fn History.distinctiveness(self, at: Size) -> (Int, Int) {
 pub spec fn History.must_stay(self, at: Int) -> Bool {
   require 0 <= at < @backups.size
 
-  at == @backups.size - 1 or @backups[at].is_protected or @backups[at].number == @undo_number
+  at == @backups.size - 1
+    or @backups[at].is_protected
+    or @backups[at].number <= @undo_number < @backups[at + 1].number
+}
+
+// Whether the backup at this position undoes the latest save. If the one that did is damaged or
+// gone, the good one before it takes its place.
+fn History.undoes_latest_save(self, at: Size) -> Bool {
+  require at < @backups.size - 1
+
+  @backups[at].number <= @undo_number and @backups[at + 1].number > @undo_number
 }
 
 // Whether the backups fit the budget, or nothing more may go.
@@ -392,7 +402,7 @@ fn History.least_distinctive(self) -> Size? {
 
   var least: Size? = none
   for at in 0..@backups.size - 1 {
-    if @backups[at].is_protected or @backups[at].number == @undo_number { continue }
+    if @backups[at].is_protected or @undoes_latest_save(at) { continue }
     if least is some(best) and @distinctiveness(best) <= @distinctiveness(at) { continue }
     least = at
   }

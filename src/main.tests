@@ -976,6 +976,47 @@ test "keep stores the file as it stands, and notices an editor's deletion" with 
   })
 }
 
+test "the backup before a kept one stays until the file changes again" with scenarios {
+  with_doc(lines(0, 40), () => {
+    _ = output_of("budget doc 0")
+    for end in 40..=42 { _ = keep(lines(0, end)) }
+    for command in ["keep doc", "restore doc 3", "release doc 2", "budget doc 0"] {
+      _ = output_of(command)
+      expect listed_numbers() == [2, 3]
+    }
+
+    write_file("doc", lines(0, 43))
+    _ = output_of("budget doc 0")
+    expect listed_numbers() == [3]
+  })
+}
+
+test "the good backup before a kept one stays, whenever the one between them is damaged"
+    with scenarios {
+  with_doc(lines(0, 40), () => {
+    for end in [40, 41] { _ = keep(lines(0, end)) }
+    write_file("doc", lines(0, 42))
+    if each(true, false) { _ = output_of("keep doc") }
+    damage_copy(2)
+    expect run_command("keep doc").exit_code == 0
+    expect not output_despite(2, "budget doc 0").contains("dropped")
+
+    write_file("doc.backups/2", lines(0, 41))
+    _ = output_of("budget doc 0")
+    expect listed_numbers() == [2, 3]
+  })
+}
+
+test "keep replaces a damaged newest copy, and the latest save can still be undone" with scenarios {
+  with_doc(lines(0, 40), () => {
+    _ = output_of("budget doc 0")
+    for end in [40, 41] { _ = keep(lines(0, end)) }
+    damage_copy(2)
+    expect output_despite(2, "keep doc").starts_with("kept the file as backup 3\n")
+    expect output_of("show doc 1") == lines(0, 40) and output_of("show doc 3") == lines(0, 41)
+  })
+}
+
 test "keep notices that the file is missing, and that it's back" with scenarios {
   with_doc(counted(30), () => {
     _ = output_of("keep doc")
@@ -1330,10 +1371,10 @@ fn Model.distances(self, good: [Int], rank: Int) -> List<Int> {
 fn Model.thin(edit self) {
   while @backups.sum(backup => backup.text.size) > @budget {
     good = @good()
+    undo = good.last_where(at => @backups[at].number <= @undo_number)
     var candidates = List<(List<Int>, Int)>()
     for rank in 0..good.size - 1 {
-      backup = @backups[good[rank]]
-      if backup.is_protected or backup.number == @undo_number { continue }
+      if @backups[good[rank]].is_protected or undo == good[rank] { continue }
       candidates.push((@distances(good, rank), rank))
     }
 
