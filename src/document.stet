@@ -2,6 +2,7 @@
 import file_changes
 import file_details
 import io
+import system { FileTime }
 import ./change { Change }
 import ./history { Backup, History, Number, OutOfNumbers }
 import ./store { DamagedCopy, DamagedIndex, NotOwner, Store }
@@ -43,6 +44,22 @@ pub fn locate(name: Path) -> Path {
 
   if store.is_reserved(file) { fail Reserved { path: file.display() } }
   file
+}
+
+// What shows that a file has been written or replaced, without reading it. `changed` moves on even
+// if the writer puts `modified` back.
+pub data Stamp { device: Int, inode: Int, size: Int, modified: FileTime, changed: FileTime }
+
+// Returns none if the file is missing or out of reach, and leaves it to `keep` to say which.
+pub fn stamp(name: Path) -> Stamp? {
+  found = try (file_details.metadata(name, follow: true) catch _ { none })
+  Stamp {
+    device: found.device,
+    inode: found.inode,
+    size: found.size,
+    modified: found.modified,
+    changed: found.changed,
+  }
 }
 
 // Whether the newest good backup, if any, records the change from its copy to `contents`.

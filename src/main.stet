@@ -7,14 +7,15 @@ import settings
 import system
 import unix { Process }
 import zone
-import ./document { Event, NoSuchBackup, Reserved }
-import ./history { History, Number, OutOfNumbers }
+import ./document { Event }
+import ./history { History, Number }
 import ./report
-import ./store { DamagedCopy, DamagedIndex, NotOwner, Store }
+import ./store { Store }
+import ./watch
 
 // Every file that's read or replaced is the one that the command names, and so are its backups.
 claim before document.locate(name) {
-  last cli.read<Command> returned command and name == command.file().path()
+  last cli.read<Command> returned command and command.names(name)
 }
 
 claim before file_changes.snapshot(file, _) { last document.locate returned file }
@@ -134,16 +135,18 @@ claim never uses files except [
 type Command =
   | save(file: cli.File, SaveOptions)  // replace FILE with standard input, after backing it up
   | keep(file: cli.File)  // back up FILE as it stands
+  | watch(files: Files)  // keep each file whenever it changes, until stopped
   | list(file: cli.File)  // list the backups, and the lines added and lost after each
   | show(file: cli.File, number: Number)  // print a backup
   | restore(file: cli.File, number: Number)  // save a backup's contents as FILE
   | release(file: cli.File, numbers: Numbers)  // stop protecting these backups
   | budget(file: cli.File, size: Budget)  // set the space for backups, such as 500K or 2G
 
-spec fn Command.file(self) -> cli.File {
+spec fn Command.names(self, path: Path) -> Bool {
   match self {
-    :save(file, _) | :keep(file) | :list(file) | :show(file, _) => file
-    :restore(file, _) | :release(file, _) | :budget(file, _) => file
+    :save(file, _) | :keep(file) | :list(file) | :show(file, _) => path == file.path()
+    :restore(file, _) | :release(file, _) | :budget(file, _) => path == file.path()
+    :watch(files) => any file in files { path == file.path() }
   }
 }
 
@@ -151,6 +154,7 @@ spec fn Command.released(self) -> [Number] {
   if self is :release(_, numbers) { numbers } else { [] }
 }
 
+type Files = List<cli.File> where it.size > 0
 type Numbers = List<Number> where it.size > 0
 
 data SaveOptions {
@@ -175,6 +179,8 @@ SaveOptions is cli.Cli { from as "--from NEW" }
 // Nothing waits for input or prints while the backups are locked, so a slow pipe holds nobody up,
 // and one command can be piped into another.
 fn run(command: Command, edit events: List<Event>) {
+  require command is not :watch(_)
+
   match command {
     :save(file, options) => {
       path = document.locate(file.path())
@@ -182,6 +188,7 @@ fn run(command: Command, edit events: List<Event>) {
       document.save(path, contents, edit events)
     }
     :keep(file) => document.keep(file.path(), edit events)
+    :watch(_) => never
     :list(file) => {
       overview = document.overview(document.locate(file.path()), edit events)
       print(report.listing(overview, zone.local(system.time_zone())))
@@ -198,36 +205,14 @@ fn print(output: [u8]) { io.with_stdout(add => add(output)) }
 
 fn main() -> u8 {
   command = cli.read<Command>("keepsave") catch e { return cli.report(e) }
-  var events = List<Event>(), problem: Text? = none
-  run(command, edit events) catch failure {
-    problem = match failure {
-      io.Error(e) => "{e}"
-      zone.UnknownZone(e) => "{e}"
-      NoSuchBackup(e) => "there is no backup {e.number}"
-      Reserved(e) => "{e.path} is part of another file's backups"
-      NotOwner(e) => "{e.path} belongs to another user"
-      OutOfNumbers(_) => "the backup numbers have run out"
-      DamagedIndex(e) => "{e.path} is damaged ({e.problem}); remove it to have it rebuilt"
-      DamagedCopy(e) => report.describe(:damaged(e))
-    }
+  if command is :watch(files) {
+    return if watch.run(files) { 0 } else { 1 }
   }
 
-  // A command that failed still says how far it got.
-  for event in events {
-    if event is :damaged(_) {
-      complain(report.describe(event))
-    } else {
-      Console.print(report.describe(event))
-    }
-  }
-
-  if problem is some(message) {
-    complain(message)
-    return 1
-  }
+  outcome = report.outcome_of((edit events) => run(command, edit events))
+  outcome.print("", line => Console.print(line))
+  if outcome.problem is not none { return 1 }
 
   // Other commands work around damage, but a listing that has any is incomplete.
-  if command is :list(_) and events.any(event => event is :damaged(_)) { 1 } else { 0 }
+  if command is :list(_) and outcome.events.any(event => event is :damaged(_)) { 1 } else { 0 }
 }
-
-fn complain(message: Str) { Log.line("keepsave: {system.unquoted_line(message)}") }

@@ -5,8 +5,8 @@ import io
 import random
 import sim
 import server/scenarios {
-  CommandResult, check_concurrent, main_host, power_loss, read_file, read_file_bytes, remove_file,
-  run_command, write_file,
+  CommandResult, HostProcess, becomes_true, check_concurrent, main_host, power_loss, read_file,
+  read_file_bytes, remove_file, run_command, write_file,
 }
 
 // Runs a test's commands on a machine where the file doc holds `contents`.
@@ -1634,5 +1634,183 @@ test "whichever copies are damaged, and however, the good ones can be found, res
       expect rows[number].words().list().join(" ").contains("{counts} -{lost}")
       if lost >= 20 { expect output_of("show doc {number}") == texts[number - 1] }
     }
+  })
+}
+
+// A running watch, and how much of its output the test has seen.
+data Watcher { process: HostProcess, seen: Size = 0 }
+
+fn start_watching(files: Str) -> Watcher {
+  process = scenarios.start_command("watch {files}")
+  expect becomes_true(3s, () => process.stdout().ends_with("watching\n"))
+  Watcher { process, seen: process.stdout().size }
+}
+
+// Waits, and returns what it has printed since the last look.
+fn Watcher.output_after(edit self, time: Duration) -> Text {
+  scenarios.wait(time)
+  output = @process.stdout()
+  copy output[replace(edit @seen, output.size)..]
+}
+
+// Stops it, and returns what it has printed since the last look.
+fn Watcher.stop(edit self, signal: unix.SignalKind = :term, exit_code: Int = 0) -> Text {
+  @process.signal(signal)
+  expect @process.wait_for_exit(3s) == exit_code
+  @output_after(0s)
+}
+
+fn rename(from: Str, to: Str) {
+  main_host().run_function(() => io.rename("./{from}", "./{to}"))
+}
+
+test "watch keeps what an editor saves, beside other commands, and again as it stops"
+    with scenarios {
+  with_doc("", () => {
+    write_file("a", counted(30))
+    write_file("b", "x\n")
+    var watcher = start_watching("a b")
+    expect watcher.process.stdout()
+      == "a: kept the file as backup 1\nb: kept the file as backup 1\nwatching\n"
+
+    rename("a", "a~")
+    scenarios.wait(200ms)
+    write_file("a", counted(31))
+    expect watcher.output_after(4s) == "a: kept the file as backup 2\n"
+    write_file("b", "x\n")
+    expect watcher.output_after(4s) == ""
+
+    write_file("new", counted(3))
+    rename("new", "a")
+    expect watcher.output_after(4s) == """
+      a: large deletion: 28 of 31 lines vanished, so backup 2 is protected
+      a: kept the file as backup 3
+
+      """
+    expect output_of("restore a 2") == "saved, and kept the old contents as backup 3\n"
+    expect watcher.output_after(4s) == "a: kept the file as backup 4\n"
+
+    write_file("b", "y\n")
+    expect watcher.stop(each(:term, :int, :hup)) == "b: kept the file as backup 2\n"
+    expect watcher.process.stderr() == "" and output_of("show b 2") == "y\n"
+  })
+}
+
+test "watch keeps what it can, but doesn't start if any file fails" with scenarios {
+  with_doc("one\n", () => {
+    refused = refusal(`typo: "typo": no such file or folder`)
+    expect run_command("watch typo") == refused
+    for line in ["kept the file as backup 1", "backup 1 already has these contents"] {
+      expect run_command("watch typo ./doc")
+        == CommandResult { ..refused, stdout: "./doc: {line}\n" }
+    }
+
+    expect run_command("watch").exit_code == 2
+  })
+}
+
+test "a file that never rests is kept every 30 seconds, and again once it does" with scenarios {
+  with_doc(counted(1), () => {
+    var watcher = start_watching("doc"), times = List<Int>()
+    began = Clock.monotonic()
+    for count in 2..=140 {
+      write_file("doc", counted(count))
+      if watcher.output_after(500ms) != "" { times.push((Clock.monotonic() - began).seconds()) }
+    }
+
+    expect times is [30 | 31, 60 | 61]
+    expect watcher.output_after(2s) == "doc: kept the file as backup 4\n"
+    expect watcher.stop() == "" and output_of("show doc 4") == counted(140)
+  })
+}
+
+test "a file that stays missing is a deletion each time, and is still watched" with scenarios {
+  with_doc(counted(30), () => {
+    var watcher = start_watching("doc")
+    for _ in 0..2 {
+      remove_file("doc")
+      expect watcher.output_after(40s) == """
+        doc: large deletion: 30 of 30 lines vanished, so backup 1 is protected
+        doc: the file is missing, so there is nothing to keep
+
+        """
+      _ = output_of("release doc 1")
+      write_file("doc", counted(30))
+      expect watcher.output_after(3s) == ""
+    }
+
+    write_file("doc", counted(31))
+    expect watcher.output_after(3s) == "doc: kept the file as backup 2\n"
+    expect watcher.stop() == ""
+  })
+}
+
+test "watch honors a budget and a release that are given meanwhile" with scenarios {
+  with_doc(lines(0, 40), () => {
+    var watcher = start_watching("doc")
+    write_file("doc", lines(0, 5))
+    expect watcher.output_after(3s).contains("backup 1 is protected")
+    for command in ["budget doc 0", "release doc 1"] { _ = output_of(command) }
+
+    write_file("doc", lines(0, 6))
+    expect watcher.output_after(3s) == """
+      doc: dropped backup 1 to meet the budget
+      doc: kept the file as backup 3
+      doc: backups use 55 B, over the budget of 0 B, since the newest backup and protected ones always stay
+
+      """
+    expect watcher.stop() == ""
+  })
+}
+
+test "while nothing changes, watch reads and writes nothing" with scenarios {
+  with_doc("one\n", () => {
+    var watcher = start_watching("doc")
+
+    // Any keep would complain of this.
+    write_file("doc.backups/index.json", "")
+    changes = main_host().edit_disk(disk => disk.changes_tried)
+    expect watcher.output_after(70s) == "" and watcher.process.stderr() == ""
+    expect main_host().edit_disk(disk => disk.changes_tried) == changes
+    _ = watcher.stop(exit_code: 1)
+  })
+}
+
+test "backups that are locked hold up no other file, even as watch stops" with scenarios {
+  with_doc("one\n", () => {
+    write_file("other", "one\n")
+    var watcher = start_watching("doc other")
+    main_host().run_function(() => {
+      _lock = io.lock("doc.backups/")
+      for name in ["doc", "other"] { write_file(name, "two\n") }
+      expect watcher.output_after(3s) == "other: kept the file as backup 2\n"
+      write_file("other", "six\n")
+      watcher.process.signal(:term)
+      expect watcher.output_after(3s) == "other: kept the file as backup 3\n"
+    })
+
+    expect watcher.stop() == "doc: kept the file as backup 2\n"
+  })
+}
+
+test "a file that's watched several times over is kept once" with scenarios {
+  with_doc("one\n", () => {
+    main_host().run_function(() => file_details.make_symlink("doc", "link"))
+    var first = start_watching("doc link"), second = start_watching("link")
+    write_file("doc", "two\n")
+    output = first.output_after(3s) + first.stop() + second.stop()
+    expect output.cut(' ').1 == "kept the file as backup 2\n" and listed_numbers() == [1, 2]
+  })
+}
+
+test "watch goes on when nobody reads its output" with scenarios {
+  with_doc("one\n", () => {
+    var watcher = start_watching("doc")
+    watcher.process.close_output()
+    write_file("doc", "two\n")
+    scenarios.wait(3s)
+    write_file("doc", "six\n")
+    _ = watcher.stop(:hup)
+    expect output_of("show doc 2") == "two\n" and output_of("show doc 3") == "six\n"
   })
 }

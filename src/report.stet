@@ -1,12 +1,52 @@
 // The words that the user reads.
+import io
 import printf
+import system
 import unicode
 import zone { Zone }
 import ./change { Change }
-import ./document { Event, Overview }
-import ./history { Backup }
+import ./document { Event, NoSuchBackup, Overview, Reserved }
+import ./history { Backup, OutOfNumbers }
+import ./store { DamagedCopy, DamagedIndex, NotOwner }
 
-pub fn describe(event: Event) -> Text {
+// A command that failed still says how far it got.
+pub data Outcome { events: List<Event>, problem: Text? }
+
+pub fn outcome_of(
+  command: fn(
+    edit List<Event>,
+  ) fails io.Error | zone.UnknownZone | NoSuchBackup | Reserved | NotOwner | OutOfNumbers | DamagedIndex | DamagedCopy,
+) -> Outcome {
+  var events = List<Event>(), problem: Text? = none
+  command(edit events) catch failure {
+    problem = match failure {
+      io.Error(e) => "{e}"
+      zone.UnknownZone(e) => "{e}"
+      NoSuchBackup(e) => "there is no backup {e.number}"
+      Reserved(e) => "{e.path} is part of another file's backups"
+      NotOwner(e) => "{e.path} belongs to another user"
+      OutOfNumbers(_) => "the backup numbers have run out"
+      DamagedIndex(e) => "{e.path} is damaged ({e.problem}); remove it to have it rebuilt"
+      DamagedCopy(e) => describe(:damaged(e))
+    }
+  }
+
+  Outcome { events, problem }
+}
+
+// Passes each line of output to `print_line`, and logs each complaint. Both have the prefix.
+pub fn Outcome.print(self, prefix: Str, print_line: fn(Str)) {
+  for event in @events {
+    line = prefix + describe(event)
+    if event is :damaged(_) { complain(line) } else { print_line(line) }
+  }
+
+  if @problem is some(message) { complain(prefix + message) }
+}
+
+fn complain(message: Str) { Log.line("keepsave: {system.unquoted_line(message)}") }
+
+fn describe(event: Event) -> Text {
   match event {
     :saved(some(number)) => "saved, and kept the old contents as backup {number}"
     :saved(none) => "saved a new file, so there was nothing to back up"

@@ -1,0 +1,113 @@
+// Keeps files as they change. It polls their metadata by name, which works the same however an
+// editor saves, and whatever becomes of a file's folder or of a link to it.
+import cli
+import io
+import sockets
+import tasks
+import ./document { Stamp }
+import ./report { Outcome }
+
+const poll_interval = 200ms
+
+// A file is kept once it has been still for this long, or has gone on changing for the longest
+// wait.
+const rest_time = 1s
+const longest_wait = 30s
+
+// Two writes within this time of each other may leave the same stamp.
+const clock_tick = 20ms
+
+// How long a line may wait for a reader.
+const print_time = 1s
+
+type Watched {
+  file: cli.File,
+  stamp: Stamp?,
+  // When that stamp was first seen.
+  still_since: MonotonicTime,
+  // When the first change that may not have been kept was seen.
+  unkept_since: MonotonicTime? = none,
+}
+
+fn Watched.new(file: cli.File) -> Watched {
+  Watched { file, stamp: document.stamp(file.path()), still_since: Clock.monotonic() }
+}
+
+// Watches until a signal arrives. Returns false if a file's first or last keep failed.
+pub fn run(files: [cli.File]) -> Bool {
+  sockets.receive_signals([:int, :term, :hup], signals => {
+    watched = files.map(file => Watched.new(file))
+
+    // Any write that the first keeps miss will then have a new stamp.
+    _ = tasks.sleep(clock_tick)
+    var is_ready = true
+    for one in watched {
+      outcome = one.keep()
+      one.print(outcome)
+      if outcome.problem is not none { is_ready = false }
+    }
+
+    if not is_ready { return false }
+    print_line("watching")
+
+    // Each file has its own task, so that one whose backups are locked holds up no other.
+    tasks.cancel_when(
+      () => tasks.map(watched, one => (copy one).follow()).all(is_kept => is_kept),
+      () => { _ = signals.next() },
+    )
+  })
+}
+
+// Keeps the file as it changes, and a last time when the task is canceled. Returns whether that
+// last keep passed.
+fn Watched.follow(take self) -> Bool {
+  while tasks.sleep(poll_interval) is not :canceled {
+    tasks.uncanceled(forever, () => @keep_if_due())
+  }
+
+  tasks.uncanceled(forever, () => {
+    outcome = @keep()
+    @print(@news(outcome))
+    outcome.problem is none
+  })
+}
+
+fn Watched.look(edit self) {
+  stamp = document.stamp(@file.path())
+  if stamp == @stamp { return }
+  @stamp = stamp
+  @still_since = Clock.monotonic()
+  if @unkept_since is none { @unkept_since = @still_since }
+}
+
+fn Watched.keep_if_due(edit self) {
+  now = Clock.monotonic()
+  @look()
+  unkept_since = @unkept_since else return
+  is_still = now - @still_since >= rest_time
+  if not is_still and now - unkept_since < longest_wait { return }
+
+  outcome = @keep()
+  @unkept_since = if is_still { none } else { now }
+  @print(@news(outcome))
+}
+
+fn Watched.keep(self) -> Outcome {
+  report.outcome_of((edit events) => document.keep(@file.path(), edit events))
+}
+
+// Leaves out what isn't worth saying again.
+fn Watched.news(self, take outcome: Outcome) -> Outcome {
+  if outcome.events.any(event => event is :already_kept(_)) {
+    outcome.events.retain(event => event is :protected(..) | :dropped(_))
+  }
+
+  outcome
+}
+
+fn Watched.print(self, outcome: Outcome) { outcome.print("{@file.text()}: ", print_line) }
+
+// The backups go on even if the output has no reader, or one that has stalled.
+fn print_line(line: Str) {
+  tasks.limit_waits(print_time, () => io.write_stdout("{line}\n")) catch _ {}
+}
