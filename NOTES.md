@@ -52,5 +52,5 @@ Each has the answer that the program uses for now.
 - Commands on the same file wait for each other, with no time limit.
 - The listing's times are local. Each is when the copy was made, and doesn't change when a later command uses that copy.
 - `watch` tries every file before it exits for a failure at the start. It follows a link afresh at each keep.
-- `watch` tries a failed keep again every 3 seconds. It reports each kind of failure once, until a keep of that file passes.
+- `watch` tries a failed keep again every 2 seconds. It reports each kind of failure once, until a keep of that file passes.
 - After `watching`, a keep that finds its contents already kept says nothing of the budget or of damaged copies. It still says so if it drops or protects a backup.

@@ -1814,3 +1814,60 @@ test "watch goes on when nobody reads its output" with scenarios {
     expect output_of("show doc 2") == "two\n" and output_of("show doc 3") == "six\n"
   })
 }
+
+test "a failure is reported once each time, and tried again, while other files are still kept"
+    with scenarios {
+  with_doc("", () => {
+    write_file("other", "")
+    var watcher = start_watching("doc other")
+    for round in 1..=2 {
+      // There's room for an index and a small copy, so each try at the large one has a new name.
+      main_host().edit_disk(disk => { disk.free_bytes = 20_000 })
+      write_file("doc", counted(10_000 + round))
+      expect watcher.output_after(10s) == ""
+      write_file("other", counted(round))
+      expect watcher.output_after(3s) == "other: kept the file as backup {round + 1}\n"
+
+      main_host().edit_disk(disk => { disk.free_bytes = 1_000_000 })
+      output = watcher.output_after(3s)
+      number = listed_numbers()[round]
+      expect output == "doc: kept the file as backup {number}\n"
+      expect output_of("show doc {number}") == counted(10_000 + round)
+
+      complaints = watcher.process.stderr()
+      expect complaints.lines().size == round and complaints.starts_with("keepsave: doc: ")
+    }
+
+    expect watcher.stop() == ""
+  })
+}
+
+test "watch exits with 1 if a failure outlasts it, and keeps the other files" with scenarios {
+  with_doc("one\n", () => {
+    write_file("other", "one\n")
+    var watcher = start_watching("doc other")
+    main_host().run_function(() => file_details.chmod("doc", 0))
+    scenarios.wait(10s)
+    write_file("other", "two\n")
+    expect watcher.stop(exit_code: 1) == "other: kept the file as backup 2\n"
+    expect watcher.process.stderr() == refusal(`doc: "doc": access is denied`).stderr
+  })
+}
+
+test "whichever change to the disk fails, watch goes on to keep the file and protect its deletion"
+    with scenarios {
+  with_full_budget(() => {
+    var watcher = start_watching("doc")
+    passing = each(0..24)
+    main_host().edit_disk(disk => { disk.failing_changes = [passing] })
+    write_file("doc", lines(0, 5))
+    _ = watcher.output_after(6s)
+
+    // The library gets past some failures by itself, such as that of copying a file's attributes.
+    expect watcher.process.stderr().lines().size <= 1
+    power_loss()
+
+    expect listed_numbers() is [3, newest] and output_of("show doc {newest}") == lines(0, 5)
+    expect listed()[0].ends_with("37 of 42 lines vanished (protected)")
+  })
+}

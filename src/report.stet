@@ -10,16 +10,19 @@ import ./history { Backup, OutOfNumbers }
 import ./store { DamagedCopy, DamagedIndex, NotOwner }
 
 // A command that failed still says how far it got.
-pub data Outcome { events: List<Event>, problem: Text? }
+pub data Outcome { events: List<Event>, problem: Problem? }
+
+// `kind` leaves out the file that a disk error met, since each try at a copy has a new number.
+pub data Problem { message: Text, kind: Text }
 
 pub fn outcome_of(
   command: fn(
     edit List<Event>,
   ) fails io.Error | zone.UnknownZone | NoSuchBackup | Reserved | NotOwner | OutOfNumbers | DamagedIndex | DamagedCopy,
 ) -> Outcome {
-  var events = List<Event>(), problem: Text? = none
+  var events = List<Event>(), problem: Problem? = none
   command(edit events) catch failure {
-    problem = match failure {
+    message = match failure {
       io.Error(e) => "{e}"
       zone.UnknownZone(e) => "{e}"
       NoSuchBackup(e) => "there is no backup {e.number}"
@@ -29,6 +32,9 @@ pub fn outcome_of(
       DamagedIndex(e) => "{e.path} is damaged ({e.problem}); remove it to have it rebuilt"
       DamagedCopy(e) => describe(:damaged(e))
     }
+
+    kind = if failure is io.Error(e) { "{e.reason}" } else { message }
+    problem = Problem { message, kind }
   }
 
   Outcome { events, problem }
@@ -41,7 +47,7 @@ pub fn Outcome.print(self, prefix: Str, print_line: fn(Str)) {
     if event is :damaged(_) { complain(line) } else { print_line(line) }
   }
 
-  if @problem is some(message) { complain(prefix + message) }
+  if @problem is some(problem) { complain(prefix + problem.message) }
 }
 
 fn complain(message: Str) { Log.line("keepsave: {system.unquoted_line(message)}") }

@@ -4,7 +4,7 @@ import cli
 import io
 import sockets
 import tasks
-import ./document { Stamp }
+import ./document { Event, Stamp }
 import ./report { Outcome }
 
 const poll_interval = 200ms
@@ -13,6 +13,8 @@ const poll_interval = 200ms
 // wait.
 const rest_time = 1s
 const longest_wait = 30s
+
+const retry_interval = 2s
 
 // Two writes within this time of each other may leave the same stamp.
 const clock_tick = 20ms
@@ -27,6 +29,9 @@ type Watched {
   still_since: MonotonicTime,
   // When the first change that may not have been kept was seen.
   unkept_since: MonotonicTime? = none,
+  retry_at: MonotonicTime = MonotonicTime.distant_past(),
+  // The kinds of failure that have been reported since a keep last passed.
+  reported: List<Text> = [],
 }
 
 fn Watched.new(file: cli.File) -> Watched {
@@ -67,7 +72,7 @@ fn Watched.follow(take self) -> Bool {
 
   tasks.uncanceled(forever, () => {
     outcome = @keep()
-    @print(@news(outcome))
+    @print_news(outcome)
     outcome.problem is none
   })
 }
@@ -84,12 +89,18 @@ fn Watched.keep_if_due(edit self) {
   now = Clock.monotonic()
   @look()
   unkept_since = @unkept_since else return
+  if now < @retry_at { return }
   is_still = now - @still_since >= rest_time
   if not is_still and now - unkept_since < longest_wait { return }
 
   outcome = @keep()
-  @unkept_since = if is_still { none } else { now }
-  @print(@news(outcome))
+  if outcome.problem is none {
+    @unkept_since = if is_still { none } else { now }
+  } else {
+    @retry_at = Clock.monotonic() + retry_interval
+  }
+
+  @print_news(outcome)
 }
 
 fn Watched.keep(self) -> Outcome {
@@ -97,13 +108,24 @@ fn Watched.keep(self) -> Outcome {
 }
 
 // Leaves out what isn't worth saying again.
-fn Watched.news(self, take outcome: Outcome) -> Outcome {
+fn Watched.print_news(edit self, take outcome: Outcome) {
   if outcome.events.any(event => event is :already_kept(_)) {
-    outcome.events.retain(event => event is :protected(..) | :dropped(_))
+    outcome.events.retain(changes_backups)
   }
 
-  outcome
+  match outcome.problem {
+    none => @reported.clear()
+    some(problem) if not @reported.has(problem.kind) => @reported.push(problem.kind)
+    some(_) => {
+      outcome.problem = none
+      outcome.events.retain(changes_backups)
+    }
+  }
+
+  @print(outcome)
 }
+
+fn changes_backups(event: Event) -> Bool { event is :kept(_) | :protected(..) | :dropped(_) }
 
 fn Watched.print(self, outcome: Outcome) { outcome.print("{@file.text()}: ", print_line) }
 
