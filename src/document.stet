@@ -326,16 +326,33 @@ fn back_up(backups: Store, edit history: History, contents: [u8]) -> Number {
   backups.keep(edit history, contents)
 }
 
-// Stores the file as it stands, unless the newest backup has its contents already.
-pub fn keep(name: Path, edit events: List<Event>)
+// When a keep goes ahead, for a caller that may have caught an editor in the middle of a save.
+pub type Condition =
+  | always
+  // The file still has this stamp once it has been read.
+  | if_still(Stamp?)
+  // The file is there, and shows no large deletion or scramble.
+  | if_intact
+
+// Stores the file as it stands, unless the newest backup has its contents already. Returns false,
+// and records nothing, if the condition isn't met.
+pub fn keep(name: Path, condition: Condition, edit events: List<Event>) -> Bool
     fails io.Error | Reserved | NotOwner | DamagedIndex | OutOfNumbers {
   file = locate(name)
   if not io.exists(file) and not io.exists(store.folder_path(file)) {
+    if condition is :if_intact { return false }
     fail io.error(name, :missing)
   }
 
   backups = store.open_or_create(file)
   current = file_changes.snapshot(file).bytes
+  is_met = match condition {
+    :always => true
+    :if_still(seen) => stamp(name) == seen
+    :if_intact => current is some(contents) and looks_intact(backups, contents)
+  }
+
+  if not is_met { return false }
   var history = load(backups, current, edit events)
   if current is some(contents) {
     make_room(backups, edit history, contents, edit events)
@@ -349,6 +366,17 @@ pub fn keep(name: Path, edit events: List<Event>)
   }
 
   thin_and_record(backups, edit history, current else [], edit events)
+  true
+}
+
+// Whether these contents show no mishap since the newest good copy.
+fn looks_intact(backups: Store, contents: [u8]) -> Bool {
+  for backup in reverse backups.load().all() {
+    kept = backups.read_copy(backup) catch _ { continue }
+    return not change.measure(kept, contents).is_mishap()
+  }
+
+  true
 }
 
 pub fn save(file: Path, contents: [u8], edit events: List<Event>) {

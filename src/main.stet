@@ -187,7 +187,7 @@ fn run(command: Command, edit events: List<Event>) {
       contents = io.reader_or_stdin(options.from?.path()).read_all()
       document.save(path, contents, edit events)
     }
-    :keep(file) => document.keep(file.path(), edit events)
+    :keep(file) => _ = document.keep(file.path(), :always, edit events)
     :watch(_) => never
     :list(file) => {
       overview = document.overview(document.locate(file.path()), edit events)

@@ -4,7 +4,7 @@ import cli
 import io
 import sockets
 import tasks
-import ./document { Event, Stamp }
+import ./document { Condition, Event, Stamp }
 import ./report { Outcome }
 
 const poll_interval = 200ms
@@ -41,13 +41,13 @@ fn Watched.new(file: cli.File) -> Watched {
 // Watches until a signal arrives. Returns false if a file's first or last keep failed.
 pub fn run(files: [cli.File]) -> Bool {
   sockets.receive_signals([:int, :term, :hup], signals => {
-    watched = files.map(file => Watched.new(file))
+    var watched = files.map(file => Watched.new(file))
 
     // Any write that the first keeps miss will then have a new stamp.
     _ = tasks.sleep(clock_tick)
     var is_ready = true
-    for one in watched {
-      outcome = one.keep()
+    for edit one in watched {
+      outcome = one.keep_now()
       one.print(outcome)
       if outcome.problem is not none { is_ready = false }
     }
@@ -71,29 +71,30 @@ fn Watched.follow(take self) -> Bool {
   }
 
   tasks.uncanceled(forever, () => {
-    outcome = @keep()
+    outcome = @keep_now()
     @print_news(outcome)
     outcome.problem is none
   })
 }
 
-fn Watched.look(edit self) {
+// Notes any change to the file, and returns whether it has come to rest.
+fn Watched.look(edit self) -> Bool {
+  now = Clock.monotonic()
   stamp = document.stamp(@file.path())
-  if stamp == @stamp { return }
+  if stamp == @stamp { return now - @still_since >= rest_time }
   @stamp = stamp
   @still_since = Clock.monotonic()
-  if @unkept_since is none { @unkept_since = @still_since }
+  if @unkept_since is none { @unkept_since = now }
+  false
 }
 
 fn Watched.keep_if_due(edit self) {
-  now = Clock.monotonic()
-  @look()
+  is_still = @look()
   unkept_since = @unkept_since else return
-  if now < @retry_at { return }
-  is_still = now - @still_since >= rest_time
-  if not is_still and now - unkept_since < longest_wait { return }
+  now = Clock.monotonic()
+  if now < @retry_at or (not is_still and now - unkept_since < longest_wait) { return }
 
-  outcome = @keep()
+  outcome = if is_still { @keep(:if_still(@stamp)) else return } else { @keep_now() }
   if outcome.problem is none {
     @unkept_since = if is_still { none } else { now }
   } else {
@@ -103,8 +104,33 @@ fn Watched.keep_if_due(edit self) {
   @print_news(outcome)
 }
 
-fn Watched.keep(self) -> Outcome {
-  report.outcome_of((edit events) => document.keep(@file.path(), edit events))
+// Keeps a file that may not be at rest. If it looks as it would in the middle of an editor's save,
+// it first gets the rest time to come right.
+fn Watched.keep_now(edit self) -> Outcome {
+  var deadline = MonotonicTime.distant_future()
+  loop {
+    condition: Condition = if @look() {
+      :if_still(@stamp)
+    } else if Clock.monotonic() < deadline {
+      :if_intact
+    } else {
+      :always
+    }
+
+    if @keep(condition) is some(outcome) { return outcome }
+    deadline = min(deadline, Clock.monotonic() + rest_time)
+    _ = tasks.sleep(poll_interval)
+  }
+}
+
+// Returns none if the condition wasn't met.
+fn Watched.keep(self, condition: Condition) -> Outcome? {
+  var is_met = true
+  outcome = report.outcome_of((edit events) => {
+    is_met = document.keep(@file.path(), condition, edit events)
+  })
+
+  if is_met { outcome } else { none }
 }
 
 // Leaves out what isn't worth saying again.
