@@ -2,6 +2,7 @@
 // editor saves, and whatever becomes of a file's folder or of a link to it.
 import cli
 import io
+import semaphore
 import sockets
 import tasks
 import ./document { Condition, Event, Stamp }
@@ -22,6 +23,11 @@ const clock_tick = 20ms
 // How long a line may wait for a reader.
 const print_time = 1s
 
+// A keep has several files open, and a process may be allowed only 1,024.
+const max_keeps_at_once = 64
+
+shared port Keeps = semaphore.Semaphore
+
 type Watched {
   file: cli.File,
   stamp: Stamp?,
@@ -40,27 +46,31 @@ fn Watched.new(file: cli.File) -> Watched {
 
 // Watches until a signal arrives. Returns false if a file's first or last keep failed.
 pub fn run(files: [cli.File]) -> Bool {
-  sockets.receive_signals([:int, :term, :hup], signals => {
-    var watched = files.map(file => Watched.new(file))
+  with Keeps = semaphore.Semaphore.new(max_keeps_at_once) {
+    sockets.receive_signals([:int, :term, :hup], signals => watch_until_signal(files, signals))
+  }
+}
 
-    // Any write that the first keeps miss will then have a new stamp.
-    _ = tasks.sleep(clock_tick)
-    var is_ready = true
-    for edit one in watched {
-      outcome = one.keep_now()
-      one.print(outcome)
-      if outcome.problem is not none { is_ready = false }
-    }
+fn watch_until_signal(files: [cli.File], signals: sockets.SignalQueue) -> Bool {
+  var watched = files.map(file => Watched.new(file))
 
-    if not is_ready { return false }
-    print_line("watching")
+  // Any write that the first keeps miss will then have a new stamp.
+  _ = tasks.sleep(clock_tick)
+  var is_ready = true
+  for edit one in watched {
+    outcome = one.keep_now()
+    one.print(outcome)
+    if outcome.problem is not none { is_ready = false }
+  }
 
-    // Each file has its own task, so that one whose backups are locked holds up no other.
-    tasks.cancel_when(
-      () => tasks.map(watched, one => (copy one).follow()).all(is_kept => is_kept),
-      () => { _ = signals.next() },
-    )
-  })
+  if not is_ready { return false }
+  print_line("watching")
+
+  // Each file has its own task, so that one whose backups are locked holds up no other.
+  tasks.cancel_when(
+    () => tasks.map(watched, one => (copy one).follow()).all(is_kept => is_kept),
+    () => { _ = signals.next() },
+  )
 }
 
 // Keeps the file as it changes, and a last time when the task is canceled. Returns whether that
@@ -126,9 +136,11 @@ fn Watched.keep_now(edit self) -> Outcome {
 // Returns none if the condition wasn't met.
 fn Watched.keep(self, condition: Condition) -> Outcome? {
   var is_met = true
-  outcome = report.outcome_of((edit events) => {
+  outcome = semaphore.with_permit(Keeps, () => report.outcome_of((edit events) => {
     is_met = document.keep(@file.path(), condition, edit events)
-  })
+  })) catch _ {
+    panic("a keep is never canceled")
+  }
 
   if is_met { outcome } else { none }
 }
