@@ -1,4 +1,5 @@
 // What each command does to a file and its backups.
+import cores
 import file_changes
 import file_details
 import io
@@ -6,6 +7,8 @@ import system { FileTime }
 import ./change { Change }
 import ./history { Backup, History, Number, OutOfNumbers }
 import ./store { DamagedCopy, DamagedIndex, NotOwner, Store }
+
+const large_comparison_bytes = 256 * 1024
 
 // What a command did, for the user to read.
 pub type Event =
@@ -180,6 +183,14 @@ fn find_mishaps(
   }
 }
 
+// A large file takes seconds, so another thread measures it while `watch` sees to its other files.
+fn measure(before: [u8], after: [u8]) -> Change {
+  claim result == change.measure(before, after)
+
+  if before.size + after.size < large_comparison_bytes { return change.measure(before, after) }
+  cores.compute(() => change.measure(before, after)) else panic("a command is never canceled")
+}
+
 fn compare_with_file(backups: Store, edit history: History, contents: [u8]) {
   claim if succeeds { is_measured(history, contents) }
   claim if fails DamagedCopy(damaged) { has_failed_check(damaged.number) }
@@ -189,7 +200,7 @@ fn compare_with_file(backups: Store, edit history: History, contents: [u8]) {
   newest = history.backups.last() else return
   kept = backups.read_copy(newest)
   if kept != contents { history.confirm_newest() }
-  history.compare_with_file(change.measure(kept, contents))
+  history.compare_with_file(measure(kept, contents))
 }
 
 // Measures each pair of backups that have become neighbors.
@@ -203,7 +214,7 @@ fn compare_neighbors(backups: Store, edit history: History) {
     if history.change_after(at) is not none { continue }
     earlier = backups.read_copy(history.backups[at])
     later = backups.read_copy(history.backups[at + 1])
-    history.compare_with_next(at, change.measure(earlier, later))
+    history.compare_with_next(at, measure(earlier, later))
   }
 }
 
@@ -373,7 +384,7 @@ pub fn keep(name: Path, condition: Condition, edit events: List<Event>) -> Bool
 fn looks_intact(backups: Store, contents: [u8]) -> Bool {
   for backup in reverse backups.load().all() {
     kept = backups.read_copy(backup) catch _ { continue }
-    return not change.measure(kept, contents).is_mishap()
+    return not measure(kept, contents).is_mishap()
   }
 
   true

@@ -66,6 +66,16 @@ if command -v script > /dev/null; then
   cmp doc doc.backups/7
 fi
 
+# A small file is kept while a large one that changed before it is still being measured.
+seq 8000000 > large
+start large doc
+echo more >> large
+sleep 0.5
+echo more >> doc
+printed 'large: kept the file as backup 2'
+grep -x -A1 watching out | grep -q '^doc: kept'
+stop TERM
+
 # Four hundred files that change at once don't use up its file descriptors.
 ulimit -n 512
 for number in $(seq 400); do echo one > "file$number"; done
