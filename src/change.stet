@@ -85,6 +85,8 @@ type Tallies = Map<List<u8>, Tally>
 // Lines are matched wherever they are, so text that only moved is neither added nor lost. A line
 // that appears several times counts each time.
 pub fn measure(before: [u8], after: [u8]) -> Change {
+  claim if before == after { result.lost == 0 and result.reordered == 0 }
+
   if before == after {
     lines_before = count_lines(before)
     return Change {

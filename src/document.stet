@@ -74,6 +74,17 @@ pub spec fn is_measured(history: History, contents: [u8]) -> Bool {
   }
 }
 
+// Whether it has every number that was loaded, and every protection but those that were released.
+pub spec fn carries_on(history: History) -> Bool {
+  last Store.load returned loaded
+    and history.last_number >= loaded.last_number
+    and every number: Int {
+      if loaded.protects(number) {
+        history.protects(number) or History.release(_, number) called
+      }
+    }
+}
+
 pub spec fn has_failed_check(number: Int) -> Bool {
   any Store.read_copy(_, backup) failed DamagedCopy(_) { backup.number == number }
 }
@@ -285,6 +296,10 @@ fn drop_good_copies(backups: Store, edit history: History, edit events: List<Eve
 // Commands that didn't finish have left their thinning undone, and mustn't pile up copies. Trouble
 // with an old copy is no reason to refuse a new one, and the thinning after it reports that.
 fn make_room(backups: Store, edit history: History, contents: [u8], edit events: List<Event>) {
+  claim if succeeds {
+    history.backups.last() == (old history).backups.last() or is_measured(history, contents)
+  }
+
   thin(backups, edit history, contents, edit events) catch _ {
     history = load(backups, contents, edit events)
   }
@@ -312,12 +327,17 @@ fn thin_and_record(
 // Returns the newest good backup's number if its copy has exactly the file's contents, and records
 // that it has.
 fn notice_match(backups: Store, edit history: History, contents: [u8]) -> Number? {
+  claim history.backups.last() == (old history).backups.last() or is_measured(history, contents)
+  claim if (old history).is_thinned() { history.is_thinned() }
+  claim history.follows(old history, released: [])
+
   newest = try history.backups.last()
   if not newest.matches(contents) { return none }
 
   // Different contents can have the same checksum.
   kept = backups.read_copy(newest) catch DamagedCopy(_) { return none }
   if kept != contents { return none }
+  history.compare_with_file(change.measure(kept, contents))
   history.match_newest(contents)
   newest.number
 }
@@ -349,6 +369,24 @@ pub type Condition =
 // and records nothing, if the condition isn't met.
 pub fn keep(name: Path, condition: Condition, edit events: List<Event>) -> Bool
     fails io.Error | Reserved | NotOwner | DamagedIndex | OutOfNumbers {
+  // It changes nothing outside the folder of backups, so it never writes to the file.
+  claim never uses files except [
+    files.read,
+    store.open_or_create,
+    io.Folder.remove,
+    io.Folder.save,
+    io.Folder.save_new,
+    io.Folder.sync,
+  ]
+
+  // A backup that it reports durably has what was read from the file.
+  claim before report_kept(number, _, _) {
+    last locate(name) returned file
+      and last file_changes.snapshot(file) returned seen
+      and seen.bytes is some(contents)
+      and store.is_stored(file, number, contents)
+  }
+
   file = locate(name)
   if not io.exists(file) and not io.exists(store.folder_path(file)) {
     if condition is :if_intact { return false }
@@ -369,7 +407,7 @@ pub fn keep(name: Path, condition: Condition, edit events: List<Event>) -> Bool
     make_room(backups, edit history, contents, edit events)
     last_number = history.last_number
     number = back_up(backups, edit history, contents)
-    events.push(if number > last_number { :kept(number) } else { :already_kept(number) })
+    report_kept(number, number > last_number, edit events)
     notice_mishaps(backups, edit history, contents, edit events)
   } else {
     if history.all().is_empty() { fail io.error(name, :missing) }
@@ -378,6 +416,10 @@ pub fn keep(name: Path, condition: Condition, edit events: List<Event>) -> Bool
 
   thin_and_record(backups, edit history, current else [], edit events)
   true
+}
+
+fn report_kept(number: Number, is_new: Bool, edit events: List<Event>) {
+  events.push(if is_new { :kept(number) } else { :already_kept(number) })
 }
 
 // Whether these contents show no mishap since the newest good copy.
@@ -424,6 +466,7 @@ fn install(backups: Store, file: Path, contents: [u8], mode: Int?, edit events: 
     events.push(:unchanged)
   } else {
     make_room(backups, edit history, current.bytes else [], edit events)
+    prove is_measured(history, current.bytes else [])
     kept = current.bytes.map(previous => back_up(backups, edit history, previous))
 
     // That the file went missing has to be recorded while it can still be seen.
@@ -444,10 +487,7 @@ fn install(backups: Store, file: Path, contents: [u8], mode: Int?, edit events: 
 pub fn release(file: Path, numbers: [Number], edit events: List<Event>)
     fails io.Error | DamagedIndex | NotOwner | NoSuchBackup {
   // These two restate rules from main.stet, whose proofs need them here.
-  claim before History.drop(now, _) {
-    last Store.load returned loaded and now.follows(loaded, numbers)
-  }
-
+  claim before History.drop(now, _) { carries_on(now) }
   claim before History.drop(now, _) {
     last file_changes.snapshot returned seen and is_measured(now, seen.bytes else [])
   }
@@ -465,9 +505,8 @@ pub fn release(file: Path, numbers: [Number], edit events: List<Event>)
   }
 
   var outcomes = List<Event>()
-  spec unreleased = history
   for number in numbers {
-    invariant history.follows(unreleased, numbers)
+    invariant carries_on(history)
     invariant is_measured(history, current else [])
 
     outcomes.push(if history.release(number) { :released(number) } else { :not_protected(number) })

@@ -271,6 +271,9 @@ pub fn History.confirm_damaged(edit self, file: [u8]) {
 pub fn History.match_newest(edit self, contents: [u8]) {
   require @backups.size > 0
 
+  // No earlier release covers whatever happens to it next.
+  claim @backups.last() is some(newest) and every change: Change { not newest.has_recorded(change) }
+
   edit newest = @backups[@backups.size - 1]
   newest.is_mishap_undone = newest.mishap is not none
 

@@ -13,14 +13,20 @@ import ./report
 import ./store { Store }
 import ./watch
 
-// Every file that's read or replaced is the one that the command names, and so are its backups.
+// `watch` keeps several files side by side, so a rule that's `inside run, document.keep` is about
+// one of its keeps, or the whole of any other command.
+
+// Every file that's read or replaced is one that the command names, and so are its backups.
 claim before document.locate(name) {
   last cli.read<Command> returned command and command.names(name)
 }
 
-claim before file_changes.snapshot(file, _) { last document.locate returned file }
-claim before io.Folder.open_to_edit(path) { is_trusted_folder(path) }
-claim before io.Folder.open_to_read(path) { is_trusted_folder(path) }
+claim before file_changes.snapshot(file, _) inside run, document.keep {
+  last document.locate returned file
+}
+
+claim before io.Folder.open_to_edit(path) inside run, document.keep { is_trusted_folder(path) }
+claim before io.Folder.open_to_read(path) inside run, document.keep { is_trusted_folder(path) }
 
 // `make_private_folders` fails for a folder that another user may have planted.
 spec fn is_trusted_folder(path: Path) -> Bool {
@@ -31,8 +37,8 @@ spec fn is_trusted_folder(path: Path) -> Bool {
 
 // Nothing in a folder of backups is changed, and so no file is replaced, unless the folder belongs
 // to the user who runs the command. What anyone else left there could lock its owner out.
-claim before io.Folder.open_to_edit(path) { is_own_folder(path) }
-claim before file_changes.remove_temps(path) { is_own_folder(path) }
+claim before io.Folder.open_to_edit(path) inside run, document.keep { is_own_folder(path) }
+claim before file_changes.remove_temps(path) inside run, document.keep { is_own_folder(path) }
 
 spec fn is_own_folder(path: Path) -> Bool {
   last file_details.metadata(path, true) returned found
@@ -42,28 +48,21 @@ spec fn is_own_folder(path: Path) -> Bool {
 
 // The file is replaced only after the contents that it replaces are durable among its own backups.
 // If it was missing, the index has recorded that instead.
-claim before file_changes.Snapshot.replace_if_unchanged(seen, file, _, _) {
+claim before file_changes.Snapshot.replace_if_unchanged(seen, file, _, _) inside run,
+    document.keep {
   last file_changes.snapshot(file) returned latest
     and identical(latest, seen)
     and if seen.bytes is some(previous) {
-      any io.Folder.save_new(folder, _, kept, _, durable) returned _ {
-        is_backups_of(folder, file) and kept == previous and durable
-      }
+      last document.back_up returned number and store.is_stored(file, number, previous)
     } else {
-      last Store.save_index(_, saved) returned _ and document.is_measured(saved, [])
+      last Store.save_index(_, saved) returned _ and document.is_measured(saved, seen.bytes else [])
     }
-}
-
-spec fn is_backups_of(folder: io.Folder, file: Path) -> Bool {
-  any io.Folder.open_to_edit(path) returned opened {
-    identical(opened, folder) and path == store.folder_path(file)
-  }
 }
 
 // Before a backup is added or dropped, the file as it then stands has been measured against the
 // newest copy, and any large deletion or scramble has been recorded.
-claim before History.add(history, _, _) { is_up_to_date(history) }
-claim before History.drop(history, _) { is_up_to_date(history) }
+claim before History.add(history, _, _) inside run, document.keep { is_up_to_date(history) }
+claim before History.drop(history, _) inside run, document.keep { is_up_to_date(history) }
 
 spec fn is_up_to_date(history: History) -> Bool {
   if file_changes.Snapshot.replace_if_unchanged called {
@@ -76,24 +75,22 @@ spec fn is_up_to_date(history: History) -> Bool {
 
 // However earlier commands ended, a backup is added only to ones that meet the budget, unless the
 // disk refused to read or remove a copy, or to record a protection.
-claim before History.add(history, _, _) { history.is_thinned() or document.has_met_disk_trouble() }
+claim before History.add(history, _, _) inside run, document.keep {
+  history.is_thinned() or document.has_met_disk_trouble()
+}
 
 // A backup is removed only when the budget's rule has chosen it, as that function claims.
 claim never uses io.Folder.remove except [Store.drop_one]
 
 // Only a copy that has failed its check is left out of the comparisons.
-claim before History.set_aside(_, number) { document.has_failed_check(number) }
+claim before History.set_aside(_, number) inside run, document.keep {
+  document.has_failed_check(number)
+}
 
 // What's saved or thinned has every number and protection that was loaded, apart from the backups
 // that were released.
-claim before Store.save_index(_, history) { carries_on(history) }
-claim before History.drop(history, _) { carries_on(history) }
-
-spec fn carries_on(history: History) -> Bool {
-  last Store.load returned loaded
-    and last cli.read<Command> returned command
-    and history.follows(loaded, command.released())
-}
+claim before Store.save_index(_, history) inside run, document.keep { document.carries_on(history) }
+claim before History.drop(history, _) inside run, document.keep { document.carries_on(history) }
 
 // Only the user ends a protection or changes the budget.
 claim before History.release(_, number) {

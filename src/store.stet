@@ -179,6 +179,26 @@ spec fn are_checked(backups: [Backup]) -> Bool {
   }
 }
 
+// Whether this copy has been written durably with these contents, or found to have them and synced.
+pub spec fn is_stored(file: Path, number: Int, contents: [u8]) -> Bool {
+  is_written = any io.Folder.save_new(folder, name, kept, _, durable) returned _ {
+    is_backups_of(folder, file) and name == "{number}" and kept == contents and durable
+  }
+
+  is_written or any io.Folder.read(folder, name, _) returned kept {
+    is_backups_of(folder, file)
+      and name == "{number}"
+      and kept == contents
+      and any io.Folder.sync(synced, path) returned _ { identical(synced, folder) and path == name }
+  }
+}
+
+spec fn is_backups_of(folder: io.Folder, file: Path) -> Bool {
+  any io.Folder.open_to_edit(path) returned opened {
+    identical(opened, folder) and path == folder_path(file)
+  }
+}
+
 // Makes a copy durable. One that was added or put back by hand may never have been synced.
 pub fn Store.sync_copy(self, number: Number) { @folder.sync(copy_name(number)) }
 

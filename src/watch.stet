@@ -39,6 +39,7 @@ type Watched {
   // The kinds of failure that have been reported since a keep last passed.
   reported: List<Text> = [],
 }
+  claim every method { identical(@file, old @file) }
 
 fn Watched.new(file: cli.File) -> Watched {
   Watched { file, stamp: document.stamp(file.path()), still_since: Clock.monotonic() }
@@ -46,6 +47,8 @@ fn Watched.new(file: cli.File) -> Watched {
 
 // Watches until a signal arrives. Returns false if a file's first or last keep failed.
 pub fn run(files: [cli.File]) -> Bool {
+  claim never uses files except [files.read, document.keep]
+
   with Keeps = semaphore.Semaphore.new(max_keeps_at_once) {
     sockets.receive_signals([:int, :term, :hup], signals => watch_until_signal(files, signals))
   }
@@ -58,6 +61,9 @@ fn watch_until_signal(files: [cli.File], signals: sockets.SignalQueue) -> Bool {
   _ = tasks.sleep(clock_tick)
   var is_ready = true
   for edit one in watched {
+    invariant watched.size == files.size
+    invariant every at in 0..files.size { identical(watched[at].file, files[at]) }
+
     outcome = one.keep_now()
     one.print(outcome)
     if outcome.problem is not none { is_ready = false }
@@ -77,6 +83,8 @@ fn watch_until_signal(files: [cli.File], signals: sockets.SignalQueue) -> Bool {
 // last keep passed.
 fn Watched.follow(take self) -> Bool {
   while tasks.sleep(poll_interval) is not :canceled {
+    invariant identical(@file, old @file)
+
     tasks.uncanceled(forever, () => @keep_if_due())
   }
 
@@ -117,8 +125,12 @@ fn Watched.keep_if_due(edit self) {
 // Keeps a file that may not be at rest. If it looks as it would in the middle of an editor's save,
 // it first gets the rest time to come right.
 fn Watched.keep_now(edit self) -> Outcome {
+  claim before document.locate(name) { name == (old @file).path() }
+
   var deadline = MonotonicTime.distant_future()
   loop {
+    invariant identical(@file, old @file)
+
     condition: Condition = if @look() {
       :if_still(@stamp)
     } else if Clock.monotonic() < deadline {
