@@ -1988,3 +1988,20 @@ test "a file that never rests isn't caught in the middle of a save, but its real
     _ = watcher.stop()
   })
 }
+
+test "a file that's only there for moments, but never gone for a second, isn't a deletion"
+    with scenarios {
+  with_doc(counted(100), () => {
+    var watcher = start_watching("doc"), count: Size = 100
+    (midway, takes) = (each(Midway.all), each(350ms, 750ms))
+    began = Clock.monotonic()
+    while Clock.monotonic() - began < 35s {
+      count += 1
+      midway.save(counted(count), () => scenarios.wait(takes))
+      scenarios.wait(60ms)
+    }
+
+    expect watcher.output_after(0s) == "doc: kept the file as backup 2\n"
+    expect watcher.stop() == "doc: kept the file as backup 3\n"
+  })
+}

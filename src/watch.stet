@@ -10,6 +10,10 @@ import ./report { Outcome }
 
 const poll_interval = 200ms
 
+// This is for a file that may be in the middle of a save, and be whole only briefly before the
+// next.
+const close_poll_interval = 10ms
+
 // A file is kept once it has been still for this long, or has gone on changing for the longest
 // wait.
 const rest_time = 1s
@@ -82,7 +86,7 @@ fn watch_until_signal(files: [cli.File], signals: sockets.SignalQueue) -> Bool {
 // Keeps the file as it changes, and a last time when the task is canceled. Returns whether that
 // last keep passed.
 fn Watched.follow(take self) -> Bool {
-  while tasks.sleep(poll_interval) is not :canceled {
+  while tasks.sleep(@time_to_next_look()) is not :canceled {
     invariant identical(@file, old @file)
 
     tasks.uncanceled(forever, () => @keep_if_due())
@@ -93,6 +97,12 @@ fn Watched.follow(take self) -> Bool {
     @print_news(outcome)
     outcome.problem is none
   })
+}
+
+// A file that came and went between two looks would seem to have been missing throughout.
+fn Watched.time_to_next_look(self) -> Duration {
+  has_just_gone = @stamp is none and Clock.monotonic() - @still_since < rest_time
+  if has_just_gone { close_poll_interval } else { poll_interval }
 }
 
 // Notes any change to the file, and returns whether it has come to rest.
@@ -127,21 +137,23 @@ fn Watched.keep_if_due(edit self) {
 fn Watched.keep_now(edit self) -> Outcome {
   claim before document.locate(name) { name == (old @file).path() }
 
-  var deadline = MonotonicTime.distant_future()
+  var deadline = MonotonicTime.distant_future(), refused = List<Stamp?>()
   loop {
     invariant identical(@file, old @file)
 
     condition: Condition = if @look() {
       :if_still(@stamp)
-    } else if Clock.monotonic() < deadline {
+    } else if Clock.monotonic() < deadline or @stamp is none {
       :if_intact
     } else {
       :always
     }
 
-    if @keep(condition) is some(outcome) { return outcome }
+    is_worth_trying = condition is not :if_intact or not refused.has(@stamp)
+    if is_worth_trying and @keep(condition) is some(outcome) { return outcome }
+    refused.push_unique(@stamp)
     deadline = min(deadline, Clock.monotonic() + rest_time)
-    _ = tasks.sleep(poll_interval)
+    _ = tasks.sleep(close_poll_interval)
   }
 }
 
