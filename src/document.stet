@@ -370,6 +370,7 @@ pub type Condition =
 pub fn keep(name: Path, condition: Condition, edit events: List<Event>) -> Bool
     fails io.Error | Reserved | NotOwner | DamagedIndex | OutOfNumbers {
   // It changes nothing outside the folder of backups, so it never writes to the file.
+  claim never uses file_changes.Snapshot.replace_if_unchanged
   claim never uses files except [
     files.read,
     store.open_or_create,
