@@ -4,7 +4,8 @@
 Each has the answer that the program uses for now.
 
 - **What if `watch` has to keep a file in the middle of an editor's save?** That can happen as it starts or stops, and every 30 seconds for a file that never rests. If the file is then missing, or shows a large deletion or a scramble, it gets one more second to come right, and is then kept as it stands. The alternative is to keep it at once, and sometimes protect a backup for a deletion that never was.
-- **Should `watch` stop if nobody reads its output?** It doesn't, since the backups matter more. It leaves out lines that it can't print within a second, and that doesn't change its exit code.
+- **Should `watch` stop if nobody reads its output?** It doesn't, since the backups matter more. It leaves out lines that standard output won't take within a second, and that doesn't change its exit code.
+- **What if a file is overwritten so fast that it changes during every read?** `keep` fails, and `watch` reports that and tries again, so it may take more than 30 seconds. The alternative is to keep a mix of versions, which rule 11 forbids.
 
 ## Rules that must always hold
 1. My file is never replaced until its old contents are safely on the disk.
@@ -35,7 +36,7 @@ Each has the answer that the program uses for now.
 - `release` takes several numbers, and releases none if one doesn't exist.
 - `keep`, `save`, `restore`, `release` and `budget` all meet the budget before they succeed. A save or a keep also meets it before it adds a backup, so saves that keep failing don't pile up copies. `list` and `show` change nothing.
 - The budget counts the bytes in the copies, and not the index or the disk's overhead.
-- A save that fails or is interrupted may leave a spare backup, or a gap in the numbers. A spare doesn't take the place of the backup that undoes the last finished save, so both stay, even over budget, until the file changes again. If a command prints `saved` and then fails, the file was replaced, and the next one finishes the thinning.
+- A save that fails or is interrupted may leave a spare backup, or a gap in the numbers. A spare doesn't take the place of the backup that undoes the last finished save, so both stay, as after a keep, until the file changes again. If a command prints `saved` and then fails, the file was replaced, and the next one finishes the thinning.
 - A symbolic link is followed, and its target has the backups. The file keeps its permissions, but its other hard links keep the old contents. Folders, pipes and devices are refused, and so is a number or index.json in a folder whose name ends in .backups.
 - FILE.backups is private to the user who made it, and the copies are read-only. A missing file that's restored is private too.
 - In a folder that other users can write to, every command refuses a FILE.backups that's a link or belongs to another user. That includes root's `list` and `show`. Elsewhere, a FILE.backups that's a link belongs to whoever owns its target.

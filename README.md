@@ -1,6 +1,6 @@
 # keepsave
 
-A save command for Linux that keeps a file's old contents as numbered backups. When they outgrow their budget it drops near duplicates, but never the copy from just before a large deletion or a scramble, such as an accidental sort.
+A save command for Linux that keeps a file's old contents as numbered backups. When they outgrow their budget it drops near duplicates, but never the copy from just before a large deletion or a scramble, such as an accidental sort. It can also watch files, and back up what your editor saves.
 
 Build it with `stet build`, and copy tmp/main to a folder on your PATH as `keepsave`.
 
@@ -19,14 +19,39 @@ backup  kept at               size  lines  added  lost
 backups use 609 B, within the budget of 10.0 MiB
 ```
 
-Each row's added and lost lines lead to the next good row. A deletion or a scramble that another program made is marked "not protected yet" until you run `save`, `restore`, `release` or `budget`.
+Each row's added and lost lines lead to the next good row. A deletion or a scramble that another program made is marked "not protected yet" until you run `keep`, `watch`, `save`, `restore`, `release` or `budget`.
 
     keepsave budget notes 100        # drops backup 1, and keeps 2 although it's over budget
     keepsave show notes 2            # prints it
     keepsave restore notes 2         # saves it as notes, and keeps what that replaces
     keepsave release notes 2         # now the budget may drop it, and does
 
-`save` reads standard input, or the file that `--from` names. A budget is a size such as `500K` or `2G`, and starts at 10 MiB for each file. The exit code is 0 for success, 1 for a failure or a listing with a damaged copy, and 2 for a mistake in the command line. The backups of FILE are plain files in the folder FILE.backups. Only the user who owns that folder may run `save`, `restore`, `release` or `budget` on it, though root may use `list` and `show`.
+`save` reads standard input, or the file that `--from` names. A budget is a size such as `500K` or `2G`, and starts at 10 MiB for each file. The exit code is 0 for success, 1 for a failure or a listing with a damaged copy, and 2 for a mistake in the command line. The backups of FILE are plain files in the folder FILE.backups. Only the user who owns that folder may run `keep`, `watch`, `save`, `restore`, `release` or `budget` on it, though root may use `list` and `show`.
+
+## With an editor
+`keepsave keep notes` backs up the file as it stands. `watch` does that for one or more files, and again whenever they change. Neither writes to your file.
+
+    keepsave watch notes todo >> watch.log 2>&1 &    # or in another terminal, without the log
+    vim notes todo
+    kill $!                                          # keeps each file a last time
+
+```text
+notes: kept the file as backup 4
+todo: kept the file as backup 1
+watching
+notes: kept the file as backup 5
+notes: large deletion: 28 of 31 lines vanished, so backup 5 is protected
+notes: kept the file as backup 6
+```
+
+`keepsave restore notes 5` then undoes that deletion. It can run while the watch does, as any command can. If the newest backup is good and already has the file's contents, no command makes a second copy.
+
+A file is kept once it has changed and then been still for a second, or every 30 seconds if it never rests. One that's empty, half written or missing for under a second on the way isn't a deletion. A failure after `watching` is reported once, and tried again until it passes. Ctrl-C, SIGTERM or SIGHUP stops the watch, and it exits with 1 if a last keep failed.
+
+It has limits:
+- **A short-lived version can be missed.** If you save again within about a second, or while a large file is still being kept, only the later version may be kept.
+- **A slow writer's file can be kept half written,** if it pauses for a second, or is still writing after 30 seconds or as the watch starts or stops. That can count as a large deletion.
+- It sees a change by the file's size, times and identity. A write that leaves those alone, as one through a memory map or on a FAT disk can, waits for the next change or the last keep.
 
 ## What stays and what goes
 - **A large deletion** is a save that does any of the following. A changed line counts as one lost and one added. A line that only moved counts as neither.
@@ -34,21 +59,23 @@ Each row's added and lost lines lead to the next good row. A deletion or a scram
   - It loses about 2,000 bytes of text, or 200 that are half of the file, however much it adds. Text that lives on in an edited line isn't lost.
   - It loses any line, and shrinks the file by 2,000 bytes or by half.
 - **A scramble** is a save in which 20 lines or more change order, and it protects the copy as a large deletion does. Only lines that appear exactly once in each of the two copies are followed, so repeated lines aren't. A line has changed order if the next such line after it is a different one, so moving one block is never a scramble. A save that's both is called a large deletion.
-- **Protected backups and the newest one always stay,** even over budget. So does the one that undoes the latest save, if an unfinished save has left a spare copy after it.
+- **Protected backups and the newest one always stay,** even over budget. So does the one that undoes the latest save, which is the good one before the newest if a keep or an unfinished save added that. It stays until the file changes again.
 - **Of the rest, the least distinctive goes first.** That's the one with the fewest lines added and lost between it and its nearer neighbor. In a tie it's the one that's closer to its other neighbor, and then the older. The copies that this brings together are measured again before the next is chosen.
 - **A damaged copy,** one that has changed since it was kept, is never shown, restored or dropped. It keeps its protection and counts toward the budget at its recorded size, until you put it back or move it away. Other commands work around it, and name it on standard error if they meet it. They compare the good copies on either side of it, and protect the earlier one if that shows a large deletion or a scramble. `list` marks it `damaged`, with `?` for its counts, and exits with 1.
 
 ## What's proved
-Each proof is about one command. It takes the standard library at its word that a durable write, a sync or a lock does its job, and it says nothing of other programs.
+Each proof is about one command, or one of the keeps that `watch` makes. It takes the standard library at its word that a durable write, a sync or a lock does its job, and it says nothing of other programs.
 
-- **The old contents come first.** The file is replaced only after the contents that were read from it have been written durably to its own folder of backups. If it was missing, the index has recorded that first. Following a link to the file, and the folder's name, are only tested.
+- **The old contents come first.** The file is replaced only after the contents that were read from it have been written durably to its own folder of backups, or read back from a copy there that's also been synced. If it was missing, the index has recorded that first. Following a link to the file, and the folder's name, are only tested.
 - **A save that succeeds is on the disk.** Either the library's durable replacement succeeded, or the file already had those contents and was synced, along with its folder. That the new contents are the ones that you supplied is only tested.
+- **A backup that `keep` or `watch` reports is on the disk.** The copy with that number has the contents that were read from the file, and was written durably, or was read back and synced. Wording and printing the line are only tested.
+- **`keep` and `watch` never write to your file.** They save and remove files only in its folder of backups.
 - **Numbers rise.** A new backup's number is above every number in the index that was read, and the index is saved with that number before the copy is written.
-- **No deletion or scramble is skipped.** Before a backup is added or dropped, the file as it was last read or written has been measured against the newest good copy. A large deletion protects that backup, unless a change of at least as many lines and bytes was already recorded for it. So do 20 lines that changed order, unless at least as many were. Counting the lines and bytes, and a large deletion's exact thresholds, are only tested.
+- **No deletion or scramble is skipped.** Before a backup is added or dropped, the file as it was last read or written has been measured against the newest good copy. A large deletion protects that backup, unless a change of at least as many lines and bytes was already recorded for it. So do 20 lines that changed order, unless at least as many were. Neither exception applies once the file has been recorded as matching that backup again. Finding that match, counting the lines and bytes, and a large deletion's exact thresholds, are only tested.
 - **A protection lasts.** One that's in the index that was read is in every index that's saved, and its backup isn't dropped, unless you gave its number to `release` or its copy has gone from the disk. No step that thins the backups ends a new one either.
 - **Only the budget removes a backup.** It never chooses a protected backup, one that's known to be damaged, the newest good one, or the one that's marked as undoing the latest save. Marking that one is only tested.
 - **No copy goes for resembling a damaged one.** A copy is removed only after it and the two that it was ranked against have been read and have passed their check. A copy is marked as damaged only if its check said so.
-- **A damaged copy isn't a failure** that saving, `release`, `budget` or the reading for `list` can end with. That they then print the right things is only tested.
+- **A damaged copy isn't a failure** that saving, keeping, `release`, `budget` or the reading for `list` can end with. That they then print the right things is only tested.
 - **The budget is met.** It chooses nothing while the recorded sizes fit, those of damaged copies included, and thinning goes on until they do or nothing more may go. Each choice ranks lowest among those that may go, with all good neighbors measured. It's also met before a backup is added, unless the disk refused to read or remove a copy, or to save the index for a reason other than being full. The ranking itself, and that each command ends by thinning, are only tested.
 - **A folder of backups is checked before it's opened,** by the library's test for one that another user planted. To edit it, a command first finds that it belongs to the user, and then locks and syncs it.
 
@@ -63,7 +90,9 @@ Each proof is about one command. It takes the standard library at its word that 
 - That `list` checks every copy, and that a save refuses to overwrite a copy or an index.
 - That a deletion or a scramble is found across a damaged copy, that each one that's met is named once, and that one that's put back is an ordinary backup again.
 - That a backup is called protected only once the index says so.
+- When `watch` keeps a file, what it prints, how it retries and stops, and that it's idle while nothing changes. That's in simulated time, and the built program is also tried with real signals and a terminal that goes away.
+- That the newest backup is used again when it can be.
 - That `list` and `show` change nothing, and that `release` ends each protection that it's asked to.
-- The line counts, the thresholds, the ranking and the listing, against examples and a plain model. The model's runs include killed saves, damaged copies, and edits, reorderings and removals by other programs.
+- The line counts, the thresholds, the ranking and the listing, against examples and a plain model. The model's runs include keeps, killed saves, damaged copies, and edits, reorderings and removals by other programs.
 
-Files are held in memory. Saving one of 200 MB takes about 3 seconds and 1.1 GB. If its lines are very short, or it's all one line, that grows to about 15 seconds and 3 GB.
+Files are held in memory. Saving one of 200 MB takes about 3 seconds and 1.1 GB. If its lines are very short, or it's all one line, that grows to about 15 seconds and 3 GB. Keeping a changed file costs about the same, and `watch` needs that memory for each file that it's keeping at the time.
