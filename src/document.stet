@@ -147,10 +147,8 @@ fn set_aside(edit history: History, damaged: DamagedCopy, edit events: List<Even
 // Brings the comparisons up to date, and records any mishap at once, since the command may yet fail
 // and the file may have changed again by the next one.
 fn notice_mishaps(backups: Store, edit history: History, contents: [u8], edit events: List<Event>) {
-  claim if succeeds {
-    is_measured(history, contents) and history.is_fully_measured()
-  }
-
+  claim if succeeds { is_measured(history, contents) }
+  claim if succeeds { history.is_fully_measured() }
   claim if fails { has_met_disk_trouble() }
   claim history.follows(old history, released: []) and history.budget == (old history).budget
   claim before Store.save_index(_, now) { now.follows(old history, released: []) }
@@ -171,10 +169,8 @@ fn find_mishaps(
   contents: [u8],
   edit events: List<Event>,
 ) -> List<(Number, Change)> {
-  claim if succeeds {
-    is_measured(history, contents) and history.is_fully_measured()
-  }
-
+  claim if succeeds { is_measured(history, contents) }
+  claim if succeeds { history.is_fully_measured() }
   claim if fails { Store.read_copy failed io.Error(_) }
   claim history.follows(old history, released: []) and history.budget == (old history).budget
   claim before History.set_aside(_, number) { has_failed_check(number) }
@@ -345,6 +341,8 @@ fn notice_match(backups: Store, edit history: History, contents: [u8]) -> Number
 // Makes sure that the newest backup durably has the file's contents, and returns its number. It
 // adds one unless the newest is good and has them already.
 fn back_up(backups: Store, edit history: History, contents: [u8]) -> Number {
+  claim if succeeds { backups.has_stored(result, contents) }
+
   if notice_match(backups, edit history, contents) is some(number)
       and not history.has_damage_after(number) {
     backups.sync_copy(number)
@@ -457,6 +455,18 @@ fn install(backups: Store, file: Path, contents: [u8], mode: Int?, edit events: 
         and io.sync_parent(file) returned _)
   }
 
+  // This restates a rule from main.stet, whose proof needs it here.
+  claim before file_changes.Snapshot.replace_if_unchanged(seen, path, _, _) {
+    path == file
+      and last file_changes.snapshot(file) returned latest
+      and identical(latest, seen)
+      and if seen.bytes is some(previous) {
+        last back_up returned number and backups.has_stored(number, previous)
+      } else {
+        last Store.save_index(_, saved) returned _ and is_measured(saved, seen.bytes else [])
+      }
+  }
+
   current = file_changes.snapshot(file)
   var history = load(backups, current.bytes, edit events)
 
@@ -468,10 +478,15 @@ fn install(backups: Store, file: Path, contents: [u8], mode: Int?, edit events: 
   } else {
     make_room(backups, edit history, current.bytes else [], edit events)
     prove is_measured(history, current.bytes else [])
-    kept = current.bytes.map(previous => back_up(backups, edit history, previous))
-
-    // That the file went missing has to be recorded while it can still be seen.
-    if kept is none { backups.save_index(history) }
+    kept: Number? = if current.bytes is some(previous) {
+      back_up(backups, edit history, previous)
+    } else {
+      // That the file went missing has to be recorded while it can still be seen.
+      backups.save_index(history)
+      prove last Store.save_index(_, saved) returned _ and identical(saved, history)
+      prove last Store.save_index(_, saved) returned _ and is_measured(saved, current.bytes else [])
+      none
+    }
 
     // This fails if another program has written to the file, since its work isn't in the backup.
     current.replace_if_unchanged(file, contents, mode)

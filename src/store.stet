@@ -180,22 +180,30 @@ spec fn are_checked(backups: [Backup]) -> Bool {
 }
 
 // Whether this copy has been written durably with these contents, or found to have them and synced.
-pub spec fn is_stored(file: Path, number: Int, contents: [u8]) -> Bool {
-  is_written = any io.Folder.save_new(folder, name, kept, _, durable) returned _ {
-    is_backups_of(folder, file) and name == "{number}" and kept == contents and durable
+spec fn is_stored_in(folder: io.Folder, number: Int, contents: [u8]) -> Bool {
+  is_written = any io.Folder.save_new(used, name, kept, _, durable) returned _ {
+    identical(used, folder) and name == "{number}" and kept == contents and durable
   }
 
-  is_written or any io.Folder.read(folder, name, _) returned kept {
-    is_backups_of(folder, file)
-      and name == "{number}"
-      and kept == contents
-      and any io.Folder.sync(synced, path) returned _ { identical(synced, folder) and path == name }
+  is_found = any io.Folder.read(used, name, _) returned kept {
+    identical(used, folder) and name == "{number}" and kept == contents
   }
+
+  is_synced = any io.Folder.sync(used, name) returned _ {
+    identical(used, folder) and name == "{number}"
+  }
+
+  is_written or (is_found and is_synced)
 }
 
-spec fn is_backups_of(folder: io.Folder, file: Path) -> Bool {
-  any io.Folder.open_to_edit(path) returned opened {
-    identical(opened, folder) and path == folder_path(file)
+pub spec fn Store.has_stored(self, number: Int, contents: [u8]) -> Bool {
+  is_stored_in(@folder, number, contents)
+}
+
+// Whether that's so among this file's own backups.
+pub spec fn is_stored(file: Path, number: Int, contents: [u8]) -> Bool {
+  any io.Folder.open_to_edit(path) returned folder {
+    path == folder_path(file) and is_stored_in(folder, number, contents)
   }
 }
 
