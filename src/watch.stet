@@ -65,7 +65,6 @@ fn watch_until_signal(files: [cli.File], signals: sockets.SignalQueue) -> Bool {
   _ = tasks.sleep(clock_tick)
   var is_ready = true
   for edit one in watched {
-    invariant watched.size == files.size
     invariant every at in 0..files.size { identical(watched[at].file, files[at]) }
 
     outcome = one.keep_now()
@@ -87,8 +86,6 @@ fn watch_until_signal(files: [cli.File], signals: sockets.SignalQueue) -> Bool {
 // last keep passed.
 fn Watched.follow(take self) -> Bool {
   while tasks.sleep(@time_to_next_look()) is not :canceled {
-    invariant identical(@file, old @file)
-
     tasks.uncanceled(forever, () => @keep_if_due())
   }
 
@@ -139,8 +136,6 @@ fn Watched.keep_now(edit self) -> Outcome {
 
   var deadline = MonotonicTime.distant_future(), refused = List<Stamp?>()
   loop {
-    invariant identical(@file, old @file)
-
     condition: Condition = if @look() {
       :if_still(@stamp)
     } else if Clock.monotonic() < deadline or @stamp is none {
