@@ -2005,3 +2005,25 @@ test "a file that's only there for moments, but never gone for a second, isn't a
     expect watcher.stop() == "doc: kept the file as backup 3\n"
   })
 }
+
+test "a file that's back for an instant hasn't stayed missing" with scenarios {
+  with_doc(counted(30), () => {
+    var watcher = start_watching("doc")
+    for count in 31..=35 {
+      Midway.missing.save(counted(count), () => scenarios.wait(908ms))
+    }
+
+    expect watcher.output_after(3s) == "doc: kept the file as backup 2\n"
+
+    // Other files' comings and goings don't put off a real deletion.
+    remove_file("doc")
+    for count in 0..25 {
+      write_file("other{count}", "")
+      main_host().run_function(() => file_details.chmod(".", 0o755))
+      scenarios.wait(100ms)
+    }
+
+    expect watcher.output_after(0s).starts_with("doc: large deletion: 35 of 35 lines vanished")
+    expect watcher.stop() == "doc: the file is missing, so there is nothing to keep\n"
+  })
+}

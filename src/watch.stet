@@ -1,6 +1,8 @@
 // Keeps files as they change. It polls their metadata by name, which works the same however an
 // editor saves, and whatever becomes of a file's folder or of a link to it.
 import cli
+import file_details
+import file_watch
 import io
 import semaphore
 import sockets
@@ -85,7 +87,9 @@ fn watch_until_signal(files: [cli.File], signals: sockets.SignalQueue) -> Bool {
 // Keeps the file as it changes, and a last time when the task is canceled. Returns whether that
 // last keep passed.
 fn Watched.follow(take self) -> Bool {
-  while tasks.sleep(@time_to_next_look()) is not :canceled {
+  while tasks.sleep(poll_interval) is not :canceled {
+    // If the folder can't be watched, polling will have to do.
+    @wait_while_just_gone() catch _ {}
     tasks.uncanceled(forever, () => @keep_if_due())
   }
 
@@ -96,10 +100,26 @@ fn Watched.follow(take self) -> Bool {
   })
 }
 
-// A file that came and went between two looks would seem to have been missing throughout.
-fn Watched.time_to_next_look(self) -> Duration {
-  has_just_gone = @stamp is none and Clock.monotonic() - @still_since < rest_time
-  if has_just_gone { close_poll_interval } else { poll_interval }
+// Waits until a missing file is back, or has been gone for the rest time. This listens to its
+// folder, since a file that came and went between two looks would seem to have stayed away.
+fn Watched.wait_while_just_gone(edit self) {
+  if @look() or @stamp is not none { return }
+  target = file_details.resolve_link(@file.path())
+  name = "{target.name() else return}"
+  var folder =
+    file_watch.watch_tree_filtered(target.parent() else ".", [], (other, _) => other != name.bytes)
+
+  while not @look() and @stamp is none and not tasks.is_canceled() {
+    changes = tasks.limit_waits(
+      poll_interval,
+      () => folder.next_skipping((other, _) => other != name.bytes),
+    )
+
+    // Changes to the folder itself are never skipped.
+    if changes is some(seen) and seen.any(change => change.name == name.bytes) {
+      @still_since = Clock.monotonic()
+    }
+  }
 }
 
 // Notes any change to the file, and returns whether it has come to rest.
