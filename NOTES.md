@@ -3,9 +3,9 @@
 ## Open questions
 Each has the answer that the program uses for now.
 
-- **What if `watch` has to keep a file in the middle of an editor's save?** That can happen as it starts or stops, and every 30 seconds for a file that never rests. If the file is then missing, or shows a large deletion or a scramble, it gets one more second to come right, and is then kept as it stands. The alternative is to keep it at once, and sometimes protect a backup for a deletion that never was.
-- **Should `watch` stop if nobody reads its output?** It doesn't, since the backups matter more. It leaves out lines that standard output won't take within a second, and that doesn't change its exit code.
-- **What if a file is overwritten so fast that it changes during every read?** `keep` fails, and `watch` reports that and tries again, so it may take more than 30 seconds. The alternative is to keep a mix of versions, which rule 11 forbids.
+- **Should `prune` remove a protected backup?** It doesn't, since rule 3 says that one stays until it's released. It names the backup, goes on, and exits with 1. The alternative is to count `prune` as a release, even of a deletion that nobody has noticed yet.
+- **Should `prune` remove the backup that undoes the latest save?** It doesn't, by rule 4. So when `keep` or `watch` has just kept the finished draft as backup NUMBER, the one before it is left and `prune` exits with 1. It can be pruned once the file has changed again. The alternative is an exception to rule 4, so that the listing starts at NUMBER at once.
+- **Should `prune` remove an older copy that it can't read?** It leaves that copy and the good one on each side of it, as the budget does. The copy may be damaged, so the one before it may be due a protection, and giving it a new neighbor would stop every save until it could be read. The alternative is to remove it unread, unless it's protected.
 
 ## Rules that must always hold
 1. My file is never replaced until its old contents are safely on the disk.
@@ -17,8 +17,9 @@ Each has the answer that the program uses for now.
 7. A backup gives back what was kept, or says that it can't.
 8. A damaged copy never keeps me from saving, or from finding and restoring a good one.
 9. No other user's command changes my backups, not even root's.
-10. `keep` and `watch` never write to my file.
+10. `keep`, `watch` and `prune` never write to my file.
 11. When I'm told that a backup has my contents, they are whole and safely on the disk.
+12. `prune` never removes backup NUMBER or a later one.
 
 ## Other rules
 - Each save is judged alone, so small deletions don't add up to a large one.
@@ -29,11 +30,13 @@ Each has the answer that the program uses for now.
 - If another program writes to the file during a save, the save fails and leaves that program's work in place. But a write in the instant between the last check and the rename can't be seen, and is lost.
 - Saving the contents that the file already has makes no backup. Nor does saving a file that doesn't exist yet.
 - Lost text is counted by cutting the lost lines into pieces of 16 bytes, and looking for each in the added lines. So rewrapping long paragraphs can count as a large deletion.
-- A deletion or a scramble that another program made is noticed by the next `keep`, `watch`, `save`, `restore`, `release` or `budget`, which protects the newest backup. Until then, `list` marks it "not protected yet". A missing file counts as an empty one. Text that was never in a backup can't be recovered.
-- A release covers the deletion or the scramble as it stood. The backup is protected again if, before the next save, the file shows a large deletion of more lines or more bytes than that, or a scramble of more lines. Once `keep`, `watch`, `save` or `restore` has found that the file matches the newest good backup again, any large deletion or scramble is a new one. `release`, `budget` and `list` don't look for that.
+- A deletion or a scramble that another program made is noticed by the next `keep`, `watch`, `save`, `restore`, `release`, `budget` or `prune`, which protects the newest backup. Until then, `list` marks it "not protected yet". A missing file counts as an empty one. Text that was never in a backup can't be recovered.
+- A release covers the deletion or the scramble as it stood. The backup is protected again if, before the next save, the file shows a large deletion of more lines or more bytes than that, or a scramble of more lines. Once `keep`, `watch`, `save` or `restore` has found that the file matches the newest good backup again, any large deletion or scramble is a new one. `release`, `budget`, `prune` and `list` don't look for that.
 - `keep`, `watch`, `save` and `restore` make no second copy of the newest backup if it's good. If it's damaged they add one, even if the good one before it has the same contents.
 - When a keep adds a backup, the good one before it stays, even over budget, until the file changes again. That's the one that undoes the latest save, so a mere duplicate of the new backup is passed over. If it's damaged or removed meanwhile, the good one before it stays instead.
 - `release` takes several numbers, and releases none if one doesn't exist.
+- A `prune` that refuses its NUMBER notices and records nothing. A damaged copy after NUMBER is named if it's met, and doesn't change the exit code.
+- A `prune` that's interrupted may leave any of the older backups, and running it again finishes the job.
 - `keep`, `save`, `restore`, `release` and `budget` all meet the budget before they succeed. A save or a keep also meets it before it adds a backup, so saves that keep failing don't pile up copies. `list` and `show` change nothing.
 - The budget counts the bytes in the copies, and not the index or the disk's overhead.
 - A save that fails or is interrupted may leave a spare backup, or a gap in the numbers. A spare doesn't take the place of the backup that undoes the last finished save, so both stay, as after a keep, until the file changes again. If a command prints `saved` and then fails, the file was replaced, and the next one finishes the thinning.
@@ -44,7 +47,7 @@ Each has the answer that the program uses for now.
 - A copy that can't be read isn't damaged, since it may not have changed and the trouble may pass. A disk error or "access is denied" stops `list`, and any command that needs that copy, which for the newest is even `save` or `keep`. So a copy that root has left in a user's folder has to be given to them or moved away.
 - Root may make the first backup of another user's file. FILE.backups is then root's, so the user's commands are refused until it's given to them.
 - Of the saves from before scrambles were counted, only the latest is searched for one, when the newest copy is next compared with the file. An earlier sort stays unprotected.
-- Only `list` reads every copy. The other commands that compare them meet the newest good one, those with a new neighbor, one that's about to be dropped and its neighbors, the one after a backup that's being released, and those already known to be damaged. So a deletion or a scramble that `list` finds across a damaged copy stays "not protected yet" until a command meets that copy, which it does before dropping either neighbor. If it's moved away first, its neighbors aren't judged.
+- Only `list` reads every copy. The other commands that compare them meet the newest good one, those with a new neighbor, one that's about to be dropped and its neighbors, the one after a backup that's being released, those up to the NUMBER that `prune` is given, and those already known to be damaged. So a deletion or a scramble that `list` finds across a damaged copy stays "not protected yet" until a command meets that copy, which it does before dropping either neighbor. If it's moved away first, its neighbors aren't judged.
 - While the newest backup is damaged, the newest good one stays too, even over budget.
 - The good copies on either side of a damaged one are judged when the damage is found, and not again as their neighbors are dropped. A protection that this gives lasts until it's released, even if the damaged copy is put back.
 - A copy that's put back is judged against the next good one if it was the newest good one when its damage was found, or if other damaged copies lie between them.
@@ -53,5 +56,8 @@ Each has the answer that the program uses for now.
 - Commands on the same file wait for each other, with no time limit.
 - The listing's times are local. Each is when the copy was made, and doesn't change when a later command uses that copy.
 - `watch` tries every file before it exits for a failure at the start. It follows a link afresh at each keep.
+- `watch` may have to keep a file in the middle of an editor's save: as it starts or stops, and every 30 seconds for a file that never rests. If the file is then missing, or shows a large deletion or a scramble, it gets one more second to come right, and is then kept as it stands.
+- `watch` goes on if nobody reads its output. It leaves out lines that standard output won't take within a second, and that doesn't change its exit code.
+- If a file is overwritten so fast that it changes during every read, `keep` fails. `watch` reports that and tries again, so it may take more than 30 seconds.
 - `watch` tries a failed keep again every 2 seconds. It reports each kind of failure once, until a keep of that file passes.
 - After `watching`, a keep that finds its contents already kept says nothing of the budget or of damaged copies. It still says so if it drops or protects a backup.
