@@ -21,8 +21,14 @@ pub type Event =
   | released(Number)
   | not_protected(Number)
   | dropped(Number)
+  | removed(Number)
+  | left(Number, Obstacle)
+  | nothing_before(Number)
   | over_budget(used: Int, budget: Size)
   | damaged(DamagedCopy)
+
+// Why `prune` left an older backup.
+pub type Obstacle = protected | undoes_latest_save | damaged(DamagedCopy) | not_removed(io.Error)
 
 // A file's backups, each good one compared with the next, and the file itself unless it's missing.
 pub data Overview {
@@ -540,6 +546,62 @@ pub fn set_budget(file: Path, budget: Size, edit events: List<Event>)
   var history = load(backups, current, edit events)
   history.set_budget(budget)
   thin_and_record(backups, edit history, current else [], edit events)
+}
+
+// Removes the backups before `first_kept`, and reports each one that it has to leave.
+pub fn prune(file: Path, first_kept: Number, edit events: List<Event>) {
+  backups = store.open_to_edit(file) catch io.Error { reason: :missing, .. } {
+    fail NoSuchBackup { number: first_kept }
+  }
+
+  _ = read_numbered(backups, first_kept)
+  backups.sync_copy(first_kept)
+
+  current = file_changes.snapshot(file).bytes
+  var history = load_and_recheck(backups, edit events)
+
+  // A mishap may show only once a copy is known to be damaged, so all are read before any goes.
+  older = history.backups.filter(backup => backup.number < first_kept)
+  check_copies(backups, edit history, older, edit events)
+  notice_mishaps(backups, edit history, current else [], edit events)
+  for edit event in events {
+    if event is :damaged(damaged) and damaged.number < first_kept {
+      event = :left(damaged.number, :damaged(damaged))
+    }
+  }
+
+  if history.all().all(backup => backup.number >= first_kept) {
+    events.push(:nothing_before(first_kept))
+  }
+
+  var on_disk = Set.of(history.all().map(backup => backup.number))
+  for at, backup in history.backups {
+    if backup.number >= first_kept { break }
+    if obstacle_to_pruning(history, at) is some(obstacle) {
+      events.push(:left(backup.number, obstacle))
+      continue
+    }
+
+    backups.remove_copy(history, at) catch e {
+      events.push(:left(backup.number, :not_removed(e)))
+      continue
+    }
+
+    _ = on_disk.swap_remove(backup.number)
+    events.push(:removed(backup.number))
+  }
+
+  // The index goes last, since a copy that outlived its entry would be taken in and protected.
+  backups.sync_removals()
+  history.forget_missing(on_disk)
+  backups.save_index(history)
+}
+
+// Returns none if the good backup at this position may go.
+fn obstacle_to_pruning(history: History, at: Size) -> Obstacle? {
+  if history.backups[at].is_protected { return :protected }
+  if at == history.backups.size - 1 or history.undoes_latest_save(at) { return :undoes_latest_save }
+  none
 }
 
 pub fn overview(file: Path, edit events: List<Event>) -> Overview fails io.Error | DamagedIndex {

@@ -381,7 +381,7 @@ pub spec fn History.must_stay(self, at: Int) -> Bool {
 
 // Whether the backup at this position undoes the latest save. If the one that did is damaged or
 // gone, the good one before it takes its place.
-fn History.undoes_latest_save(self, at: Size) -> Bool {
+pub fn History.undoes_latest_save(self, at: Size) -> Bool {
   require at < @backups.size - 1
 
   @backups[at].number <= @undo_number and @backups[at + 1].number > @undo_number

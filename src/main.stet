@@ -79,8 +79,10 @@ claim before History.add(history, _, _) inside run, document.keep {
   history.is_thinned() or document.has_met_disk_trouble()
 }
 
-// A backup is removed only when the budget's rule has chosen it, as that function claims.
-claim never uses io.Folder.remove except [Store.drop_one]
+// A backup is removed only when the budget's rule has chosen it, as `drop_one` claims, or by
+// `prune`.
+claim never uses io.Folder.remove except [Store.drop_one, Store.remove_copy]
+claim never uses Store.remove_copy except [document.prune]
 
 // Only a copy that has failed its check is left out of the comparisons.
 claim before History.set_aside(_, number) inside run, document.keep {
@@ -138,11 +140,13 @@ type Command =
   | restore(file: cli.File, number: Number)  // save a backup's contents as FILE
   | release(file: cli.File, numbers: Numbers)  // stop protecting these backups
   | budget(file: cli.File, size: Budget)  // set the space for backups, such as 500K or 2G
+  | prune(file: cli.File, number: Number)  // remove the backups before this one
 
 spec fn Command.names(self, path: Path) -> Bool {
   match self {
     :save(file, _) | :keep(file) | :list(file) | :show(file, _) => path == file.path()
-    :restore(file, _) | :release(file, _) | :budget(file, _) => path == file.path()
+    :restore(file, _) | :release(file, _) | :budget(file, _) | :prune(file, _) =>
+      path == file.path()
     :watch(files) => any file in files { path == file.path() }
   }
 }
@@ -195,6 +199,7 @@ fn run(command: Command, edit events: List<Event>) {
     :release(file, numbers) => document.release(document.locate(file.path()), numbers, edit events)
     :budget(file, size) =>
       document.set_budget(document.locate(file.path()), size.bytes, edit events)
+    :prune(file, number) => document.prune(document.locate(file.path()), number, edit events)
   }
 }
 
@@ -208,7 +213,7 @@ fn main() -> u8 {
 
   outcome = report.outcome_of((edit events) => run(command, edit events))
   outcome.print("", line => Console.print(line))
-  if outcome.problem is not none { return 1 }
+  if outcome.problem is not none or outcome.events.any(event => event is :left(..)) { return 1 }
 
   // Other commands work around damage, but a listing that has any is incomplete.
   if command is :list(_) and outcome.events.any(event => event is :damaged(_)) { 1 } else { 0 }

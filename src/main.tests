@@ -117,6 +117,7 @@ test "every command refuses a folder of backups that another user planted" with 
       ("restore /tmp/doc 1", not_owner),
       ("release /tmp/doc 1", not_owner),
       ("budget /tmp/doc 0", not_owner),
+      ("prune /tmp/doc 1", not_owner),
     )
 
     outcome = run_command(command)
@@ -133,7 +134,8 @@ test "another user's backups can be read by root, but not changed" with scenario
     write_file("doc", "")
     files = main_host().edit_disk(disk => copy disk.files)
 
-    command = each("save doc", "keep doc", "restore doc 1", "release doc 1", "budget doc 0")
+    command =
+      each("save doc", "keep doc", "restore doc 1", "release doc 1", "budget doc 0", "prune doc 2")
     expect run_command(command, input: "x") == refusal("doc.backups belongs to another user")
     expect main_host().edit_disk(disk => copy disk.files) == files
     expect listed_numbers() == [1, 2] and output_of("show doc 1") == lines(0, 40)
@@ -1075,6 +1077,132 @@ test "whatever fails, what keep says is kept lasts, and so does the copy from be
     _ = output_of("budget doc 0")
     for end in 6..=8 { _ = keep(lines(0, end)) }
     expect output_of("show doc 2") == lines(0, 41)
+  })
+}
+
+test "prune removes the backups before a number, and the rest keep theirs" with scenarios {
+  with_doc("a\n", () => {
+    for contents in ["a\nb\n", "a\nb\nc\n", "a\nb\nc\nd\n"] { _ = save(contents) }
+    expect run_command("prune doc 9") == refusal("there is no backup 9")
+    expect output_of("prune doc 3") == "removed backup 1\nremoved backup 2\n"
+    expect output_of("prune doc 3") == "there are no backups before 3\n"
+    expect run_command("show doc 2") == refusal("there is no backup 2")
+    expect output_of("restore doc 3") == "saved, and kept the old contents as backup 4\n"
+  })
+}
+
+// Leaves 41 lines in backup 1, one more in each later backup, and one more again in the file.
+fn with_backups(count: Size, scene: fn()) {
+  with_doc(lines(0, 41), () => {
+    for number in 1..=count { _ = save(lines(0, 41 + number)) }
+    scene()
+  })
+}
+
+fn removals(numbers: [Int]) -> Text { numbers.map(number => "removed backup {number}\n").join("") }
+
+// How a prune ends that removes some backups, and leaves others for these reasons.
+fn partly_pruned(removed: [Int], left: [(Int, Text)]) -> CommandResult {
+  complaints = left.map(((number, why)) => "keepsave: left backup {number}: {why}\n")
+  CommandResult { exit_code: 1, stdout: removals(removed), stderr: complaints.join("") }
+}
+
+const why_protected = "it's protected until you release it"
+const why_undo = "it undoes the latest save, so it stays until the file changes again"
+
+fn why_damaged(number: Int) -> Text { warning(number).trim_prefix("keepsave: ").trim() }
+
+test "the budget plays no part in a prune" with scenarios {
+  with_backups(5, () => {
+    index = read_file("doc.backups/index.json") else panic("a save leaves an index")
+    write_file("doc.backups/index.json", index.replace("10485760", "0"))
+    expect output_of("prune doc 2") == removals([1])
+    expect listed_numbers() == [2, 3, 4, 5] and output_of("list doc").contains("over the budget")
+  })
+}
+
+test "prune fails as show does, and changes nothing, unless its backup is good" with scenarios {
+  with_backups(4, () => {
+    remove_file("doc.backups/2")
+    damage_copy(3)
+    for name in ["doc", "new"] { write_file(name, "") }
+    before = main_host().edit_disk(disk => (copy disk.files, copy disk.folders))
+
+    for operands in ["doc 2", "doc 3", "doc 5", "new 1", "typo 1", "no/folder 1"] {
+      outcome = run_command("prune {operands}")
+      expect outcome.exit_code == 1 and outcome == run_command("show {operands}")
+    }
+
+    for operands in ["doc", "doc 0"] { expect run_command("prune {operands}").exit_code == 2 }
+    expect main_host().edit_disk(disk => (copy disk.files, copy disk.folders)) == before
+  })
+}
+
+test "prune leaves a protected backup until it's released" with scenarios {
+  with_backups(1, () => {
+    spoiled = each(lines(0, 10), Reordering.reverse_first(40).apply(lines(0, 42)))
+    for ending in ["", "a\n", "a\nb\n"] { _ = save(spoiled + ending) }
+    expect run_command("prune doc 4") == partly_pruned([1, 3], [(2, why_protected)])
+    expect run_command("prune doc 4") == partly_pruned([], [(2, why_protected)])
+    expect output_of("show doc 2") == lines(0, 42)
+
+    _ = output_of("release doc 2")
+    expect output_of("prune doc 4") == removals([2])
+  })
+}
+
+test "prune works beside watch, and leaves the backup that undoes the latest save" with scenarios {
+  with_backups(2, () => {
+    var watcher = start_watching("doc")
+    expect run_command("prune doc 3") == partly_pruned([1], [(2, why_undo)])
+
+    write_file("doc", lines(0, 44))
+    if each(true, false) { scenarios.wait(3s) }
+    expect output_of("prune doc 3") == removals([2])
+    expect watcher.stop() == "doc: kept the file as backup 4\n" and listed_numbers() == [3, 4]
+  })
+}
+
+test "prune leaves a damaged copy, which is a failure only if it's an older one" with scenarios {
+  with_backups(5, () => {
+    damage = each(Damage.all)
+    damage.apply(2)
+    expect run_command("prune doc 4") == partly_pruned([1, 3], [(2, why_damaged(2))])
+    expect run_command("prune doc 4") == partly_pruned([], [(2, why_damaged(2))])
+
+    main_host().run_function(() => io.remove("doc.backups/2"))
+    damage.apply(5)
+    expect output_despite(5, "prune doc 4") == "there are no backups before 4\n"
+  })
+}
+
+test "prune finds a deletion across damaged copies before it removes the good one" with scenarios {
+  with_backups(3, () => {
+    for end in [5, 6] { _ = save(lines(0, end)) }
+    for number in [3, 4] { damage_copy(number) }
+    expect run_command("prune doc 5") == CommandResult {
+      ..partly_pruned([], [(3, why_damaged(3)), (4, why_damaged(4)), (2, why_protected)]),
+      stdout: "large deletion: 37 of 42 lines vanished, so backup 2 is protected\n{removals([1])}",
+    }
+
+    expect output_of("show doc 2") == lines(0, 42)
+  })
+}
+
+test "prune follows a link, and leaves the file untouched or missing" with scenarios {
+  with_backups(3, () => {
+    before = main_host().run_function(() => {
+      file_details.make_symlink("doc", "link")
+      document.stamp("doc")
+    })
+
+    expect output_of("prune link 2") == removals([1])
+    expect main_host().run_function(() => document.stamp("doc")) == before
+
+    remove_file("doc")
+    expect output_of("prune link 3")
+      == "large deletion: 43 of 43 lines vanished, so backup 3 is protected\n{removals([2])}"
+    expect read_file("doc") is none
   })
 }
 

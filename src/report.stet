@@ -5,7 +5,7 @@ import system
 import unicode
 import zone { Zone }
 import ./change { Change }
-import ./document { Event, NoSuchBackup, Overview, Reserved }
+import ./document { Event, NoSuchBackup, Obstacle, Overview, Reserved }
 import ./history { Backup, OutOfNumbers }
 import ./store { DamagedCopy, DamagedIndex, NotOwner }
 
@@ -30,7 +30,7 @@ pub fn outcome_of(
       NotOwner(e) => "{e.path} belongs to another user"
       OutOfNumbers(_) => "the backup numbers have run out"
       DamagedIndex(e) => "{e.path} is damaged ({e.problem}); remove it to have it rebuilt"
-      DamagedCopy(e) => describe(:damaged(e))
+      DamagedCopy(e) => damage_text(e)
     }
 
     kind = if failure is io.Error(e) { "{e.reason}" } else { message }
@@ -44,7 +44,7 @@ pub fn outcome_of(
 pub fn Outcome.print(self, prefix: Str, print_line: fn(Str)) {
   for event in @events {
     line = prefix + describe(event)
-    if event is :damaged(_) { complain(line) } else { print_line(line) }
+    if event is :damaged(_) | :left(..) { complain(line) } else { print_line(line) }
   }
 
   if @problem is some(problem) { complain(prefix + problem.message) }
@@ -64,10 +64,26 @@ fn describe(event: Event) -> Text {
     :released(number) => "released backup {number}"
     :not_protected(number) => "backup {number} wasn't protected"
     :dropped(number) => "dropped backup {number} to meet the budget"
+    :removed(number) => "removed backup {number}"
+    :left(number, obstacle) => "left backup {number}: {obstacle_text(obstacle)}"
+    :nothing_before(number) => "there are no backups before {number}"
     :over_budget(used, budget) =>
       "{usage_text(used, budget)}, since the newest backup and protected ones always stay"
-    :damaged(damaged) => "{damaged.path} has changed since it was kept; put it back or move it away"
+    :damaged(damaged) => damage_text(damaged)
   }
+}
+
+fn obstacle_text(obstacle: Obstacle) -> Text {
+  match obstacle {
+    :protected => "it's protected until you release it"
+    :undoes_latest_save => "it undoes the latest save, so it stays until the file changes again"
+    :damaged(damaged) => damage_text(damaged)
+    :not_removed(e) => "{e}"
+  }
+}
+
+fn damage_text(damaged: DamagedCopy) -> Text {
+  "{damaged.path} has changed since it was kept; put it back or move it away"
 }
 
 // One that's both a large deletion and a scramble is only called a large deletion.

@@ -236,6 +236,13 @@ pub fn Store.keep(self, edit history: History, contents: [u8]) -> Number {
   number
 }
 
+// Removes the copy of the backup at this position. That isn't durable until `sync_removals`.
+pub fn Store.remove_copy(self, history: History, at: Size) {
+  @folder.remove(copy_name(history.backups[at].number), durable: false)
+}
+
+pub fn Store.sync_removals(self) { @folder.sync("") }
+
 // Removes the next backup that the budget calls for, and returns its number. The index needn't be
 // saved first, since `load` forgets a missing copy, so this frees space even on a full disk.
 pub fn Store.drop_one(self, edit history: History) -> Number? {
