@@ -28,7 +28,15 @@ pub type Event =
   | damaged(DamagedCopy)
 
 // Why `prune` left an older backup.
-pub type Obstacle = protected | undoes_latest_save | damaged(DamagedCopy) | not_removed(io.Error)
+pub type Obstacle =
+  | protected
+  // It's due a protection, which a full disk has kept out of the index.
+  | unrecorded_mishap
+  | undoes_latest_save
+  | damaged(DamagedCopy)
+  // Its copy or a neighbor's can't be read.
+  | unreadable(io.Error)
+  | not_removed(io.Error)
 
 // A file's backups, each good one compared with the next, and the file itself unless it's missing.
 pub data Overview {
@@ -558,11 +566,17 @@ pub fn prune(file: Path, first_kept: Number, edit events: List<Event>) {
   backups.sync_copy(first_kept)
 
   current = file_changes.snapshot(file).bytes
-  var history = load_and_recheck(backups, edit events)
+  loaded = load_and_recheck(backups, edit events)
 
   // A mishap may show only once a copy is known to be damaged, so all are read before any goes.
-  older = history.backups.filter(backup => backup.number < first_kept)
-  check_copies(backups, edit history, older, edit events)
+  var history = copy loaded, unreadable = Map<Number, io.Error>()
+  for backup in loaded.backups {
+    if backup.number >= first_kept { break }
+    check_copies(backups, edit history, [backup], edit events) catch e {
+      unreadable[backup.number] = e
+    }
+  }
+
   notice_mishaps(backups, edit history, current else [], edit events)
   for edit event in events {
     if event is :damaged(damaged) and damaged.number < first_kept {
@@ -577,7 +591,8 @@ pub fn prune(file: Path, first_kept: Number, edit events: List<Event>) {
   var on_disk = Set.of(history.all().map(backup => backup.number))
   for at, backup in history.backups {
     if backup.number >= first_kept { break }
-    if obstacle_to_pruning(history, at) is some(obstacle) {
+    is_recorded = backup.is_protected and is_protection_recorded(backup.number, loaded, events)
+    if obstacle_to_pruning(history, at, is_recorded, unreadable) is some(obstacle) {
       events.push(:left(backup.number, obstacle))
       continue
     }
@@ -597,10 +612,29 @@ pub fn prune(file: Path, first_kept: Number, edit events: List<Event>) {
   backups.save_index(history)
 }
 
+fn is_protection_recorded(number: Number, loaded: History, events: [Event]) -> Bool {
+  loaded.protects(number) or events.any(event => event is :protected(found, _) and found == number)
+}
+
 // Returns none if the good backup at this position may go.
-fn obstacle_to_pruning(history: History, at: Size) -> Obstacle? {
-  if history.backups[at].is_protected { return :protected }
+fn obstacle_to_pruning(
+  history: History,
+  at: Size,
+  is_recorded: Bool,
+  unreadable: Map<Number, io.Error>,
+) -> Obstacle? {
+  if history.backups[at].is_protected {
+    return if is_recorded { :protected } else { :unrecorded_mishap }
+  }
+
   if at == history.backups.size - 1 or history.undoes_latest_save(at) { return :undoes_latest_save }
+
+  // A copy that can't be read may be damaged. And if it had a new neighbor, every later command
+  // would fail to compare them.
+  for near in history.around(at) {
+    if unreadable.get(near.number) is some(e) { return :unreadable(e) }
+  }
+
   none
 }
 

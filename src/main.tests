@@ -1206,6 +1206,89 @@ test "prune follows a link, and leaves the file untouched or missing" with scena
   })
 }
 
+test "prune goes on past an unreadable copy, which still doesn't hold up saves" with scenarios {
+  with_backups(6, () => {
+    main_host().run_function(() => file_details.chmod("doc.backups/3", 0))
+    why = `it and its neighbors have to be read first: "doc.backups/3": access is denied`
+    expect run_command("prune doc 6") == partly_pruned([1, 5], [(2, why), (3, why), (4, why)])
+    expect save(lines(0, 48)) == "saved, and kept the old contents as backup 7\n"
+
+    main_host().run_function(() => file_details.chmod("doc.backups/3", 0o400))
+    expect output_of("prune doc 6") == removals([2, 3, 4])
+  })
+}
+
+test "whichever change to the disk fails, prune says what it removed and what it left"
+    with scenarios {
+  with_backups(1, () => {
+    var refused = List<Int>()
+    for passing in 0..12 {
+      older = [1, 2, 3].map(number => 3 * passing + number)
+      for number in older { _ = save(lines(0, 42 + number)) }
+      main_host().edit_disk(disk => { disk.failing_changes = [passing] })
+      command = "prune doc {older[2] + 1}"
+      outcome = run_command(command)
+      main_host().edit_disk(disk => { disk.failing_changes = [] })
+
+      left = older.filter(number => listed_numbers().has(number))
+      expect outcome.stdout == removals(older.filter(number => not left.has(number)))
+      if not left.is_empty() {
+        expect outcome.exit_code == 1 and output_of(command) == removals(left)
+      }
+
+      if left is [number] {
+        expect outcome.stderr.starts_with(
+          "keepsave: left backup {number}: \"doc.backups/{number}\": "
+        )
+        refused.push(number - 3 * passing)
+      }
+    }
+
+    expect refused == [1, 2, 3]
+  })
+}
+
+test "prune frees a full disk, and calls nothing protected that it couldn't record" with scenarios {
+  with_doc(lines(0, 1000), () => {
+    for end in [1001, 1002, 5, 6] { _ = save(lines(0, end)) }
+    damage_copy(3)
+    main_host().edit_disk(disk => { disk.free_bytes = 0 })
+    why = "a large deletion or a scramble followed it"
+    expect run_command("prune doc 4") == partly_pruned([1], [(3, why_damaged(3)), (2, why)])
+    expect called_protected(run_command("list doc").stdout) == [2, 3]
+  })
+}
+
+test "whatever fails during a prune, the rest stay, and another prune finishes it" with scenarios {
+  set_time_limit(120s)
+  with_backups(1, () => {
+    for end in 10..=14 { _ = save(lines(0, end)) }
+    outcome = simulate(() => run_command("prune doc 5"))
+    power_loss()
+    if outcome == partly_pruned([1, 3, 4], [(2, why_protected)]) {
+      expect listed_numbers() == [2, 5, 6]
+    }
+
+    remaining = listed_numbers().filter(number => number is 1 | 3 | 4)
+    expect run_command("prune doc 5") == partly_pruned(remaining, [(2, why_protected)])
+    expect listed_numbers() == [2, 5, 6] and read_file("doc") == lines(0, 14)
+    expect save(lines(0, 15)) == "saved, and kept the old contents as backup 7\n"
+  })
+}
+
+test "a copy that was put back by hand is made to last before a prune relies on it" with scenarios {
+  with_backups(2, () => {
+    main_host().run_function(() => {
+      io.remove("doc.backups/2")
+      io.save("doc.backups/2", lines(0, 42), durable: false)
+    })
+
+    expect output_of("prune doc 2") == removals([1])
+    main_host().edit_disk(disk => disk.restart(each(0..8)))
+    expect listed_numbers() == [2] and output_of("show doc 2") == lines(0, 42)
+  })
+}
+
 table Concurrent | arguments: Str {
   save_short     | "save doc --from short"
   save_long      | "save doc --from long"

@@ -76,8 +76,10 @@ fn describe(event: Event) -> Text {
 fn obstacle_text(obstacle: Obstacle) -> Text {
   match obstacle {
     :protected => "it's protected until you release it"
+    :unrecorded_mishap => "a large deletion or a scramble followed it"
     :undoes_latest_save => "it undoes the latest save, so it stays until the file changes again"
     :damaged(damaged) => damage_text(damaged)
+    :unreadable(e) => "it and its neighbors have to be read first: {e}"
     :not_removed(e) => "{e}"
   }
 }
