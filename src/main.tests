@@ -1296,6 +1296,7 @@ table Concurrent | arguments: Str {
   restore        | "restore doc 1"
   release        | "release doc 2"
   budget         | "budget doc 0"
+  prune          | "prune doc 2"
   show           | "show doc 1"
 }
 
@@ -1395,6 +1396,7 @@ type Step =
   | restore(u8)
   | release(u8)
   | budget(u8)
+  | prune(u8)
   | killed_save
   | edit_by_hand(Draft)
   | reorder_by_hand(Reordering)
@@ -1626,6 +1628,42 @@ fn Model.keep_in_both(edit self) {
   expect copies_named_by("keep doc") == @warnings()
 }
 
+fn Model.prune_in_both(edit self, first_kept: Int) {
+  number = @backups[first_kept].number
+  outcome = run_command("prune doc {number}")
+  if @backups[first_kept].is_damaged {
+    expect outcome == CommandResult { exit_code: 1, stderr: warning(number) }
+    return
+  }
+
+  @recheck()
+  while @meets_damage(@good().filter(at => at < first_kept)) {}
+  @notice()
+
+  undo = @good().last_where(at => @backups[at].number <= @undo_number)
+  var removed = List<Int>(), left = List<(Int, Text)>(), warnings = ""
+  for at, backup in @backups {
+    if at >= first_kept {
+      if backup.is_set_aside { warnings += warning(backup.number) }
+    } else if backup.is_damaged {
+      left.push((backup.number, why_damaged(backup.number)))
+    } else if backup.is_protected {
+      left.push((backup.number, why_protected))
+    } else if undo == at {
+      left.push((backup.number, why_undo))
+    } else {
+      removed.push(backup.number)
+    }
+  }
+
+  @backups.retain(backup => not removed.has(backup.number))
+  output = if first_kept == 0 { "there are no backups before {number}" } else { removals(removed) }
+  complaints = partly_pruned(removed, left).stderr + warnings
+  expect outcome.stdout.lines().filter(line => not line.ends_with("is protected")) == output.lines()
+  expect outcome.stderr.lines().sorted() == complaints.lines().sorted()
+  expect outcome.exit_code == if left.is_empty() { 0 } else { 1 }
+}
+
 fn Model.position(self, choice: u8) -> Int? {
   if @backups.is_empty() { none } else { Int(choice) % @backups.size }
 }
@@ -1666,6 +1704,7 @@ fn Model.take_step(edit self, step: Step) {
       @thin()
       expect copies_named_by("budget doc {@budget}") == @warnings()
     }
+    :prune(choice) => if @position(choice) is some(at) { @prune_in_both(at) }
     :killed_save => if @file is not none {
       if @is_kept() {
         // There will be no new copy to wait for, so this stops it at the same point.

@@ -75,3 +75,4 @@ test ! -e pipe.backups
 
 expect_exit 0 "$PROGRAM" --help
 expect_text out usage
+expect_text out prune

@@ -39,6 +39,13 @@ mkdir -m 700 many.backups
 for number in $(seq 1000 2999); do echo "$number" > "many.backups/$number"; done
 echo 3000 > many
 "$PROGRAM" release many $(seq 1000 2999) > /dev/null
+cp -a many pruned
+cp -a many.backups pruned.backups
 "$PROGRAM" budget many 50 > /dev/null
 test "$(numbers many | wc -l)" = 10
 test "$(numbers many | tail -n 1)" = 2999
+
+# The same two thousand are pruned to the last ten.
+"$PROGRAM" prune pruned 2990 > out
+seq -f 'removed backup %g' 1000 2989 | cmp - out
+test "$(numbers pruned)" = "$(seq 2990 2999)"
