@@ -588,11 +588,11 @@ pub fn prune(file: Path, first_kept: Number, edit events: List<Event>) {
     events.push(:nothing_before(first_kept))
   }
 
+  recorded = recorded_protections(loaded, events)
   var on_disk = Set.of(history.all().map(backup => backup.number))
   for at, backup in history.backups {
     if backup.number >= first_kept { break }
-    is_recorded = backup.is_protected and is_protection_recorded(backup.number, loaded, events)
-    if obstacle_to_pruning(history, at, is_recorded, unreadable) is some(obstacle) {
+    if obstacle_to_pruning(history, at, recorded, unreadable) is some(obstacle) {
       events.push(:left(backup.number, obstacle))
       continue
     }
@@ -612,19 +612,27 @@ pub fn prune(file: Path, first_kept: Number, edit events: List<Event>) {
   backups.save_index(history)
 }
 
-fn is_protection_recorded(number: Number, loaded: History, events: [Event]) -> Bool {
-  loaded.protects(number) or events.any(event => event is :protected(found, _) and found == number)
+// The backups that the index on the disk protects.
+fn recorded_protections(loaded: History, events: [Event]) -> Set<Number> {
+  var numbers =
+    Set.of(loaded.backups.filter(backup => backup.is_protected).map(backup => backup.number))
+  for event in events {
+    if event is :protected(number, _) { numbers.add(number) }
+  }
+
+  numbers
 }
 
 // Returns none if the good backup at this position may go.
 fn obstacle_to_pruning(
   history: History,
   at: Size,
-  is_recorded: Bool,
+  recorded: Set<Number>,
   unreadable: Map<Number, io.Error>,
 ) -> Obstacle? {
-  if history.backups[at].is_protected {
-    return if is_recorded { :protected } else { :unrecorded_mishap }
+  backup = history.backups[at]
+  if backup.is_protected {
+    return if recorded.has(backup.number) { :protected } else { :unrecorded_mishap }
   }
 
   if at == history.backups.size - 1 or history.undoes_latest_save(at) { return :undoes_latest_save }
