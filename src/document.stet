@@ -5,7 +5,7 @@ import file_details
 import io
 import system { FileTime }
 import ./change { Change }
-import ./history { Backup, History, Number, OutOfNumbers }
+import ./history { Backup, History, Number, OutOfNumbers, rises_throughout }
 import ./store { DamagedCopy, DamagedIndex, NotOwner, Store }
 
 const large_comparison_bytes = 256 * 1024
@@ -558,6 +558,33 @@ pub fn set_budget(file: Path, budget: Size, edit events: List<Event>)
 
 // Removes the backups before `first_kept`, and reports each one that it has to leave.
 pub fn prune(file: Path, first_kept: Number, edit events: List<Event>) {
+  // It changes nothing outside the folder of backups, so it never writes to the file.
+  claim never uses file_changes.Snapshot.replace_if_unchanged
+  claim never uses files except [
+    files.read,
+    store.open_to_edit,
+    io.Folder.remove,
+    io.Folder.save,
+    io.Folder.sync,
+  ]
+
+  // It never removes that backup or a later one.
+  claim before io.Folder.remove(_, name, _) {
+    every number: Int {
+      if number >= first_kept { name != "{number}" }
+    }
+  }
+
+  // Nothing goes until that backup has passed its check and been synced.
+  claim before io.Folder.remove(_, _, _) {
+    store.has_passed_check(first_kept) and Store.sync_copy(_, first_kept) returned _
+  }
+
+  // This restates a rule from main.stet, whose proof needs it here.
+  claim before Store.remove_copy(_, now, _) {
+    last file_changes.snapshot returned seen and is_measured(now, seen.bytes else [])
+  }
+
   backups = store.open_to_edit(file) catch io.Error { reason: :missing, .. } {
     fail NoSuchBackup { number: first_kept }
   }
@@ -589,8 +616,31 @@ pub fn prune(file: Path, first_kept: Number, edit events: List<Event>) {
   }
 
   recorded = recorded_protections(loaded, events)
+  remove_older(backups, edit history, first_kept, recorded, unreadable, edit events)
+
+  // The index goes last, since a copy that outlived its entry would be taken in and protected.
+  backups.sync_removals()
+  backups.save_index(history)
+}
+
+// Removes each good backup before `first_kept` that may go, oldest first.
+fn remove_older(
+  backups: Store,
+  edit history: History,
+  first_kept: Number,
+  recorded: Set<Number>,
+  unreadable: Map<Number, io.Error>,
+  edit events: List<Event>,
+) {
+  claim history.follows(old history, released: [])
+
   var on_disk = Set.of(history.all().map(backup => backup.number))
+  proof rises_throughout(history.backups)
   for at, backup in history.backups {
+    invariant every number: Int {
+      if history.protects(number) { on_disk.has(number) }
+    }
+
     if backup.number >= first_kept { break }
     if obstacle_to_pruning(history, at, recorded, unreadable) is some(obstacle) {
       events.push(:left(backup.number, obstacle))
@@ -606,10 +656,7 @@ pub fn prune(file: Path, first_kept: Number, edit events: List<Event>) {
     events.push(:removed(backup.number))
   }
 
-  // The index goes last, since a copy that outlived its entry would be taken in and protected.
-  backups.sync_removals()
   history.forget_missing(on_disk)
-  backups.save_index(history)
 }
 
 // The backups that the index on the disk protects.
@@ -630,6 +677,10 @@ fn obstacle_to_pruning(
   recorded: Set<Number>,
   unreadable: Map<Number, io.Error>,
 ) -> Obstacle? {
+  require at < history.backups.size
+  claim if history.must_stay(at) { result is not none }
+  claim if not history.must_stay(at) and unreadable.is_empty() { result is none }
+
   backup = history.backups[at]
   if backup.is_protected {
     return if recorded.has(backup.number) { :protected } else { :unrecorded_mishap }

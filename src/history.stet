@@ -474,7 +474,7 @@ pub fn History.forget_missing(edit self, on_disk: Set<Number>) {
 }
 
 // History's claim only compares neighbors, since it's tested each time that an index is read.
-proof fn rises_throughout(backups: [Backup]) {
+pub proof fn rises_throughout(backups: [Backup]) {
   require every i in 1..backups.size { backups[i - 1].number < backups[i].number }
   claim backups.strictly_sorted((a, b) => a.number < b.number)
 

@@ -59,10 +59,11 @@ claim before file_changes.Snapshot.replace_if_unchanged(seen, file, _, _) inside
     }
 }
 
-// Before a backup is added or dropped, the file as it then stands has been measured against the
-// newest copy, and any large deletion or scramble has been recorded.
+// Before a backup is added, dropped or pruned, the file as it then stands has been measured against
+// the newest copy, and any large deletion or scramble has been recorded.
 claim before History.add(history, _, _) inside run, document.keep { is_up_to_date(history) }
 claim before History.drop(history, _) inside run, document.keep { is_up_to_date(history) }
+claim before Store.remove_copy(_, history, _) inside run, document.keep { is_up_to_date(history) }
 
 spec fn is_up_to_date(history: History) -> Bool {
   if file_changes.Snapshot.replace_if_unchanged called {
@@ -89,18 +90,26 @@ claim before History.set_aside(_, number) inside run, document.keep {
   document.has_failed_check(number)
 }
 
-// What's saved or thinned has every number and protection that was loaded, apart from the backups
-// that were released.
+// What's saved, thinned or pruned has every number and protection that was loaded, apart from the
+// backups that were released.
 claim before Store.save_index(_, history) inside run, document.keep { document.carries_on(history) }
 claim before History.drop(history, _) inside run, document.keep { document.carries_on(history) }
 
-// Only the user ends a protection or changes the budget.
+claim before Store.remove_copy(_, history, _) inside run, document.keep {
+  document.carries_on(history)
+}
+
+// Only the user ends a protection, changes the budget or says how far to prune.
 claim before History.release(_, number) {
   last cli.read<Command> returned command and command.released().has(number)
 }
 
 claim before History.set_budget(_, budget) {
   last cli.read<Command> returned :budget(_, size) and size.bytes == budget
+}
+
+claim before document.prune(_, first_kept, _) {
+  last cli.read<Command> returned :prune(_, number) and number == first_kept
 }
 
 // No other command releases a backup.

@@ -5,7 +5,7 @@ import file_details
 import io
 import json
 import unix { Process }
-import ./history { Backup, History, Number }
+import ./history { Backup, History, Number, rises_throughout }
 
 const index_name = "index.json"
 
@@ -174,9 +174,11 @@ fn Store.verify(self, backups: [Backup]) {
 }
 
 spec fn are_checked(backups: [Backup]) -> Bool {
-  every backup in backups {
-    any Store.read_copy(_, checked) returned _ { checked.number == backup.number }
-  }
+  every backup in backups { has_passed_check(backup.number) }
+}
+
+pub spec fn has_passed_check(number: Int) -> Bool {
+  any Store.read_copy(_, checked) returned _ { checked.number == number }
 }
 
 // Whether this copy has been written durably with these contents, or found to have them and synced.
@@ -238,6 +240,18 @@ pub fn Store.keep(self, edit history: History, contents: [u8]) -> Number {
 
 // Removes the copy of the backup at this position. That isn't durable until `sync_removals`.
 pub fn Store.remove_copy(self, history: History, at: Size) {
+  proved require at < history.backups.size and not history.must_stay(at)
+
+  // The copy that goes isn't protected or known to be damaged, and doesn't undo the latest save.
+  spec number = history.backups[at].number
+  claim before io.Folder.remove(_, name, _) {
+    name == "{number}"
+      and not history.protects(number)
+      and not history.is_damaged(number)
+      and number != history.undo_number
+  }
+
+  proof rises_throughout(history.backups)
   @folder.remove(copy_name(history.backups[at].number), durable: false)
 }
 
