@@ -19,14 +19,14 @@ backup  kept at               size  lines  added  lost
 backups use 609 B, within the budget of 10.0 MiB
 ```
 
-Each row's added and lost lines lead to the next good row. A deletion or a scramble that another program made is marked "not protected yet" until you run `keep`, `watch`, `save`, `restore`, `release` or `budget`.
+Each row's added and lost lines lead to the next good row. A deletion or a scramble that another program made is marked "not protected yet" until you run `keep`, `watch`, `save`, `restore`, `release`, `budget` or `prune`.
 
     keepsave budget notes 100        # drops backup 1, and keeps 2 although it's over budget
     keepsave show notes 2            # prints it
     keepsave restore notes 2         # saves it as notes, and keeps what that replaces
     keepsave release notes 2         # now the budget may drop it, and does
 
-`save` reads standard input, or the file that `--from` names. A budget is a size such as `500K` or `2G`, and starts at 10 MiB for each file. The exit code is 0 for success, 1 for a failure or a listing with a damaged copy, and 2 for a mistake in the command line. The backups of FILE are plain files in the folder FILE.backups. Only the user who owns that folder may run `keep`, `watch`, `save`, `restore`, `release` or `budget` on it, though root may use `list` and `show`.
+`save` reads standard input, or the file that `--from` names. A budget is a size such as `500K` or `2G`, and starts at 10 MiB for each file. The exit code is 0 for success, 1 for a failure, a listing with a damaged copy or a prune that left an older backup, and 2 for a mistake in the command line. The backups of FILE are plain files in the folder FILE.backups. Only the user who owns that folder may run `keep`, `watch`, `save`, `restore`, `release`, `budget` or `prune` on it, though root may use `list` and `show`.
 
 ## With an editor
 `keepsave keep notes` backs up the file as it stands. `watch` does that for one or more files, and again whenever they change. Neither writes to your file.
@@ -53,6 +53,22 @@ It has limits:
 - **A slow writer's file can be kept half written,** if it pauses for a second, or is still writing after 30 seconds or as the watch starts or stops. That can count as a large deletion.
 - It sees a change by the file's size, times and identity. A write that leaves those alone, as one through a memory map or on a FAT disk can, waits for the next change or the last keep.
 
+## Clearing out a finished draft
+`keepsave prune draft 5` removes the backups before number 5, oldest first, whatever the budget. Backup 5 and the later ones stay, with their numbers. If backup 5 doesn't exist or is damaged, it fails as `show` does, and removes nothing.
+
+```text
+removed backup 1
+keepsave: left backup 2: it's protected until you release it
+removed backup 3
+removed backup 4
+```
+
+It names each older backup that it leaves on standard error, and then exits with 1. It leaves:
+- **A protected backup,** even if `prune` is the first to notice its deletion or scramble. Release it, and prune again.
+- **The one that undoes the latest save.** If `keep` or `watch` has just kept your draft as backup 5, that's backup 4. Prune again once the file has changed.
+- **A damaged copy,** or one that the disk won't remove.
+- **A copy that can't be read,** and the good one on each side of it. If that copy has to be compared, as the newest does, `prune` fails before it removes anything.
+
 ## What stays and what goes
 - **A large deletion** is a save that does any of the following. A changed line counts as one lost and one added. A line that only moved counts as neither.
   - It loses 20 lines or more, or at least 5 that are a quarter of the file.
@@ -69,14 +85,15 @@ Each proof is about one command, or one of the keeps that `watch` makes. It take
 - **The old contents come first.** The file is replaced only after the contents that were read from it have been written durably to its own folder of backups, or read back from a copy there that's also been synced. If it was missing, the index has recorded that first. Following a link to the file, and the folder's name, are only tested.
 - **A save that succeeds is on the disk.** Either the library's durable replacement succeeded, or the file already had those contents and was synced, along with its folder. That the new contents are the ones that you supplied is only tested.
 - **A backup that `keep` or `watch` reports is on the disk.** The copy with that number has the contents that were read from the file, and was written durably, or was read back and synced. Wording and printing the line are only tested.
-- **`keep` and `watch` never write to your file.** They save and remove files only in its folder of backups.
+- **`keep`, `watch` and `prune` never write to your file.** They save and remove files only in its folder of backups.
+- **`prune` never removes the backup that you name, or a later one,** and removes none until that one has passed its check and been synced. Nor does it remove one that's protected, known to be damaged, or marked as undoing the latest save. That it removes all the others, and what it prints, are only tested.
 - **Numbers rise.** A new backup's number is above every number in the index that was read, and the index is saved with that number before the copy is written.
-- **No deletion or scramble is skipped.** Before a backup is added or dropped, the file as it was last read or written has been measured against the newest good copy. A large deletion protects that backup, unless a change of at least as many lines and bytes was already recorded for it. So do 20 lines that changed order, unless at least as many were. Neither exception applies once the file has been recorded as matching that backup again. Finding that match, counting the lines and bytes, and a large deletion's exact thresholds, are only tested.
-- **A protection lasts.** One that's in the index that was read is in every index that's saved, and its backup isn't dropped, unless you gave its number to `release` or its copy has gone from the disk. No step that thins the backups ends a new one either.
-- **Only the budget removes a backup.** It never chooses a protected backup, one that's known to be damaged, the newest good one, or the one that's marked as undoing the latest save. Marking that one is only tested.
-- **No copy goes for resembling a damaged one.** A copy is removed only after it and the two that it was ranked against have been read and have passed their check. A copy is marked as damaged only if its check said so.
+- **No deletion or scramble is skipped.** Before a backup is added, dropped or pruned, the file as it was last read or written has been measured against the newest good copy. A large deletion protects that backup, unless a change of at least as many lines and bytes was already recorded for it. So do 20 lines that changed order, unless at least as many were. Neither exception applies once the file has been recorded as matching that backup again. Finding that match, counting the lines and bytes, and a large deletion's exact thresholds, are only tested.
+- **A protection lasts.** One that's in the index that was read is in every index that's saved, and its backup isn't dropped or pruned, unless you gave its number to `release` or its copy has gone from the disk. No step that thins the backups ends a new one either.
+- **Only the budget and `prune` remove backups.** The budget never chooses a protected backup, one that's known to be damaged, the newest good one, or the one that's marked as undoing the latest save. Marking that one is only tested.
+- **No copy goes for resembling a damaged one.** The budget drops a copy only after it and the two that it was ranked against have been read and have passed their check. A copy is marked as damaged only if its check said so.
 - **A damaged copy isn't a failure** that saving, keeping, `release`, `budget` or the reading for `list` can end with. That they then print the right things is only tested.
-- **The budget is met.** It chooses nothing while the recorded sizes fit, those of damaged copies included, and thinning goes on until they do or nothing more may go. Each choice ranks lowest among those that may go, with all good neighbors measured. It's also met before a backup is added, unless the disk refused to read or remove a copy, or to save the index for a reason other than being full. The ranking itself, and that each command ends by thinning, are only tested.
+- **The budget is met.** It chooses nothing while the recorded sizes fit, those of damaged copies included, and thinning goes on until they do or nothing more may go. Each choice ranks lowest among those that may go, with all good neighbors measured. It's also met before a backup is added, unless the disk refused to read or remove a copy, or to save the index for a reason other than being full. The ranking itself, and that `save`, `keep`, `restore`, `release` and `budget` end by thinning, are only tested.
 - **A folder of backups is checked before it's opened,** by the library's test for one that another user planted. To edit it, a command first finds that it belongs to the user, and then locks and syncs it.
 
 ## What's checked on each run
@@ -87,12 +104,12 @@ Each proof is about one command, or one of the keeps that `watch` makes. It take
 - That those steps survive a kill, a power cut or a failing disk. Those are simulated at each file operation, and the built program is also killed for real.
 - That the index and the list of copies read back as they were left, which carries the numbers and protections from one command to the next.
 - That commands which run at once act as if they took turns, and that a save notices another program's write.
-- That `list` checks every copy, and that a save refuses to overwrite a copy or an index.
+- That `list` checks every copy and `prune` every older one, and that a save refuses to overwrite a copy or an index.
 - That a deletion or a scramble is found across a damaged copy, that each one that's met is named once, and that one that's put back is an ordinary backup again.
 - That a backup is called protected only once the index says so.
 - When `watch` keeps a file, what it prints, how it retries and stops, and that it's idle while nothing changes. That's in simulated time, and the built program is also tried with real signals and a terminal that goes away.
 - That the newest backup is used again when it can be.
 - That `list` and `show` change nothing, and that `release` ends each protection that it's asked to.
-- The line counts, the thresholds, the ranking and the listing, against examples and a plain model. The model's runs include keeps, killed saves, damaged copies, and edits, reorderings and removals by other programs.
+- The line counts, the thresholds, the ranking and the listing, against examples and a plain model. The model's runs include keeps, prunes, killed saves, damaged copies, and edits, reorderings and removals by other programs.
 
 Files are held in memory. Saving one of 200 MB takes about 3 seconds and 1.1 GB. If its lines are very short, or it's all one line, that grows to about 15 seconds and 3 GB. Keeping a changed file costs about the same, and `watch` needs that memory for each file that it's keeping at the time.
