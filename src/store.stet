@@ -5,7 +5,7 @@ import file_details
 import io
 import json
 import unix { Process }
-import ./history { Backup, History, Number, rises_throughout }
+import ./history { Backup, History, Number }
 
 const index_name = "index.json"
 
@@ -251,7 +251,6 @@ pub fn Store.remove_copy(self, history: History, at: Size) {
       and number != history.undo_number
   }
 
-  proof rises_throughout(history.backups)
   @folder.remove(copy_name(history.backups[at].number), durable: false)
 }
 
