@@ -80,21 +80,22 @@ It names each older backup that it leaves on standard error, and then exits with
 - **A damaged copy,** one that has changed since it was kept, is never shown, restored or dropped. It keeps its protection and counts toward the budget at its recorded size, until you put it back or move it away. Other commands work around it, and name it on standard error if they meet it. They compare the good copies on either side of it, and protect the earlier one if that shows a large deletion or a scramble. `list` marks it `damaged`, with `?` for its counts, and exits with 1.
 
 ## What's proved
-Each proof is about one command, or one of the keeps that `watch` makes. It takes the standard library at its word that a durable write, a sync or a lock does its job, and it says nothing of other programs.
+Each proof is about one command, or one of the keeps that `watch` makes. It takes the standard library at its word that a durable write, a sync or a lock does its job, and it says nothing of other programs. The proofs also rely on three jobs that are only tested: running the right code for the command that you typed, reading the index and the list of copies back as they were left, and telling a damaged copy from a good one.
 
-- **The old contents come first.** The file is replaced only after the contents that were read from it have been written durably to its own folder of backups, or read back from a copy there that's also been synced. If it was missing, the index has recorded that first. Following a link to the file, and the folder's name, are only tested.
-- **A save that succeeds is on the disk.** Either the library's durable replacement succeeded, or the file already had those contents and was synced, along with its folder. That the new contents are the ones that you supplied is only tested.
-- **A backup that `keep` or `watch` reports is on the disk.** The copy with that number has the contents that were read from the file, and was written durably, or was read back and synced. Wording and printing the line are only tested.
+- **The old contents come first.** The file is replaced only after the contents that were read from it are safely on the disk, in its own folder of backups. If it was missing, the index has recorded that first. Following a link to the file, and the folder's name, are only tested.
+- **A save that succeeds is on the disk,** even if the file already had those contents. That the new contents are the ones that you supplied is only tested.
+- **A backup that `keep` or `watch` reports is on the disk,** with the contents that were read from the file. Printing the report is only tested. Nothing is proved about when `watch` keeps a file, or that it goes on doing so.
 - **`keep`, `watch` and `prune` never write to your file.** They save and remove files only in its folder of backups.
-- **`prune` never removes the backup that you name, or a later one,** and removes none until that one has passed its check and been synced. Nor does it remove one that's protected, known to be damaged, or marked as undoing the latest save. That it removes all the others, and what it prints, are only tested.
-- **Numbers rise.** A new backup's number is above every number in the index that was read, and the index is saved with that number before the copy is written.
-- **No deletion or scramble is skipped.** Before a backup is added, dropped or pruned, the file as it was last read or written has been measured against the newest good copy. A large deletion protects that backup, unless a change of at least as many lines and bytes was already recorded for it. So do 20 lines that changed order, unless at least as many were. Neither exception applies once the file has been recorded as matching that backup again. Finding that match, counting the lines and bytes, and a large deletion's exact thresholds, are only tested.
-- **A protection lasts.** One that's in the index that was read is in every index that's saved, and its backup isn't dropped or pruned, unless you gave its number to `release` or its copy has gone from the disk. No step that thins the backups ends a new one either.
-- **Only the budget and `prune` remove backups.** The budget never chooses a protected backup, one that's known to be damaged, the newest good one, or the one that's marked as undoing the latest save. Marking that one is only tested.
-- **No copy goes for resembling a damaged one.** The budget drops a copy only after it and the two that it was ranked against have been read and have passed their check. A copy is marked as damaged only if its check said so.
-- **A damaged copy isn't a failure** that saving, keeping, `release`, `budget` or the reading for `list` can end with. That they then print the right things is only tested.
-- **The budget is met.** It chooses nothing while the recorded sizes fit, those of damaged copies included, and thinning goes on until they do or nothing more may go. Each choice ranks lowest among those that may go, with all good neighbors measured. It's also met before a backup is added, unless the disk refused to read or remove a copy, or to save the index for a reason other than being full. The ranking itself, and that `save`, `keep`, `restore`, `release` and `budget` end by thinning, are only tested.
-- **A folder of backups is checked before it's opened,** by the library's test for one that another user planted. To edit it, a command first finds that it belongs to the user, and then locks and syncs it.
+- **`prune` never removes the backup that you name, or a later one.** It removes none until that one has passed its check and is safely on the disk. That it removes all the older ones that may go, and what it prints, are only tested.
+- **Numbers rise.** A new backup's number is above every number in the index, and is recorded there before the copy is written. If you remove the index, a number whose copy is gone may be used again.
+- **It looks for a deletion or a scramble first.** Before a backup is added, dropped or pruned, the file is compared with the newest good copy. If the counts show a large deletion or a scramble, that backup is protected. The counting, and a large deletion's exact thresholds, are only tested, so it isn't proved that every real one is found.
+- **Only a release makes an exception to that.** If you've released that backup, it's protected again when the deletion or the scramble grows, or comes again after the file has matched the backup. Noticing that match is only tested.
+- **A protection lasts.** It stays in the index until you give its number to `release`, or its copy has gone from the disk.
+- **Only the budget and `prune` remove backups.** Neither removes one that's protected, one that's known to be damaged, the newest good one, or the one that's marked as undoing the latest save. Marking the right one is only tested, and so it isn't proved that you can always undo a save.
+- **No copy goes for resembling a damaged one.** The budget drops a copy only after it and its neighbors have passed their check.
+- **A copy that's found to have changed doesn't stop** a save, a keep, `release`, `budget` or `list`. What they then print is only tested. A copy that the disk can't read is different, and can stop them. If it's the newest, you can't save until it can be read or you move it away.
+- **The budget drops what it must, and no more.** It drops nothing while the backups fit. Otherwise it drops the lowest ranked of those that may go, until they fit or nothing more may go. It also does that before a backup is added, unless the disk gives an error. The ranking itself, and that `save`, `keep`, `restore`, `release` and `budget` do it as they finish, are only tested.
+- **Only its owner changes a folder of backups,** and locks it first. No command opens one until it has passed the library's test for a folder that another user planted.
 
 ## What's checked on each run
 - The index's form is checked each time it's read, and one that fails stops the command before it changes the file or a backup. It has no checksum, so an edit that leaves it well formed is believed.
