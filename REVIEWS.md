@@ -48,3 +48,50 @@ README.md or NOTES.md allows each of these, but each could hurt. All were seen, 
 - **The budget isn't the space on the disk.** 50,000 small backups "use 7.9 MiB", and took 208 MiB.
 - **A save clears the setuid and setgid bits,** without a word: 2755 became 755. That's safe, but NOTES.md says that the file keeps its permissions.
 - **A newest copy that can't be read stops every save and keep,** by NOTES.md. So one bad sector does what rule 8 says that damage mustn't.
+
+## 2027-01-06, second review, at d85b573
+The code is the same, so the bugs above still stand. Tried on the built program: failed and repeated restores; unreadable copies; a full disk; a folder of backups that another user owns; ACLs and attributes; `..` through linked folders; a closed standard input; a growing log; up to 30,000 damaged copies; and `watch` with vim, with its own log, with locked or removed backups, and with 2,000 files that vanish at once. In 1,193 runs of `save`, `keep`, `restore`, `prune` and `budget`, each with a disk error or a kill at a different system call, no file was torn and no copy from before a deletion was lost.
+
+Disk errors, refusals and the full disk were injected with strace. Running as a second user, a really full disk and a power cut still weren't tried.
+
+### Bugs, worst first
+**4. A `restore` that fails can destroy the backup that it was asked to restore.**
+
+    seq 900000 > n; keepsave keep n          # 6 MB, with the default budget
+    sed -i 1,15d n; keepsave keep n          # only backup 1 has these 15 lines
+    echo more >> n
+    (ulimit -f 1000; keepsave restore n 1)   # stands in for a full disk
+    keepsave restore n 1
+
+- Right: the first restore fails and leaves backup 1, and the second brings the lines back. The budget could drop that copy in another command, but no owner would want a request to get it back to be what loses it.
+- Seen: the first printed `dropped backup 1 to meet the budget`, and then failed without changing the file. The second printed `there is no backup 1`. The 15 lines are now in neither the file nor a backup.
+- The same happened with "the disk is full".
+- It also happens to backups that start within the budget. Take `seq 600000`, save it without its first 15 lines, and save again with 30 lines added. With writing to the file denied, as for a read-only one, run `restore n 1` twice. Both failed, and the second dropped backup 1.
+
+**5. While standard output is stalled, `watch` ignores a file for over a minute after a keep that drops many backups.**
+
+    for i in $(seq 200 300); do seq $i | keepsave save n; done
+    keepsave budget n 100K; mkfifo out; exec 3<> out
+    keepsave watch n >&3 2> err &
+    sleep 1; timeout 1 cat /dev/zero >&3     # the reader has fallen behind
+    seq 15000 > n; sleep 3                   # a big paste, so 75 backups are dropped
+    seq 15100 > n; sleep 60; seq 3 > n
+    timeout 3 cat <&3 > /dev/null; kill $!; wait $!; keepsave list n
+
+- Right: the 15,100 lines, which rested for a minute, are kept and then protected. NOTES.md says that "`watch` goes on if nobody reads its output". With a budget of 10M, where nothing is dropped, that's what happens.
+- Seen: the last two backups have 15,000 lines and 3. The version from just before the deletion is lost, nothing says so, and `watch` exits with 0.
+- Unlike bug 1, this needs no complaint. Standard error was a plain file, and stayed empty.
+
+### For the owner to decide
+README.md or NOTES.md allows each of these, or says nothing against it, but each could hurt. All were seen.
+
+- **The budget can drop the only copy of a paragraph, and keep two identical copies.** Add a paragraph of 1,850 bytes on one line to a 5 KB file, delete it in the next save, and fix typos before and after. Its copy went first, since a paragraph counts as one line and a typo as two.
+- **`watch` doesn't notice that the backups are gone.** Remove FILE.backups, as `git clean` would, and it makes no new copy and says nothing. A deletion of 97 of 100 lines, four seconds later, was lost.
+- **`sed -i` over a whole project damages the backups too,** although they're read-only. So the mistake that hurts the file can take every copy with it.
+- **As `watch` starts, one file's locked backups hold up the files after it.** With a.backups locked for 10 seconds, `watch a b` missed b's contents from before a deletion. SIGTERM had to wait for the lock too.
+- **Files that vanish together hold up the others.** Removing 200 watched files from a folder of 50,000 delayed another file's keep by over 7 seconds. Removing 2,000 made it miss a version that lasted 3 seconds. With a limit of 1,024 open files, that run also reported "too many files are open", and then recovered.
+- **On a disk that's completely full, a protected backup can't be given up.** `release` fails, so `prune` and `budget` leave it. It has to be removed by hand.
+- **One old copy that can't be read can stop all the thinning.** Every save then printed `saved` and exited with 1, and 40 copies piled up in a budget that holds about five. `list` printed no rows, so it couldn't help to find a good one.
+- **A link that replaces the file hides its backups.** After a mistaken `ln -sf other n`, `list n` shows other's backups without saying so, and `restore n 1` overwrites other.
+- **Two files can share one folder of backups unawares.** With a.backups and b.backups both linked to it, `restore b 1` gave b the contents of a.
+- **A save can replace the file, and report only a failure.** That happens if the sync after the rename fails. The old contents are safe, but someone who repeats an edit will apply it twice.
