@@ -1,11 +1,7 @@
 # Notes
 
 ## Open questions
-Each has the answer that the program uses for now.
-
-- **Should `prune` remove a protected backup?** It doesn't, since rule 3 says that one stays until it's released. It names the backup, goes on, and exits with 1. The alternative is to count `prune` as a release, even of a deletion that nobody has noticed yet.
-- **Should `prune` remove the backup that undoes the latest save?** It doesn't, by rule 4. So when `keep` or `watch` has just kept the finished draft as backup NUMBER, the one before it is left and `prune` exits with 1. It can be pruned once the file has changed again. The alternative is an exception to rule 4, so that the listing starts at NUMBER at once.
-- **Should `prune` remove an older copy that it can't read?** It leaves that copy and the good one on each side of it, as the budget does. The copy may be damaged, so the one before it may be due a protection, and giving it a new neighbor would stop every save until it could be read. The alternative is to remove it unread, unless it's protected.
+None.
 
 ## Rules that must always hold
 1. My file is never replaced until its old contents are safely on the disk.
@@ -35,6 +31,9 @@ Each has the answer that the program uses for now.
 - `keep`, `watch`, `save` and `restore` make no second copy of the newest backup if it's good. If it's damaged they add one, even if the good one before it has the same contents.
 - When a keep adds a backup, the good one before it stays, even over budget, until the file changes again. That's the one that undoes the latest save, so a mere duplicate of the new backup is passed over. If it's damaged or removed meanwhile, the good one before it stays instead.
 - `release` takes several numbers, and releases none if one doesn't exist.
+- `prune` isn't a release. It names a protected backup, leaves it, goes on, and exits with 1.
+- `prune` leaves the backup that undoes the latest save. So when `keep` or `watch` has just kept the finished draft as backup NUMBER, the one before it stays until the file has changed again, and `prune` exits with 1.
+- `prune` leaves an older copy that it can't read, and the good one on each side of it, as the budget does. The copy may be damaged, so the one before it may be due a protection.
 - A `prune` that refuses its NUMBER notices and records nothing. A damaged copy after NUMBER is named if it's met, and doesn't change the exit code.
 - A `prune` that's interrupted may leave any of the older backups, and running it again finishes the job.
 - `keep`, `save`, `restore`, `release` and `budget` all meet the budget before they succeed. A save or a keep also meets it before it adds a backup, so saves that keep failing don't pile up copies. `list` and `show` change nothing.
