@@ -431,6 +431,54 @@ test "a restore keeps what it replaces" with scenarios {
   })
 }
 
+fn edit_index(from: Str, to: Str) {
+  index = read_file("doc.backups/index.json") else panic("a save leaves an index")
+  expect index.contains(from)
+  main_host().run_function(() => io.save("doc.backups/index.json", index.replace(from, to)))
+}
+
+// Leaves 30 lines in backup 1, 31 in backup 2 and 32 in the file, with a budget of 0 still to meet.
+fn with_thinning_due(scene: fn()) {
+  with_doc(counted(30), () => {
+    for count in [31, 32] { _ = save(counted(count)) }
+    edit_index("10485760", "0")
+    scene()
+  })
+}
+
+test "a restore that fails leaves the backup that it was asked for" with scenarios {
+  with_thinning_due(() => {
+    edit_index(`"last_number":2`, "\"last_number\":{Int.max_value()}")
+    for _ in 0..2 {
+      expect run_command("restore doc 1") == refusal("the backup numbers have run out")
+      expect output_of("show doc 1") == counted(30)
+    }
+
+    expect output_of("budget doc 0").starts_with("dropped backup 1 to meet the budget\n")
+  })
+}
+
+test "once a restore has replaced the file, its backup may go" with scenarios {
+  with_thinning_due(() => {
+    expect output_of("restore doc 1") == """
+      saved, and kept the old contents as backup 3
+      dropped backup 2 to meet the budget
+      dropped backup 1 to meet the budget
+      backups use 87 B, over the budget of 0 B, since the newest backup and protected ones always stay
+
+      """
+    expect read_file("doc") == counted(30)
+  })
+}
+
+test "a restore that has nothing to replace leaves its backup" with scenarios {
+  with_thinning_due(() => {
+    write_file("doc", counted(30))
+    expect output_of("restore doc 1").starts_with("the file already has these contents\n")
+    expect listed_numbers() == [1, 2]
+  })
+}
+
 test "without the index, every copy is protected and the numbers carry on" with scenarios {
   with_doc(lines(0, 10), () => {
     for end in 11..=21 { _ = save(lines(0, end)) }
@@ -1114,8 +1162,7 @@ fn why_damaged(number: Int) -> Text { warning(number).trim_prefix("keepsave: ").
 
 test "the budget plays no part in a prune" with scenarios {
   with_backups(5, () => {
-    index = read_file("doc.backups/index.json") else panic("a save leaves an index")
-    write_file("doc.backups/index.json", index.replace("10485760", "0"))
+    edit_index("10485760", "0")
     expect output_of("prune doc 2") == removals([1])
     expect listed_numbers() == [2, 3, 4, 5] and output_of("list doc").contains("over the budget")
   })
