@@ -452,6 +452,11 @@ pub fn save(file: Path, contents: [u8], edit events: List<Event>) {
 // A restore is a save like any other, so it can be undone too. If the file is missing, nothing says
 // who could read it, so it comes back private.
 pub fn restore(file: Path, number: Number, edit events: List<Event>) {
+  // However it ends, that backup isn't removed unless the file has been durably replaced.
+  claim before io.Folder.remove(_, name, _) {
+    name != "{number}" or file_changes.Snapshot.replace_if_unchanged(path: file) returned _
+  }
+
   backups = store.open_to_edit(file)
   install(backups, file, read_numbered(backups, number), 0o600, edit events)
 }

@@ -479,6 +479,16 @@ test "a restore that has nothing to replace leaves its backup" with scenarios {
   })
 }
 
+test "whatever fails, and however often, a restore's text is in the file or still in its backup"
+    with scenarios {
+  set_time_limit(120s)
+  with_thinning_due(() => {
+    simulate(() => for _ in 0..2 { _ = run_command("restore doc 1") })
+    power_loss()
+    expect read_file("doc") == counted(30) or run_command("show doc 1").stdout == counted(30)
+  })
+}
+
 test "without the index, every copy is protected and the numbers carry on" with scenarios {
   with_doc(lines(0, 10), () => {
     for end in 11..=21 { _ = save(lines(0, end)) }
