@@ -16,6 +16,7 @@ None.
 10. `keep`, `watch` and `prune` never write to my file.
 11. When I'm told that a backup has my contents, they are whole and safely on the disk.
 12. `prune` never removes backup NUMBER or a later one.
+13. A restore that doesn't replace my file leaves the backup that I asked for.
 
 ## Other rules
 - Each save is judged alone, so small deletions don't add up to a large one.
@@ -37,6 +38,7 @@ None.
 - A `prune` that refuses its NUMBER notices and records nothing. A damaged copy after NUMBER is named if it's met, and doesn't change the exit code.
 - A `prune` that's interrupted may leave any of the older backups, and running it again finishes the job.
 - `keep`, `save`, `restore`, `release` and `budget` all meet the budget before they succeed. A save or a keep also meets it before it adds a backup, so saves that keep failing don't pile up copies. `list` and `show` change nothing.
+- Until a restore has safely replaced the file, its budget passes over that backup as over a protected one. That includes a restore that finds the file already has those contents. Afterwards, or in another command, the backup may go as usual.
 - The budget counts the bytes in the copies, and not the index or the disk's overhead.
 - A save that fails or is interrupted may leave a spare backup, or a gap in the numbers. A spare doesn't take the place of the backup that undoes the last finished save, so both stay, as after a keep, until the file changes again. If a command prints `saved` and then fails, the file was replaced, and the next one finishes the thinning.
 - A symbolic link is followed, and its target has the backups. The file keeps its permissions, but its other hard links keep the old contents. Folders, pipes and devices are refused, and so is a number or index.json in a folder whose name ends in .backups.

@@ -246,10 +246,23 @@ pub spec fn has_met_disk_trouble() -> Bool {
     or any Store.save_index failed e { e.reason is not :full }
 }
 
-// Drops backups until they fit the budget or no more may go. `contents` is what the file holds.
-fn thin(backups: Store, edit history: History, contents: [u8], edit events: List<Event>) {
+// Whether it fits the budget, or nothing more may go but a backup that the user has asked for.
+pub spec fn meets_budget(history: History) -> Bool {
+  history.is_thinned(spared: none)
+    or any read_numbered(_, number) returned _ { history.is_thinned(spared: Number.of(number)) }
+}
+
+// Drops backups other than `spared` until they fit the budget or no more may go. `contents` is what
+// the file holds.
+fn thin(
+  backups: Store,
+  edit history: History,
+  contents: [u8],
+  spared: Number?,
+  edit events: List<Event>,
+) {
   claim if succeeds {
-    history.is_thinned()
+    history.is_thinned(spared)
       and history.has_measured_neighbors()
       and history.budget == (old history).budget
       and (history.backups.last() == (old history).backups.last() or is_measured(history, contents))
@@ -259,7 +272,7 @@ fn thin(backups: Store, edit history: History, contents: [u8], edit events: List
   }
 
   // The rules in main.stet are proved from these, without looking inside the loops.
-  claim before History.drop(now, _) {
+  claim before History.drop(now, _, _) {
     now.follows(old history, released: [])
       and (now.backups.last() == (old history).backups.last() or is_measured(now, contents))
   }
@@ -272,7 +285,7 @@ fn thin(backups: Store, edit history: History, contents: [u8], edit events: List
     invariant history.backups.last() == (old history).backups.last()
       or is_measured(history, contents)
 
-    drop_good_copies(backups, edit history, edit events) catch DamagedCopy(damaged) {
+    drop_good_copies(backups, edit history, spared, edit events) catch DamagedCopy(damaged) {
       set_aside(edit history, damaged, edit events)
       notice_mishaps(backups, edit history, contents, edit events)
       continue
@@ -283,13 +296,21 @@ fn thin(backups: Store, edit history: History, contents: [u8], edit events: List
 }
 
 // Does that until it meets a damaged copy.
-fn drop_good_copies(backups: Store, edit history: History, edit events: List<Event>) {
-  claim if succeeds { history.is_thinned() and history.has_measured_neighbors() }
+fn drop_good_copies(
+  backups: Store,
+  edit history: History,
+  spared: Number?,
+  edit events: List<Event>,
+) {
+  claim if succeeds {
+    history.is_thinned(spared) and history.has_measured_neighbors()
+  }
+
   claim if fails DamagedCopy(damaged) { has_failed_check(damaged.number) }
   claim if fails io.Error(_) { has_met_disk_trouble() }
   claim history.backups.last() == (old history).backups.last()
   claim history.follows(old history, released: []) and history.budget == (old history).budget
-  claim before History.drop(now, _) {
+  claim before History.drop(now, _, _) {
     now.follows(old history, released: []) and now.backups.last() == (old history).backups.last()
   }
 
@@ -298,19 +319,25 @@ fn drop_good_copies(backups: Store, edit history: History, edit events: List<Eve
     invariant history.follows(old history, released: []) and history.budget == (old history).budget
 
     compare_neighbors(backups, edit history)
-    number = backups.drop_one(edit history) else return
+    number = backups.drop_one(edit history, spared) else return
     events.push(:dropped(number))
   }
 }
 
 // Commands that didn't finish have left their thinning undone, and mustn't pile up copies. Trouble
 // with an old copy is no reason to refuse a new one, and the thinning after it reports that.
-fn make_room(backups: Store, edit history: History, contents: [u8], edit events: List<Event>) {
+fn make_room(
+  backups: Store,
+  edit history: History,
+  contents: [u8],
+  spared: Number?,
+  edit events: List<Event>,
+) {
   claim if succeeds {
     history.backups.last() == (old history).backups.last() or is_measured(history, contents)
   }
 
-  thin(backups, edit history, contents, edit events) catch _ {
+  thin(backups, edit history, contents, spared, edit events) catch _ {
     history = load(backups, contents, edit events)
   }
 }
@@ -319,15 +346,16 @@ fn thin_and_record(
   backups: Store,
   edit history: History,
   contents: [u8],
+  spared: Number?,
   edit events: List<Event>,
 ) {
   claim if succeeds {
     last Store.save_index(_, saved) returned _
-      and saved.is_thinned()
+      and saved.is_thinned(spared)
       and saved.budget == (old history).budget
   }
 
-  thin(backups, edit history, contents, edit events)
+  thin(backups, edit history, contents, spared, edit events)
   backups.save_index(history)
   if history.is_over_budget() {
     events.push(:over_budget(history.used_bytes(), history.budget))
@@ -338,7 +366,10 @@ fn thin_and_record(
 // that it has.
 fn notice_match(backups: Store, edit history: History, contents: [u8]) -> Number? {
   claim history.backups.last() == (old history).backups.last() or is_measured(history, contents)
-  claim if (old history).is_thinned() { history.is_thinned() }
+  claim every spared: Number? {
+    if (old history).is_thinned(spared) { history.is_thinned(spared) }
+  }
+
   claim history.follows(old history, released: [])
 
   newest = try history.backups.last()
@@ -417,7 +448,7 @@ pub fn keep(name: Path, condition: Condition, edit events: List<Event>) -> Bool
   if not is_met { return false }
   var history = load(backups, current, edit events)
   if current is some(contents) {
-    make_room(backups, edit history, contents, edit events)
+    make_room(backups, edit history, contents, spared: none, edit events)
     last_number = history.last_number
     number = back_up(backups, edit history, contents)
     report_kept(number, number > last_number, edit events)
@@ -427,7 +458,7 @@ pub fn keep(name: Path, condition: Condition, edit events: List<Event>) -> Bool
     events.push(:nothing_to_keep)
   }
 
-  thin_and_record(backups, edit history, current else [], edit events)
+  thin_and_record(backups, edit history, current else [], spared: none, edit events)
   true
 }
 
@@ -446,7 +477,7 @@ fn looks_intact(backups: Store, contents: [u8]) -> Bool {
 }
 
 pub fn save(file: Path, contents: [u8], edit events: List<Event>) {
-  install(store.open_or_create(file), file, contents, none, edit events)
+  install(store.open_or_create(file), file, contents, mode: none, source: none, edit events)
 }
 
 // A restore is a save like any other, so it can be undone too. If the file is missing, nothing says
@@ -458,13 +489,20 @@ pub fn restore(file: Path, number: Number, edit events: List<Event>) {
   }
 
   backups = store.open_to_edit(file)
-  install(backups, file, read_numbered(backups, number), 0o600, edit events)
+  install(backups, file, read_numbered(backups, number), mode: 0o600, source: number, edit events)
 }
 
 // Replaces the file, after keeping its old contents. `mode` is for a file that doesn't exist yet.
+// `source` is the backup that has the new contents, which stays unless the file is replaced.
 // The failures are listed here and below so that a damaged copy can't become one of them.
-fn install(backups: Store, file: Path, contents: [u8], mode: Int?, edit events: List<Event>)
-    fails io.Error | DamagedIndex | OutOfNumbers {
+fn install(
+  backups: Store,
+  file: Path,
+  contents: [u8],
+  mode: Int?,
+  source: Number?,
+  edit events: List<Event>,
+) fails io.Error | DamagedIndex | OutOfNumbers {
   // On success the file durably has these contents. `replace_if_unchanged` does its own syncing.
   claim if succeeds {
     file_changes.Snapshot.replace_if_unchanged(path: file, data: contents) returned _
@@ -487,7 +525,7 @@ fn install(backups: Store, file: Path, contents: [u8], mode: Int?, edit events: 
   }
 
   current = file_changes.snapshot(file)
-  var history = load(backups, current.bytes, edit events)
+  var history = load(backups, current.bytes, edit events), spared = source
 
   if current.bytes is some(previous) and previous == contents {
     // Whoever wrote these contents may not have synced them.
@@ -495,7 +533,7 @@ fn install(backups: Store, file: Path, contents: [u8], mode: Int?, edit events: 
     io.sync_parent(file)
     events.push(:unchanged)
   } else {
-    make_room(backups, edit history, current.bytes else [], edit events)
+    make_room(backups, edit history, current.bytes else [], spared, edit events)
     prove is_measured(history, current.bytes else [])
     kept: Number? = if current.bytes is some(previous) {
       back_up(backups, edit history, previous)
@@ -509,21 +547,22 @@ fn install(backups: Store, file: Path, contents: [u8], mode: Int?, edit events: 
 
     // This fails if another program has written to the file, since its work isn't in the backup.
     current.replace_if_unchanged(file, contents, mode)
+    spared = none
     events.push(:saved(kept))
     notice_mishaps(backups, edit history, contents, edit events)
   }
 
   // This is recorded at once, since the thinning may fail.
   if notice_match(backups, edit history, contents) is not none { backups.save_index(history) }
-  thin_and_record(backups, edit history, contents, edit events)
+  thin_and_record(backups, edit history, contents, spared, edit events)
 }
 
 // Releases all of these backups, or none if one doesn't exist.
 pub fn release(file: Path, numbers: [Number], edit events: List<Event>)
     fails io.Error | DamagedIndex | NotOwner | NoSuchBackup {
   // These two restate rules from main.stet, whose proofs need them here.
-  claim before History.drop(now, _) { carries_on(now) }
-  claim before History.drop(now, _) {
+  claim before History.drop(now, _, _) { carries_on(now) }
+  claim before History.drop(now, _, _) {
     last file_changes.snapshot returned seen and is_measured(now, seen.bytes else [])
   }
 
@@ -549,7 +588,7 @@ pub fn release(file: Path, numbers: [Number], edit events: List<Event>)
 
   backups.save_index(history)
   events.append(outcomes)
-  thin_and_record(backups, edit history, current else [], edit events)
+  thin_and_record(backups, edit history, current else [], spared: none, edit events)
 }
 
 pub fn set_budget(file: Path, budget: Size, edit events: List<Event>)
@@ -558,7 +597,7 @@ pub fn set_budget(file: Path, budget: Size, edit events: List<Event>)
   current = file_changes.snapshot(file).bytes
   var history = load(backups, current, edit events)
   history.set_budget(budget)
-  thin_and_record(backups, edit history, current else [], edit events)
+  thin_and_record(backups, edit history, current else [], spared: none, edit events)
 }
 
 // Removes the backups before `first_kept`, and reports each one that it has to leave.

@@ -370,7 +370,7 @@ fn History.distinctiveness(self, at: Size) -> (Int, Int) {
   (min(before, after), max(before, after))
 }
 
-// Whether the budget has to leave the backup at this position alone.
+// Whether every command has to leave the backup at this position alone.
 pub spec fn History.must_stay(self, at: Int) -> Bool {
   require 0 <= at < @backups.size
 
@@ -387,25 +387,40 @@ pub fn History.undoes_latest_save(self, at: Size) -> Bool {
   @backups[at].number <= @undo_number and @backups[at + 1].number > @undo_number
 }
 
+// Whether the budget may drop the backup at this position. `spared` is one that's being restored.
+pub spec fn History.may_drop(self, at: Int, spared: Number?) -> Bool {
+  require 0 <= at < @backups.size
+
+  not @must_stay(at) and @backups[at].number != spared
+}
+
 // Whether the backups fit the budget, or nothing more may go.
-pub spec fn History.is_thinned(self) -> Bool {
+pub spec fn History.is_thinned(self, spared: Number?) -> Bool {
   @backups.sum(backup => backup.size) + @damaged.sum(backup => backup.size) <= @budget
-    or every at in 0..@backups.size { @must_stay(at) }
+    or every at in 0..@backups.size { not @may_drop(at, spared) }
 }
 
 // Returns the position of the least distinctive backup that may go. Of equals, it's the oldest.
-fn History.least_distinctive(self) -> Size? {
+fn History.least_distinctive(self, spared: Number?) -> Size? {
   proved require @has_measured_neighbors()
-  claim (result is none) == every at in 0..@backups.size { @must_stay(at) }
+  claim (result is none) == every at in 0..@backups.size { not @may_drop(at, spared) }
   claim if result is some(chosen) {
-    chosen < @backups.size and not @must_stay(chosen) and every at in 0..@backups.size {
-      @must_stay(at) or @distinctiveness(chosen) <= @distinctiveness(at)
+    chosen < @backups.size and @may_drop(chosen, spared) and every at in 0..@backups.size {
+      not @may_drop(at, spared) or @distinctiveness(chosen) <= @distinctiveness(at)
     }
   }
 
   var least: Size? = none
   for at in 0..@backups.size - 1 {
+    invariant if least is some(best) { best < at and @may_drop(best, spared) }
+    invariant every seen in 0..at {
+      if @may_drop(seen, spared) {
+        least is some(best) and @distinctiveness(best) <= @distinctiveness(seen)
+      }
+    }
+
     if @backups[at].is_protected or @undoes_latest_save(at) { continue }
+    if @backups[at].number == spared { continue }
     if least is some(best) and @distinctiveness(best) <= @distinctiveness(at) { continue }
     least = at
   }
@@ -415,21 +430,21 @@ fn History.least_distinctive(self) -> Size? {
 
 // Returns the position of the backup that the budget calls for. Every pair of neighbors has to have
 // been measured, so measure the pair that a drop brings together before calling it again.
-pub fn History.next_to_drop(self) -> Size? {
+pub fn History.next_to_drop(self, spared: Number?) -> Size? {
   proved require @has_measured_neighbors()
 
   // It chooses nothing within the budget, and gives up only when nothing more may go.
-  claim (result is none) == @is_thinned()
+  claim (result is none) == @is_thinned(spared)
   claim if result is some(at) {
-    @least_distinctive() == at and at < @backups.size and not @must_stay(at)
+    @least_distinctive(spared) == at and at < @backups.size and @may_drop(at, spared)
   }
 
-  if @is_over_budget() { @least_distinctive() } else { none }
+  if @is_over_budget() { @least_distinctive(spared) } else { none }
 }
 
 // Drops the backup that `next_to_drop` chose, and returns its number.
-pub fn History.drop(edit self, at: Size) -> Number {
-  proved require @has_measured_neighbors() and @next_to_drop() == at
+pub fn History.drop(edit self, at: Size, spared: Number?) -> Number {
+  proved require @has_measured_neighbors() and @next_to_drop(spared) == at
   spec before = old @backups
 
   // Every other backup stays as it was.

@@ -62,7 +62,7 @@ claim before file_changes.Snapshot.replace_if_unchanged(seen, file, _, _) inside
 // Before a backup is added, dropped or pruned, the file as it then stands has been measured against
 // the newest copy, and any large deletion or scramble has been recorded.
 claim before History.add(history, _, _) inside run, document.keep { is_up_to_date(history) }
-claim before History.drop(history, _) inside run, document.keep { is_up_to_date(history) }
+claim before History.drop(history, _, _) inside run, document.keep { is_up_to_date(history) }
 claim before Store.remove_copy(_, history, _) inside run, document.keep { is_up_to_date(history) }
 
 spec fn is_up_to_date(history: History) -> Bool {
@@ -75,9 +75,10 @@ spec fn is_up_to_date(history: History) -> Bool {
 }
 
 // However earlier commands ended, a backup is added only to ones that meet the budget, unless the
-// disk refused to read or remove a copy, or to record a protection.
+// disk refused to read or remove a copy, or to record a protection. A restore passes over its
+// backup.
 claim before History.add(history, _, _) inside run, document.keep {
-  history.is_thinned() or document.has_met_disk_trouble()
+  document.meets_budget(history) or document.has_met_disk_trouble()
 }
 
 // A backup is removed only when the budget's rule has chosen it, as `drop_one` claims, or by
@@ -93,7 +94,7 @@ claim before History.set_aside(_, number) inside run, document.keep {
 // What's saved, thinned or pruned has every number and protection that was loaded, apart from the
 // backups that were released.
 claim before Store.save_index(_, history) inside run, document.keep { document.carries_on(history) }
-claim before History.drop(history, _) inside run, document.keep { document.carries_on(history) }
+claim before History.drop(history, _, _) inside run, document.keep { document.carries_on(history) }
 
 claim before Store.remove_copy(_, history, _) inside run, document.keep {
   document.carries_on(history)

@@ -1613,18 +1613,19 @@ fn Model.keep_file(edit self) {
   @backups.push(ModelBackup { number: @last_number, text })
 }
 
-fn Model.save(edit self, text: Str) {
+fn Model.save(edit self, text: Str, restored: Int? = none) {
   @recheck()
   @notice()
-  if @file != text {
-    @thin()
+  is_replaced = @file != text
+  if is_replaced {
+    @thin(spared: restored)
     @keep_file()
     @file = text
     @notice()
   }
 
   @notice_match()
-  @thin()
+  @thin(spared: if is_replaced { none } else { restored })
 }
 
 // The distances from a good backup to its two good neighbors, the smaller first.
@@ -1638,13 +1639,14 @@ fn Model.distances(self, good: [Int], rank: Int) -> List<Int> {
   distances.sorted()
 }
 
-fn Model.thin(edit self) {
+fn Model.thin(edit self, spared: Int? = none) {
   while @backups.sum(backup => backup.text.size) > @budget {
     good = @good()
     undo = good.last_where(at => @backups[at].number <= @undo_number)
     var candidates = List<(List<Int>, Int)>()
     for rank in 0..good.size - 1 {
       if @backups[good[rank]].is_protected or undo == good[rank] { continue }
+      if @backups[good[rank]].number == spared { continue }
       candidates.push((@distances(good, rank), rank))
     }
 
@@ -1741,7 +1743,7 @@ fn Model.take_step(edit self, step: Step) {
         expect run_command("restore doc {backup.number}")
           == CommandResult { exit_code: 1, stderr: warning(backup.number) }
       } else {
-        @save(backup.text)
+        @save(backup.text, restored: backup.number)
         expect copies_named_by("restore doc {backup.number}") == @warnings()
       }
     }

@@ -258,21 +258,21 @@ pub fn Store.sync_removals(self) { @folder.sync("") }
 
 // Removes the next backup that the budget calls for, and returns its number. The index needn't be
 // saved first, since `load` forgets a missing copy, so this frees space even on a full disk.
-pub fn Store.drop_one(self, edit history: History) -> Number? {
+pub fn Store.drop_one(self, edit history: History, spared: Number?) -> Number? {
   proved require history.has_measured_neighbors()
   claim history.follows(old history, released: [])
 
   // It was chosen for being like its neighbors, so all of them have to be what they were.
   claim before io.Folder.remove(_, name, _) {
-    last History.drop(_, chosen) returned dropped
+    last History.drop(_, chosen, _) returned dropped
       and name == copy_name(dropped)
-      and (old history).next_to_drop() == chosen
+      and (old history).next_to_drop(spared) == chosen
       and are_checked((old history).around(chosen))
   }
 
-  at = try history.next_to_drop()
+  at = try history.next_to_drop(spared)
   @verify(history.around(at))
-  number = history.drop(at)
+  number = history.drop(at, spared)
   @folder.remove(copy_name(number))
   number
 }
