@@ -1346,6 +1346,53 @@ test "a copy that was put back by hand is made to last before a prune relies on 
   })
 }
 
+test "moving a damaged copy away doesn't cost the last good one" with scenarios {
+  with_doc(counted(100), () => {
+    for count in [101, 10, 11, 12] { _ = save(counted(count)) }
+    write_file("doc.backups/2", "x\n")
+    mishap = "large deletion: 90 of 100 lines vanished"
+    expect rows_of(run_command("list doc").stdout)[0].ends_with("{mishap} (not protected yet)")
+
+    main_host().run_function(() => io.rename("doc.backups/2", "damaged"))
+    expect listed()[0].ends_with("{mishap} (not protected yet)")
+    outcome = run_command(each("budget doc 100", "prune doc 4"))
+    expect outcome.stdout.starts_with("{mishap}, so backup 1 is protected\n")
+    expect output_of("show doc 1") == counted(100)
+  })
+}
+
+test "the copies on either side of one that's removed by hand are judged once" with scenarios {
+  with_doc(counted(30), () => {
+    for count in [31, 3, 4, 5] { _ = save(counted(count)) }
+    remove_file("doc.backups/2")
+    protected = "large deletion: 27 of 30 lines vanished, so backup 1 is protected"
+    if each(true, false) {
+      expect output_of("budget doc 0") == """
+        {protected}
+        dropped backup 3 to meet the budget
+        backups use 89 B, over the budget of 0 B, since the newest backup and protected ones always stay
+
+        """
+    } else {
+      expect run_command("prune doc 4") == CommandResult {
+        ..partly_pruned([], [(1, why_protected)]),
+        stdout: "{protected}\n{removals([3])}",
+      }
+
+      expect output_of("release doc 1") == "released backup 1\n"
+      expect output_of("prune doc 4") == removals([1])
+    }
+  })
+}
+
+test "removing a copy protects nothing if no text vanished across it" with scenarios {
+  with_doc(counted(30), () => {
+    for count in 31..=33 { _ = save(counted(count)) }
+    remove_file("doc.backups/2")
+    expect output_of("prune doc 3") == removals([1])
+  })
+}
+
 table Concurrent | arguments: Str {
   save_short     | "save doc --from short"
   save_long      | "save doc --from long"
