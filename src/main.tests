@@ -1479,6 +1479,8 @@ data ModelBackup {
   // The backup that it was last compared with, or none for the file.
   compared_with: Int? = none,
   must_be_judged: Bool = false,
+  // Whether the copy before it was removed by hand while this one was set aside.
+  is_after_gap: Bool = false,
 }
 
 data Model {
@@ -1599,13 +1601,25 @@ fn Model.meets_damage(edit self, positions: [Int]) -> Bool {
   true
 }
 
+// A copy that goes counts as damage, unless it already has. A damaged copy beside it is judged
+// across the gap if it's put back.
+fn Model.lose_copy(edit self, at: Int) {
+  @backups[at].is_damaged = true
+  if not @backups[at].is_set_aside { _ = @meets_damage([at]) }
+  _ = @backups.remove(at)
+  if @backups.get(at - 1)?.is_set_aside == true { @backups[at - 1].must_be_judged = true }
+  if @backups.get(at)?.is_set_aside == true { @backups[at].is_after_gap = true }
+}
+
 // Takes back the copies that have been put back, as each command does first.
 fn Model.recheck(edit self) {
   for at in 0..@backups.size {
     if not @backups[at].is_set_aside or @backups[at].is_damaged { continue }
     @backups[at].is_set_aside = false
     if @backups.get(at + 1)?.is_set_aside == true { @backups[at].must_be_judged = true }
-    if @good().last_where(good => good < at) is some(earlier) and earlier < at - 1 {
+    is_after_gap = replace(edit @backups[at].is_after_gap, false)
+    if @good().last_where(good => good < at) is some(earlier)
+        and (earlier < at - 1 or is_after_gap) {
       @backups[earlier].must_be_judged = true
     }
   }
@@ -1840,7 +1854,8 @@ fn Model.take_step(edit self, step: Step) {
     }
     :remove_by_hand => if @file.take() is not none { remove_file("doc") }
     :remove_copy_by_hand(choice) => if @position(choice) is some(at) {
-      remove_file("doc.backups/{@backups.remove(at).number}")
+      remove_file("doc.backups/{@backups[at].number}")
+      @lose_copy(at)
     }
     :damage_or_put_back(choice) => if @position(choice) is some(at) {
       edit backup = @backups[at]
@@ -1990,6 +2005,47 @@ test "whichever copies are damaged, and however, the good ones can be found, res
       expect rows[number].words().list().join(" ").contains("{counts} -{lost}")
       if lost >= 20 { expect output_of("show doc {number}") == texts[number - 1] }
     }
+  })
+}
+
+// What becomes of a copy. The last three begin with damage.
+type Fate = stays_good | removed | stays_damaged | moved_away | put_back
+
+test "whichever copies go by hand, the good ones are protected as if those had been damaged" (
+  versions: [(LineCount, Fate); 6],
+  is_damage_met: Bool,
+  is_loss_met: Bool,
+) with scenarios {
+  set_time_limit(120s)
+  texts = List.filled_by(6, at => lines(0, versions[at].0) + "v{at}\n") + ["the file\n"]
+  with_doc(texts[0], () => {
+    write_file("twin", texts[0])
+    for file in ["doc", "twin"] {
+      for text in texts[1..] { _ = output_of("save {file}", text) }
+      for at, (_, fate) in versions {
+        if fate is not :stays_good | :removed { write_file("{file}.backups/{at + 1}", "x") }
+      }
+
+      // A release reads the copy after each backup that it names, even if it's then refused.
+      meet_damage = "release {file} 1 2 3 4 5 99"
+      if is_damage_met { _ = run_command(meet_damage) }
+      for at, (_, fate) in versions {
+        if fate is not :removed | :moved_away { continue }
+        path = "{file}.backups/{at + 1}"
+        if file == "doc" { remove_file(path) } else { write_file(path, "x") }
+      }
+
+      if is_loss_met { _ = run_command(meet_damage) }
+      for at, (_, fate) in versions {
+        if fate is :put_back { write_file("{file}.backups/{at + 1}", texts[at]) }
+      }
+    }
+
+    due = called_protected(
+      run_command("list twin").stdout.replace("not protected yet", "protected")
+    ).filter(number => versions[number - 1].1 is not :removed | :moved_away)
+    expect run_command("budget doc 0").exit_code == 0
+    expect called_protected(run_command("list doc").stdout) == due
   })
 }
 
