@@ -17,6 +17,7 @@ None.
 11. When I'm told that a backup has my contents, they are whole and safely on the disk.
 12. `prune` never removes backup NUMBER or a later one.
 13. A restore that doesn't replace my file leaves the backup that I asked for.
+14. Moving a damaged copy away never costs a good one the protection that it was due.
 
 ## Other rules
 - Each save is judged alone, so small deletions don't add up to a large one.
@@ -36,9 +37,10 @@ None.
 - `prune` leaves the backup that undoes the latest save. So when `keep` or `watch` has just kept the finished draft as backup NUMBER, the one before it stays until the file has changed again, and `prune` exits with 1.
 - `prune` leaves an older copy that it can't read, and the good one on each side of it, as the budget does. The copy may be damaged, so the one before it may be due a protection.
 - A `prune` that refuses its NUMBER notices and records nothing. A damaged copy after NUMBER is named if it's met, and doesn't change the exit code.
-- A `prune` that's interrupted may leave any of the older backups, and running it again finishes the job.
+- A `prune` that's interrupted may leave any of the older backups, and running it again finishes the job, apart from any that this has protected.
 - `keep`, `save`, `restore`, `release` and `budget` all meet the budget before they succeed. A save or a keep also meets it before it adds a backup, so saves that keep failing don't pile up copies. `list` and `show` change nothing.
 - Until a restore has safely replaced the file, its budget passes over that backup as over a protected one. That includes a restore that finds the file already has those contents. Afterwards, or in another command, the backup may go as usual.
+- A `budget` that fails after dropping a backup has still set the budget.
 - The budget counts the bytes in the copies, and not the index or the disk's overhead.
 - A save that fails or is interrupted may leave a spare backup, or a gap in the numbers. A spare doesn't take the place of the backup that undoes the last finished save, so both stay, as after a keep, until the file changes again. If a command prints `saved` and then fails, the file was replaced, and the next one finishes the thinning.
 - A symbolic link is followed, and its target has the backups. The file keeps its permissions, but its other hard links keep the old contents. Folders, pipes and devices are refused, and so is a number or index.json in a folder whose name ends in .backups.
@@ -48,12 +50,14 @@ None.
 - A copy that can't be read isn't damaged, since it may not have changed and the trouble may pass. A disk error or "access is denied" stops `list`, and any command that needs that copy, which for the newest is even `save` or `keep`. So a copy that root has left in a user's folder has to be given to them or moved away.
 - Root may make the first backup of another user's file. FILE.backups is then root's, so the user's commands are refused until it's given to them.
 - Of the saves from before scrambles were counted, only the latest is searched for one, when the newest copy is next compared with the file. An earlier sort stays unprotected.
-- Only `list` reads every copy. The other commands that compare them meet the newest good one, those with a new neighbor, one that's about to be dropped and its neighbors, the one after a backup that's being released, those up to the NUMBER that `prune` is given, and those already known to be damaged. So a deletion or a scramble that `list` finds across a damaged copy stays "not protected yet" until a command meets that copy, which it does before dropping either neighbor. If it's moved away first, its neighbors aren't judged.
+- Only `list` reads every copy. The other commands that compare them meet the newest good one, those with a new neighbor, one that's about to be dropped and its neighbors, the one after a backup that's being released, those up to the NUMBER that `prune` is given, and those already known to be damaged. So a deletion or a scramble that `list` finds across a damaged copy stays "not protected yet" until a command meets that copy, which it does before dropping either neighbor.
 - While the newest backup is damaged, the newest good one stays too, even over budget.
 - The good copies on either side of a damaged one are judged when the damage is found, and not again as their neighbors are dropped. A protection that this gives lasts until it's released, even if the damaged copy is put back.
-- A copy that's put back is judged against the next good one if it was the newest good one when its damage was found, or if other damaged copies lie between them.
+- A copy that's put back is judged against the next good one if it was the newest good one when its damage was found, or if other damaged copies lie between them. It's also judged across a neighbor that was removed by hand meanwhile.
 - A damaged copy's remark goes on with its usual one, as in `damaged; large deletion: 40 of 46 lines vanished (protected)`.
-- A copy that's removed by hand is forgotten, and its number stays used. A copy that isn't in index.json is taken in and protected, so removing a damaged index rebuilds it, with the default budget and numbers that carry on from the highest copy.
+- A copy that's moved away or removed by hand is forgotten, and its number stays used. The good copies on either side are judged as across a damaged one, with the same messages and marks. They're judged once, so not again if a command other than `list` or `show` had already found that copy damaged and judged its neighbors.
+- What `prune` or the budget removes causes no judging. But a command that's killed, or can't write the index, may leave a copy that seems to have been removed by hand, and so an extra protection.
+- A copy that isn't in index.json is taken in and protected, so removing a damaged index rebuilds it, with the default budget and numbers that carry on from the highest copy.
 - Commands on the same file wait for each other, with no time limit.
 - The listing's times are local. Each is when the copy was made, and doesn't change when a later command uses that copy.
 - `watch` tries every file before it exits for a failure at the start. It follows a link afresh at each keep.

@@ -266,13 +266,14 @@ fn thin(
       and history.has_measured_neighbors()
       and history.budget == (old history).budget
       and (history.backups.last() == (old history).backups.last() or is_measured(history, contents))
-      and history.follows(old history, released: [])
   } else {
     has_met_disk_trouble()
   }
 
+  claim history.follows(old history, released: [])
+
   // The rules in main.stet are proved from these, without looking inside the loops.
-  claim before History.drop(now, _, _) {
+  claim before Store.remove_copy(_, now, _) {
     now.follows(old history, released: [])
       and (now.backups.last() == (old history).backups.last() or is_measured(now, contents))
   }
@@ -310,7 +311,7 @@ fn drop_good_copies(
   claim if fails io.Error(_) { has_met_disk_trouble() }
   claim history.backups.last() == (old history).backups.last()
   claim history.follows(old history, released: []) and history.budget == (old history).budget
-  claim before History.drop(now, _, _) {
+  claim before Store.remove_copy(_, now, _) {
     now.follows(old history, released: []) and now.backups.last() == (old history).backups.last()
   }
 
@@ -337,8 +338,19 @@ fn make_room(
     history.backups.last() == (old history).backups.last() or is_measured(history, contents)
   }
 
-  thin(backups, edit history, contents, spared, edit events) catch _ {
-    history = load(backups, contents, edit events)
+  first_event = events.size
+  var has_failed = false
+  thin(backups, edit history, contents, spared, edit events) catch _ { has_failed = true }
+  record_drops(backups, history, events[first_event..])
+  if has_failed { history = load(backups, contents, edit events) }
+}
+
+// The command may not get to save the index again, and a dropped copy that's still in it would seem
+// to have been removed by hand. That costs at most an extra protection, so a failure here is
+// ignored.
+fn record_drops(backups: Store, history: History, events: [Event]) {
+  if events.any(event => event is :dropped(_)) {
+    backups.save_index(history) catch _ {}
   }
 }
 
@@ -355,7 +367,11 @@ fn thin_and_record(
       and saved.budget == (old history).budget
   }
 
-  thin(backups, edit history, contents, spared, edit events)
+  thin(backups, edit history, contents, spared, edit events) catch e {
+    record_drops(backups, history, events)
+    fail e
+  }
+
   backups.save_index(history)
   if history.is_over_budget() {
     events.push(:over_budget(history.used_bytes(), history.budget))
@@ -561,8 +577,8 @@ fn install(
 pub fn release(file: Path, numbers: [Number], edit events: List<Event>)
     fails io.Error | DamagedIndex | NotOwner | NoSuchBackup {
   // These two restate rules from main.stet, whose proofs need them here.
-  claim before History.drop(now, _, _) { carries_on(now) }
-  claim before History.drop(now, _, _) {
+  claim before Store.remove_copy(_, now, _) { carries_on(now) }
+  claim before Store.remove_copy(_, now, _) {
     last file_changes.snapshot returned seen and is_measured(now, seen.bytes else [])
   }
 

@@ -11,7 +11,7 @@ pub type Number = Int where it >= 1
 // change to another one once the neighbor is gone.
 pub type Comparison =
   | unmeasured
-  // Damage has hidden what followed it, so its change to the next good copy may show a mishap.
+  // What followed it is damaged or missing, so its change to the next good copy may show a mishap.
   | unjudged
   | with_backup(Number, Change)
   | with_file(Change)
@@ -30,6 +30,8 @@ pub data Backup {
   is_protected: Bool = false,
   // Whether the file has matched this copy again since that mishap, so that any later one is new.
   is_mishap_undone: Bool = false,
+  // Whether the copy before it went missing while this one was damaged.
+  is_after_gap: Bool = false,
 }
 
 pub Backup is Json { mishap as "deletion" }
@@ -229,8 +231,8 @@ pub spec fn History.is_fully_measured(self) -> Bool {
     and if @backups.last() is some(newest) { newest.comparison is :with_file(_) }
 }
 
-// Records how a backup differs from the next. That's judged only if damage came between them, since
-// otherwise each save in between was judged by itself.
+// Records how a backup differs from the next. That's judged only if a damaged or missing copy came
+// between them, since otherwise each save in between was judged by itself.
 pub fn History.compare_with_next(edit self, at: Size, change: Change) {
   require at < @backups.size - 1
   spec before = old @backups[at]
@@ -297,13 +299,14 @@ pub fn History.put_back(edit self, number: Number) {
   var backup = @damaged.remove(@damaged.find_where(other => other.number == number) else return)
   at = @backups.partition_point(other => other.number < number)
 
-  // It may now be the good copy on one side of other damage.
+  // It may now be the good copy on one side of other damage, or of a missing copy.
   next = @backups.get(at)?.number else Int.max_value()
   if @has_damage_between(number, next) { backup.comparison = :unjudged }
-  if at > 0 and @has_damage_between(@backups[at - 1].number, number) {
+  if at > 0 and (backup.is_after_gap or @has_damage_between(@backups[at - 1].number, number)) {
     @backups[at - 1].comparison = :unjudged
   }
 
+  backup.is_after_gap = false
   @backups.insert(at, backup)
 }
 
@@ -451,7 +454,7 @@ pub fn History.drop(edit self, at: Size, spared: Number?) -> Number {
   claim result == before[at].number and @backups == before[..at] + before[at + 1..]
   claim @damaged == old @damaged
 
-  // The latest save can still be undone, and the copy that the caller will remove is neither
+  // The latest save can still be undone, and the copy that goes is neither
   // protected nor damaged.
   claim @backups.last() == before.last()
   claim result != @undo_number and not (old self).protects(result) and not @is_damaged(result)
@@ -470,6 +473,26 @@ pub fn History.adopt(edit self, number: Number, size: Size, kept_at: Moment) {
   if @backups.get(at)?.number == number or @is_damaged(number) { return }
   @last_number = max(@last_number, number)
   @backups.insert(at, Backup { number, kept_at, size, is_protected: true })
+}
+
+// Has the good copies on either side of each missing one judged, as they would be across damage. If
+// it was known to be damaged they already have been, and doing it again could undo a release.
+pub fn History.mark_gaps(edit self, on_disk: Set<Number>) {
+  for at in 1..@backups.size {
+    if not on_disk.has(@backups[at].number) { @backups[at - 1].comparison = :unjudged }
+  }
+
+  // A damaged copy beside the gap has its turn if it's put back.
+  if @damaged.is_empty() { return }
+  numbers = @all().map(backup => backup.number)
+  for edit backup in @damaged {
+    at = numbers.partition_point(number => number < backup.number)
+    if numbers.get(at - 1) is some(previous) and not on_disk.has(previous) {
+      backup.is_after_gap = true
+    }
+
+    if numbers.get(at + 1) is some(next) and not on_disk.has(next) { backup.comparison = :unjudged }
+  }
 }
 
 // Forgets the backups whose copies aren't on the disk. Their numbers stay used.

@@ -62,7 +62,6 @@ claim before file_changes.Snapshot.replace_if_unchanged(seen, file, _, _) inside
 // Before a backup is added, dropped or pruned, the file as it then stands has been measured against
 // the newest copy, and any large deletion or scramble has been recorded.
 claim before History.add(history, _, _) inside run, document.keep { is_up_to_date(history) }
-claim before History.drop(history, _, _) inside run, document.keep { is_up_to_date(history) }
 claim before Store.remove_copy(_, history, _) inside run, document.keep { is_up_to_date(history) }
 
 spec fn is_up_to_date(history: History) -> Bool {
@@ -83,8 +82,8 @@ claim before History.add(history, _, _) inside run, document.keep {
 
 // A backup is removed only when the budget's rule has chosen it, as `drop_one` claims, or by
 // `prune`.
-claim never uses io.Folder.remove except [Store.drop_one, Store.remove_copy]
-claim never uses Store.remove_copy except [document.prune]
+claim never uses io.Folder.remove except [Store.remove_copy]
+claim never uses Store.remove_copy except [Store.drop_one, document.prune]
 
 // Only a copy that has failed its check is left out of the comparisons.
 claim before History.set_aside(_, number) inside run, document.keep {
@@ -94,7 +93,6 @@ claim before History.set_aside(_, number) inside run, document.keep {
 // What's saved, thinned or pruned has every number and protection that was loaded, apart from the
 // backups that were released.
 claim before Store.save_index(_, history) inside run, document.keep { document.carries_on(history) }
-claim before History.drop(history, _, _) inside run, document.keep { document.carries_on(history) }
 
 claim before Store.remove_copy(_, history, _) inside run, document.keep {
   document.carries_on(history)

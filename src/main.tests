@@ -1393,6 +1393,56 @@ test "removing a copy protects nothing if no text vanished across it" with scena
   })
 }
 
+test "a release lasts when the damaged copy is moved away, whichever neighbor has gone since"
+    with scenarios {
+  with_doc(lines(0, 38), () => {
+    for end in [42, 43, 10, 9, 8] { _ = save(lines(0, end)) }
+    damage_copy(3)
+    expect output_despite(3, "release doc 2").ends_with("released backup 2\n")
+    (budget, left): (Int, List<Int>) = each((700, [1, 2, 5]), (500, [1, 5]))
+    _ = output_despite(3, "budget doc {budget}")
+    remove_file("doc.backups/3")
+    expect listed_numbers() == left
+    _ = output_of("budget doc 0")
+    expect listed_numbers() == [5]
+  })
+}
+
+test "a copy that's put back is judged across one that was moved away meanwhile" with scenarios {
+  (counts, moved, put_back, protected) =
+    each(([40, 41, 5, 40, 41], 2, 3, 1), ([5, 40, 41, 5, 6], 3, 2, 2))
+  with_doc(lines(0, counts[0]), () => {
+    for end in counts[1..] { _ = save(lines(0, end)) }
+    for number in [2, 3] { write_file("doc.backups/{number}", "x") }
+    expect run_command("release doc 1").stdout == "backup 1 wasn't protected\n"
+    remove_file("doc.backups/{moved}")
+    if each(true, false) { expect output_despite(put_back, "budget doc 1M") == "" }
+
+    write_file("doc.backups/{put_back}", lines(0, counts[put_back - 1]))
+    expect called_protected(output_of("budget doc 0")) == [protected]
+  })
+}
+
+test "what the budget drops causes no judging, even if the command then fails" with scenarios {
+  // No save is a large deletion, but two together are. Backup 2 goes first.
+  with_doc(lines(0, 200), () => {
+    for end in [190, 178, 159, 148, 135, 120, 119] { _ = save(lines(0, end)) }
+    command = if each(true, false) {
+      edit_index(`10485760,"last_number":7`, "4800,\"last_number\":{Int.max_value()}")
+      "save doc"
+    } else {
+      edit_index("10485760", "0")
+      main_host().run_function(() => file_details.chmod("doc.backups/5", 0))
+      each("save doc", "budget doc 0")
+    }
+
+    outcome = run_command(command, input: lines(0, 118))
+    expect outcome.exit_code == 1 and outcome.stdout.starts_with("dropped backup 2 ")
+    main_host().run_function(() => file_details.chmod("doc.backups/5", 0o400))
+    expect listed()[0] == "1 1000 B 200 +0 -22"
+  })
+}
+
 table Concurrent | arguments: Str {
   save_short     | "save doc --from short"
   save_long      | "save doc --from long"

@@ -114,7 +114,9 @@ pub fn Store.load(self) -> History {
 
   var history = @read_index()
   on_disk = @folder.list_names().filter_map(name => number_of(name)).sorted()
-  history.forget_missing(Set.of(on_disk))
+  present = Set.of(on_disk)
+  history.mark_gaps(present)
+  history.forget_missing(present)
 
   indexed = Set.of(history.all().map(backup => backup.number))
   for number in on_disk {
@@ -257,22 +259,23 @@ pub fn Store.remove_copy(self, history: History, at: Size) {
 pub fn Store.sync_removals(self) { @folder.sync("") }
 
 // Removes the next backup that the budget calls for, and returns its number. The index needn't be
-// saved first, since `load` forgets a missing copy, so this frees space even on a full disk.
+// saved first, since `load` forgets a missing copy, so this frees space even on a full disk. Save
+// it afterwards, or the copy will seem to have been removed by hand.
 pub fn Store.drop_one(self, edit history: History, spared: Number?) -> Number? {
   proved require history.has_measured_neighbors()
   claim history.follows(old history, released: [])
 
   // It was chosen for being like its neighbors, so all of them have to be what they were.
   claim before io.Folder.remove(_, name, _) {
-    last History.drop(_, chosen, _) returned dropped
-      and name == copy_name(dropped)
-      and (old history).next_to_drop(spared) == chosen
+    (old history).next_to_drop(spared) is some(chosen)
+      and name == copy_name((old history).backups[chosen].number)
       and are_checked((old history).around(chosen))
   }
 
   at = try history.next_to_drop(spared)
   @verify(history.around(at))
+  @remove_copy(history, at)
   number = history.drop(at, spared)
-  @folder.remove(copy_name(number))
+  @sync_removals()
   number
 }
