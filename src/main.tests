@@ -2238,6 +2238,47 @@ test "while nothing changes, watch reads and writes nothing" with scenarios {
   })
 }
 
+fn remove_backups() {
+  main_host().run_function(() => io.remove_tree("doc.backups"))
+}
+
+test "watch keeps a file again when its backups are removed, before it's cut" with scenarios {
+  with_doc(counted(99), () => {
+    _ = output_of("budget doc 1K")
+    _ = save(counted(100))
+    var watcher = start_watching("doc")
+    remove_backups()
+    expect watcher.output_after(3s) == "doc: kept the file as backup 1\n"
+    expect output_of("list doc").ends_with("budget of 10.0 MiB\n")
+
+    scenarios.wait(1s)
+    write_file("doc", counted(3))
+    expect watcher.stop().starts_with("doc: large deletion: 97 of 100 lines vanished, so backup 1")
+    expect output_of("show doc 1") == counted(100)
+  })
+}
+
+test "watch creates nothing if the file is gone too" with scenarios {
+  with_doc("one\n", () => {
+    var watcher = start_watching("doc")
+    if each(true, false) {
+      remove_backups()
+      scenarios.wait(each(0s, 500ms))
+      remove_file("doc")
+    } else {
+      remove_file("doc")
+      scenarios.wait(3s)
+      remove_backups()
+    }
+
+    _ = watcher.output_after(10s)
+    expect not main_host().edit_disk(disk => disk.is_folder("doc.backups"))
+    write_file("doc", "two\n")
+    expect watcher.output_after(3s) == "doc: kept the file as backup 1\n"
+    expect watcher.stop() == ""
+  })
+}
+
 test "backups that are locked hold up no other file, even as watch stops" with scenarios {
   with_doc("one\n", () => {
     write_file("other", "one\n")

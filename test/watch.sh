@@ -66,6 +66,16 @@ if command -v script > /dev/null; then
   cmp doc doc.backups/7
 fi
 
+# Its backups are removed, and the file is then cut.
+seq 100 > cleaned
+start cleaned
+: > out
+rm -rf cleaned.backups
+printed 'cleaned: kept the file as backup 1'
+seq 3 > cleaned
+stop TERM
+printed 'cleaned: large deletion: 97 of 100 lines vanished, so backup 1 is protected'
+
 # A small file is kept while a large one that changed before it is still being measured.
 seq 8000000 > large
 start large doc
