@@ -2279,6 +2279,82 @@ test "watch creates nothing if the file is gone too" with scenarios {
   })
 }
 
+// What has happened since the backups last went.
+type Prelude = nothing | edited | saved | kept_over_damage
+
+type Removal = folder | folder_contents | folder_remade | folder_swapped | newest_copy
+
+fn newest_copy() -> Text {
+  names = main_host().run_function(() => io.list_names("doc.backups") catch _ { [] })
+  "doc.backups/{names.filter_map(name => name.to_int()).max() else 1}"
+}
+
+fn Removal.apply(self) {
+  newest = newest_copy()
+  match self {
+    :folder => remove_backups()
+    :folder_contents => for name in main_host().run_function(() => io.list_names("doc.backups")) {
+      remove_file("doc.backups/{name}")
+    }
+    :folder_remade => {
+      remove_backups()
+      _ = output_of("budget doc 1M")
+    }
+    :folder_swapped => {
+      main_host().run_function(() => io.remove_tree("old"))
+      rename("doc.backups", "old")
+      write_file(newest, counted(29))
+    }
+    :newest_copy => remove_file(newest)
+  }
+}
+
+test "however the backups go, the newest has the file again in 3 seconds, and watch is then idle" (
+  rounds: [(Prelude, BriefMs, Removal); 3],
+) with scenarios {
+  set_time_limit(120s)
+  with_doc(counted(30), () => {
+    main_host().run_function(() => file_details.make_symlink("doc", "link"))
+    var watcher = start_watching("link")
+    for at, (prelude, pause, removal) in rounds {
+      match prelude {
+        :nothing => {}
+        :edited => write_file("doc", counted(31 + at))
+        :saved => _ = run_command("save doc", input: counted(31 + at))
+        :kept_over_damage => {
+          write_file(newest_copy(), "x")
+          _ = run_command("keep doc")
+        }
+      }
+
+      scenarios.wait(2s + Duration.from_ms(pause))
+      removal.apply()
+      scenarios.wait(3s)
+      expect read_file(newest_copy()) == read_file("doc")
+
+      changes = main_host().edit_disk(disk => disk.changes_tried)
+      scenarios.wait(3s)
+      expect main_host().edit_disk(disk => disk.changes_tried) == changes
+    }
+
+    _ = watcher.stop()
+  })
+}
+
+test "a file that never rests is also kept within 3 seconds of its backups going" with scenarios {
+  with_doc(counted(30), () => {
+    var watcher = start_watching("doc")
+    for count in 31..41 {
+      if count == 35 { each(Removal.all).apply() }
+      write_file("doc", counted(count))
+      scenarios.wait(500ms)
+    }
+
+    expect watcher.output_after(0s).count("doc: kept the file as backup") == 1
+    _ = watcher.stop()
+  })
+}
+
 test "backups that are locked hold up no other file, even as watch stops" with scenarios {
   with_doc("one\n", () => {
     write_file("other", "one\n")
