@@ -62,6 +62,7 @@ None.
 - The listing's times are local. Each is when the copy was made, and doesn't change when a later command uses that copy.
 - `watch` tries every file before it exits for a failure at the start. It follows a link afresh at each keep.
 - `watch` may have to keep a file in the middle of an editor's save: as it starts or stops, and every 30 seconds for a file that never rests. If the file is then missing, or shows a large deletion or a scramble, it gets one more second to come right, and is then kept as it stands.
+- If FILE.backups or its newest copy goes, `watch` keeps the file again within 3 seconds, whether or not it has changed. Without the folder, the numbers and the budget start afresh. It creates nothing if the file is gone too. It only looks at names, so it doesn't notice a copy that's damaged in place until the next keep.
 - `watch` goes on if nobody reads its output. It leaves out lines that standard output won't take within a second, and that doesn't change its exit code.
 - If a file is overwritten so fast that it changes during every read, `keep` fails. `watch` reports that and tries again, so it may take more than 30 seconds.
 - `watch` tries a failed keep again every 2 seconds. It reports each kind of failure once, until a keep of that file passes.

@@ -2382,6 +2382,19 @@ test "a file that's watched several times over is kept once" with scenarios {
   })
 }
 
+test "one watch's copy of a file that never rests doesn't set off another's" with scenarios {
+  with_doc(counted(1), () => {
+    var first = start_watching("doc"), second = start_watching("doc")
+    for count in 2..=80 {
+      write_file("doc", counted(count))
+      scenarios.wait(500ms)
+    }
+
+    expect (first.output_after(0s) + second.output_after(0s)).lines().size is 1 | 2
+    _ = first.stop() + second.stop()
+  })
+}
+
 test "watch goes on when nobody reads its output" with scenarios {
   with_doc("one\n", () => {
     var watcher = start_watching("doc")

@@ -9,6 +9,7 @@ import sockets
 import tasks
 import ./document { Condition, Event, Stamp }
 import ./report { Outcome }
+import ./store
 
 const poll_interval = 200ms
 
@@ -39,8 +40,10 @@ type Watched {
   stamp: Stamp?,
   // When that stamp was first seen.
   still_since: MonotonicTime,
-  // When the first change that may not have been kept was seen.
-  unkept_since: MonotonicTime? = none,
+  // When it has to be kept even if it hasn't come to rest. This is none if no keep is due.
+  keep_by: MonotonicTime? = none,
+  // The copy that the last keep made or found.
+  newest: NewestCopy? = none,
   retry_at: MonotonicTime = MonotonicTime.distant_past(),
   // The kinds of failure that have been reported since a keep last passed.
   reported: List<Text> = [],
@@ -50,6 +53,28 @@ type Watched {
 fn Watched.new(file: cli.File) -> Watched {
   Watched { file, stamp: document.stamp(file.path()), still_since: Clock.monotonic() }
 }
+
+// A copy, and what shows without reading it that it's still there.
+type NewestCopy { folder: Path, number: Int, inode: Int? }
+
+fn NewestCopy.new(name: Path, number: Int) -> NewestCopy {
+  // If a link has just broken, the copy will seem to be gone, and the next keep will say why.
+  folder = store.folder_path(file_details.resolve_link(name) catch _ { name })
+  NewestCopy { folder, number, inode: inode_of(folder, number) }
+}
+
+// Returns whether it's still there, and moves on to the next if another command has added one.
+fn NewestCopy.look(edit self) -> Bool {
+  if @inode is none or inode_of(@folder, @number) != @inode { return false }
+  while @number.checked_add(1) is some(next) and inode_of(@folder, next) is some(inode) {
+    @number = next
+    @inode = inode
+  }
+
+  true
+}
+
+fn inode_of(folder: Path, number: Int) -> Int? { document.stamp("{folder}/{number}")?.inode }
 
 // Watches until a signal arrives. Returns false if a file's first or last keep failed.
 pub fn run(files: [cli.File]) -> Bool {
@@ -129,19 +154,30 @@ fn Watched.look(edit self) -> Bool {
   if stamp == @stamp { return now - @still_since >= rest_time }
   @stamp = stamp
   @still_since = Clock.monotonic()
-  if @unkept_since is none { @unkept_since = now }
+  if @keep_by is none { @keep_by = now + longest_wait }
   false
 }
 
+// If the file's copy has gone, a keep is due. Whatever is removing the folder gets the rest time to
+// finish, and perhaps to remove the file too.
+fn Watched.look_at_backups(edit self) {
+  if edit @newest is some(newest) and not newest.look() {
+    @newest = none
+    @still_since = Clock.monotonic()
+    @keep_by = @still_since + rest_time
+  }
+}
+
 fn Watched.keep_if_due(edit self) {
+  @look_at_backups()
   is_still = @look()
-  unkept_since = @unkept_since else return
+  keep_by = @keep_by else return
   now = Clock.monotonic()
-  if now < @retry_at or (not is_still and now - unkept_since < longest_wait) { return }
+  if now < @retry_at or (not is_still and now < keep_by) { return }
 
   outcome = if is_still { @keep(:if_still(@stamp)) else return } else { @keep_now() }
   if outcome.problem is none {
-    @unkept_since = if is_still { none } else { now }
+    @keep_by = if is_still { none } else { now + longest_wait }
   } else {
     @retry_at = Clock.monotonic() + retry_interval
   }
@@ -173,7 +209,7 @@ fn Watched.keep_now(edit self) -> Outcome {
 }
 
 // Returns none if the condition wasn't met.
-fn Watched.keep(self, condition: Condition) -> Outcome? {
+fn Watched.keep(edit self, condition: Condition) -> Outcome? {
   var is_met = true
   outcome = semaphore.with_permit(Keeps, () => report.outcome_of((edit events) => {
     is_met = document.keep(@file.path(), condition, edit events)
@@ -181,7 +217,15 @@ fn Watched.keep(self, condition: Condition) -> Outcome? {
     panic("a keep is never canceled")
   }
 
-  if is_met { outcome } else { none }
+  if not is_met { return none }
+  @newest = none
+  for event in outcome.events {
+    if event is :kept(number) | :already_kept(number) {
+      @newest = NewestCopy.new(@file.path(), number)
+    }
+  }
+
+  outcome
 }
 
 // Leaves out what isn't worth saying again.
