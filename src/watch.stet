@@ -7,6 +7,7 @@ import io
 import semaphore
 import sockets
 import tasks
+import unix
 import ./document { Condition, Event, Stamp }
 import ./report { Outcome }
 import ./store
@@ -77,7 +78,9 @@ fn NewestCopy.look(edit self) -> Bool {
 fn inode_of(folder: Path, number: Int) -> Int? { document.stamp("{folder}/{number}")?.inode }
 
 // Watches until a signal arrives. Returns false if a file's first or last keep failed.
-pub fn run(files: [cli.File]) -> Bool {
+// Its list leaves out Log, Stderr, Console and the rest of Stdout, which would stop every task until
+// their reader was ready.
+pub fn run(files: [cli.File]) -> Bool uses files, tasks, Clock, Path.parent, Process, Random, Signals.open_queue, Signals.received, Signals.release, Stdout.write_unbuffered, Timer, file_details.resolve_link {
   claim never uses files except [files.read, document.keep]
 
   with Keeps = semaphore.Semaphore.new(max_keeps_at_once) {
@@ -112,6 +115,10 @@ fn watch_until_signal(files: [cli.File], signals: sockets.SignalQueue) -> Bool {
 // Keeps the file as it changes, and a last time when the task is canceled. Returns whether that
 // last keep passed.
 fn Watched.follow(take self) -> Bool {
+  // A file's task writes to neither output, so it never waits for a reader.
+  claim never uses Stdout
+  claim never uses network.io
+
   while tasks.sleep(poll_interval) is not :canceled {
     // If the folder can't be watched, polling will have to do.
     @wait_while_just_gone() catch _ {}

@@ -2,10 +2,13 @@
 # Tries the built program's watch with real outputs that nobody reads. The time limits are generous,
 # since the simulated tests check the times.
 import contextlib
+import fcntl
 import os
 import pathlib
 import select
+import socket
 import subprocess
+import termios
 import time
 
 PROGRAM = os.environ["PROGRAM"]
@@ -96,5 +99,85 @@ def drops_that_nobody_reads():
     assert b"15,097 of 15,100 lines vanished (protected)" in run("list", "n")
 
 
+# After 10 seconds, the library says on standard error that it's waiting for a lock.
+def wait_for_a_lock_that_nobody_reads():
+    write("locked", 30)
+    write("free", 30)
+    reader, writer = os.pipe()
+    with watching("locked", "free", stdout=writer, stderr=writer):
+        read_until(reader, b"watching\n")
+        fill(writer)
+        lock = os.open("locked.backups", os.O_RDONLY)
+        fcntl.flock(lock, fcntl.LOCK_EX)
+        write("locked", 31)
+        time.sleep(13)
+        write("free", 31)
+        expect_kept("free", 2, 31)
+        os.close(lock)
+
+
+# Makes a file whose next keep drops 499 backups, and so prints more than any of these outputs holds.
+def talkative_file(label):
+    name = label.ljust(200, "_")
+    os.mkdir(f"{name}.backups", 0o700)
+    for number in range(1, 501):
+        write(f"{name}.backups/{number}", 1)
+    write(name, 2)
+    run("release", name, *map(str, range(1, 501)))
+    index = pathlib.Path(f"{name}.backups/index.json")
+    index.write_text(index.read_text().replace("10485760", "0"))
+    return name
+
+
+def paused_terminal():
+    reader, writer = os.openpty()
+    termios.tcflow(writer, termios.TCOOFF)
+    return reader, writer
+
+
+def unix_socket():
+    return [end.detach() for end in socket.socketpair()]
+
+
+def tcp_socket():
+    with socket.create_server(("127.0.0.1", 0)) as listener:
+        listener.setsockopt(socket.SOL_SOCKET, socket.SO_RCVBUF, 4096)
+        writer = socket.create_connection(listener.getsockname())
+        writer.setsockopt(socket.SOL_SOCKET, socket.SO_SNDBUF, 4096)
+        return listener.accept()[0].detach(), writer.detach()
+
+
+def full_disk():
+    return None, os.open("/dev/full", os.O_WRONLY)
+
+
+# A terminal or a TCP socket takes part of a line, and a full disk fails. Neither may change the
+# exit code.
+def output_that_stays_stalled(open_output):
+    name = talkative_file(open_output.__name__)
+    write(f"{name}.backups/500", 5)
+    _, writer = open_output()
+    with watching(name, stdout=writer, stderr=writer):
+        expect_kept(name, 501, 2)
+        write(name, 3)
+        expect_kept(name, 502, 3)
+
+
+def reader_that_keeps_up(open_output):
+    name = talkative_file(f"read_{open_output.__name__}")
+    reader, writer = open_output()
+    watcher = subprocess.Popen([PROGRAM, "watch", name, "typo", "b"], stdout=writer, stderr=writer)
+    lines = read_until(reader, b"b: backup 3 already has these contents").splitlines()
+    assert watcher.wait(20) == 1
+    assert len(set(lines)) == len(lines) == 503
+    assert all(line.endswith(b"to meet the budget") for line in lines[:499])
+    assert lines[501].startswith(b"keepsave: typo: ")
+
+
 complaint_that_nobody_reads()
 drops_that_nobody_reads()
+wait_for_a_lock_that_nobody_reads()
+for kind in [os.pipe, os.openpty, paused_terminal, unix_socket, tcp_socket, full_disk]:
+    output_that_stays_stalled(kind)
+for kind in [os.pipe, os.openpty, unix_socket]:
+    reader_that_keeps_up(kind)
