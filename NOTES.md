@@ -18,6 +18,7 @@ None.
 12. `prune` never removes backup NUMBER or a later one.
 13. A restore that doesn't replace my file leaves the backup that I asked for.
 14. Moving a damaged copy away never costs a good one the protection that it was due.
+15. `watch` keeps my files whether or not anyone reads what it says.
 
 ## Other rules
 - Each save is judged alone, so small deletions don't add up to a large one.
@@ -63,7 +64,8 @@ None.
 - `watch` tries every file before it exits for a failure at the start. It follows a link afresh at each keep.
 - `watch` may have to keep a file in the middle of an editor's save: as it starts or stops, and every 30 seconds for a file that never rests. If the file is then missing, or shows a large deletion or a scramble, it gets one more second to come right, and is then kept as it stands.
 - If FILE.backups or its newest copy goes, `watch` keeps the file again within 3 seconds, whether or not it has changed. Without the folder, the numbers and the budget start afresh. It creates nothing if the file is gone too. It only looks at names, so it doesn't notice a copy that's damaged in place until the next keep.
-- `watch` goes on if nobody reads its output. It leaves out lines that standard output won't take within a second, and that doesn't change its exit code.
+- However either output stalls, `watch` keeps every file, and stops on a signal, at most 3 seconds later than it otherwise would. A reader that keeps up gets every line, in order, even while the other output is stalled.
+- Lines wait for a stalled reader. Once 1,000 are waiting and it has taken none for 10 seconds, later ones are left out, except a complaint that isn't already waiting. So a failure is reported once the reader is back, even if it has since passed. As `watch` exits, it leaves out whatever isn't taken within 2 seconds. None of that changes its exit code.
 - If a file is overwritten so fast that it changes during every read, `keep` fails. `watch` reports that and tries again, so it may take more than 30 seconds.
 - `watch` tries a failed keep again every 2 seconds. It reports each kind of failure once, until a keep of that file passes.
 - After `watching`, a keep that finds its contents already kept says nothing of the budget or of damaged copies. It still says so if it drops or protects a backup.

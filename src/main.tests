@@ -4,6 +4,8 @@ import file_details
 import io
 import random
 import sim
+import system { Stdout }
+import tasks
 import server/scenarios {
   CommandResult, HostProcess, becomes_true, check_concurrent, main_host, power_loss, read_file,
   read_file_bytes, remove_file, run_command, write_file,
@@ -2617,5 +2619,53 @@ test "a file that's back for an instant hasn't stayed missing" with scenarios {
 
     expect watcher.output_after(0s).starts_with("doc: large deletion: 35 of 35 lines vanished")
     expect watcher.stop() == "doc: the file is missing, so there is nothing to keep\n"
+  })
+}
+
+// Standard output, which nobody reads while the file named stalled exists.
+data StallingOutput {}
+
+StallingOutput is Stdout {
+  forward write, flush
+
+  fn write_unbuffered(self, data: [u8], more_ms: Int) -> Stdout.write_unbuffered {
+    while read_file("stalled") is not none {
+      if tasks.sleep(50ms) is not :woke { return :canceled }
+    }
+
+    Stdout.write_unbuffered(data, more_ms)
+  }
+}
+
+fn main_with_stalls() -> u8 {
+  with Stdout = StallingOutput {} { main() }
+}
+
+test "while its output is stalled, watch keeps, complains and stops in time" with scenarios {
+  scenarios.run(main_with_stalls, autostart: false, files: [("other", "x\n".bytes)], () => {
+    for end in 40..=48 { _ = save(lines(0, end)) }
+    _ = output_of("budget doc 2000")
+    var watcher = start_watching("other doc")
+    write_file("stalled", "")
+    for at, end in [400, 401] {
+      write_file("doc", lines(0, end))
+      expect becomes_true(2s, () => read_file("doc.backups/{10 + at}") == lines(0, end))
+    }
+
+    exit_code = each(0, 1)
+    if exit_code == 1 {
+      main_host().run_function(() => file_details.chmod("other", 0))
+      scenarios.wait(2s)
+      expect watcher.process.stderr() == refusal(`other: "other": access is denied`).stderr
+    }
+
+    if each(true, false) {
+      expect watcher.stop(:term, exit_code) == ""
+    } else {
+      remove_file("stalled")
+      output = watcher.stop(:term, exit_code)
+      expect output.starts_with("doc: kept the file as backup 10\n")
+      expect output.count("dropped") == 9 and output.lines().size == 13
+    }
   })
 }

@@ -1,14 +1,15 @@
 // Keeps files as they change. It polls their metadata by name, which works the same however an
 // editor saves, and whatever becomes of a file's folder or of a link to it.
 import cli
+import exec { Exec }
 import file_details
 import file_watch
-import io
 import semaphore
 import sockets
 import tasks
 import unix
 import ./document { Condition, Event, Stamp }
+import ./outbox { Outbox }
 import ./report { Outcome }
 import ./store
 
@@ -27,9 +28,6 @@ const retry_interval = 2s
 
 // Two writes within this time of each other may leave the same stamp.
 const clock_tick = 20ms
-
-// How long a line may wait for a reader.
-const print_time = 1s
 
 // A keep has several files open, and a process may be allowed only 1,024.
 const max_keeps_at_once = 64
@@ -78,17 +76,34 @@ fn NewestCopy.look(edit self) -> Bool {
 fn inode_of(folder: Path, number: Int) -> Int? { document.stamp("{folder}/{number}")?.inode }
 
 // Watches until a signal arrives. Returns false if a file's first or last keep failed.
-// Its list leaves out Log, Stderr, Console and the rest of Stdout, which would stop every task until
-// their reader was ready.
-pub fn run(files: [cli.File]) -> Bool uses files, tasks, Clock, Path.parent, Process, Random, Signals.open_queue, Signals.received, Signals.release, Stdout.write_unbuffered, Timer, file_details.resolve_link {
+// Its list leaves out Log, Console and the rest of Stdout, which would stop every task
+// until their reader was ready.
+pub fn run(files: [cli.File]) -> Bool
+    uses files, network.io, tasks, Clock, Exec.standard_stream, Log.implement, Path.parent, Process,
+      Random, Signals.open_queue, Signals.received, Signals.release, Stderr,
+      Stdout.write_unbuffered, Terminal, Timer, file_details.resolve_link {
   claim never uses files except [files.read, document.keep]
+  claim never uses Stderr except [outbox.deliver]
 
-  with Keeps = semaphore.Semaphore.new(max_keeps_at_once) {
-    sockets.receive_signals([:int, :term, :hup], signals => watch_until_signal(files, signals))
+  with Keeps = semaphore.Semaphore.new(max_keeps_at_once),
+      Outbox = outbox.Backlog.new(),
+      Log = outbox.QueuedLog {} {
+    sockets.receive_signals(
+      [:int, :term, :hup],
+      signals => tasks.cancel_when(() => {
+        is_kept = watch_until_signal(files, signals)
+        outbox.wait_for_last_lines()
+        is_kept
+      }, outbox.deliver),
+    )
   }
 }
 
 fn watch_until_signal(files: [cli.File], signals: sockets.SignalQueue) -> Bool {
+  // The tasks that keep files write to neither output, so they never wait for a reader.
+  claim never uses Stdout
+  claim never uses network.io
+
   var watched = files.map(file => Watched.new(file))
 
   // Any write that the first keeps miss will then have a new stamp.
@@ -103,7 +118,7 @@ fn watch_until_signal(files: [cli.File], signals: sockets.SignalQueue) -> Bool {
   }
 
   if not is_ready { return false }
-  print_line("watching")
+  outbox.print("watching")
 
   // Each file has its own task, so that one whose backups are locked holds up no other.
   tasks.cancel_when(
@@ -115,10 +130,6 @@ fn watch_until_signal(files: [cli.File], signals: sockets.SignalQueue) -> Bool {
 // Keeps the file as it changes, and a last time when the task is canceled. Returns whether that
 // last keep passed.
 fn Watched.follow(take self) -> Bool {
-  // A file's task writes to neither output, so it never waits for a reader.
-  claim never uses Stdout
-  claim never uses network.io
-
   while tasks.sleep(poll_interval) is not :canceled {
     // If the folder can't be watched, polling will have to do.
     @wait_while_just_gone() catch _ {}
@@ -255,9 +266,4 @@ fn Watched.print_news(edit self, take outcome: Outcome) {
 
 fn changes_backups(event: Event) -> Bool { event is :kept(_) | :protected(..) | :dropped(_) }
 
-fn Watched.print(self, outcome: Outcome) { outcome.print("{@file.text()}: ", print_line) }
-
-// The backups go on even if the output has no reader, or one that has stalled.
-fn print_line(line: Str) {
-  tasks.limit_waits(print_time, () => io.write_stdout("{line}\n")) catch _ {}
-}
+fn Watched.print(self, outcome: Outcome) { outcome.print("{@file.text()}: ", outbox.print) }

@@ -1,6 +1,7 @@
 #!/usr/bin/env python3
 # Tries the built program's watch with real outputs that nobody reads. The time limits are generous,
 # since the simulated tests check the times.
+import concurrent.futures
 import contextlib
 import fcntl
 import os
@@ -45,7 +46,7 @@ def read_until(reader, ending):
     while ending not in text:
         assert select.select([reader], [], [], 20)[0], f"never printed: {ending}"
         text += os.read(reader, 1 << 20).replace(b"\0", b"")
-    return text
+    return bytes(text)
 
 
 def fill(writer):
@@ -97,6 +98,20 @@ def drops_that_nobody_reads():
             write("n", count)
             expect_kept("n", number, count)
     assert b"15,097 of 15,100 lines vanished (protected)" in run("list", "n")
+
+
+def only_complaints_are_unread():
+    write("c", 30)
+    write("d", 30)
+    (reader, writer), (_, unread) = os.pipe(), os.pipe()
+    fill(unread)
+    with watching("c", "d", stdout=writer, stderr=unread, exit_code=1):
+        read_until(reader, b"watching\n")
+        os.remove("c")
+        os.mkdir("c")
+        time.sleep(2)
+        write("d", 31)
+        read_until(reader, b"d: kept the file as backup 2\n")
 
 
 # After 10 seconds, the library says on standard error that it's waiting for a lock.
@@ -166,18 +181,27 @@ def output_that_stays_stalled(open_output):
 def reader_that_keeps_up(open_output):
     name = talkative_file(f"read_{open_output.__name__}")
     reader, writer = open_output()
-    watcher = subprocess.Popen([PROGRAM, "watch", name, "typo", "b"], stdout=writer, stderr=writer)
-    lines = read_until(reader, b"b: backup 3 already has these contents").splitlines()
+    watcher = subprocess.Popen([PROGRAM, "watch", name, "typo", name], stdout=writer, stderr=writer)
+    lines = read_until(reader, b"already has these contents").splitlines()
     assert watcher.wait(20) == 1
-    assert len(set(lines)) == len(lines) == 503
+    assert len(set(lines[:499])) == 499
     assert all(line.endswith(b"to meet the budget") for line in lines[:499])
     assert lines[501].startswith(b"keepsave: typo: ")
+    assert lines[502].endswith(b"backup 501 already has these contents")
 
 
-complaint_that_nobody_reads()
-drops_that_nobody_reads()
-wait_for_a_lock_that_nobody_reads()
-for kind in [os.pipe, os.openpty, paused_terminal, unix_socket, tcp_socket, full_disk]:
-    output_that_stays_stalled(kind)
-for kind in [os.pipe, os.openpty, unix_socket]:
-    reader_that_keeps_up(kind)
+with concurrent.futures.ThreadPoolExecutor(4) as pool:
+    readable = [os.pipe, os.openpty, unix_socket, tcp_socket]
+    cases = [
+        pool.submit(wait_for_a_lock_that_nobody_reads),
+        pool.submit(complaint_that_nobody_reads),
+        pool.submit(drops_that_nobody_reads),
+        pool.submit(only_complaints_are_unread),
+        *(pool.submit(reader_that_keeps_up, kind) for kind in readable),
+        *(
+            pool.submit(output_that_stays_stalled, kind)
+            for kind in readable + [paused_terminal, full_disk]
+        ),
+    ]
+    for case in cases:
+        case.result()
