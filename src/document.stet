@@ -243,6 +243,7 @@ fn compare_neighbors(backups: Store, edit history: History) {
 pub spec fn has_met_disk_trouble() -> Bool {
   Store.read_copy failed io.Error(_)
     or io.Folder.remove failed _
+    or Store.sync_removals failed _
     or any Store.save_index failed e { e.reason is not :full }
 }
 
@@ -499,11 +500,6 @@ pub fn save(file: Path, contents: [u8], edit events: List<Event>) {
 // A restore is a save like any other, so it can be undone too. If the file is missing, nothing says
 // who could read it, so it comes back private.
 pub fn restore(file: Path, number: Number, edit events: List<Event>) {
-  // However it ends, that backup isn't removed unless the file has been durably replaced.
-  claim before io.Folder.remove(_, name, _) {
-    name != "{number}" or file_changes.Snapshot.replace_if_unchanged(path: file) returned _
-  }
-
   backups = store.open_to_edit(file)
   install(backups, file, read_numbered(backups, number), mode: 0o600, source: number, edit events)
 }
@@ -786,6 +782,11 @@ pub fn read_backup(file: Path, number: Int) -> List<u8> {
 
   backups = store.open_to_read(file) else fail NoSuchBackup { number }
   read_numbered(backups, number)
+}
+
+// Whether the command has fetched this copy by the number that the user gave.
+pub spec fn was_asked_for(name: Str) -> Bool {
+  any read_numbered(_, number) returned _ { name == "{number}" }
 }
 
 fn read_numbered(backups: Store, number: Int) -> List<u8> {

@@ -85,6 +85,11 @@ claim before History.add(history, _, _) inside run, document.keep {
 claim never uses io.Folder.remove except [Store.remove_copy]
 claim never uses Store.remove_copy except [Store.drop_one, document.prune]
 
+// However a restore ends, its backup isn't removed unless the file has been durably replaced.
+claim before io.Folder.remove(_, name, _) inside run, document.keep {
+  not document.was_asked_for(name) or file_changes.Snapshot.replace_if_unchanged returned _
+}
+
 // Only a copy that has failed its check is left out of the comparisons.
 claim before History.set_aside(_, number) inside run, document.keep {
   document.has_failed_check(number)
