@@ -1,4 +1,5 @@
 # Reviews
+Fixed since these reviews: bugs 1, 4 and 5, the advice about a damaged copy, and `watch` not noticing that the backups are gone.
 
 ## 2027-01-06, at d0226ee
 Tried on the built program: odd names, links, pipes, sizes and time zones; real kills and a failed write; damaged, moved and put-back copies; a lost index; `watch` beside `prune`, under `nohup`, and with its output closed, full or stalled; up to 100,000 backups; and 9,000 random commands and outside edits, checked for a lost protection, a lost undo, a reused number and what `prune` removes and prints. The random commands found nothing, and no bug was found in `prune`. A second user, a really full disk, a power cut and an unreadable copy weren't tried.
