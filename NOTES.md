@@ -1,7 +1,10 @@
 # Notes
 
 ## Open questions
-None.
+Each has the answer that the program uses for now.
+
+- **Should moving away a copy that's already known to be damaged judge its neighbors again?** It doesn't, even if they've changed since, because they were judged when the damage was found. The alternative could protect a backup for a deletion that has been released.
+- **May a restore drop its backup if the file already has those contents?** It doesn't, by rule 13, so it can end over budget. The alternative is to count that as having replaced the file.
 
 ## Rules that must always hold
 1. My file is never replaced until its old contents are safely on the disk.

@@ -99,7 +99,7 @@ Each proof is about one command, or one of the keeps that `watch` makes. It take
 - **Only the budget and `prune` remove backups.** Neither removes one that's protected, one that's known to be damaged, the newest good one, or the one that's marked as undoing the latest save. Marking the right one is only tested, and so it isn't proved that you can always undo a save.
 - **No copy goes for resembling a damaged one.** The budget drops a copy only after it and its neighbors have passed their check.
 - **A copy that's found to have changed doesn't stop** a save, a keep, `release`, `budget` or `list`. What they then print is only tested. A copy that the disk can't read is different, and can stop them. If it's the newest, you can't save until it can be read or you move it away.
-- **The budget drops what it must, and no more.** It drops nothing while the backups fit. Otherwise it drops the lowest ranked of those that may go, until they fit or nothing more may go. A restore passes over its own backup, and that this ends once the file is replaced is only tested. The budget is also met before a backup is added, unless the disk gives an error. The ranking itself, and that `save`, `keep`, `restore`, `release` and `budget` do it as they finish, are only tested.
+- **The budget drops what it must, and no more.** It drops nothing while the backups fit. Otherwise it drops the lowest ranked of those that may go, until they fit or nothing more may go. A restore passes over its own backup, and that this ends once the file is replaced is only tested. The budget is also met before a backup is added, unless the disk gives an error. The ranking itself, and that `save`, `keep`, `restore`, `release` and `budget` meet it as they finish, are only tested.
 - **The code that keeps watched files never writes to an output itself.** It queues its lines. That delivering them holds nothing up is only tested.
 - **Only its owner changes a folder of backups,** and locks it first. No command opens one until it has passed the library's test for a folder that another user planted.
 
