@@ -50,6 +50,20 @@ test "a new file or an unchanged one needs no backup" with scenarios {
   })
 }
 
+test "a new file that's saved from a draft ignores standard input, and lists alone" with scenarios {
+  with_doc("", () => {
+    write_file("draft", "a\nb\n")
+    expect output_of("save new --from draft", "not read\n")
+      == "saved a new file, so there was nothing to back up\n"
+    expect output_of("list new") == """
+      backup  kept at  size  lines  added  lost
+        file            4 B      2
+      backups use 0 B, within the budget of 10.0 MiB
+
+      """
+  })
+}
+
 test "a number stays used after its copy is removed by hand" with scenarios {
   with_doc("one\n", () => {
     _ = save("two\n")
@@ -476,7 +490,11 @@ test "once a restore has replaced the file, its backup may go" with scenarios {
 test "a restore that has nothing to replace leaves its backup" with scenarios {
   with_thinning_due(() => {
     write_file("doc", counted(30))
-    expect output_of("restore doc 1").starts_with("the file already has these contents\n")
+    expect output_of("restore doc 1") == """
+      the file already has these contents
+      backups use 165 B, over the budget of 0 B, since the newest backup and protected ones always stay
+
+      """
     expect listed_numbers() == [1, 2]
   })
 }
@@ -502,6 +520,28 @@ test "without the index, every copy is protected and the numbers carry on" with 
     expect save(lines(0, 22)).starts_with("saved, and kept the old contents as backup 12\n")
     _ = output_of("release doc 2 3 4 5 6 7 8 9 10")
     expect listed_numbers() == [1, 11, 12] and read_file("doc.backups/012") == "not a backup"
+  })
+}
+
+test "copies that were taken in are thinned like any others once they're released" with scenarios {
+  with_doc("a\nb\nc\nd\ne\nf\ng\nh\n", () => {
+    for at, contents in ["a\n", "a\nb\nc\nd\n", "a\nb\nc\nd\ne\n", "a\nb\nc\nd\ne\nf\ng\n"] {
+      write_file("doc.backups/{at + 1}", contents)
+    }
+
+    expect output_of("release doc 1 2 3 4")
+      == "released backup 1\nreleased backup 2\nreleased backup 3\nreleased backup 4\n"
+    expect output_of("budget doc 16")
+      == "dropped backup 3 to meet the budget\ndropped backup 2 to meet the budget\n"
+    expect output_of("keep doc") == """
+      kept the file as backup 5
+      dropped backup 1 to meet the budget
+      backups use 30 B, over the budget of 16 B, since the newest backup and protected ones always stay
+
+      """
+    expect run_command("prune doc 5") == partly_pruned([], [(4, why_undo)])
+    expect run_command("save doc.backups/4", input: "x\n")
+      == refusal("doc.backups/4 is part of another file's backups")
   })
 }
 
