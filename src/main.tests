@@ -2,7 +2,6 @@
 import crc
 import file_details
 import io
-import random
 import sim
 import system { Stdout }
 import tasks
@@ -10,23 +9,15 @@ import server/scenarios {
   CommandResult, HostProcess, becomes_true, check_concurrent, main_host, power_loss, read_file,
   read_file_bytes, remove_file, run_command, write_file,
 }
+import ./tests/helpers/commands {
+  called_protected, keep, kill_when, listed, listed_numbers, output_despite, output_of,
+  partly_pruned, refusal, removals, rows_of, save, warning, why_damaged, why_protected, why_undo,
+}
+import ./tests/helpers/texts { LineCount, Reordering, counted, lines, paragraph }
 
 // Runs a test's commands on a machine where the file doc holds `contents`.
 fn with_doc(contents: Str, scene: fn()) {
   scenarios.run(main, autostart: false, files: [("doc", contents.bytes)], scene)
-}
-
-// Runs a command that has to succeed, and returns what it printed.
-fn output_of(arguments: Str, input: Str = "") -> Text {
-  outcome = run_command(arguments, input: input)
-  expect outcome.stderr == "" and outcome.exit_code == 0
-  outcome.stdout
-}
-
-fn save(contents: Str) -> Text { output_of("save doc", contents) }
-
-fn refusal(message: Str) -> CommandResult {
-  CommandResult { exit_code: 1, stderr: "keepsave: {message}\n" }
 }
 
 test "each save keeps the old contents under the next number" with scenarios {
@@ -158,16 +149,6 @@ test "another user's backups can be read by root, but not changed" with scenario
   })
 }
 
-fn listed() -> List<Text> { rows_of(output_of("list doc")) }
-
-// A listing's rows, without the heading, the total, the times or the padding.
-fn rows_of(listing: Str) -> List<Text> {
-  rows = listing.lines()
-  rows[1..rows.size - 1].map(row => {
-    row.words().filter(word => word.count("-") != 2 and word.count(":") != 2).join(" ")
-  })
-}
-
 test "the listing shows the lines added and lost after each backup" with scenarios {
   with_doc("a\nb\nc\n", () => {
     expect listed() == ["file 6 B 3"]
@@ -192,13 +173,6 @@ test "the listing follows changes that other programs made" with scenarios {
     expect listed() == ["1 2 B 1 +2 -0", "3 6 B 3 +2 -1", "file 8 B 4"]
     expect run_command("list x") == refusal(`"x": no such file or folder`)
   })
-}
-
-// Distinct lines of 5 bytes each, numbered from `first` up to but not including `end`.
-fn lines(first: Size, end: Size) -> Text {
-  var text = ""
-  for number in first..end { text.add("{number.zero_pad(4)}\n") }
-  text
 }
 
 test "a large deletion protects the copy from before it until that's released" with scenarios {
@@ -257,8 +231,6 @@ test "a released deletion counts again if the rest of a long line is overwritten
   })
 }
 
-fn listed_numbers() -> List<Int> { listed().filter_map(row => row.cut(' ').0.to_int()) }
-
 test "near duplicates go first, and new neighbors are measured again" with scenarios {
   with_doc(lines(0, 40), () => {
     for end in [60, 61, 63, 90, 91] { _ = save(lines(0, end)) }
@@ -290,9 +262,6 @@ test "frequent saves don't push out the copy from before a large deletion" with 
   })
 }
 
-// The same text as `lines`, all in one line.
-fn paragraph(first: Size, end: Size) -> Text { lines(first, end).replace("\n", " ") + "\n" }
-
 test "a document of a few long lines is protected when another overwrites it" with scenarios {
   essay = paragraph(0, 1000) + paragraph(1000, 2000)
   with_doc(essay, () => {
@@ -311,16 +280,6 @@ test "an accidental sort doesn't cost the copy from before it" with scenarios {
     for end in [310, 311, 312] { _ = save(lines(0, end)) }
     expect run_command("show doc 11").stdout == unsorted.join("")
   })
-}
-
-// The numbers from 1 to `count`, one on each line, with the first `reversed` of them backward.
-fn counted(count: Size, reversed: Size = 0) -> Text {
-  var text = ""
-  for number in 1..=count {
-    text.add("{if number <= reversed { reversed + 1 - number } else { number }}\n")
-  }
-
-  text
 }
 
 test "a scramble protects the copy from before it until that's released" with scenarios {
@@ -550,18 +509,6 @@ fn damage_copy(number: Int) {
   path = "doc.backups/{number}"
   contents = read_file(path) else panic("there's no such copy")
   write_file(path, each("x\n", contents.replace("0001", "xxxx")))
-}
-
-// What a command prints on standard error when it meets a damaged copy.
-fn warning(number: Int) -> Text {
-  "keepsave: doc.backups/{number} has changed since it was kept; put it back or move it away\n"
-}
-
-// Runs a command that has to succeed and name just this damaged copy, and returns what it printed.
-fn output_despite(damaged: Int, arguments: Str, input: Str = "") -> Text {
-  outcome = run_command(arguments, input: input)
-  expect outcome.stderr == warning(damaged) and outcome.exit_code == 0
-  outcome.stdout
 }
 
 test "a copy that has changed is never shown or restored" with scenarios {
@@ -883,14 +830,6 @@ test "whatever fails, a protected copy stays and a finished command lasts" with 
   })
 }
 
-// The backups that a command's output calls protected.
-fn called_protected(output: Str) -> List<Int> {
-  output.lines().filter_map(line => {
-    if line.ends_with("(protected)") { return line.words().first()?.to_int() }
-    (try line.strip_suffix(" is protected")).words().last()?.to_int()
-  })
-}
-
 test "whatever fails, a backup that's called protected stays, even once its text is back"
     with scenarios {
   set_time_limit(120s)
@@ -937,13 +876,6 @@ test "whatever fails as a missing file is saved anew, its loss is recorded" with
     if read_file("doc") is none { _ = output_of("budget doc 1M") }
     expect listed()[0].ends_with("40 of 40 lines vanished (protected)")
   })
-}
-
-// Starts a command, and kills it as soon as `is_time` holds, while it's waiting for the disk.
-fn kill_when(arguments: Str, input: Str, is_time: fn() -> Bool) {
-  process = scenarios.start_command(arguments, piped_input: input.bytes)
-  while not is_time() { expect process.wait_for_exit(1ms) is none }
-  scenarios.kill()
 }
 
 test "a save that was killed doesn't cost the undo of the one before it" with scenarios {
@@ -1051,11 +983,6 @@ test "a kill and then a power cut never take every backup" with scenarios {
     main_host().edit_disk(disk => disk.restart(each(0..16)))
     expect output_of("show doc 2") == "two\n"
   })
-}
-
-fn keep(contents: Str) -> Text {
-  write_file("doc", contents)
-  output_of("keep doc")
 }
 
 test "keep stores the file as it stands, and notices an editor's deletion" with scenarios {
@@ -1198,19 +1125,6 @@ fn with_backups(count: Size, scene: fn()) {
     scene()
   })
 }
-
-fn removals(numbers: [Int]) -> Text { numbers.map(number => "removed backup {number}\n").join("") }
-
-// How a prune ends that removes some backups, and leaves others for these reasons.
-fn partly_pruned(removed: [Int], left: [(Int, Text)]) -> CommandResult {
-  complaints = left.map(((number, why)) => "keepsave: left backup {number}: {why}\n")
-  CommandResult { exit_code: 1, stdout: removals(removed), stderr: complaints.join("") }
-}
-
-const why_protected = "it's protected until you release it"
-const why_undo = "it undoes the latest save, so it stays until the file changes again"
-
-fn why_damaged(number: Int) -> Text { warning(number).trim_prefix("keepsave: ").trim() }
 
 test "the budget plays no part in a prune" with scenarios {
   with_backups(5, () => {
@@ -1544,7 +1458,6 @@ test "a write by another program during a save is backed up or left alone" with 
 
 // A model of the rules, written from README.md and NOTES.md. A draft is a run of numbered lines of
 // several lengths, and then perhaps one long line, so that bytes can matter where lines don't.
-type LineCount = Int where 0 <= it <= 40
 type FirstLine = Int where 0 <= it <= 6
 
 table Paragraph | size: Size | letter: Str {
@@ -1583,8 +1496,6 @@ data Model {
   undo_number: Int = 0,
 }
 
-type Reordering = sort | shuffle(seed: u8) | reverse_first(LineCount) | move_to_end(LineCount)
-
 // A u8 chooses among the backups that exist, or is the budget in units of 40 bytes.
 type Step =
   | save(Draft)
@@ -1607,21 +1518,6 @@ fn Draft.text(self) -> Text {
   var text = ""
   for number in @first..@first + @count { text.add("{number}{".".repeat(number % 7)}\n") }
   text + @paragraph.letter.repeat(@paragraph.size)
-}
-
-fn Reordering.apply(self, text: Str) -> Text {
-  var rows = text.lines().map(line => "{line}\n")
-  match self {
-    :sort => rows.sort()
-    :shuffle(seed) => {
-      var rng = random.new(seed)
-      rng.shuffle(edit rows)
-    }
-    :reverse_first(count) => rows[..min(count, rows.size)].reverse()
-    :move_to_end(count) => rows = rows.split_off(min(count, rows.size)) + rows
-  }
-
-  rows.join("")
 }
 
 // Of the lines that each text has exactly once, how many are followed by a different one.
