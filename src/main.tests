@@ -10,8 +10,13 @@ import server/scenarios {
   read_file_bytes, remove_file, run_command, write_file,
 }
 import ./tests/helpers/commands {
-  called_protected, keep, kill_when, listed, listed_numbers, output_despite, output_of,
+  called_protected, keep, kill_when, listed, listed_numbers, output_despite, output_of, over_budget,
   partly_pruned, refusal, removals, rows_of, save, warning, why_damaged, why_protected, why_undo,
+}
+import ./tests/helpers/disk {
+  changes_tried, chmod, cut_power, disk_snapshot, fail_change_after, give_to_another_user,
+  is_folder, make_link, names_in, remove_tree, rename, replace_file, set_free_bytes,
+  set_unmet_budget, use_up_numbers,
 }
 import ./tests/helpers/texts { LineCount, Reordering, counted, lines, paragraph }
 
@@ -90,10 +95,8 @@ test "a mistaken command line changes nothing" with scenarios {
 test "a save can't overwrite or add to another file's backups" with scenarios {
   with_doc("one\n", () => {
     _ = save("two\n")
-    main_host().run_function(() => {
-      file_details.make_symlink("doc.backups", "folder")
-      file_details.make_symlink("doc.backups/1", "copy")
-    })
+    make_link("doc.backups", "folder")
+    make_link("doc.backups/1", "copy")
 
     path = each("doc.backups/1", "doc.backups/2", "doc.backups/index.json", "folder/1", "copy")
     outcome = run_command("save {path}", input: "x")
@@ -109,10 +112,8 @@ test "every command refuses a folder of backups that another user planted" with 
   with_doc("one\n", () => {
     write_file("/tmp/doc", "mine\n")
     write_file("/tmp/doc.backups/1", "theirs\n")
-    main_host().run_function(() => {
-      file_details.chmod("/tmp", 0o1777)
-      file_details.chown("/tmp/doc.backups", 1234, none)
-    })
+    chmod("/tmp", 0o1777)
+    give_to_another_user("/tmp/doc.backups")
 
     (denied, not_owner) =
       (`"/tmp/doc.backups": access is denied`, "/tmp/doc.backups belongs to another user")
@@ -131,20 +132,20 @@ test "every command refuses a folder of backups that another user planted" with 
     expect outcome.exit_code == 1 and outcome.stdout == ""
     expect outcome.stderr.ends_with("keepsave: {message}\n")
     expect read_file("/tmp/doc") == "mine\n"
-    expect main_host().run_function(() => io.list_names("/tmp/doc.backups")) == ["1"]
+    expect names_in("/tmp/doc.backups") == ["1"]
   })
 }
 
 test "another user's backups can be read by root, but not changed" with scenarios {
   with_full_budget(() => {
-    main_host().run_function(() => file_details.chown("doc.backups", 1234, none))
+    give_to_another_user("doc.backups")
     write_file("doc", "")
-    files = main_host().edit_disk(disk => copy disk.files)
+    before = disk_snapshot()
 
     command =
       each("save doc", "keep doc", "restore doc 1", "release doc 1", "budget doc 0", "prune doc 2")
     expect run_command(command, input: "x") == refusal("doc.backups belongs to another user")
-    expect main_host().edit_disk(disk => copy disk.files) == files
+    expect disk_snapshot() == before
     expect listed_numbers() == [1, 2] and output_of("show doc 1") == lines(0, 40)
   })
 }
@@ -252,7 +253,7 @@ test "frequent saves don't push out the copy from before a large deletion" with 
     expect save(lines(0, 20)) == """
       saved, and kept the old contents as backup 11
       dropped backup 10 to meet the budget
-      backups use 595 B, over the budget of 200 B, since the newest backup and protected ones always stay
+      {over_budget(595, budget: 200)}
 
       """
     expect output_of("show doc 1") == lines(0, 100)
@@ -292,10 +293,9 @@ test "a scramble protects the copy from before it until that's released" with sc
     expect save(counted(31, reversed: 20)) == "saved, and kept the old contents as backup 2\n"
     expect listed()[0] == "1 81 B 30 +0 -0 scrambled: 20 of 30 lines changed order (protected)"
 
-    why = "over the budget of 0 B, since the newest backup and protected ones always stay"
-    expect output_of("budget doc 0") == "backups use 162 B, {why}\n"
+    expect output_of("budget doc 0") == "{over_budget(162, budget: 0)}\n"
     expect output_of("release doc 1")
-      == "released backup 1\ndropped backup 1 to meet the budget\nbackups use 81 B, {why}\n"
+      == "released backup 1\ndropped backup 1 to meet the budget\n{over_budget(81, budget: 0)}\n"
   })
 }
 
@@ -375,7 +375,7 @@ test "whatever fails as a released deletion is made again, its backup is protect
   with_doc(counted(40), () => {
     _ = save(counted(5))
     _ = output_of("release doc 1")
-    main_host().run_function(() => io.save("doc", counted(40)))
+    replace_file("doc", counted(40))
     _ = simulate(() => run_command("save doc", input: counted(5)))
     _ = output_of("budget doc 0")
     expect listed()[0].ends_with("(protected)") == (read_file("doc") == counted(5))
@@ -388,11 +388,11 @@ test "list and show change nothing, even when there's something to notice" with 
     write_file("doc", "")
     remove_file("doc.backups/1")
     write_file("new", "")
-    files = main_host().edit_disk(disk => copy disk.files)
+    before = disk_snapshot()
 
     for command in ["list doc", "show doc 2", "list new"] { _ = output_of(command) }
-    expect main_host().edit_disk(disk => copy disk.files) == files
-    expect not main_host().edit_disk(disk => disk.is_folder("new.backups"))
+    expect disk_snapshot() == before
+    expect not is_folder("new.backups")
   })
 }
 
@@ -406,24 +406,18 @@ test "a restore keeps what it replaces" with scenarios {
   })
 }
 
-fn edit_index(from: Str, to: Str) {
-  index = read_file("doc.backups/index.json") else panic("a save leaves an index")
-  expect index.contains(from)
-  main_host().run_function(() => io.save("doc.backups/index.json", index.replace(from, to)))
-}
-
 // Leaves 30 lines in backup 1, 31 in backup 2 and 32 in the file, with a budget of 0 still to meet.
 fn with_thinning_due(scene: fn()) {
   with_doc(counted(30), () => {
     for count in [31, 32] { _ = save(counted(count)) }
-    edit_index("10485760", "0")
+    set_unmet_budget(0)
     scene()
   })
 }
 
 test "a restore that fails leaves the backup that it was asked for" with scenarios {
   with_thinning_due(() => {
-    edit_index(`"last_number":2`, "\"last_number\":{Int.max_value()}")
+    use_up_numbers()
     for _ in 0..2 {
       expect run_command("restore doc 1") == refusal("the backup numbers have run out")
       expect output_of("show doc 1") == counted(30)
@@ -439,7 +433,7 @@ test "once a restore has replaced the file, its backup may go" with scenarios {
       saved, and kept the old contents as backup 3
       dropped backup 2 to meet the budget
       dropped backup 1 to meet the budget
-      backups use 87 B, over the budget of 0 B, since the newest backup and protected ones always stay
+      {over_budget(87, budget: 0)}
 
       """
     expect read_file("doc") == counted(30)
@@ -451,7 +445,7 @@ test "a restore that has nothing to replace leaves its backup" with scenarios {
     write_file("doc", counted(30))
     expect output_of("restore doc 1") == """
       the file already has these contents
-      backups use 165 B, over the budget of 0 B, since the newest backup and protected ones always stay
+      {over_budget(165, budget: 0)}
 
       """
     expect listed_numbers() == [1, 2]
@@ -495,7 +489,7 @@ test "copies that were taken in are thinned like any others once they're release
     expect output_of("keep doc") == """
       kept the file as backup 5
       dropped backup 1 to meet the budget
-      backups use 30 B, over the budget of 16 B, since the newest backup and protected ones always stay
+      {over_budget(30, budget: 16)}
 
       """
     expect run_command("prune doc 5") == partly_pruned([], [(4, why_undo)])
@@ -665,14 +659,14 @@ test "a damaged copy that becomes unreadable doesn't stop a save" with scenarios
   with_full_budget(() => {
     damage_copy(2)
     _ = output_despite(2, "budget doc 1M")
-    main_host().run_function(() => file_details.chmod("doc.backups/2", 0))
+    chmod("doc.backups/2", 0)
     expect output_despite(2, "save doc", lines(0, 43)).starts_with("saved")
   })
 }
 
 test "an unreadable copy that holds up the thinning doesn't hold up saves" with scenarios {
   with_full_budget(() => {
-    main_host().run_function(() => file_details.chmod("doc.backups/1", 0))
+    chmod("doc.backups/1", 0)
     for end in [43, 44] {
       outcome = run_command("save doc", input: lines(0, end))
       expect outcome.stderr.contains("denied") and read_file("doc") == lines(0, end)
@@ -703,7 +697,7 @@ test "a save's protection is real even if its thinning fails" with scenarios {
   with_doc(lines(0, 98), () => {
     _ = output_of("budget doc 1000")
     for end in [99, 100] { _ = save(lines(0, end)) }
-    main_host().run_function(() => file_details.chmod("doc.backups/1", 0))
+    chmod("doc.backups/1", 0)
     outcome = run_command("save doc", input: "")
     expect outcome.exit_code == 1 and outcome.stdout.ends_with("so backup 3 is protected\n")
 
@@ -727,7 +721,7 @@ test "a lower budget frees a full disk, even with a deletion to record" with sce
   with_doc(lines(0, 1000), () => {
     for end in [1001, 1002] { _ = save(lines(0, end)) }
     write_file("doc", "")
-    main_host().edit_disk(disk => { disk.free_bytes = 0 })
+    set_free_bytes(0)
     expect output_of("budget doc 0").starts_with("dropped backup 1 to meet the budget\n")
     expect listed() is [row, _] and row.ends_with("1,001 of 1,001 lines vanished (protected)")
   })
@@ -860,7 +854,7 @@ test "a save that finds its work done by an interrupted one makes it last" with 
 
 test "a save that finds its work done by another program makes it last" with scenarios {
   with_doc("one\n", () => {
-    main_host().run_function(() => io.save("doc", "two\n", durable: false))
+    replace_file("doc", "two\n", durable: false)
     expect save("two\n") == "the file already has these contents\n"
     power_loss()
     expect read_file("doc") == "two\n"
@@ -894,7 +888,7 @@ test "a save that was killed doesn't cost the undo of the one before it" with sc
 
 test "saves that keep failing don't pile up copies" with scenarios {
   with_full_budget(() => {
-    main_host().run_function(() => file_details.chmod("doc", 0o444))
+    chmod("doc", 0o444)
     for _ in 0..10 {
       expect run_command("save doc", input: "x").stderr.contains("denied")
     }
@@ -906,9 +900,9 @@ test "saves that keep failing don't pile up copies" with scenarios {
 
 // Runs a save that backs up the file, and then can't replace it.
 fn fail_to_save() {
-  main_host().run_function(() => file_details.chmod("doc", 0o444))
+  chmod("doc", 0o444)
   expect run_command("save doc", input: "never saved\n").stderr.contains("denied")
-  main_host().run_function(() => file_details.chmod("doc", 0o644))
+  chmod("doc", 0o644)
 }
 
 test "failing saves don't pile up copies of a file that's edited in between" with scenarios {
@@ -961,9 +955,9 @@ test "a copy with the file's size and checksum isn't taken for its contents" wit
 test "a copy that was added by hand is made to last before a save relies on it" with scenarios {
   with_doc("one\n", () => {
     _ = save("two\n")
-    main_host().run_function(() => io.save("doc.backups/2", "two\n", durable: false))
+    replace_file("doc.backups/2", "two\n", durable: false)
     expect save("six\n") == "saved, and kept the old contents as backup 2\n"
-    main_host().edit_disk(disk => disk.restart(each(0..8)))
+    cut_power(seed: each(0..8))
     expect output_of("show doc 2") == "two\n"
 
     // It now has a checksum, as a new copy would.
@@ -980,7 +974,7 @@ test "a kill and then a power cut never take every backup" with scenarios {
     kill_when("save doc", "six\n", () => read_file("doc.backups/2") is not none)
     write_file("doc", "ten\n")
     kill_when("budget doc 0", "", () => read_file("doc.backups/1") is none)
-    main_host().edit_disk(disk => disk.restart(each(0..16)))
+    cut_power(seed: each(0..16))
     expect output_of("show doc 2") == "two\n"
   })
 }
@@ -992,13 +986,12 @@ test "keep stores the file as it stands, and notices an editor's deletion" with 
     expect save(counted(31)) == "saved, and kept the old contents as backup 1\n"
     expect output_of("keep doc") == "kept the file as backup 2\n"
 
-    why = "over the budget of 0 B, since the newest backup and protected ones always stay"
-    expect output_of("budget doc 0") == "backups use 165 B, {why}\n"
+    expect output_of("budget doc 0") == "{over_budget(165, budget: 0)}\n"
     expect keep(counted(3)) == """
       large deletion: 28 of 31 lines vanished, so backup 2 is protected
       dropped backup 1 to meet the budget
       kept the file as backup 3
-      backups use 90 B, {why}
+      {over_budget(90, budget: 0)}
 
       """
     expect output_of("show doc 2") == counted(31)
@@ -1065,20 +1058,18 @@ test "keep creates nothing for a file that's missing and has no backups" with sc
   with_doc("", () => {
     has_folder = each(false, true)
     if has_folder { _ = output_of("budget typo 1M") }
-    files = main_host().edit_disk(disk => copy disk.files)
+    before = disk_snapshot()
     expect run_command("keep typo") == refusal(`"typo": no such file or folder`)
-    expect main_host().edit_disk(disk => copy disk.files) == files
-    expect main_host().edit_disk(disk => disk.is_folder("typo.backups")) == has_folder
+    expect disk_snapshot() == before
+    expect is_folder("typo.backups") == has_folder
   })
 }
 
 test "keep follows a link, and leaves even a read-only file untouched" with scenarios {
   with_doc("one\n", () => {
-    before = main_host().run_function(() => {
-      file_details.make_symlink("doc", "link")
-      file_details.chmod("doc", 0o444)
-      io.stat("doc")
-    })
+    make_link("doc", "link")
+    chmod("doc", 0o444)
+    before = main_host().run_function(() => io.stat("doc"))
 
     expect output_of("keep link") == "kept the file as backup 1\n"
     expect output_of("show doc 1") == "one\n"
@@ -1090,7 +1081,7 @@ test "whatever fails, what keep says is kept lasts, and so does the copy from be
     with scenarios {
   set_time_limit(120s)
   with_full_budget(() => {
-    main_host().run_function(() => io.save("doc", lines(0, 5)))
+    replace_file("doc", lines(0, 5))
     var output = simulate(() => run_command("keep doc")).stdout
     if each(false, true) { output = output_of("keep doc") }
     power_loss()
@@ -1128,7 +1119,7 @@ fn with_backups(count: Size, scene: fn()) {
 
 test "the budget plays no part in a prune" with scenarios {
   with_backups(5, () => {
-    edit_index("10485760", "0")
+    set_unmet_budget(0)
     expect output_of("prune doc 2") == removals([1])
     expect listed_numbers() == [2, 3, 4, 5] and output_of("list doc").contains("over the budget")
   })
@@ -1139,7 +1130,7 @@ test "prune fails as show does, and changes nothing, unless its backup is good" 
     remove_file("doc.backups/2")
     damage_copy(3)
     for name in ["doc", "new"] { write_file(name, "") }
-    before = main_host().edit_disk(disk => (copy disk.files, copy disk.folders))
+    before = disk_snapshot()
 
     for operands in ["doc 2", "doc 3", "doc 5", "new 1", "typo 1", "no/folder 1"] {
       outcome = run_command("prune {operands}")
@@ -1147,7 +1138,7 @@ test "prune fails as show does, and changes nothing, unless its backup is good" 
     }
 
     for operands in ["doc", "doc 0"] { expect run_command("prune {operands}").exit_code == 2 }
-    expect main_host().edit_disk(disk => (copy disk.files, copy disk.folders)) == before
+    expect disk_snapshot() == before
   })
 }
 
@@ -1183,7 +1174,7 @@ test "prune leaves a damaged copy, which is a failure only if it's an older one"
     expect run_command("prune doc 4") == partly_pruned([1, 3], [(2, why_damaged(2))])
     expect run_command("prune doc 4") == partly_pruned([], [(2, why_damaged(2))])
 
-    main_host().run_function(() => io.remove("doc.backups/2"))
+    remove_tree("doc.backups/2")
     damage.apply(5)
     expect output_despite(5, "prune doc 4") == "there are no backups before 4\n"
   })
@@ -1204,10 +1195,8 @@ test "prune finds a deletion across damaged copies before it removes the good on
 
 test "prune follows a link, and leaves the file untouched or missing" with scenarios {
   with_backups(3, () => {
-    before = main_host().run_function(() => {
-      file_details.make_symlink("doc", "link")
-      document.stamp("doc")
-    })
+    make_link("doc", "link")
+    before = main_host().run_function(() => document.stamp("doc"))
 
     expect output_of("prune link 2") == removals([1])
     expect main_host().run_function(() => document.stamp("doc")) == before
@@ -1221,12 +1210,12 @@ test "prune follows a link, and leaves the file untouched or missing" with scena
 
 test "prune goes on past an unreadable copy, which still doesn't hold up saves" with scenarios {
   with_backups(6, () => {
-    main_host().run_function(() => file_details.chmod("doc.backups/3", 0))
+    chmod("doc.backups/3", 0)
     why = `it and its neighbors have to be read first: "doc.backups/3": access is denied`
     expect run_command("prune doc 6") == partly_pruned([1, 5], [(2, why), (3, why), (4, why)])
     expect save(lines(0, 48)) == "saved, and kept the old contents as backup 7\n"
 
-    main_host().run_function(() => file_details.chmod("doc.backups/3", 0o400))
+    chmod("doc.backups/3", 0o400)
     expect output_of("prune doc 6") == removals([2, 3, 4])
   })
 }
@@ -1238,10 +1227,10 @@ test "whichever change to the disk fails, prune says what it removed and what it
     for passing in 0..12 {
       older = [1, 2, 3].map(number => 3 * passing + number)
       for number in older { _ = save(lines(0, 42 + number)) }
-      main_host().edit_disk(disk => { disk.failing_changes = [passing] })
+      fail_change_after(passing)
       command = "prune doc {older[2] + 1}"
       outcome = run_command(command)
-      main_host().edit_disk(disk => { disk.failing_changes = [] })
+      fail_change_after(none)
 
       left = older.filter(number => listed_numbers().has(number))
       expect outcome.stdout == removals(older.filter(number => not left.has(number)))
@@ -1265,7 +1254,7 @@ test "prune frees a full disk, and calls nothing protected that it couldn't reco
   with_doc(lines(0, 1000), () => {
     for end in [1001, 1002, 5, 6] { _ = save(lines(0, end)) }
     damage_copy(3)
-    main_host().edit_disk(disk => { disk.free_bytes = 0 })
+    set_free_bytes(0)
     why = "a large deletion or a scramble followed it"
     expect run_command("prune doc 4") == partly_pruned([1], [(3, why_damaged(3)), (2, why)])
     expect called_protected(run_command("list doc").stdout) == [2, 3]
@@ -1291,13 +1280,10 @@ test "whatever fails during a prune, the rest stay, and another prune finishes i
 
 test "a copy that was put back by hand is made to last before a prune relies on it" with scenarios {
   with_backups(2, () => {
-    main_host().run_function(() => {
-      io.remove("doc.backups/2")
-      io.save("doc.backups/2", lines(0, 42), durable: false)
-    })
-
+    remove_tree("doc.backups/2")
+    replace_file("doc.backups/2", lines(0, 42), durable: false)
     expect output_of("prune doc 2") == removals([1])
-    main_host().edit_disk(disk => disk.restart(each(0..8)))
+    cut_power(seed: each(0..8))
     expect listed_numbers() == [2] and output_of("show doc 2") == lines(0, 42)
   })
 }
@@ -1309,7 +1295,7 @@ test "moving a damaged copy away doesn't cost the last good one" with scenarios 
     mishap = "large deletion: 90 of 100 lines vanished"
     expect rows_of(run_command("list doc").stdout)[0].ends_with("{mishap} (not protected yet)")
 
-    main_host().run_function(() => io.rename("doc.backups/2", "damaged"))
+    rename("doc.backups/2", "damaged")
     expect listed()[0].ends_with("{mishap} (not protected yet)")
     outcome = run_command(each("budget doc 100", "prune doc 4"))
     expect outcome.stdout.starts_with("{mishap}, so backup 1 is protected\n")
@@ -1326,7 +1312,7 @@ test "the copies on either side of one that's removed by hand are judged once" w
       expect output_of("budget doc 0") == """
         {protected}
         dropped backup 3 to meet the budget
-        backups use 89 B, over the budget of 0 B, since the newest backup and protected ones always stay
+        {over_budget(89, budget: 0)}
 
         """
     } else {
@@ -1384,17 +1370,18 @@ test "what the budget drops causes no judging, even if the command then fails" w
   with_doc(lines(0, 200), () => {
     for end in [190, 178, 159, 148, 135, 120, 119] { _ = save(lines(0, end)) }
     command = if each(true, false) {
-      edit_index(`10485760,"last_number":7`, "4800,\"last_number\":{Int.max_value()}")
+      set_unmet_budget(4800)
+      use_up_numbers()
       "save doc"
     } else {
-      edit_index("10485760", "0")
-      main_host().run_function(() => file_details.chmod("doc.backups/5", 0))
+      set_unmet_budget(0)
+      chmod("doc.backups/5", 0)
       each("save doc", "budget doc 0")
     }
 
     outcome = run_command(command, input: lines(0, 118))
     expect outcome.exit_code == 1 and outcome.stdout.starts_with("dropped backup 2 ")
-    main_host().run_function(() => file_details.chmod("doc.backups/5", 0o400))
+    chmod("doc.backups/5", 0o400)
     expect listed()[0] == "1 1000 B 200 +0 -22"
   })
 }
@@ -1982,7 +1969,7 @@ test "whichever copies are damaged, and however, the good ones can be found, res
     }
 
     expect read_file("doc") == "new\n"
-    names = main_host().run_function(() => io.list_names("doc.backups"))
+    names = names_in("doc.backups")
     expect damaged.all(number => names.has("{number}"))
 
     // Where text vanished across damaged copies, the good one from before them has stayed.
@@ -2058,10 +2045,6 @@ fn Watcher.stop(edit self, signal: unix.SignalKind = :term, exit_code: Int = 0) 
   @process.signal(signal)
   expect @process.wait_for_exit(3s) == exit_code
   @output_after(0s)
-}
-
-fn rename(from: Str, to: Str) {
-  main_host().run_function(() => io.rename("./{from}", "./{to}"))
 }
 
 test "watch keeps what an editor saves, beside other commands, and again as it stops"
@@ -2156,7 +2139,7 @@ test "watch honors a budget and a release that are given meanwhile" with scenari
     expect watcher.output_after(3s) == """
       doc: dropped backup 1 to meet the budget
       doc: kept the file as backup 3
-      doc: backups use 55 B, over the budget of 0 B, since the newest backup and protected ones always stay
+      doc: {over_budget(55, budget: 0)}
 
       """
     expect watcher.stop() == ""
@@ -2169,15 +2152,11 @@ test "while nothing changes, watch reads and writes nothing" with scenarios {
 
     // Any keep would complain of this.
     write_file("doc.backups/index.json", "")
-    changes = main_host().edit_disk(disk => disk.changes_tried)
+    changes = changes_tried()
     expect watcher.output_after(70s) == "" and watcher.process.stderr() == ""
-    expect main_host().edit_disk(disk => disk.changes_tried) == changes
+    expect changes_tried() == changes
     _ = watcher.stop(exit_code: 1)
   })
-}
-
-fn remove_backups() {
-  main_host().run_function(() => io.remove_tree("doc.backups"))
 }
 
 test "watch keeps a file again when its backups are removed, before it's cut" with scenarios {
@@ -2185,7 +2164,7 @@ test "watch keeps a file again when its backups are removed, before it's cut" wi
     _ = output_of("budget doc 1K")
     _ = save(counted(100))
     var watcher = start_watching("doc")
-    remove_backups()
+    remove_tree("doc.backups")
     expect watcher.output_after(3s) == "doc: kept the file as backup 1\n"
     expect output_of("list doc").ends_with("budget of 10.0 MiB\n")
 
@@ -2200,17 +2179,17 @@ test "watch creates nothing if the file is gone too" with scenarios {
   with_doc("one\n", () => {
     var watcher = start_watching("doc")
     if each(true, false) {
-      remove_backups()
+      remove_tree("doc.backups")
       scenarios.wait(each(0s, 500ms))
       remove_file("doc")
     } else {
       remove_file("doc")
       scenarios.wait(3s)
-      remove_backups()
+      remove_tree("doc.backups")
     }
 
     _ = watcher.output_after(10s)
-    expect not main_host().edit_disk(disk => disk.is_folder("doc.backups"))
+    expect not is_folder("doc.backups")
     write_file("doc", "two\n")
     expect watcher.output_after(3s) == "doc: kept the file as backup 1\n"
     expect watcher.stop() == ""
@@ -2230,16 +2209,14 @@ fn newest_copy() -> Text {
 fn Removal.apply(self) {
   newest = newest_copy()
   match self {
-    :folder => remove_backups()
-    :folder_contents => for name in main_host().run_function(() => io.list_names("doc.backups")) {
-      remove_file("doc.backups/{name}")
-    }
+    :folder => remove_tree("doc.backups")
+    :folder_contents => for name in names_in("doc.backups") { remove_file("doc.backups/{name}") }
     :folder_remade => {
-      remove_backups()
+      remove_tree("doc.backups")
       _ = output_of("budget doc 1M")
     }
     :folder_swapped => {
-      main_host().run_function(() => io.remove_tree("old"))
+      remove_tree("old")
       rename("doc.backups", "old")
       write_file(newest, counted(29))
     }
@@ -2252,7 +2229,7 @@ test "however the backups go, the newest has the file again in 3 seconds, and wa
 ) with scenarios {
   set_time_limit(120s)
   with_doc(counted(30), () => {
-    main_host().run_function(() => file_details.make_symlink("doc", "link"))
+    make_link("doc", "link")
     var watcher = start_watching("link")
     for at, (prelude, pause, removal) in rounds {
       match prelude {
@@ -2270,9 +2247,9 @@ test "however the backups go, the newest has the file again in 3 seconds, and wa
       scenarios.wait(3s)
       expect read_file(newest_copy()) == read_file("doc")
 
-      changes = main_host().edit_disk(disk => disk.changes_tried)
+      changes = changes_tried()
       scenarios.wait(3s)
-      expect main_host().edit_disk(disk => disk.changes_tried) == changes
+      expect changes_tried() == changes
     }
 
     _ = watcher.stop()
@@ -2312,7 +2289,7 @@ test "backups that are locked hold up no other file, even as watch stops" with s
 
 test "a file that's watched several times over is kept once" with scenarios {
   with_doc("one\n", () => {
-    main_host().run_function(() => file_details.make_symlink("doc", "link"))
+    make_link("doc", "link")
     var first = start_watching("doc link"), second = start_watching("link")
     write_file("doc", "two\n")
     output = first.output_after(3s) + first.stop() + second.stop()
@@ -2352,13 +2329,13 @@ test "a failure is reported once each time, and tried again, while other files a
     var watcher = start_watching("doc other")
     for round in 1..=2 {
       // There's room for an index and a small copy, so each try at the large one has a new name.
-      main_host().edit_disk(disk => { disk.free_bytes = 20_000 })
+      set_free_bytes(20_000)
       write_file("doc", counted(10_000 + round))
       expect watcher.output_after(10s) == ""
       write_file("other", counted(round))
       expect watcher.output_after(3s) == "other: kept the file as backup {round + 1}\n"
 
-      main_host().edit_disk(disk => { disk.free_bytes = 1_000_000 })
+      set_free_bytes(1_000_000)
       output = watcher.output_after(3s)
       number = listed_numbers()[round]
       expect output == "doc: kept the file as backup {number}\n"
@@ -2376,7 +2353,7 @@ test "watch exits with 1 if a failure outlasts it, and keeps the other files" wi
   with_doc("one\n", () => {
     write_file("other", "one\n")
     var watcher = start_watching("doc other")
-    main_host().run_function(() => file_details.chmod("doc", 0))
+    chmod("doc", 0)
     scenarios.wait(10s)
     write_file("other", "two\n")
     expect watcher.stop(exit_code: 1) == "other: kept the file as backup 2\n"
@@ -2389,7 +2366,7 @@ test "whichever change to the disk fails, watch goes on to keep the file and pro
   with_full_budget(() => {
     var watcher = start_watching("doc")
     passing = each(0..24)
-    main_host().edit_disk(disk => { disk.failing_changes = [passing] })
+    fail_change_after(passing)
     write_file("doc", lines(0, 5))
     _ = watcher.output_after(6s)
 
@@ -2549,7 +2526,7 @@ test "a file that's back for an instant hasn't stayed missing" with scenarios {
     remove_file("doc")
     for count in 0..25 {
       write_file("other{count}", "")
-      main_host().run_function(() => file_details.chmod(".", 0o755))
+      chmod(".", 0o755)
       scenarios.wait(100ms)
     }
 
@@ -2590,7 +2567,7 @@ test "while its output is stalled, watch keeps, complains and stops in time" wit
 
     exit_code = each(0, 1)
     if exit_code == 1 {
-      main_host().run_function(() => file_details.chmod("other", 0))
+      chmod("other", 0)
       scenarios.wait(2s)
       expect watcher.process.stderr() == refusal(`other: "other": access is denied`).stderr
     }

@@ -26,6 +26,12 @@ pub fn refusal(message: Str) -> CommandResult {
   CommandResult { exit_code: 1, stderr: "keepsave: {message}\n" }
 }
 
+// The line that ends a command's output if the backups that have to stay don't fit.
+pub fn over_budget(used: Int, budget: Int) -> Text {
+  "backups use {used} B, over the budget of {budget} B, "
+    + "since the newest backup and protected ones always stay"
+}
+
 // What a command prints on standard error when it meets a damaged copy.
 pub fn warning(number: Int) -> Text {
   "keepsave: doc.backups/{number} has changed since it was kept; put it back or move it away\n"
