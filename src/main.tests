@@ -1,6 +1,5 @@
 // These tests run the real main on a simulated machine.
 import crc
-import file_details
 import io
 import sim
 import system { Stdout }
@@ -14,9 +13,9 @@ import ./tests/helpers/commands {
   partly_pruned, refusal, removals, rows_of, save, warning, why_damaged, why_protected, why_undo,
 }
 import ./tests/helpers/disk {
-  changes_tried, chmod, cut_power, disk_snapshot, fail_change_after, give_to_another_user,
-  is_folder, make_link, names_in, remove_tree, rename, replace_file, set_free_bytes,
-  set_unmet_budget, use_up_numbers,
+  Damage, changes_tried, chmod, cut_power, damage_copy, put_back, disk_snapshot, fail_change_after,
+  give_to_another_user, is_folder, make_link, names_in, remove_tree, rename, replace_file,
+  set_free_bytes, set_unmet_budget, use_up_numbers,
 }
 import ./tests/helpers/texts { LineCount, Reordering, counted, lines, paragraph }
 
@@ -498,13 +497,6 @@ test "copies that were taken in are thinned like any others once they're release
   })
 }
 
-// Overwrites a copy, either with one line or with other text of the same size.
-fn damage_copy(number: Int) {
-  path = "doc.backups/{number}"
-  contents = read_file(path) else panic("there's no such copy")
-  write_file(path, each("x\n", contents.replace("0001", "xxxx")))
-}
-
 test "a copy that has changed is never shown or restored" with scenarios {
   with_doc(lines(0, 100), () => {
     for end in [101, 102] { _ = save(lines(0, end)) }
@@ -516,7 +508,7 @@ test "a copy that has changed is never shown or restored" with scenarios {
     // It holds up nothing else, and counts again once it's put back.
     expect output_of("show doc 2") == lines(0, 101)
     _ = save(lines(0, 103))
-    write_file("doc.backups/1", lines(0, 100))
+    put_back(1, lines(0, 100))
     expect listed_numbers() == [1, 2, 3]
   })
 }
@@ -546,7 +538,8 @@ test "the listing has every row, and its counts lead from one good copy to the n
 test "a damaged newest copy stops neither a save nor the restore of a good one" with scenarios {
   with_doc(counted(12), () => {
     write_file("doc.backups/1", counted(10))
-    write_file("doc.backups/2", counted(11) + "x\n")
+    write_file("doc.backups/2", counted(11))
+    damage_copy(2, :appended)
 
     // An earlier build wrote this index.
     write_file(
@@ -608,7 +601,7 @@ test "the good copy from before a damaged one takes over its protection, until i
 
     // The deletion has been released, so it doesn't pass on to the copy before that.
     expect output_despite(3, "budget doc 1100") == "dropped backup 2 to meet the budget\n"
-    write_file("doc.backups/3", lines(0, 100))
+    put_back(3, lines(0, 100))
     expect listed_numbers() == [1, 3, 4] and called_protected(output_of("list doc")) == [3]
   })
 }
@@ -639,7 +632,7 @@ test "a deletion that followed a damaged copy is found once that's put back" wit
     write_file("doc", lines(0, 11))
     expect not output_despite(2, "save doc", lines(0, 12)).contains("protected")
 
-    write_file("doc.backups/2", lines(0, 100))
+    put_back(2, lines(0, 100))
     expect output_of("budget doc 0").starts_with("large deletion: 89 of 100 lines vanished")
     expect listed_numbers() is [2, _]
   })
@@ -649,7 +642,7 @@ test "a damaged copy that's put back still undoes the latest save" with scenario
   with_full_budget(() => {
     damage_copy(2)
     kill_when("save doc", "never saved\n", () => read_file("doc.backups/3") is not none)
-    write_file("doc.backups/2", lines(0, 41))
+    put_back(2, lines(0, 41))
     _ = output_of("budget doc 0")
     expect listed_numbers() == [2, 3]
   })
@@ -735,7 +728,7 @@ test "a damaged copy stays and counts at its recorded size, until it's put back"
       expect read_file("doc") == lines(0, end)
     }
 
-    write_file("doc.backups/1", lines(0, 40))
+    put_back(1, lines(0, 40))
     expect listed_numbers() == [1, 4] and not output_of("list doc").contains("protected")
     expect output_of("budget doc 400") == "dropped backup 1 to meet the budget\n"
   })
@@ -747,7 +740,7 @@ test "an index from before checksums still has its copies' sizes checked" with s
     backup = `{"number":1,"kept_at":"2027-01-06T09:00:00Z","size":4}`
     write_file("doc.backups/index.json", "\{\"last_number\":1,\"backups\":[{backup}]}")
     expect run_command("show doc 1").stdout == "one\n"
-    write_file("doc.backups/1", "o")
+    damage_copy(1, :cut_short)
     expect run_command("show doc 1").stderr.contains("has changed since it was kept")
   })
 }
@@ -961,7 +954,7 @@ test "a copy that was added by hand is made to last before a save relies on it" 
     expect output_of("show doc 2") == "two\n"
 
     // It now has a checksum, as a new copy would.
-    write_file("doc.backups/2", "ten\n")
+    damage_copy(2, :edited)
     expect run_command("show doc 2").stderr == warning(2)
   })
 }
@@ -1023,7 +1016,7 @@ test "the good backup before a kept one stays, whenever the one between them is 
     expect run_command("keep doc").exit_code == 0
     expect not output_despite(2, "budget doc 0").contains("dropped")
 
-    write_file("doc.backups/2", lines(0, 41))
+    put_back(2, lines(0, 41))
     _ = output_of("budget doc 0")
     expect listed_numbers() == [2, 3]
   })
@@ -1170,12 +1163,12 @@ test "prune works beside watch, and leaves the backup that undoes the latest sav
 test "prune leaves a damaged copy, which is a failure only if it's an older one" with scenarios {
   with_backups(5, () => {
     damage = each(Damage.all)
-    damage.apply(2)
+    damage_copy(2, damage)
     expect run_command("prune doc 4") == partly_pruned([1, 3], [(2, why_damaged(2))])
     expect run_command("prune doc 4") == partly_pruned([], [(2, why_damaged(2))])
 
     remove_tree("doc.backups/2")
-    damage.apply(5)
+    damage_copy(5, damage)
     expect output_despite(5, "prune doc 4") == "there are no backups before 4\n"
   })
 }
@@ -1291,7 +1284,7 @@ test "a copy that was put back by hand is made to last before a prune relies on 
 test "moving a damaged copy away doesn't cost the last good one" with scenarios {
   with_doc(counted(100), () => {
     for count in [101, 10, 11, 12] { _ = save(counted(count)) }
-    write_file("doc.backups/2", "x\n")
+    damage_copy(2, :cut_short)
     mishap = "large deletion: 90 of 100 lines vanished"
     expect rows_of(run_command("list doc").stdout)[0].ends_with("{mishap} (not protected yet)")
 
@@ -1351,16 +1344,16 @@ test "a release lasts when the damaged copy is moved away, whichever neighbor ha
 }
 
 test "a copy that's put back is judged across one that was moved away meanwhile" with scenarios {
-  (counts, moved, put_back, protected) =
+  (counts, moved, returned, protected) =
     each(([40, 41, 5, 40, 41], 2, 3, 1), ([5, 40, 41, 5, 6], 3, 2, 2))
   with_doc(lines(0, counts[0]), () => {
     for end in counts[1..] { _ = save(lines(0, end)) }
-    for number in [2, 3] { write_file("doc.backups/{number}", "x") }
+    for number in [2, 3] { damage_copy(number, :cut_short) }
     expect run_command("release doc 1").stdout == "backup 1 wasn't protected\n"
     remove_file("doc.backups/{moved}")
-    if each(true, false) { expect output_despite(put_back, "budget doc 1M") == "" }
+    if each(true, false) { expect output_despite(returned, "budget doc 1M") == "" }
 
-    write_file("doc.backups/{put_back}", lines(0, counts[put_back - 1]))
+    put_back(returned, lines(0, counts[returned - 1]))
     expect called_protected(output_of("budget doc 0")) == [protected]
   })
 }
@@ -1534,7 +1527,7 @@ fn text_not_in(text: Str, other: Str) -> Int {
 }
 
 fn ModelBackup.on_disk(self) -> Text {
-  if @is_damaged { "{@text}damage" } else { @text }
+  if @is_damaged { "{@text}x\n" } else { @text }
 }
 
 fn ModelBackup.judge(edit self, later: Str) {
@@ -1835,7 +1828,11 @@ fn Model.take_step(edit self, step: Step) {
     :damage_or_put_back(choice) => if @position(choice) is some(at) {
       edit backup = @backups[at]
       backup.is_damaged = not backup.is_damaged
-      write_file("doc.backups/{backup.number}", backup.on_disk())
+      if backup.is_damaged {
+        damage_copy(backup.number, :appended)
+      } else {
+        put_back(backup.number, backup.text)
+      }
     }
   }
 }
@@ -1914,25 +1911,6 @@ test "however lines are reordered, and by whom, the copy stays if 20 of them cha
   })
 }
 
-type Damage = appended | emptied | overwritten | now_a_folder | now_a_link
-
-fn Damage.apply(self, number: Int) {
-  path = "doc.backups/{number}"
-  contents = read_file(path) else panic("there's no such copy")
-  match self {
-    :appended => write_file(path, contents + "x\n")
-    :emptied => write_file(path, "")
-    :overwritten => write_file(path, "x".repeat(contents.size))
-    :now_a_folder | :now_a_link => {
-      remove_file(path)
-      main_host().run_function(() => match self {
-        :now_a_folder => io.make_folders("doc.backups/{number}")
-        else => file_details.make_symlink("../doc", "doc.backups/{number}")
-      })
-    }
-  }
-}
-
 // A version of a document has this many lines and one more, and a line that's its own.
 data Version { count: LineCount, is_damaged: Bool, damage: Damage }
 
@@ -1946,7 +1924,7 @@ test "whichever copies are damaged, and however, the good ones can be found, res
     var good = List<Int>(), damaged = List<Int>()
     for at, version in versions {
       if version.is_damaged {
-        version.damage.apply(at + 1)
+        damage_copy(at + 1, version.damage)
         damaged.push(at + 1)
       } else {
         good.push(at + 1)
@@ -1998,7 +1976,7 @@ test "whichever copies go by hand, the good ones are protected as if those had b
     for file in ["doc", "twin"] {
       for text in texts[1..] { _ = output_of("save {file}", text) }
       for at, (_, fate) in versions {
-        if fate is not :stays_good | :removed { write_file("{file}.backups/{at + 1}", "x") }
+        if fate is not :stays_good | :removed { damage_copy(at + 1, :cut_short, file) }
       }
 
       // A release reads the copy after each backup that it names, even if it's then refused.
@@ -2006,13 +1984,16 @@ test "whichever copies go by hand, the good ones are protected as if those had b
       if is_damage_met { _ = run_command(meet_damage) }
       for at, (_, fate) in versions {
         if fate is not :removed | :moved_away { continue }
-        path = "{file}.backups/{at + 1}"
-        if file == "doc" { remove_file(path) } else { write_file(path, "x") }
+        if file == "doc" {
+          remove_file("doc.backups/{at + 1}")
+        } else {
+          damage_copy(at + 1, :cut_short, file)
+        }
       }
 
       if is_loss_met { _ = run_command(meet_damage) }
       for at, (_, fate) in versions {
-        if fate is :put_back { write_file("{file}.backups/{at + 1}", texts[at]) }
+        if fate is :put_back { put_back(at + 1, texts[at], file) }
       }
     }
 
@@ -2201,13 +2182,13 @@ type Prelude = nothing | edited | saved | kept_over_damage
 
 type Removal = folder | folder_contents | folder_remade | folder_swapped | newest_copy
 
-fn newest_copy() -> Text {
+fn newest_number() -> Int {
   names = main_host().run_function(() => io.list_names("doc.backups") catch _ { [] })
-  "doc.backups/{names.filter_map(name => name.to_int()).max() else 1}"
+  names.filter_map(name => name.to_int()).max() else 1
 }
 
 fn Removal.apply(self) {
-  newest = newest_copy()
+  newest = "doc.backups/{newest_number()}"
   match self {
     :folder => remove_tree("doc.backups")
     :folder_contents => for name in names_in("doc.backups") { remove_file("doc.backups/{name}") }
@@ -2237,7 +2218,7 @@ test "however the backups go, the newest has the file again in 3 seconds, and wa
         :edited => write_file("doc", counted(31 + at))
         :saved => _ = run_command("save doc", input: counted(31 + at))
         :kept_over_damage => {
-          write_file(newest_copy(), "x")
+          damage_copy(newest_number(), :cut_short)
           _ = run_command("keep doc")
         }
       }
@@ -2245,7 +2226,7 @@ test "however the backups go, the newest has the file again in 3 seconds, and wa
       scenarios.wait(2s + Duration.from_ms(pause))
       removal.apply()
       scenarios.wait(3s)
-      expect read_file(newest_copy()) == read_file("doc")
+      expect read_file("doc.backups/{newest_number()}") == read_file("doc")
 
       changes = changes_tried()
       scenarios.wait(3s)

@@ -1,7 +1,7 @@
 // Helpers that look at the simulated disk, and change it as another program would.
 import file_details
 import io
-import server/scenarios { main_host, read_file }
+import server/scenarios { main_host, read_file, remove_file, write_file }
 
 pub fn chmod(path: Path, mode: Int) {
   main_host().run_function(() => file_details.chmod(path, mode))
@@ -51,6 +51,34 @@ pub fn fail_change_after(passing: Size?) {
 
 // Cuts the power. The seed chooses which of the changes that weren't synced are lost.
 pub fn cut_power(seed: Size) { main_host().edit_disk(disk => disk.restart(seed)) }
+
+pub type Damage = appended | cut_short | emptied | edited | overwritten | now_a_folder | now_a_link
+
+// Damages one of a file's copies. Unless it's told how, the test runs twice: with the copy cut
+// short, and with an edit that keeps its size.
+pub fn damage_copy(number: Int, how: Damage? = none, file: Str = "doc") {
+  path = "{file}.backups/{number}"
+  contents = read_file(path) else panic("there's no such copy")
+  match how else each(Damage.cut_short, :edited) {
+    :appended => write_file(path, contents + "x\n")
+    :cut_short => write_file(path, "x")
+    :emptied => write_file(path, "")
+    :edited => write_file(path, "x" + contents[1..])
+    :overwritten => write_file(path, "x".repeat(contents.size))
+    :now_a_folder => {
+      remove_file(path)
+      main_host().run_function(() => io.make_folders("./{file}.backups/{number}"))
+    }
+    :now_a_link => {
+      remove_file(path)
+      make_link("../doc", "./{file}.backups/{number}")
+    }
+  }
+}
+
+pub fn put_back(number: Int, contents: Str, file: Str = "doc") {
+  write_file("{file}.backups/{number}", contents)
+}
 
 // Gives doc a budget without meeting it, as a command that was interrupted can leave it.
 pub fn set_unmet_budget(bytes: Int) { set_in_index("budget", bytes) }
