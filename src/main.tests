@@ -24,6 +24,19 @@ fn with_doc(contents: Str, scene: fn()) {
   scenarios.run(main, autostart: false, files: [("doc", contents.bytes)], scene)
 }
 
+// A budget that holds two of the backups that `with_backups` makes, and not three.
+const room_for_two = 420
+
+// Runs a test's commands with 40 lines in backup 1, one more in each later backup, and one more
+// again in doc. No command has met `budget` yet.
+fn with_backups(count: Size, budget: Int? = none, scene: fn()) {
+  with_doc(lines(0, 40), () => {
+    for number in 1..=count { _ = save(lines(0, 40 + number)) }
+    if budget is some(bytes) { set_unmet_budget(bytes) }
+    scene()
+  })
+}
+
 test "each save keeps the old contents under the next number" with scenarios {
   with_doc("one\n", () => {
     expect save("two\n") == "saved, and kept the old contents as backup 1\n"
@@ -136,7 +149,7 @@ test "every command refuses a folder of backups that another user planted" with 
 }
 
 test "another user's backups can be read by root, but not changed" with scenarios {
-  with_full_budget(() => {
+  with_backups(2, budget: room_for_two, () => {
     give_to_another_user("doc.backups")
     write_file("doc", "")
     before = disk_snapshot()
@@ -382,8 +395,7 @@ test "whatever fails as a released deletion is made again, its backup is protect
 }
 
 test "list and show change nothing, even when there's something to notice" with scenarios {
-  with_doc(lines(0, 40), () => {
-    for end in [41, 42] { _ = save(lines(0, end)) }
+  with_backups(2, () => {
     write_file("doc", "")
     remove_file("doc.backups/1")
     write_file("new", "")
@@ -405,21 +417,12 @@ test "a restore keeps what it replaces" with scenarios {
   })
 }
 
-// Leaves 30 lines in backup 1, 31 in backup 2 and 32 in the file, with a budget of 0 still to meet.
-fn with_thinning_due(scene: fn()) {
-  with_doc(counted(30), () => {
-    for count in [31, 32] { _ = save(counted(count)) }
-    set_unmet_budget(0)
-    scene()
-  })
-}
-
 test "a restore that fails leaves the backup that it was asked for" with scenarios {
-  with_thinning_due(() => {
+  with_backups(2, budget: 0, () => {
     use_up_numbers()
     for _ in 0..2 {
       expect run_command("restore doc 1") == refusal("the backup numbers have run out")
-      expect output_of("show doc 1") == counted(30)
+      expect output_of("show doc 1") == lines(0, 40)
     }
 
     expect output_of("budget doc 0").starts_with("dropped backup 1 to meet the budget\n")
@@ -427,24 +430,24 @@ test "a restore that fails leaves the backup that it was asked for" with scenari
 }
 
 test "once a restore has replaced the file, its backup may go" with scenarios {
-  with_thinning_due(() => {
+  with_backups(2, budget: 0, () => {
     expect output_of("restore doc 1") == """
       saved, and kept the old contents as backup 3
       dropped backup 2 to meet the budget
       dropped backup 1 to meet the budget
-      {over_budget(87, budget: 0)}
+      {over_budget(210, budget: 0)}
 
       """
-    expect read_file("doc") == counted(30)
+    expect read_file("doc") == lines(0, 40)
   })
 }
 
 test "a restore that has nothing to replace leaves its backup" with scenarios {
-  with_thinning_due(() => {
-    write_file("doc", counted(30))
+  with_backups(2, budget: 0, () => {
+    write_file("doc", lines(0, 40))
     expect output_of("restore doc 1") == """
       the file already has these contents
-      {over_budget(165, budget: 0)}
+      {over_budget(405, budget: 0)}
 
       """
     expect listed_numbers() == [1, 2]
@@ -454,10 +457,10 @@ test "a restore that has nothing to replace leaves its backup" with scenarios {
 test "whatever fails, and however often, a restore's text is in the file or still in its backup"
     with scenarios {
   set_time_limit(120s)
-  with_thinning_due(() => {
+  with_backups(2, budget: 0, () => {
     simulate(() => for _ in 0..2 { _ = run_command("restore doc 1") })
     power_loss()
-    expect read_file("doc") == counted(30) or run_command("show doc 1").stdout == counted(30)
+    expect read_file("doc") == lines(0, 40) or run_command("show doc 1").stdout == lines(0, 40)
   })
 }
 
@@ -608,8 +611,7 @@ test "the good copy from before a damaged one takes over its protection, until i
 
 test "a scramble is found across a damaged copy, which stays even once it's released"
     with scenarios {
-  with_doc(lines(0, 40), () => {
-    _ = save(lines(0, 41))
+  with_backups(1, () => {
     sorted = Reordering.reverse_first(40).apply(lines(0, 41))
     for ending in ["", "the end\n"] { _ = save(sorted + ending) }
     damage_copy(2)
@@ -639,7 +641,7 @@ test "a deletion that followed a damaged copy is found once that's put back" wit
 }
 
 test "a damaged copy that's put back still undoes the latest save" with scenarios {
-  with_full_budget(() => {
+  with_backups(2, budget: room_for_two, () => {
     damage_copy(2)
     kill_when("save doc", "never saved\n", () => read_file("doc.backups/3") is not none)
     put_back(2, lines(0, 41))
@@ -649,7 +651,7 @@ test "a damaged copy that's put back still undoes the latest save" with scenario
 }
 
 test "a damaged copy that becomes unreadable doesn't stop a save" with scenarios {
-  with_full_budget(() => {
+  with_backups(2, budget: room_for_two, () => {
     damage_copy(2)
     _ = output_despite(2, "budget doc 1M")
     chmod("doc.backups/2", 0)
@@ -658,7 +660,7 @@ test "a damaged copy that becomes unreadable doesn't stop a save" with scenarios
 }
 
 test "an unreadable copy that holds up the thinning doesn't hold up saves" with scenarios {
-  with_full_budget(() => {
+  with_backups(2, budget: room_for_two, () => {
     chmod("doc.backups/1", 0)
     for end in [43, 44] {
       outcome = run_command("save doc", input: lines(0, end))
@@ -721,7 +723,7 @@ test "a lower budget frees a full disk, even with a deletion to record" with sce
 }
 
 test "a damaged copy stays and counts at its recorded size, until it's put back" with scenarios {
-  with_full_budget(() => {
+  with_backups(2, budget: room_for_two, () => {
     damage_copy(1)
     for end in [43, 44] {
       expect output_despite(1, "save doc", lines(0, end)).contains("dropped backup {end - 41} ")
@@ -745,15 +747,6 @@ test "an index from before checksums still has its copies' sizes checked" with s
   })
 }
 
-// Leaves 40 lines in backup 1, 41 in backup 2, and 42 in the file, with no room for a third backup.
-fn with_full_budget(scene: fn()) {
-  with_doc(lines(0, 40), () => {
-    _ = output_of("budget doc 420")
-    for end in [41, 42] { _ = save(lines(0, end)) }
-    scene()
-  })
-}
-
 // Checks that no number has ever stood for other contents, and adds the backups to `seen`.
 fn check_backups(edit seen: Map<Int, Text>) {
   highest = seen.keys().max() else 0
@@ -766,7 +759,7 @@ fn check_backups(edit seen: Map<Int, Text>) {
 
 test "whatever fails during a large deletion, the old text survives" with scenarios {
   set_time_limit(120s)
-  with_full_budget(() => {
+  with_backups(2, budget: room_for_two, () => {
     var seen = Map<Int, Text>()
     check_backups(edit seen)
     outcome = simulate(() => run_command("save doc", input: lines(0, 5)))
@@ -820,7 +813,7 @@ test "whatever fails, a protected copy stays and a finished command lasts" with 
 test "whatever fails, a backup that's called protected stays, even once its text is back"
     with scenarios {
   set_time_limit(120s)
-  with_full_budget(() => {
+  with_backups(2, budget: room_for_two, () => {
     write_file("doc", lines(100, 140))
     command =
       each("save doc", "keep doc", "restore doc 1", "release doc 9", "budget doc 0", "list doc")
@@ -856,8 +849,7 @@ test "a save that finds its work done by another program makes it last" with sce
 
 test "whatever fails as a missing file is saved anew, its loss is recorded" with scenarios {
   set_time_limit(120s)
-  with_doc(lines(0, 40), () => {
-    _ = save(lines(0, 41))
+  with_backups(1, () => {
     remove_file("doc")
     _ = simulate(() => run_command("save doc", input: lines(0, 42)))
     if read_file("doc") is none { _ = output_of("budget doc 1M") }
@@ -880,7 +872,7 @@ test "a save that was killed doesn't cost the undo of the one before it" with sc
 }
 
 test "saves that keep failing don't pile up copies" with scenarios {
-  with_full_budget(() => {
+  with_backups(2, budget: room_for_two, () => {
     chmod("doc", 0o444)
     for _ in 0..10 {
       expect run_command("save doc", input: "x").stderr.contains("denied")
@@ -899,7 +891,7 @@ fn fail_to_save() {
 }
 
 test "failing saves don't pile up copies of a file that's edited in between" with scenarios {
-  with_full_budget(() => {
+  with_backups(2, budget: room_for_two, () => {
     for end in 43..53 {
       write_file("doc", lines(0, end))
       fail_to_save()
@@ -923,7 +915,7 @@ test "a save or a restore uses the newest backup if it has the old contents" wit
 }
 
 test "a save adds a backup if the newest is damaged, whichever the file matches" with scenarios {
-  with_full_budget(() => {
+  with_backups(2, budget: room_for_two, () => {
     damage_copy(2)
     contents = lines(0, each(40, 41))
     write_file("doc", contents)
@@ -1073,7 +1065,7 @@ test "keep follows a link, and leaves even a read-only file untouched" with scen
 test "whatever fails, what keep says is kept lasts, and so does the copy from before a deletion"
     with scenarios {
   set_time_limit(120s)
-  with_full_budget(() => {
+  with_backups(2, budget: room_for_two, () => {
     replace_file("doc", lines(0, 5))
     var output = simulate(() => run_command("keep doc")).stdout
     if each(false, true) { output = output_of("keep doc") }
@@ -1102,17 +1094,8 @@ test "prune removes the backups before a number, and the rest keep theirs" with 
   })
 }
 
-// Leaves 41 lines in backup 1, one more in each later backup, and one more again in the file.
-fn with_backups(count: Size, scene: fn()) {
-  with_doc(lines(0, 41), () => {
-    for number in 1..=count { _ = save(lines(0, 41 + number)) }
-    scene()
-  })
-}
-
 test "the budget plays no part in a prune" with scenarios {
-  with_backups(5, () => {
-    set_unmet_budget(0)
+  with_backups(5, budget: 0, () => {
     expect output_of("prune doc 2") == removals([1])
     expect listed_numbers() == [2, 3, 4, 5] and output_of("list doc").contains("over the budget")
   })
@@ -1137,11 +1120,11 @@ test "prune fails as show does, and changes nothing, unless its backup is good" 
 
 test "prune leaves a protected backup until it's released" with scenarios {
   with_backups(1, () => {
-    spoiled = each(lines(0, 10), Reordering.reverse_first(40).apply(lines(0, 42)))
+    spoiled = each(lines(0, 10), Reordering.reverse_first(40).apply(lines(0, 41)))
     for ending in ["", "a\n", "a\nb\n"] { _ = save(spoiled + ending) }
     expect run_command("prune doc 4") == partly_pruned([1, 3], [(2, why_protected)])
     expect run_command("prune doc 4") == partly_pruned([], [(2, why_protected)])
-    expect output_of("show doc 2") == lines(0, 42)
+    expect output_of("show doc 2") == lines(0, 41)
 
     _ = output_of("release doc 2")
     expect output_of("prune doc 4") == removals([2])
@@ -1153,7 +1136,7 @@ test "prune works beside watch, and leaves the backup that undoes the latest sav
     var watcher = start_watching("doc")
     expect run_command("prune doc 3") == partly_pruned([1], [(2, why_undo)])
 
-    write_file("doc", lines(0, 44))
+    write_file("doc", lines(0, 43))
     if each(true, false) { scenarios.wait(3s) }
     expect output_of("prune doc 3") == removals([2])
     expect watcher.stop() == "doc: kept the file as backup 4\n" and listed_numbers() == [3, 4]
@@ -1179,10 +1162,10 @@ test "prune finds a deletion across damaged copies before it removes the good on
     for number in [3, 4] { damage_copy(number) }
     expect run_command("prune doc 5") == CommandResult {
       ..partly_pruned([], [(3, why_damaged(3)), (4, why_damaged(4)), (2, why_protected)]),
-      stdout: "large deletion: 37 of 42 lines vanished, so backup 2 is protected\n{removals([1])}",
+      stdout: "large deletion: 36 of 41 lines vanished, so backup 2 is protected\n{removals([1])}",
     }
 
-    expect output_of("show doc 2") == lines(0, 42)
+    expect output_of("show doc 2") == lines(0, 41)
   })
 }
 
@@ -1196,7 +1179,7 @@ test "prune follows a link, and leaves the file untouched or missing" with scena
 
     remove_file("doc")
     expect output_of("prune link 3")
-      == "large deletion: 43 of 43 lines vanished, so backup 3 is protected\n{removals([2])}"
+      == "large deletion: 42 of 42 lines vanished, so backup 3 is protected\n{removals([2])}"
     expect read_file("doc") is none
   })
 }
@@ -1206,7 +1189,7 @@ test "prune goes on past an unreadable copy, which still doesn't hold up saves" 
     chmod("doc.backups/3", 0)
     why = `it and its neighbors have to be read first: "doc.backups/3": access is denied`
     expect run_command("prune doc 6") == partly_pruned([1, 5], [(2, why), (3, why), (4, why)])
-    expect save(lines(0, 48)) == "saved, and kept the old contents as backup 7\n"
+    expect save(lines(0, 47)) == "saved, and kept the old contents as backup 7\n"
 
     chmod("doc.backups/3", 0o400)
     expect output_of("prune doc 6") == removals([2, 3, 4])
@@ -1219,7 +1202,7 @@ test "whichever change to the disk fails, prune says what it removed and what it
     var refused = List<Int>()
     for passing in 0..12 {
       older = [1, 2, 3].map(number => 3 * passing + number)
-      for number in older { _ = save(lines(0, 42 + number)) }
+      for number in older { _ = save(lines(0, 41 + number)) }
       fail_change_after(passing)
       command = "prune doc {older[2] + 1}"
       outcome = run_command(command)
@@ -1274,10 +1257,10 @@ test "whatever fails during a prune, the rest stay, and another prune finishes i
 test "a copy that was put back by hand is made to last before a prune relies on it" with scenarios {
   with_backups(2, () => {
     remove_tree("doc.backups/2")
-    replace_file("doc.backups/2", lines(0, 42), durable: false)
+    replace_file("doc.backups/2", lines(0, 41), durable: false)
     expect output_of("prune doc 2") == removals([1])
     cut_power(seed: each(0..8))
-    expect listed_numbers() == [2] and output_of("show doc 2") == lines(0, 42)
+    expect listed_numbers() == [2] and output_of("show doc 2") == lines(0, 41)
   })
 }
 
@@ -1395,7 +1378,7 @@ test "two commands at once act as if one ran after the other" (
   second: Concurrent,
 ) with scenarios {
   set_time_limit(120s)
-  with_full_budget(() => {
+  with_backups(2, budget: room_for_two, () => {
     write_file("short", lines(0, 5))
     write_file("long", lines(0, 43))
 
@@ -2344,7 +2327,7 @@ test "watch exits with 1 if a failure outlasts it, and keeps the other files" wi
 
 test "whichever change to the disk fails, watch goes on to keep the file and protect its deletion"
     with scenarios {
-  with_full_budget(() => {
+  with_backups(2, budget: room_for_two, () => {
     var watcher = start_watching("doc")
     passing = each(0..24)
     fail_change_after(passing)
