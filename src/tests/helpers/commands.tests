@@ -1,5 +1,6 @@
 // Helpers that run keepsave's commands and read what they print.
 import server/scenarios { CommandResult, run_command, write_file }
+import ./disk { chmod }
 
 // Runs a command that has to succeed, and returns what it printed.
 pub fn output_of(arguments: Str, input: Str = "") -> Text {
@@ -20,6 +21,13 @@ pub fn kill_when(arguments: Str, input: Str, is_time: fn() -> Bool) {
   process = scenarios.start_command(arguments, piped_input: input.bytes)
   while not is_time() { expect process.wait_for_exit(1ms) is none }
   scenarios.kill()
+}
+
+// Runs a save that backs up the file, and then can't replace it.
+pub fn fail_to_save() {
+  chmod("doc", 0o444)
+  expect run_command("save doc", input: "never saved\n").stderr.contains("denied")
+  chmod("doc", 0o644)
 }
 
 pub fn refusal(message: Str) -> CommandResult {
