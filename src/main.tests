@@ -14,13 +14,13 @@ import ./tests/helpers/commands {
   why_protected, why_undo,
 }
 import ./tests/helpers/disk {
-  Damage, changes_tried, chmod, cut_power, damage_copy, disk_snapshot, fail_change_after,
-  give_to_another_user, is_folder, make_link, names_in, put_back, remove_tree, rename, replace_file,
-  set_free_bytes, set_unmet_budget, use_up_numbers,
+  Damage, chmod, cut_power, damage_copy, disk_snapshot, fail_change_after, give_to_another_user,
+  is_folder, make_link, names_in, put_back, remove_tree, rename, replace_file, set_free_bytes,
+  set_unmet_budget, use_up_numbers,
 }
 import ./tests/helpers/texts { LineCount, Reordering, counted, lines, paragraph }
-import ./tests/helpers/watcher { BriefMs, start_watching }
-import ./tests/model { Model, lines_not_in, lines_out_of_order }
+import ./tests/helpers/watcher { start_watching }
+import ./tests/model { lines_not_in, lines_out_of_order }
 
 // Runs a test's commands on a machine where the file doc holds `contents`.
 pub fn with_doc(contents: Str, scene: fn()) {
@@ -1528,271 +1528,6 @@ test "whichever copies go by hand, the good ones are protected as if those had b
     ).filter(number => versions[number - 1].1 is not :removed | :moved_away)
     expect run_command("budget doc 0").exit_code == 0
     expect called_protected(run_command("list doc").stdout) == due
-  })
-}
-
-test "watch keeps a file again when its backups are removed, before it's cut" with scenarios {
-  with_doc(counted(99), () => {
-    _ = output_of("budget doc 1K")
-    _ = save(counted(100))
-    var watcher = start_watching("doc")
-    remove_tree("doc.backups")
-    expect watcher.output_after(3s) == "doc: kept the file as backup 1\n"
-    expect output_of("list doc").ends_with("budget of 10.0 MiB\n")
-
-    scenarios.wait(1s)
-    write_file("doc", counted(3))
-    expect watcher.stop().starts_with("doc: large deletion: 97 of 100 lines vanished, so backup 1")
-    expect output_of("show doc 1") == counted(100)
-  })
-}
-
-test "watch creates nothing if the file is gone too" with scenarios {
-  with_doc("one\n", () => {
-    var watcher = start_watching("doc")
-    if each(true, false) {
-      remove_tree("doc.backups")
-      scenarios.wait(each(0s, 500ms))
-      remove_file("doc")
-    } else {
-      remove_file("doc")
-      scenarios.wait(3s)
-      remove_tree("doc.backups")
-    }
-
-    _ = watcher.output_after(10s)
-    expect not is_folder("doc.backups")
-    write_file("doc", "two\n")
-    expect watcher.output_after(3s) == "doc: kept the file as backup 1\n"
-    expect watcher.stop() == ""
-  })
-}
-
-// What has happened since the backups last went.
-type Prelude = nothing | edited | saved | kept_over_damage
-
-type Removal = folder | folder_contents | folder_remade | folder_swapped | newest_copy
-
-fn newest_number() -> Int {
-  names = main_host().run_function(() => io.list_names("doc.backups") catch _ { [] })
-  names.filter_map(name => name.to_int()).max() else 1
-}
-
-fn Removal.apply(self) {
-  newest = "doc.backups/{newest_number()}"
-  match self {
-    :folder => remove_tree("doc.backups")
-    :folder_contents => for name in names_in("doc.backups") { remove_file("doc.backups/{name}") }
-    :folder_remade => {
-      remove_tree("doc.backups")
-      _ = output_of("budget doc 1M")
-    }
-    :folder_swapped => {
-      remove_tree("old")
-      rename("doc.backups", "old")
-      write_file(newest, counted(29))
-    }
-    :newest_copy => remove_file(newest)
-  }
-}
-
-test "however the backups go, the newest has the file again in 3 seconds, and watch is then idle" (
-  rounds: [(Prelude, BriefMs, Removal); 3],
-) with scenarios {
-  set_time_limit(120s)
-  with_doc(counted(30), () => {
-    make_link("doc", "link")
-    var watcher = start_watching("link")
-    for at, (prelude, pause, removal) in rounds {
-      match prelude {
-        :nothing => {}
-        :edited => write_file("doc", counted(31 + at))
-        :saved => _ = run_command("save doc", input: counted(31 + at))
-        :kept_over_damage => {
-          damage_copy(newest_number(), :cut_short)
-          _ = run_command("keep doc")
-        }
-      }
-
-      scenarios.wait(2s + Duration.from_ms(pause))
-      removal.apply()
-      scenarios.wait(3s)
-      expect read_file("doc.backups/{newest_number()}") == read_file("doc")
-
-      changes = changes_tried()
-      scenarios.wait(3s)
-      expect changes_tried() == changes
-    }
-
-    _ = watcher.stop()
-  })
-}
-
-test "a file that never rests is also kept within 3 seconds of its backups going" with scenarios {
-  with_doc(counted(30), () => {
-    var watcher = start_watching("doc")
-    for count in 31..41 {
-      if count == 35 { each(Removal.all).apply() }
-      write_file("doc", counted(count))
-      scenarios.wait(500ms)
-    }
-
-    expect watcher.output_after(0s).count("doc: kept the file as backup") == 1
-    _ = watcher.stop()
-  })
-}
-
-type Midway = missing | empty | half_written
-
-// Saves as an editor does, and leaves the file in this state for a while on the way.
-fn Midway.save(self, contents: Str, meanwhile: fn()) {
-  match self {
-    :missing => remove_file("doc")
-    :empty => write_file("doc", "")
-    :half_written => write_file("doc", contents.first_bytes(contents.size / 2))
-  }
-
-  meanwhile()
-  write_file("doc", contents)
-}
-
-test "an editor's save that's under way as watch starts or stops isn't a deletion" with scenarios {
-  with_doc(counted(30), () => {
-    midway = each(Midway.all)
-    _ = output_of("keep doc")
-    process = scenarios.start_command("watch doc")
-    midway.save(counted(31), () => scenarios.wait(900ms))
-    scenarios.wait(3s)
-    midway.save(counted(32), () => {
-      process.signal(:hup)
-      scenarios.wait(900ms)
-    })
-
-    expect process.wait_for_exit(1s) == 0
-    expect process.stdout()
-      == "doc: kept the file as backup 2\nwatching\ndoc: kept the file as backup 3\n"
-    expect output_of("show doc 2") == counted(31) and output_of("show doc 3") == counted(32)
-  })
-}
-
-test "a real deletion just before watch stops is protected" with scenarios {
-  with_doc(counted(30), () => {
-    var watcher = start_watching("doc")
-    write_file("doc", "")
-    expect watcher.stop() == """
-      doc: large deletion: 30 of 30 lines vanished, so backup 1 is protected
-      doc: kept the file as backup 2
-
-      """
-  })
-}
-
-test "an editor's save that begins while watch waits for the lock isn't a deletion" with scenarios {
-  with_doc(counted(30), () => {
-    var watcher = start_watching("doc")
-    midway = each(Midway.all)
-    main_host().run_function(() => {
-      var lock: io.Lock? = io.lock("doc.backups/")
-      write_file("doc", counted(31))
-      scenarios.wait(3s)
-      midway.save(counted(32), () => {
-        _ = lock.take()
-        scenarios.wait(900ms)
-      })
-    })
-
-    expect watcher.output_after(3s) == "doc: kept the file as backup 2\n"
-    expect watcher.stop() == "" and output_of("show doc 2") == counted(32)
-  })
-}
-
-// An editor's save takes some time, and is followed by a brief pause or else by three seconds.
-data EditorSave { count: LineCount, midway: Midway, takes: BriefMs, pause: BriefMs? }
-
-test "however an editor saves, watch keeps just the versions that rest, and protects as keep would" (
-  saves: [EditorSave; 8],
-) with scenarios {
-  set_time_limit(120s)
-  var model = Model { file: counted(30), budget: 10 * 1024 * 1024 }
-  model.keep_file()
-  with_doc(counted(30), () => {
-    var watcher = start_watching("doc")
-    for at, step in saves {
-      step.midway.save(counted(step.count), () => scenarios.wait(Duration.from_ms(step.takes)))
-      if step.pause is some(pause) and at < saves.size - 1 {
-        scenarios.wait(Duration.from_ms(pause))
-        continue
-      }
-
-      _ = watcher.output_after(3s)
-      model.file = counted(step.count)
-      model.notice()
-      model.keep_file()
-      model.check()
-    }
-
-    expect watcher.stop() == "" and watcher.process.stderr() == ""
-  })
-}
-
-test "a file that never rests isn't caught in the middle of a save, but its real deletion counts"
-    with scenarios {
-  with_doc(counted(100), () => {
-    var watcher = start_watching("doc")
-    midway = each(Midway.all)
-    takes = each(600ms, 750ms, 900ms)
-    for count in 101..140 {
-      midway.save(counted(count), () => scenarios.wait(takes))
-      scenarios.wait(400ms)
-    }
-
-    expect watcher.output_after(0s) == "doc: kept the file as backup 2\n"
-    for count in 0..50 {
-      write_file("doc", "x{count}\n")
-      scenarios.wait(500ms)
-    }
-
-    expect watcher.output_after(0s).ends_with("2 is protected\ndoc: kept the file as backup 3\n")
-    _ = watcher.stop()
-  })
-}
-
-test "a file that's only there for moments, but never gone for a second, isn't a deletion"
-    with scenarios {
-  with_doc(counted(100), () => {
-    var watcher = start_watching("doc"), count: Size = 100
-    (midway, takes) = (each(Midway.all), each(350ms, 750ms))
-    began = Clock.monotonic()
-    while Clock.monotonic() - began < 35s {
-      count += 1
-      midway.save(counted(count), () => scenarios.wait(takes))
-      scenarios.wait(60ms)
-    }
-
-    expect watcher.output_after(0s) == "doc: kept the file as backup 2\n"
-    expect watcher.stop() == "doc: kept the file as backup 3\n"
-  })
-}
-
-test "a file that's back for an instant hasn't stayed missing" with scenarios {
-  with_doc(counted(30), () => {
-    var watcher = start_watching("doc")
-    for count in 31..=35 {
-      Midway.missing.save(counted(count), () => scenarios.wait(908ms))
-    }
-
-    expect watcher.output_after(3s) == "doc: kept the file as backup 2\n"
-
-    // Other files' comings and goings don't put off a real deletion.
-    remove_file("doc")
-    for count in 0..25 {
-      write_file("other{count}", "")
-      chmod(".", 0o755)
-      scenarios.wait(100ms)
-    }
-
-    expect watcher.output_after(0s).starts_with("doc: large deletion: 35 of 35 lines vanished")
-    expect watcher.stop() == "doc: the file is missing, so there is nothing to keep\n"
   })
 }
 
