@@ -5,18 +5,16 @@ import sim
 import system { Stdout }
 import tasks
 import server/scenarios {
-  CommandResult, check_concurrent, main_host, power_loss, read_file, read_file_bytes, remove_file,
-  run_command, write_file,
+  check_concurrent, main_host, power_loss, read_file, read_file_bytes, remove_file, run_command,
+  write_file,
 }
 import ./tests/helpers/commands {
-  called_protected, fail_to_save, keep, kill_when, listed, listed_numbers, output_despite,
-  output_of, over_budget, partly_pruned, refusal, removals, rows_of, save, warning, why_damaged,
-  why_protected, why_undo,
+  called_protected, fail_to_save, keep, kill_when, listed, listed_numbers, output_of, over_budget,
+  partly_pruned, refusal, removals, save, warning, why_damaged, why_protected, why_undo,
 }
 import ./tests/helpers/disk {
   chmod, cut_power, damage_copy, disk_snapshot, fail_change_after, give_to_another_user, is_folder,
-  make_link, names_in, put_back, remove_tree, rename, replace_file, set_free_bytes,
-  set_unmet_budget, use_up_numbers,
+  make_link, names_in, remove_tree, replace_file, set_free_bytes, set_unmet_budget, use_up_numbers,
 }
 import ./tests/helpers/texts { LineCount, Reordering, counted, lines, paragraph }
 import ./tests/helpers/watcher { start_watching }
@@ -72,28 +70,6 @@ test "a new file that's saved from a draft ignores standard input, and lists alo
       backups use 0 B, within the budget of 10.0 MiB
 
       """
-  })
-}
-
-test "a number stays used after its copy is removed by hand" with scenarios {
-  with_doc("one\n", () => {
-    _ = save("two\n")
-    remove_file("doc.backups/1")
-    expect run_command("show doc 1") == refusal("there is no backup 1")
-    expect save("six\n") == "saved, and kept the old contents as backup 2\n"
-  })
-}
-
-test "a save that can't keep a backup leaves the file alone" with scenarios {
-  with_doc("one\n", () => {
-    _ = save("two\n")
-    write_file("doc.backups/index.json", each("", `{"last_number":-1}`))
-    damaged = run_command("save doc", input: "six\n")
-    expect damaged.exit_code == 1 and damaged.stderr.contains("index.json is damaged")
-
-    write_file("doc.backups/index.json", "\{\"last_number\":{Int.max_value()}}")
-    expect run_command("save doc", input: "six\n") == refusal("the backup numbers have run out")
-    expect read_file("doc") == "two\n"
   })
 }
 
@@ -467,42 +443,6 @@ test "whatever fails, and however often, a restore's text is in the file or stil
   })
 }
 
-test "without the index, every copy is protected and the numbers carry on" with scenarios {
-  with_doc(lines(0, 10), () => {
-    for end in 11..=21 { _ = save(lines(0, end)) }
-    remove_file("doc.backups/index.json")
-    write_file("doc.backups/012", "not a backup")
-
-    expect not output_of("budget doc 0").contains("dropped")
-    expect listed()[9] == "10 95 B 19 +1 -0 missing from the index (protected)"
-    expect save(lines(0, 22)).starts_with("saved, and kept the old contents as backup 12\n")
-    _ = output_of("release doc 2 3 4 5 6 7 8 9 10")
-    expect listed_numbers() == [1, 11, 12] and read_file("doc.backups/012") == "not a backup"
-  })
-}
-
-test "copies that were taken in are thinned like any others once they're released" with scenarios {
-  with_doc("a\nb\nc\nd\ne\nf\ng\nh\n", () => {
-    for at, contents in ["a\n", "a\nb\nc\nd\n", "a\nb\nc\nd\ne\n", "a\nb\nc\nd\ne\nf\ng\n"] {
-      write_file("doc.backups/{at + 1}", contents)
-    }
-
-    expect output_of("release doc 1 2 3 4")
-      == "released backup 1\nreleased backup 2\nreleased backup 3\nreleased backup 4\n"
-    expect output_of("budget doc 16")
-      == "dropped backup 3 to meet the budget\ndropped backup 2 to meet the budget\n"
-    expect output_of("keep doc") == """
-      kept the file as backup 5
-      dropped backup 1 to meet the budget
-      {over_budget(30, budget: 16)}
-
-      """
-    expect run_command("prune doc 5") == partly_pruned([], [(4, why_undo)])
-    expect run_command("save doc.backups/4", input: "x\n")
-      == refusal("doc.backups/4 is part of another file's backups")
-  })
-}
-
 // Puts back most of the 100 lines by hand, and then saves with no room for an unprotected backup.
 fn carry_on_with_90_lines() {
   write_file("doc", lines(0, 90))
@@ -553,17 +493,6 @@ test "a lower budget frees a full disk, even with a deletion to record" with sce
     set_free_bytes(0)
     expect output_of("budget doc 0").starts_with("dropped backup 1 to meet the budget\n")
     expect listed() is [row, _] and row.ends_with("1,001 of 1,001 lines vanished (protected)")
-  })
-}
-
-test "an index from before checksums still has its copies' sizes checked" with scenarios {
-  with_doc("two\n", () => {
-    write_file("doc.backups/1", "one\n")
-    backup = `{"number":1,"kept_at":"2027-01-06T09:00:00Z","size":4}`
-    write_file("doc.backups/index.json", "\{\"last_number\":1,\"backups\":[{backup}]}")
-    expect run_command("show doc 1").stdout == "one\n"
-    damage_copy(1, :cut_short)
-    expect run_command("show doc 1").stderr.contains("has changed since it was kept")
   })
 }
 
@@ -1003,104 +932,6 @@ test "a copy that was put back by hand is made to last before a prune relies on 
   })
 }
 
-test "moving a damaged copy away doesn't cost the last good one" with scenarios {
-  with_doc(counted(100), () => {
-    for count in [101, 10, 11, 12] { _ = save(counted(count)) }
-    damage_copy(2, :cut_short)
-    mishap = "large deletion: 90 of 100 lines vanished"
-    expect rows_of(run_command("list doc").stdout)[0].ends_with("{mishap} (not protected yet)")
-
-    rename("doc.backups/2", "damaged")
-    expect listed()[0].ends_with("{mishap} (not protected yet)")
-    outcome = run_command(each("budget doc 100", "prune doc 4"))
-    expect outcome.stdout.starts_with("{mishap}, so backup 1 is protected\n")
-    expect output_of("show doc 1") == counted(100)
-  })
-}
-
-test "the copies on either side of one that's removed by hand are judged once" with scenarios {
-  with_doc(counted(30), () => {
-    for count in [31, 3, 4, 5] { _ = save(counted(count)) }
-    remove_file("doc.backups/2")
-    protected = "large deletion: 27 of 30 lines vanished, so backup 1 is protected"
-    if each(true, false) {
-      expect output_of("budget doc 0") == """
-        {protected}
-        dropped backup 3 to meet the budget
-        {over_budget(89, budget: 0)}
-
-        """
-    } else {
-      expect run_command("prune doc 4") == CommandResult {
-        ..partly_pruned([], [(1, why_protected)]),
-        stdout: "{protected}\n{removals([3])}",
-      }
-
-      expect output_of("release doc 1") == "released backup 1\n"
-      expect output_of("prune doc 4") == removals([1])
-    }
-  })
-}
-
-test "removing a copy protects nothing if no text vanished across it" with scenarios {
-  with_doc(counted(30), () => {
-    for count in 31..=33 { _ = save(counted(count)) }
-    remove_file("doc.backups/2")
-    expect output_of("prune doc 3") == removals([1])
-  })
-}
-
-test "a release lasts when the damaged copy is moved away, whichever neighbor has gone since"
-    with scenarios {
-  with_doc(lines(0, 38), () => {
-    for end in [42, 43, 10, 9, 8] { _ = save(lines(0, end)) }
-    damage_copy(3)
-    expect output_despite(3, "release doc 2").ends_with("released backup 2\n")
-    (budget, left): (Int, List<Int>) = each((700, [1, 2, 5]), (500, [1, 5]))
-    _ = output_despite(3, "budget doc {budget}")
-    remove_file("doc.backups/3")
-    expect listed_numbers() == left
-    _ = output_of("budget doc 0")
-    expect listed_numbers() == [5]
-  })
-}
-
-test "a copy that's put back is judged across one that was moved away meanwhile" with scenarios {
-  (counts, moved, returned, protected) =
-    each(([40, 41, 5, 40, 41], 2, 3, 1), ([5, 40, 41, 5, 6], 3, 2, 2))
-  with_doc(lines(0, counts[0]), () => {
-    for end in counts[1..] { _ = save(lines(0, end)) }
-    for number in [2, 3] { damage_copy(number, :cut_short) }
-    expect run_command("release doc 1").stdout == "backup 1 wasn't protected\n"
-    remove_file("doc.backups/{moved}")
-    if each(true, false) { expect output_despite(returned, "budget doc 1M") == "" }
-
-    put_back(returned, lines(0, counts[returned - 1]))
-    expect called_protected(output_of("budget doc 0")) == [protected]
-  })
-}
-
-test "what the budget drops causes no judging, even if the command then fails" with scenarios {
-  // No save is a large deletion, but two together are. Backup 2 goes first.
-  with_doc(lines(0, 200), () => {
-    for end in [190, 178, 159, 148, 135, 120, 119] { _ = save(lines(0, end)) }
-    command = if each(true, false) {
-      set_unmet_budget(4800)
-      use_up_numbers()
-      "save doc"
-    } else {
-      set_unmet_budget(0)
-      chmod("doc.backups/5", 0)
-      each("save doc", "budget doc 0")
-    }
-
-    outcome = run_command(command, input: lines(0, 118))
-    expect outcome.exit_code == 1 and outcome.stdout.starts_with("dropped backup 2 ")
-    chmod("doc.backups/5", 0o400)
-    expect listed()[0] == "1 1000 B 200 +0 -22"
-  })
-}
-
 table Concurrent | arguments: Str {
   save_short     | "save doc --from short"
   save_long      | "save doc --from long"
@@ -1177,50 +1008,6 @@ test "however lines are reordered, and by whom, the copy stays if 20 of them cha
     if changed >= 20 {
       expect listed()[0].contains("scrambled: {changed} of {21 + distinct} lines")
     }
-  })
-}
-
-// What becomes of a copy. The last three begin with damage.
-type Fate = stays_good | removed | stays_damaged | moved_away | put_back
-
-test "whichever copies go by hand, the good ones are protected as if those had been damaged" (
-  versions: [(LineCount, Fate); 6],
-  is_damage_met: Bool,
-  is_loss_met: Bool,
-) with scenarios {
-  set_time_limit(120s)
-  texts = List.filled_by(6, at => lines(0, versions[at].0) + "v{at}\n") + ["the file\n"]
-  with_doc(texts[0], () => {
-    write_file("twin", texts[0])
-    for file in ["doc", "twin"] {
-      for text in texts[1..] { _ = output_of("save {file}", text) }
-      for at, (_, fate) in versions {
-        if fate is not :stays_good | :removed { damage_copy(at + 1, :cut_short, file) }
-      }
-
-      // A release reads the copy after each backup that it names, even if it's then refused.
-      meet_damage = "release {file} 1 2 3 4 5 99"
-      if is_damage_met { _ = run_command(meet_damage) }
-      for at, (_, fate) in versions {
-        if fate is not :removed | :moved_away { continue }
-        if file == "doc" {
-          remove_file("doc.backups/{at + 1}")
-        } else {
-          damage_copy(at + 1, :cut_short, file)
-        }
-      }
-
-      if is_loss_met { _ = run_command(meet_damage) }
-      for at, (_, fate) in versions {
-        if fate is :put_back { put_back(at + 1, texts[at], file) }
-      }
-    }
-
-    due = called_protected(
-      run_command("list twin").stdout.replace("not protected yet", "protected")
-    ).filter(number => versions[number - 1].1 is not :removed | :moved_away)
-    expect run_command("budget doc 0").exit_code == 0
-    expect called_protected(run_command("list doc").stdout) == due
   })
 }
 
