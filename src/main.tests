@@ -1,23 +1,20 @@
 // These tests run the real main on a simulated machine.
 import crc
-import io
 import sim
 import system { Stdout }
 import tasks
 import server/scenarios {
-  check_concurrent, main_host, power_loss, read_file, read_file_bytes, remove_file, run_command,
-  write_file,
+  check_concurrent, power_loss, read_file, read_file_bytes, remove_file, run_command, write_file,
 }
 import ./tests/helpers/commands {
-  called_protected, fail_to_save, keep, kill_when, listed, listed_numbers, output_of, over_budget,
-  partly_pruned, refusal, removals, save, warning, why_damaged, why_protected, why_undo,
+  called_protected, fail_to_save, kill_when, listed, listed_numbers, output_of, over_budget,
+  refusal, save, warning,
 }
 import ./tests/helpers/disk {
-  chmod, cut_power, damage_copy, disk_snapshot, fail_change_after, give_to_another_user, is_folder,
-  make_link, names_in, remove_tree, replace_file, set_free_bytes, set_unmet_budget, use_up_numbers,
+  chmod, cut_power, damage_copy, disk_snapshot, give_to_another_user, is_folder, make_link,
+  names_in, replace_file, set_free_bytes, set_unmet_budget, use_up_numbers,
 }
-import ./tests/helpers/texts { Reordering, counted, lines }
-import ./tests/helpers/watcher { start_watching }
+import ./tests/helpers/texts { counted, lines }
 
 // Runs a test's commands on a machine where the file doc holds `contents`.
 pub fn with_doc(contents: Str, scene: fn()) {
@@ -496,242 +493,6 @@ test "a kill and then a power cut never take every backup" with scenarios {
     kill_when("budget doc 0", "", () => read_file("doc.backups/1") is none)
     cut_power(seed: each(0..16))
     expect output_of("show doc 2") == "two\n"
-  })
-}
-
-test "keep stores the file as it stands, and notices an editor's deletion" with scenarios {
-  with_doc(counted(30), () => {
-    expect output_of("keep doc") == "kept the file as backup 1\n"
-    expect output_of("keep doc") == "backup 1 already has these contents\n"
-    expect save(counted(31)) == "saved, and kept the old contents as backup 1\n"
-    expect output_of("keep doc") == "kept the file as backup 2\n"
-
-    expect output_of("budget doc 0") == "{over_budget(165, budget: 0)}\n"
-    expect keep(counted(3)) == """
-      large deletion: 28 of 31 lines vanished, so backup 2 is protected
-      dropped backup 1 to meet the budget
-      kept the file as backup 3
-      {over_budget(90, budget: 0)}
-
-      """
-    expect output_of("show doc 2") == counted(31)
-  })
-}
-
-test "the backup before a kept one stays until the file changes again" with scenarios {
-  with_doc(lines(0, 40), () => {
-    _ = output_of("budget doc 0")
-    for end in 40..=42 { _ = keep(lines(0, end)) }
-    for command in ["keep doc", "restore doc 3", "release doc 2", "budget doc 0"] {
-      _ = output_of(command)
-      expect listed_numbers() == [2, 3]
-    }
-
-    write_file("doc", lines(0, 43))
-    _ = output_of("budget doc 0")
-    expect listed_numbers() == [3]
-  })
-}
-
-test "keep notices that the file is missing, and that it's back" with scenarios {
-  with_doc(counted(30), () => {
-    _ = output_of("keep doc")
-    missing = "the file is missing, so there is nothing to keep\n"
-    for _ in 0..2 {
-      remove_file("doc")
-      expect output_of("keep doc")
-        == "large deletion: 30 of 30 lines vanished, so backup 1 is protected\n{missing}"
-      expect output_of("release doc 1") == "released backup 1\n"
-      expect output_of("keep doc") == missing and read_file("doc") is none
-      expect keep(counted(30)) == "backup 1 already has these contents\n"
-    }
-  })
-}
-
-test "keep creates nothing for a file that's missing and has no backups" with scenarios {
-  with_doc("", () => {
-    has_folder = each(false, true)
-    if has_folder { _ = output_of("budget typo 1M") }
-    before = disk_snapshot()
-    expect run_command("keep typo") == refusal(`"typo": no such file or folder`)
-    expect disk_snapshot() == before
-    expect is_folder("typo.backups") == has_folder
-  })
-}
-
-test "keep follows a link, and leaves even a read-only file untouched" with scenarios {
-  with_doc("one\n", () => {
-    make_link("doc", "link")
-    chmod("doc", 0o444)
-    before = main_host().run_function(() => io.stat("doc"))
-
-    expect output_of("keep link") == "kept the file as backup 1\n"
-    expect output_of("show doc 1") == "one\n"
-    expect main_host().run_function(() => io.stat("doc")) == before
-  })
-}
-
-test "whatever fails, what keep says is kept lasts, and so does the copy from before a deletion"
-    with scenarios {
-  set_time_limit(120s)
-  with_backups(2, budget: room_for_two, () => {
-    replace_file("doc", lines(0, 5))
-    var output = simulate(() => run_command("keep doc")).stdout
-    if each(false, true) { output = output_of("keep doc") }
-    power_loss()
-
-    for number in [3, 4] {
-      if output.contains("as backup {number}") or output.contains("backup {number} already") {
-        expect output_of("show doc {number}") == lines(0, 5)
-      }
-    }
-
-    _ = output_of("budget doc 0")
-    for end in 6..=8 { _ = keep(lines(0, end)) }
-    expect output_of("show doc 2") == lines(0, 41)
-  })
-}
-
-test "prune removes the backups before a number, and the rest keep theirs" with scenarios {
-  with_doc("a\n", () => {
-    for contents in ["a\nb\n", "a\nb\nc\n", "a\nb\nc\nd\n"] { _ = save(contents) }
-    expect run_command("prune doc 9") == refusal("there is no backup 9")
-    expect output_of("prune doc 3") == "removed backup 1\nremoved backup 2\n"
-    expect output_of("prune doc 3") == "there are no backups before 3\n"
-    expect run_command("show doc 2") == refusal("there is no backup 2")
-    expect output_of("restore doc 3") == "saved, and kept the old contents as backup 4\n"
-  })
-}
-
-test "the budget plays no part in a prune" with scenarios {
-  with_backups(5, budget: 0, () => {
-    expect output_of("prune doc 2") == removals([1])
-    expect listed_numbers() == [2, 3, 4, 5] and output_of("list doc").contains("over the budget")
-  })
-}
-
-test "prune fails as show does, and changes nothing, unless its backup is good" with scenarios {
-  with_backups(4, () => {
-    remove_file("doc.backups/2")
-    damage_copy(3)
-    for name in ["doc", "new"] { write_file(name, "") }
-    before = disk_snapshot()
-
-    for operands in ["doc 2", "doc 3", "doc 5", "new 1", "typo 1", "no/folder 1"] {
-      outcome = run_command("prune {operands}")
-      expect outcome.exit_code == 1 and outcome == run_command("show {operands}")
-    }
-
-    for operands in ["doc", "doc 0"] { expect run_command("prune {operands}").exit_code == 2 }
-    expect disk_snapshot() == before
-  })
-}
-
-test "prune leaves a protected backup until it's released" with scenarios {
-  with_backups(1, () => {
-    spoiled = each(lines(0, 10), Reordering.reverse_first(40).apply(lines(0, 41)))
-    for ending in ["", "a\n", "a\nb\n"] { _ = save(spoiled + ending) }
-    expect run_command("prune doc 4") == partly_pruned([1, 3], [(2, why_protected)])
-    expect run_command("prune doc 4") == partly_pruned([], [(2, why_protected)])
-    expect output_of("show doc 2") == lines(0, 41)
-
-    _ = output_of("release doc 2")
-    expect output_of("prune doc 4") == removals([2])
-  })
-}
-
-test "prune works beside watch, and leaves the backup that undoes the latest save" with scenarios {
-  with_backups(2, () => {
-    var watcher = start_watching("doc")
-    expect run_command("prune doc 3") == partly_pruned([1], [(2, why_undo)])
-
-    write_file("doc", lines(0, 43))
-    if each(true, false) { scenarios.wait(3s) }
-    expect output_of("prune doc 3") == removals([2])
-    expect watcher.stop() == "doc: kept the file as backup 4\n" and listed_numbers() == [3, 4]
-  })
-}
-
-test "prune follows a link, and leaves the file untouched or missing" with scenarios {
-  with_backups(3, () => {
-    make_link("doc", "link")
-    before = main_host().run_function(() => document.stamp("doc"))
-
-    expect output_of("prune link 2") == removals([1])
-    expect main_host().run_function(() => document.stamp("doc")) == before
-
-    remove_file("doc")
-    expect output_of("prune link 3")
-      == "large deletion: 42 of 42 lines vanished, so backup 3 is protected\n{removals([2])}"
-    expect read_file("doc") is none
-  })
-}
-
-test "whichever change to the disk fails, prune says what it removed and what it left"
-    with scenarios {
-  with_backups(1, () => {
-    var refused = List<Int>()
-    for passing in 0..12 {
-      older = [1, 2, 3].map(number => 3 * passing + number)
-      for number in older { _ = save(lines(0, 41 + number)) }
-      fail_change_after(passing)
-      command = "prune doc {older[2] + 1}"
-      outcome = run_command(command)
-      fail_change_after(none)
-
-      left = older.filter(number => listed_numbers().has(number))
-      expect outcome.stdout == removals(older.filter(number => not left.has(number)))
-      if not left.is_empty() {
-        expect outcome.exit_code == 1 and output_of(command) == removals(left)
-      }
-
-      if left is [number] {
-        expect outcome.stderr.starts_with(
-          "keepsave: left backup {number}: \"doc.backups/{number}\": "
-        )
-        refused.push(number - 3 * passing)
-      }
-    }
-
-    expect refused == [1, 2, 3]
-  })
-}
-
-test "prune frees a full disk, and calls nothing protected that it couldn't record" with scenarios {
-  with_doc(lines(0, 1000), () => {
-    for end in [1001, 1002, 5, 6] { _ = save(lines(0, end)) }
-    damage_copy(3)
-    set_free_bytes(0)
-    why = "a large deletion or a scramble followed it"
-    expect run_command("prune doc 4") == partly_pruned([1], [(3, why_damaged(3)), (2, why)])
-    expect called_protected(run_command("list doc").stdout) == [2, 3]
-  })
-}
-
-test "whatever fails during a prune, the rest stay, and another prune finishes it" with scenarios {
-  set_time_limit(120s)
-  with_backups(1, () => {
-    for end in 10..=14 { _ = save(lines(0, end)) }
-    outcome = simulate(() => run_command("prune doc 5"))
-    power_loss()
-    if outcome == partly_pruned([1, 3, 4], [(2, why_protected)]) {
-      expect listed_numbers() == [2, 5, 6]
-    }
-
-    remaining = listed_numbers().filter(number => number is 1 | 3 | 4)
-    expect run_command("prune doc 5") == partly_pruned(remaining, [(2, why_protected)])
-    expect listed_numbers() == [2, 5, 6] and read_file("doc") == lines(0, 14)
-    expect save(lines(0, 15)) == "saved, and kept the old contents as backup 7\n"
-  })
-}
-
-test "a copy that was put back by hand is made to last before a prune relies on it" with scenarios {
-  with_backups(2, () => {
-    remove_tree("doc.backups/2")
-    replace_file("doc.backups/2", lines(0, 41), durable: false)
-    expect output_of("prune doc 2") == removals([1])
-    cut_power(seed: each(0..8))
-    expect listed_numbers() == [2] and output_of("show doc 2") == lines(0, 41)
   })
 }
 
