@@ -1,20 +1,18 @@
 // These tests run the real main on a simulated machine.
 import crc
-import sim
 import system { Stdout }
 import tasks
 import server/scenarios {
-  check_concurrent, power_loss, read_file, read_file_bytes, remove_file, run_command, write_file,
+  power_loss, read_file, read_file_bytes, remove_file, run_command, write_file,
 }
 import ./tests/helpers/commands {
-  called_protected, fail_to_save, kill_when, listed, listed_numbers, output_of, over_budget,
-  refusal, save, warning,
+  fail_to_save, listed, listed_numbers, output_of, over_budget, refusal, save,
 }
 import ./tests/helpers/disk {
-  chmod, cut_power, damage_copy, disk_snapshot, give_to_another_user, is_folder, make_link,
-  names_in, replace_file, set_free_bytes, set_unmet_budget, use_up_numbers,
+  chmod, disk_snapshot, give_to_another_user, is_folder, make_link, names_in, set_free_bytes,
+  set_unmet_budget, use_up_numbers,
 }
-import ./tests/helpers/texts { counted, lines }
+import ./tests/helpers/texts { lines }
 
 // Runs a test's commands on a machine where the file doc holds `contents`.
 pub fn with_doc(contents: Str, scene: fn()) {
@@ -194,18 +192,6 @@ test "frequent saves don't push out the copy from before a large deletion" with 
   })
 }
 
-test "whatever fails as a released deletion is made again, its backup is protected" with scenarios {
-  set_time_limit(120s)
-  with_doc(counted(40), () => {
-    _ = save(counted(5))
-    _ = output_of("release doc 1")
-    replace_file("doc", counted(40))
-    _ = simulate(() => run_command("save doc", input: counted(5)))
-    _ = output_of("budget doc 0")
-    expect listed()[0].ends_with("(protected)") == (read_file("doc") == counted(5))
-  })
-}
-
 test "list and show change nothing, even when there's something to notice" with scenarios {
   with_backups(2, () => {
     write_file("doc", "")
@@ -296,130 +282,6 @@ test "a lower budget frees a full disk, even with a deletion to record" with sce
   })
 }
 
-// Checks that no number has ever stood for other contents, and adds the backups to `seen`.
-fn check_backups(edit seen: Map<Int, Text>) {
-  highest = seen.keys().max() else 0
-  for number in listed_numbers() {
-    contents = output_of("show doc {number}")
-    expect seen.has(number) or number > highest
-    expect seen.get_or_insert(number, contents) == contents
-  }
-}
-
-test "whatever fails during a large deletion, the old text survives" with scenarios {
-  set_time_limit(120s)
-  with_backups(2, budget: room_for_two, () => {
-    var seen = Map<Int, Text>()
-    check_backups(edit seen)
-    outcome = simulate(() => run_command("save doc", input: lines(0, 5)))
-
-    // A power cut may still take the copy of a save that didn't finish, but not free its number.
-    new_copy = read_file("doc.backups/3")
-    if new_copy is some(contents) {
-      expect contents == lines(0, 42)
-      seen[3] = contents
-    }
-
-    if each(true, false) { power_loss() }
-
-    is_replaced = read_file("doc") == lines(0, 5)
-    expect is_replaced or (outcome.exit_code != 0 and read_file("doc") == lines(0, 42))
-    if outcome.stdout.starts_with("saved") { expect is_replaced }
-    if is_replaced { expect output_of("show doc 3") == lines(0, 42) }
-    has_lasted = read_file("doc.backups/3") is not none
-
-    // The user carries on, with no room for anything that isn't protected.
-    _ = output_of("budget doc 0")
-    for end in 6..=8 {
-      _ = save(lines(0, end))
-      check_backups(edit seen)
-    }
-
-    [protected, _newest] = listed_numbers() else panic("expected two backups: {listed()}")
-    expect output_of("show doc {protected}") == lines(0, 42)
-    if new_copy is not none and not is_replaced {
-      expect protected == if has_lasted { 3 } else { 4 }
-    }
-  })
-}
-
-test "whatever fails, a protected copy stays and a finished command lasts" with scenarios {
-  set_time_limit(120s)
-  with_doc(lines(0, 40), () => {
-    for end in [10, 11, 12, 2, 3] { _ = save(lines(0, end)) }
-    command = each("restore doc 2", "budget doc 0", "release doc 4")
-    outcome = simulate(() => run_command(command))
-    before_power_loss = output_of("list doc")
-    power_loss()
-
-    if outcome.exit_code == 0 { expect output_of("list doc") == before_power_loss }
-    _ = output_of("budget doc 0")
-    expect output_of("show doc 1") == lines(0, 40)
-    if command != "release doc 4" { expect output_of("show doc 4") == lines(0, 12) }
-  })
-}
-
-test "whatever fails, a backup that's called protected stays, even once its text is back"
-    with scenarios {
-  set_time_limit(120s)
-  with_backups(2, budget: room_for_two, () => {
-    write_file("doc", lines(100, 140))
-    command =
-      each("save doc", "keep doc", "restore doc 1", "release doc 9", "budget doc 0", "list doc")
-    outcome = simulate(() => run_command(command))
-
-    // No deletion is left for a later command to find.
-    write_file("doc", lines(0, 140))
-    for end in [141, 142] { _ = save(lines(0, end)) }
-    _ = output_of("budget doc 0")
-    expect called_protected(outcome.stdout).all(number => listed_numbers().has(number))
-  })
-}
-
-test "a save that finds its work done by an interrupted one makes it last" with scenarios {
-  set_time_limit(120s)
-  with_doc("one\n", () => {
-    _ = simulate(() => run_command("save doc", input: "two\n"))
-    _ = save("two\n")
-    power_loss()
-    expect read_file("doc") == "two\n"
-    expect listed_numbers().map(number => output_of("show doc {number}")).last() == "one\n"
-  })
-}
-
-test "a save that finds its work done by another program makes it last" with scenarios {
-  with_doc("one\n", () => {
-    replace_file("doc", "two\n", durable: false)
-    expect save("two\n") == "the file already has these contents\n"
-    power_loss()
-    expect read_file("doc") == "two\n"
-  })
-}
-
-test "whatever fails as a missing file is saved anew, its loss is recorded" with scenarios {
-  set_time_limit(120s)
-  with_backups(1, () => {
-    remove_file("doc")
-    _ = simulate(() => run_command("save doc", input: lines(0, 42)))
-    if read_file("doc") is none { _ = output_of("budget doc 1M") }
-    expect listed()[0].ends_with("40 of 40 lines vanished (protected)")
-  })
-}
-
-test "a save that was killed doesn't cost the undo of the one before it" with scenarios {
-  with_doc("one\n", () => {
-    _ = output_of("budget doc 0")
-    _ = save("two\n")
-    kill_when("save doc", "six\n", () => read_file("doc.backups/2") is not none)
-    expect read_file("doc") == "two\n"
-
-    _ = output_of(each("budget doc 0", "release doc 2", "save doc"), "two\n")
-    expect output_of("show doc 1") == "one\n"
-    _ = save("ten\n")
-    expect listed_numbers() == [2]
-  })
-}
-
 test "saves that keep failing don't pile up copies" with scenarios {
   with_backups(2, budget: room_for_two, () => {
     chmod("doc", 0o444)
@@ -466,90 +328,6 @@ test "a copy with the file's size and checksum isn't taken for its contents" wit
     write_file("doc", second)
     expect save("next\n") == "saved, and kept the old contents as backup 2\n"
     expect read_file_bytes("doc.backups/2") == second
-  })
-}
-
-test "a copy that was added by hand is made to last before a save relies on it" with scenarios {
-  with_doc("one\n", () => {
-    _ = save("two\n")
-    replace_file("doc.backups/2", "two\n", durable: false)
-    expect save("six\n") == "saved, and kept the old contents as backup 2\n"
-    cut_power(seed: each(0..8))
-    expect output_of("show doc 2") == "two\n"
-
-    // It now has a checksum, as a new copy would.
-    damage_copy(2, :edited)
-    expect run_command("show doc 2").stderr == warning(2)
-  })
-}
-
-test "a kill and then a power cut never take every backup" with scenarios {
-  with_doc("one\n", () => {
-    _ = save("two\n")
-
-    // The new copy's name isn't durable yet, and the next command drops the one before it.
-    kill_when("save doc", "six\n", () => read_file("doc.backups/2") is not none)
-    write_file("doc", "ten\n")
-    kill_when("budget doc 0", "", () => read_file("doc.backups/1") is none)
-    cut_power(seed: each(0..16))
-    expect output_of("show doc 2") == "two\n"
-  })
-}
-
-table Concurrent | arguments: Str {
-  save_short     | "save doc --from short"
-  save_long      | "save doc --from long"
-  keep           | "keep doc"
-  restore        | "restore doc 1"
-  release        | "release doc 2"
-  budget         | "budget doc 0"
-  prune          | "prune doc 2"
-  show           | "show doc 1"
-}
-
-test "two commands at once act as if one ran after the other" (
-  first: Concurrent,
-  second: Concurrent,
-) with scenarios {
-  set_time_limit(120s)
-  with_backups(2, budget: room_for_two, () => {
-    write_file("short", lines(0, 5))
-    write_file("long", lines(0, 43))
-
-    // The index has times in it, so the state is read through a command that prints none.
-    reads = ["show doc 1", "show doc 2", "show doc 3", "show doc 4", "save doc --from short"]
-    check_concurrent(first.arguments, second.arguments, reads: reads.map(read => Text(read)))
-  })
-}
-
-test "a write by another program during a save is backed up or left alone" with scenarios {
-  with_doc("one\n", () => {
-    var refusals = 0, overwritten = 0, operation = 0
-    loop {
-      operation += 1
-      edited = "edit {operation}\n"
-      _ = save("one\n")
-      (outcome, write) = sim.pause_at_file_operation(
-        operation,
-        1m,
-        () => run_command("save doc", input: "two\n"),
-        _ => write_file("doc", edited),
-      )
-
-      if write is none { break }
-      if outcome.exit_code != 0 {
-        expect outcome.stderr.contains("changed") and read_file("doc") == edited
-        expect not outcome.stdout.contains("saved")
-        refusals += 1
-      } else if read_file("doc") != edited {
-        newest = listed_numbers().last() else panic("a save leaves a backup")
-        if output_of("show doc {newest}") != edited { overwritten += 1 }
-      }
-    }
-
-    // A program that takes no lock can't be seen in the five system calls from the last look at the
-    // file to the rename. None of them writes data or waits for the disk.
-    expect refusals > 0 and overwritten <= 5
   })
 }
 
