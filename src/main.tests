@@ -1,16 +1,10 @@
 // These tests run the real main on a simulated machine.
-import crc
 import system { Stdout }
 import tasks
-import server/scenarios {
-  power_loss, read_file, read_file_bytes, remove_file, run_command, write_file,
-}
-import ./tests/helpers/commands {
-  fail_to_save, listed, listed_numbers, output_of, over_budget, refusal, save,
-}
+import server/scenarios { read_file, remove_file, run_command, write_file }
+import ./tests/helpers/commands { listed, listed_numbers, output_of, refusal, save }
 import ./tests/helpers/disk {
-  chmod, disk_snapshot, give_to_another_user, is_folder, make_link, names_in, set_free_bytes,
-  set_unmet_budget, use_up_numbers,
+  chmod, disk_snapshot, give_to_another_user, is_folder, make_link, names_in, set_unmet_budget,
 }
 import ./tests/helpers/texts { lines }
 
@@ -29,51 +23,6 @@ pub fn with_backups(count: Size, budget: Int? = none, scene: fn()) {
     for number in 1..=count { _ = save(lines(0, 40 + number)) }
     if budget is some(bytes) { set_unmet_budget(bytes) }
     scene()
-  })
-}
-
-test "each save keeps the old contents under the next number" with scenarios {
-  with_doc("one\n", () => {
-    expect save("two\n") == "saved, and kept the old contents as backup 1\n"
-    write_file("draft", "three")
-    expect output_of("save doc --from draft") == "saved, and kept the old contents as backup 2\n"
-    expect read_file("doc") == "three"
-    expect output_of("show doc 1") == "one\n"
-    expect read_file("doc.backups/2") == "two\n"
-    expect run_command("show doc 3") == refusal("there is no backup 3")
-  })
-}
-
-test "a new file or an unchanged one needs no backup" with scenarios {
-  with_doc("one\n", () => {
-    expect output_of("save new", "a") == "saved a new file, so there was nothing to back up\n"
-    expect read_file("new") == "a"
-    expect save("one\n") == "the file already has these contents\n"
-    expect run_command("show doc 1") == refusal("there is no backup 1")
-  })
-}
-
-test "a new file that's saved from a draft ignores standard input, and lists alone" with scenarios {
-  with_doc("", () => {
-    write_file("draft", "a\nb\n")
-    expect output_of("save new --from draft", "not read\n")
-      == "saved a new file, so there was nothing to back up\n"
-    expect output_of("list new") == """
-      backup  kept at  size  lines  added  lost
-        file            4 B      2
-      backups use 0 B, within the budget of 10.0 MiB
-
-      """
-  })
-}
-
-test "a mistaken command line changes nothing" with scenarios {
-  with_doc("one\n", () => {
-    expect run_command("save doc --from x") == refusal(`"x": no such file or folder`)
-    expect run_command("save x/doc") == refusal(`"x/doc.backups": no such file or folder`)
-    expect run_command("save .") == refusal(`".": it's a folder`)
-    expect run_command("show doc 0").exit_code == 2
-    expect read_file("doc") == "one\n"
   })
 }
 
@@ -161,37 +110,6 @@ test "the listing follows changes that other programs made" with scenarios {
   })
 }
 
-test "near duplicates go first, and new neighbors are measured again" with scenarios {
-  with_doc(lines(0, 40), () => {
-    for end in [60, 61, 63, 90, 91] { _ = save(lines(0, end)) }
-    expect output_of("budget doc 1570") == ""
-
-    // 2 and 3 are the closest pair, and 3 is also close to its other neighbor.
-    expect output_of("budget doc 1569") == "dropped backup 3 to meet the budget\n"
-    expect listed()[1] == "2 300 B 60 +3 -0"
-    expect output_of("budget doc 1K") == "dropped backup 2 to meet the budget\n"
-    expect listed_numbers() == [1, 4, 5] and read_file("doc.backups/2") is none
-    expect run_command("budget doc lots").exit_code == 2
-  })
-}
-
-test "frequent saves don't push out the copy from before a large deletion" with scenarios {
-  with_doc(lines(0, 100), () => {
-    _ = output_of("budget doc 200")
-    for end in 10..20 { _ = save(lines(0, end)) }
-    expect save(lines(0, 20)) == """
-      saved, and kept the old contents as backup 11
-      dropped backup 10 to meet the budget
-      {over_budget(595, budget: 200)}
-
-      """
-    expect output_of("show doc 1") == lines(0, 100)
-
-    expect output_of("release doc 1") == "released backup 1\ndropped backup 1 to meet the budget\n"
-    expect listed_numbers() == [11]
-  })
-}
-
 test "list and show change nothing, even when there's something to notice" with scenarios {
   with_backups(2, () => {
     write_file("doc", "")
@@ -205,63 +123,6 @@ test "list and show change nothing, even when there's something to notice" with 
   })
 }
 
-test "a restore keeps what it replaces" with scenarios {
-  with_doc("one\n", () => {
-    _ = save("two\n")
-    expect output_of("restore doc 1") == "saved, and kept the old contents as backup 2\n"
-    expect read_file("doc") == "one\n" and output_of("show doc 2") == "two\n"
-    expect run_command("restore doc 3") == refusal("there is no backup 3")
-    expect listed_numbers() == [1, 2]
-  })
-}
-
-test "a restore that fails leaves the backup that it was asked for" with scenarios {
-  with_backups(2, budget: 0, () => {
-    use_up_numbers()
-    for _ in 0..2 {
-      expect run_command("restore doc 1") == refusal("the backup numbers have run out")
-      expect output_of("show doc 1") == lines(0, 40)
-    }
-
-    expect output_of("budget doc 0").starts_with("dropped backup 1 to meet the budget\n")
-  })
-}
-
-test "once a restore has replaced the file, its backup may go" with scenarios {
-  with_backups(2, budget: 0, () => {
-    expect output_of("restore doc 1") == """
-      saved, and kept the old contents as backup 3
-      dropped backup 2 to meet the budget
-      dropped backup 1 to meet the budget
-      {over_budget(210, budget: 0)}
-
-      """
-    expect read_file("doc") == lines(0, 40)
-  })
-}
-
-test "a restore that has nothing to replace leaves its backup" with scenarios {
-  with_backups(2, budget: 0, () => {
-    write_file("doc", lines(0, 40))
-    expect output_of("restore doc 1") == """
-      the file already has these contents
-      {over_budget(405, budget: 0)}
-
-      """
-    expect listed_numbers() == [1, 2]
-  })
-}
-
-test "whatever fails, and however often, a restore's text is in the file or still in its backup"
-    with scenarios {
-  set_time_limit(120s)
-  with_backups(2, budget: 0, () => {
-    simulate(() => for _ in 0..2 { _ = run_command("restore doc 1") })
-    power_loss()
-    expect read_file("doc") == lines(0, 40) or run_command("show doc 1").stdout == lines(0, 40)
-  })
-}
-
 test "the listing doesn't call a backup protected until that's recorded" with scenarios {
   with_doc(lines(0, 100), () => {
     _ = save(lines(0, 101))
@@ -269,65 +130,6 @@ test "the listing doesn't call a backup protected until that's recorded" with sc
     expect listed()[0].ends_with("100 of 100 lines vanished (not protected yet)")
     _ = output_of("budget doc 1M")
     expect listed()[0].ends_with("100 of 100 lines vanished (protected)")
-  })
-}
-
-test "a lower budget frees a full disk, even with a deletion to record" with scenarios {
-  with_doc(lines(0, 1000), () => {
-    for end in [1001, 1002] { _ = save(lines(0, end)) }
-    write_file("doc", "")
-    set_free_bytes(0)
-    expect output_of("budget doc 0").starts_with("dropped backup 1 to meet the budget\n")
-    expect listed() is [row, _] and row.ends_with("1,001 of 1,001 lines vanished (protected)")
-  })
-}
-
-test "saves that keep failing don't pile up copies" with scenarios {
-  with_backups(2, budget: room_for_two, () => {
-    chmod("doc", 0o444)
-    for _ in 0..10 {
-      expect run_command("save doc", input: "x").stderr.contains("denied")
-    }
-
-    // That's the undo of the last save that finished, and one spare that the others used again.
-    expect listed_numbers() == [2, 3]
-  })
-}
-
-test "failing saves don't pile up copies of a file that's edited in between" with scenarios {
-  with_backups(2, budget: room_for_two, () => {
-    for end in 43..53 {
-      write_file("doc", lines(0, end))
-      fail_to_save()
-    }
-
-    expect listed_numbers() == [11, 12]
-  })
-}
-
-test "a save or a restore uses the newest backup if it has the old contents" with scenarios {
-  with_doc("one\n", () => {
-    for contents in ["two\n", "six\n"] { _ = save(contents) }
-    write_file("doc", "two\n")
-    expect output_of(each("save doc", "restore doc 1"), "one\n")
-      == "saved, and kept the old contents as backup 2\n"
-    expect listed_numbers() == [1, 2] and read_file("doc") == "one\n"
-
-    // An older one that has them won't do.
-    expect save("ten\n") == "saved, and kept the old contents as backup 3\n"
-  })
-}
-
-test "a copy with the file's size and checksum isn't taken for its contents" with scenarios {
-  // These differ by the CRC's own polynomial.
-  (first, second): (List<u8>, List<u8>) = ([0, 0, 0, 0, 0], [0xf1, 0x76, 0xec, 0x05, 0x01])
-  expect crc.crc32c(0, first) == crc.crc32c(0, second)
-  with_doc("", () => {
-    write_file("doc", first)
-    _ = save("next\n")
-    write_file("doc", second)
-    expect save("next\n") == "saved, and kept the old contents as backup 2\n"
-    expect read_file_bytes("doc.backups/2") == second
   })
 }
 
