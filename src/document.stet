@@ -3,40 +3,13 @@ import cores
 import file_changes
 import file_details
 import io
-import system { FileTime }
 import ./change { Change }
+import ./event { Event, Obstacle }
 import ./history { Backup, History, Number, OutOfNumbers, rises_throughout }
+import ./stamp { Stamp, stamp_of }
 import ./store { DamagedCopy, DamagedIndex, NotOwner, Store }
 
 const large_comparison_bytes = 256 * 1024
-
-// What a command did, for the user to read.
-pub type Event =
-  | saved(backup: Number?)
-  | unchanged
-  | kept(Number)
-  | already_kept(Number)
-  | nothing_to_keep
-  | protected(Number, Change)
-  | released(Number)
-  | not_protected(Number)
-  | dropped(Number)
-  | removed(Number)
-  | left(Number, Obstacle)
-  | nothing_before(Number)
-  | over_budget(used: Int, budget: Size)
-  | damaged(DamagedCopy)
-
-// Why `prune` left an older backup.
-pub type Obstacle =
-  | protected
-  // It's due a protection, which a full disk has kept out of the index.
-  | unrecorded_mishap
-  | undoes_latest_save
-  | damaged(DamagedCopy)
-  // Its copy or a neighbor's can't be read.
-  | unreadable(io.Error)
-  | not_removed(io.Error)
 
 // A file's backups, each good one compared with the next, and the file itself unless it's missing.
 pub data Overview {
@@ -61,22 +34,6 @@ pub fn locate(name: Path) -> Path {
 
   if store.is_reserved(file) { fail Reserved { path: file.display() } }
   file
-}
-
-// What shows that a file has been written or replaced, without reading it. `changed` moves on even
-// if the writer puts `modified` back.
-pub data Stamp { device: Int, inode: Int, size: Int, modified: FileTime, changed: FileTime }
-
-// Returns none if the file is missing or out of reach, and leaves it to `keep` to say which.
-pub fn stamp(name: Path) -> Stamp? {
-  found = try (file_details.metadata(name, follow: true) catch _ { none })
-  Stamp {
-    device: found.device,
-    inode: found.inode,
-    size: found.size,
-    modified: found.modified,
-    changed: found.changed,
-  }
 }
 
 // Whether the newest good backup, if any, records the change from its copy to `contents`.
@@ -458,7 +415,7 @@ pub fn keep(name: Path, condition: Condition, edit events: List<Event>) -> Bool
   current = file_changes.snapshot(file).bytes
   is_met = match condition {
     :always => true
-    :if_still(seen) => stamp(name) == seen
+    :if_still(seen) => stamp_of(name) == seen
     :if_intact => current is some(contents) and looks_intact(backups, contents)
   }
 

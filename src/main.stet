@@ -7,7 +7,8 @@ import settings
 import system
 import unix { Process }
 import zone
-import ./document { Event }
+import ./document
+import ./event { Event }
 import ./history { History, Number }
 import ./report
 import ./store { Store }

@@ -5,7 +5,8 @@ import system
 import unicode
 import zone { Zone }
 import ./change { Change }
-import ./document { Event, NoSuchBackup, Obstacle, Overview, Reserved }
+import ./document { NoSuchBackup, Overview, Reserved }
+import ./event { Event, Obstacle }
 import ./history { Backup, OutOfNumbers }
 import ./store { DamagedCopy, DamagedIndex, NotOwner }
 

@@ -8,9 +8,11 @@ import semaphore
 import sockets
 import tasks
 import unix
-import ./document { Condition, Event, Stamp }
+import ./document { Condition }
+import ./event { Event }
 import ./outbox { Outbox }
 import ./report { Outcome }
+import ./stamp { Stamp, stamp_of }
 import ./store
 
 const poll_interval = 200ms
@@ -50,7 +52,7 @@ type Watched {
   claim every method { identical(@file, old @file) }
 
 fn Watched.new(file: cli.File) -> Watched {
-  Watched { file, stamp: document.stamp(file.path()), still_since: Clock.monotonic() }
+  Watched { file, stamp: stamp_of(file.path()), still_since: Clock.monotonic() }
 }
 
 // A copy, and what shows without reading it that it's still there.
@@ -73,7 +75,7 @@ fn NewestCopy.look(edit self) -> Bool {
   true
 }
 
-fn inode_of(folder: Path, number: Int) -> Int? { document.stamp("{folder}/{number}")?.inode }
+fn inode_of(folder: Path, number: Int) -> Int? { stamp_of("{folder}/{number}")?.inode }
 
 // Watches until a signal arrives. Returns false if a file's first or last keep failed.
 // Its list leaves out Log, Console and the rest of Stdout, which would stop every task
@@ -168,7 +170,7 @@ fn Watched.wait_while_just_gone(edit self) {
 // Notes any change to the file, and returns whether it has come to rest.
 fn Watched.look(edit self) -> Bool {
   now = Clock.monotonic()
-  stamp = document.stamp(@file.path())
+  stamp = stamp_of(@file.path())
   if stamp == @stamp { return now - @still_since >= rest_time }
   @stamp = stamp
   @still_since = Clock.monotonic()

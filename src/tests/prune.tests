@@ -1,7 +1,7 @@
 // `prune`. Its tests with damaged or missing copies are with those subjects.
 import server/scenarios { main_host, power_loss, read_file, remove_file, run_command, write_file }
-import ../document
 import ../main { with_backups, with_doc }
+import ../stamp { stamp_of }
 import ./helpers/commands {
   called_protected, listed_numbers, output_of, partly_pruned, refusal, removals, save, why_damaged,
   why_protected, why_undo,
@@ -76,10 +76,10 @@ test "prune works beside watch, and leaves the backup that undoes the latest sav
 test "prune follows a link, and leaves the file untouched or missing" with scenarios {
   with_backups(3, () => {
     make_link("doc", "link")
-    before = main_host().run_function(() => document.stamp("doc"))
+    before = main_host().run_function(() => stamp_of("doc"))
 
     expect output_of("prune link 2") == removals([1])
-    expect main_host().run_function(() => document.stamp("doc")) == before
+    expect main_host().run_function(() => stamp_of("doc")) == before
 
     remove_file("doc")
     expect output_of("prune link 3")
