@@ -7,7 +7,9 @@ import ./change { Change }
 import ./event { Event, Obstacle }
 import ./history { Backup, History, Number, OutOfNumbers, rises_throughout }
 import ./stamp { Stamp, stamp_of }
-import ./store { DamagedCopy, DamagedIndex, NotOwner, Store }
+import ./store {
+  DamagedCopy, DamagedIndex, NotOwner, Store, folder_path, has_passed_check, is_reserved, is_stored,
+}
 
 const large_comparison_bytes = 256 * 1024
 
@@ -32,7 +34,7 @@ pub fn locate(name: Path) -> Path {
     fail io.error(name, if stat.kind is :folder { :is_folder } else { :not_file })
   }
 
-  if store.is_reserved(file) { fail Reserved { path: file.display() } }
+  if is_reserved(file) { fail Reserved { path: file.display() } }
   file
 }
 
@@ -62,29 +64,29 @@ pub spec fn has_failed_check(number: Int) -> Bool {
 
 // Loads the history, and compares it with the file. That finds a mishap that another program
 // made, or that a save made just before a crash. A missing file counts as an empty one.
-fn load(backups: Store, current: [u8]?, edit events: List<Event>) -> History {
+fn load(store: Store, current: [u8]?, edit events: List<Event>) -> History {
   claim if succeeds { result.is_fully_measured() }
   claim if succeeds { is_measured(result, current else []) }
   claim if succeeds {
     last Store.load returned loaded and result.follows(loaded, released: [])
   }
 
-  var history = load_and_recheck(backups, edit events)
-  notice_mishaps(backups, edit history, current else [], edit events)
+  var history = load_and_recheck(store, edit events)
+  notice_mishaps(store, edit history, current else [], edit events)
   history
 }
 
 // Loads the history, and takes back each damaged copy that has been put back.
-fn load_and_recheck(backups: Store, edit events: List<Event>) -> History {
+fn load_and_recheck(store: Store, edit events: List<Event>) -> History {
   claim if succeeds {
     last Store.load returned loaded and result.follows(loaded, released: [])
   }
 
-  var history = backups.load()
+  var history = store.load()
   for backup in copy history.damaged {
     // One that can't be read hasn't been put back, and mustn't stop the command either.
-    _ = backups.read_copy(backup) catch _ {
-      events.push_unique(:damaged(backups.damage_to(backup)))
+    _ = store.read_copy(backup) catch _ {
+      events.push_unique(:damaged(store.damage_to(backup)))
       continue
     }
 
@@ -95,16 +97,11 @@ fn load_and_recheck(backups: Store, edit events: List<Event>) -> History {
 }
 
 // Sets aside any of these backups whose copy has changed.
-fn check_copies(
-  backups: Store,
-  edit history: History,
-  suspects: [Backup],
-  edit events: List<Event>,
-) {
+fn check_copies(store: Store, edit history: History, suspects: [Backup], edit events: List<Event>) {
   claim history.follows(old history, released: [])
 
   for backup in suspects {
-    _ = backups.read_copy(backup) catch DamagedCopy(damaged) {
+    _ = store.read_copy(backup) catch DamagedCopy(damaged) {
       set_aside(edit history, damaged, edit events)
     }
   }
@@ -117,25 +114,25 @@ fn set_aside(edit history: History, damaged: DamagedCopy, edit events: List<Even
 
 // Brings the comparisons up to date, and records any mishap at once, since the command may yet fail
 // and the file may have changed again by the next one.
-fn notice_mishaps(backups: Store, edit history: History, contents: [u8], edit events: List<Event>) {
+fn notice_mishaps(store: Store, edit history: History, contents: [u8], edit events: List<Event>) {
   claim if succeeds { is_measured(history, contents) }
   claim if succeeds { history.is_fully_measured() }
   claim if fails { has_met_disk_trouble() }
   claim history.follows(old history, released: []) and history.budget == (old history).budget
   claim before Store.save_index(_, now) { now.follows(old history, released: []) }
 
-  found = find_mishaps(backups, edit history, contents, edit events)
+  found = find_mishaps(store, edit history, contents, edit events)
   if found.is_empty() { return }
 
   // A full disk mustn't stop `budget` from freeing space. The index is saved again after that.
-  backups.save_index(history) catch io.Error { reason: :full, .. } { return }
+  store.save_index(history) catch io.Error { reason: :full, .. } { return }
   for (number, mishap) in found { events.push(:protected(number, mishap)) }
 }
 
 // Compares each good copy with the next and the last with the file, and sets aside any that it
 // finds to be damaged. Returns the new mishaps, with the backups that they protect.
 fn find_mishaps(
-  backups: Store,
+  store: Store,
   edit history: History,
   contents: [u8],
   edit events: List<Event>,
@@ -149,8 +146,8 @@ fn find_mishaps(
   known = Set.of(history.mishaps())
   loop {
     {
-      compare_neighbors(backups, edit history)
-      compare_with_file(backups, edit history, contents)
+      compare_neighbors(store, edit history)
+      compare_with_file(store, edit history, contents)
     } catch DamagedCopy(damaged) {
       set_aside(edit history, damaged, edit events)
       continue
@@ -169,20 +166,20 @@ fn measure(before: [u8], after: [u8]) -> Change {
   cores.compute(() => change.measure(before, after)) else panic("a command is never canceled")
 }
 
-fn compare_with_file(backups: Store, edit history: History, contents: [u8]) {
+fn compare_with_file(store: Store, edit history: History, contents: [u8]) {
   claim if succeeds { is_measured(history, contents) }
   claim if fails DamagedCopy(damaged) { has_failed_check(damaged.number) }
   claim if (old history).has_measured_neighbors() { history.has_measured_neighbors() }
   claim history.follows(old history, released: [])
 
   newest = history.backups.last() else return
-  kept = backups.read_copy(newest)
+  kept = store.read_copy(newest)
   if kept != contents { history.confirm_newest() }
   history.compare_with_file(measure(kept, contents))
 }
 
 // Measures each pair of backups that have become neighbors.
-fn compare_neighbors(backups: Store, edit history: History) {
+fn compare_neighbors(store: Store, edit history: History) {
   claim if succeeds { history.has_measured_neighbors() }
   claim if fails DamagedCopy(damaged) { has_failed_check(damaged.number) }
   claim history.backups.last() == (old history).backups.last()
@@ -190,8 +187,8 @@ fn compare_neighbors(backups: Store, edit history: History) {
 
   for at in 0..history.backups.size - 1 {
     if history.change_after(at) is not none { continue }
-    earlier = backups.read_copy(history.backups[at])
-    later = backups.read_copy(history.backups[at + 1])
+    earlier = store.read_copy(history.backups[at])
+    later = store.read_copy(history.backups[at + 1])
     history.compare_with_next(at, measure(earlier, later))
   }
 }
@@ -213,7 +210,7 @@ pub spec fn meets_budget(history: History) -> Bool {
 // Drops backups other than `spared` until they fit the budget or no more may go. `contents` is what
 // the file holds.
 fn thin(
-  backups: Store,
+  store: Store,
   edit history: History,
   contents: [u8],
   spared: Number?,
@@ -244,9 +241,9 @@ fn thin(
     invariant history.backups.last() == (old history).backups.last()
       or is_measured(history, contents)
 
-    drop_good_copies(backups, edit history, spared, edit events) catch DamagedCopy(damaged) {
+    drop_good_copies(store, edit history, spared, edit events) catch DamagedCopy(damaged) {
       set_aside(edit history, damaged, edit events)
-      notice_mishaps(backups, edit history, contents, edit events)
+      notice_mishaps(store, edit history, contents, edit events)
       continue
     }
 
@@ -256,7 +253,7 @@ fn thin(
 
 // Does that until it meets a damaged copy.
 fn drop_good_copies(
-  backups: Store,
+  store: Store,
   edit history: History,
   spared: Number?,
   edit events: List<Event>,
@@ -277,8 +274,8 @@ fn drop_good_copies(
     invariant history.backups.last() == (old history).backups.last()
     invariant history.follows(old history, released: []) and history.budget == (old history).budget
 
-    compare_neighbors(backups, edit history)
-    number = backups.drop_one(edit history, spared) else return
+    compare_neighbors(store, edit history)
+    number = store.drop_one(edit history, spared) else return
     events.push(:dropped(number))
   }
 }
@@ -286,7 +283,7 @@ fn drop_good_copies(
 // Commands that didn't finish have left their thinning undone, and mustn't pile up copies. Trouble
 // with an old copy is no reason to refuse a new one, and the thinning after it reports that.
 fn make_room(
-  backups: Store,
+  store: Store,
   edit history: History,
   contents: [u8],
   spared: Number?,
@@ -298,22 +295,22 @@ fn make_room(
 
   first_event = events.size
   var has_failed = false
-  thin(backups, edit history, contents, spared, edit events) catch _ { has_failed = true }
-  record_drops(backups, history, events[first_event..])
-  if has_failed { history = load(backups, contents, edit events) }
+  thin(store, edit history, contents, spared, edit events) catch _ { has_failed = true }
+  record_drops(store, history, events[first_event..])
+  if has_failed { history = load(store, contents, edit events) }
 }
 
 // The command may not get to save the index again, and a dropped copy that's still in it would seem
 // to have been removed by hand. That costs at most an extra protection, so a failure here is
 // ignored.
-fn record_drops(backups: Store, history: History, events: [Event]) {
+fn record_drops(store: Store, history: History, events: [Event]) {
   if events.any(event => event is :dropped(_)) {
-    backups.save_index(history) catch _ {}
+    store.save_index(history) catch _ {}
   }
 }
 
 fn thin_and_record(
-  backups: Store,
+  store: Store,
   edit history: History,
   contents: [u8],
   spared: Number?,
@@ -325,12 +322,12 @@ fn thin_and_record(
       and saved.budget == (old history).budget
   }
 
-  thin(backups, edit history, contents, spared, edit events) catch e {
-    record_drops(backups, history, events)
+  thin(store, edit history, contents, spared, edit events) catch e {
+    record_drops(store, history, events)
     fail e
   }
 
-  backups.save_index(history)
+  store.save_index(history)
   if history.is_over_budget() {
     events.push(:over_budget(history.used_bytes(), history.budget))
   }
@@ -338,7 +335,7 @@ fn thin_and_record(
 
 // Returns the newest good backup's number if its copy has exactly the file's contents, and records
 // that it has.
-fn notice_match(backups: Store, edit history: History, contents: [u8]) -> Number? {
+fn notice_match(store: Store, edit history: History, contents: [u8]) -> Number? {
   claim history.backups.last() == (old history).backups.last() or is_measured(history, contents)
   claim every spared: Number? {
     if (old history).is_thinned(spared) { history.is_thinned(spared) }
@@ -350,7 +347,7 @@ fn notice_match(backups: Store, edit history: History, contents: [u8]) -> Number
   if not newest.matches(contents) { return none }
 
   // Different contents can have the same checksum.
-  kept = backups.read_copy(newest) catch DamagedCopy(_) { return none }
+  kept = store.read_copy(newest) catch DamagedCopy(_) { return none }
   if kept != contents { return none }
   history.compare_with_file(change.measure(kept, contents))
   history.match_newest(contents)
@@ -359,19 +356,19 @@ fn notice_match(backups: Store, edit history: History, contents: [u8]) -> Number
 
 // Makes sure that the newest backup durably has the file's contents, and returns its number. It
 // adds one unless the newest is good and has them already.
-fn back_up(backups: Store, edit history: History, contents: [u8]) -> Number {
-  claim if succeeds { backups.has_stored(result, contents) }
+fn back_up(store: Store, edit history: History, contents: [u8]) -> Number {
+  claim if succeeds { store.has_stored(result, contents) }
 
-  if notice_match(backups, edit history, contents) is some(number)
+  if notice_match(store, edit history, contents) is some(number)
       and not history.has_damage_after(number) {
-    backups.sync_copy(number)
+    store.sync_copy(number)
 
     // Once the file is replaced, nothing else would show that it had matched.
-    backups.save_index(history)
+    store.save_index(history)
     return number
   }
 
-  backups.keep(edit history, contents)
+  store.add_copy(edit history, contents)
 }
 
 // When a keep goes ahead, for a caller that may have caught an editor in the middle of a save.
@@ -390,7 +387,7 @@ pub fn keep(name: Path, condition: Condition, edit events: List<Event>) -> Bool
   claim never uses file_changes.Snapshot.replace_if_unchanged
   claim never uses files except [
     files.read,
-    store.open_or_create,
+    Store.open_or_create,
     io.Folder.remove,
     io.Folder.save,
     io.Folder.save_new,
@@ -402,37 +399,37 @@ pub fn keep(name: Path, condition: Condition, edit events: List<Event>) -> Bool
     last locate(name) returned file
       and last file_changes.snapshot(file) returned seen
       and seen.bytes is some(contents)
-      and store.is_stored(file, number, contents)
+      and is_stored(file, number, contents)
   }
 
   file = locate(name)
-  if not io.exists(file) and not io.exists(store.folder_path(file)) {
+  if not io.exists(file) and not io.exists(folder_path(file)) {
     if condition is :if_intact { return false }
     fail io.error(name, :missing)
   }
 
-  backups = store.open_or_create(file)
+  store = Store.open_or_create(file)
   current = file_changes.snapshot(file).bytes
   is_met = match condition {
     :always => true
     :if_still(seen) => stamp_of(name) == seen
-    :if_intact => current is some(contents) and looks_intact(backups, contents)
+    :if_intact => current is some(contents) and looks_intact(store, contents)
   }
 
   if not is_met { return false }
-  var history = load(backups, current, edit events)
+  var history = load(store, current, edit events)
   if current is some(contents) {
-    make_room(backups, edit history, contents, spared: none, edit events)
+    make_room(store, edit history, contents, spared: none, edit events)
     last_number = history.last_number
-    number = back_up(backups, edit history, contents)
+    number = back_up(store, edit history, contents)
     report_kept(number, number > last_number, edit events)
-    notice_mishaps(backups, edit history, contents, edit events)
+    notice_mishaps(store, edit history, contents, edit events)
   } else {
     if history.all().is_empty() { fail io.error(name, :missing) }
     events.push(:nothing_to_keep)
   }
 
-  thin_and_record(backups, edit history, current else [], spared: none, edit events)
+  thin_and_record(store, edit history, current else [], spared: none, edit events)
   true
 }
 
@@ -441,9 +438,9 @@ fn report_kept(number: Number, is_new: Bool, edit events: List<Event>) {
 }
 
 // Whether these contents show no mishap since the newest good copy.
-fn looks_intact(backups: Store, contents: [u8]) -> Bool {
-  for backup in reverse backups.load().all() {
-    kept = backups.read_copy(backup) catch _ { continue }
+fn looks_intact(store: Store, contents: [u8]) -> Bool {
+  for backup in reverse store.load().all() {
+    kept = store.read_copy(backup) catch _ { continue }
     return not measure(kept, contents).is_mishap()
   }
 
@@ -451,21 +448,21 @@ fn looks_intact(backups: Store, contents: [u8]) -> Bool {
 }
 
 pub fn save(file: Path, contents: [u8], edit events: List<Event>) {
-  install(store.open_or_create(file), file, contents, mode: none, source: none, edit events)
+  install(Store.open_or_create(file), file, contents, mode: none, source: none, edit events)
 }
 
 // A restore is a save like any other, so it can be undone too. If the file is missing, nothing says
 // who could read it, so it comes back private.
 pub fn restore(file: Path, number: Number, edit events: List<Event>) {
-  backups = store.open_to_edit(file)
-  install(backups, file, read_numbered(backups, number), mode: 0o600, source: number, edit events)
+  store = Store.open_to_edit(file)
+  install(store, file, read_numbered(store, number), mode: 0o600, source: number, edit events)
 }
 
 // Replaces the file, after keeping its old contents. `mode` is for a file that doesn't exist yet.
 // `source` is the backup that has the new contents, which stays unless the file is replaced.
 // The failures are listed here and below so that a damaged copy can't become one of them.
 fn install(
-  backups: Store,
+  store: Store,
   file: Path,
   contents: [u8],
   mode: Int?,
@@ -487,14 +484,14 @@ fn install(
       and last file_changes.snapshot(file) returned latest
       and identical(latest, seen)
       and if seen.bytes is some(previous) {
-        last back_up returned number and backups.has_stored(number, previous)
+        last back_up returned number and store.has_stored(number, previous)
       } else {
         last Store.save_index(_, saved) returned _ and is_measured(saved, seen.bytes else [])
       }
   }
 
   current = file_changes.snapshot(file)
-  var history = load(backups, current.bytes, edit events), spared = source
+  var history = load(store, current.bytes, edit events), spared = source
 
   if current.bytes is some(previous) and previous == contents {
     // Whoever wrote these contents may not have synced them.
@@ -502,13 +499,13 @@ fn install(
     io.sync_parent(file)
     events.push(:unchanged)
   } else {
-    make_room(backups, edit history, current.bytes else [], spared, edit events)
+    make_room(store, edit history, current.bytes else [], spared, edit events)
     prove is_measured(history, current.bytes else [])
     kept: Number? = if current.bytes is some(previous) {
-      back_up(backups, edit history, previous)
+      back_up(store, edit history, previous)
     } else {
       // That the file went missing has to be recorded while it can still be seen.
-      backups.save_index(history)
+      store.save_index(history)
       prove last Store.save_index(_, saved) returned _ and identical(saved, history)
       prove last Store.save_index(_, saved) returned _ and is_measured(saved, current.bytes else [])
       none
@@ -518,12 +515,12 @@ fn install(
     current.replace_if_unchanged(file, contents, mode)
     spared = none
     events.push(:saved(kept))
-    notice_mishaps(backups, edit history, contents, edit events)
+    notice_mishaps(store, edit history, contents, edit events)
   }
 
   // This is recorded at once, since the thinning may fail.
-  if notice_match(backups, edit history, contents) is not none { backups.save_index(history) }
-  thin_and_record(backups, edit history, contents, spared, edit events)
+  if notice_match(store, edit history, contents) is not none { store.save_index(history) }
+  thin_and_record(store, edit history, contents, spared, edit events)
 }
 
 // Releases all of these backups, or none if one doesn't exist.
@@ -535,14 +532,14 @@ pub fn release(file: Path, numbers: [Number], edit events: List<Event>)
     last file_changes.snapshot returned seen and is_measured(now, seen.bytes else [])
   }
 
-  backups = store.open_to_edit(file)
+  store = Store.open_to_edit(file)
   current = file_changes.snapshot(file).bytes
-  var history = load_and_recheck(backups, edit events)
+  var history = load_and_recheck(store, edit events)
 
   // A release also covers a mishap that shows only once the next copy is known to be damaged.
   next_copies = numbers.filter_map(number => history.after(number))
-  check_copies(backups, edit history, next_copies, edit events)
-  notice_mishaps(backups, edit history, current else [], edit events)
+  check_copies(store, edit history, next_copies, edit events)
+  notice_mishaps(store, edit history, current else [], edit events)
   if numbers.first_where(number => not history.has(number)) is some(number) {
     fail NoSuchBackup { number }
   }
@@ -555,18 +552,18 @@ pub fn release(file: Path, numbers: [Number], edit events: List<Event>)
     outcomes.push(if history.release(number) { :released(number) } else { :not_protected(number) })
   }
 
-  backups.save_index(history)
+  store.save_index(history)
   events.append(outcomes)
-  thin_and_record(backups, edit history, current else [], spared: none, edit events)
+  thin_and_record(store, edit history, current else [], spared: none, edit events)
 }
 
 pub fn set_budget(file: Path, budget: Size, edit events: List<Event>)
     fails io.Error | DamagedIndex | NotOwner {
-  backups = store.open_or_create(file)
+  store = Store.open_or_create(file)
   current = file_changes.snapshot(file).bytes
-  var history = load(backups, current, edit events)
+  var history = load(store, current, edit events)
   history.set_budget(budget)
-  thin_and_record(backups, edit history, current else [], spared: none, edit events)
+  thin_and_record(store, edit history, current else [], spared: none, edit events)
 }
 
 // Removes the backups before `first_kept`, and reports each one that it has to leave.
@@ -575,7 +572,7 @@ pub fn prune(file: Path, first_kept: Number, edit events: List<Event>) {
   claim never uses file_changes.Snapshot.replace_if_unchanged
   claim never uses files except [
     files.read,
-    store.open_to_edit,
+    Store.open_to_edit,
     io.Folder.remove,
     io.Folder.save,
     io.Folder.sync,
@@ -590,7 +587,7 @@ pub fn prune(file: Path, first_kept: Number, edit events: List<Event>) {
 
   // Nothing goes until that backup has passed its check and been synced.
   claim before io.Folder.remove(_, _, _) {
-    store.has_passed_check(first_kept) and Store.sync_copy(_, first_kept) returned _
+    has_passed_check(first_kept) and Store.sync_copy(_, first_kept) returned _
   }
 
   // This restates a rule from main.stet, whose proof needs it here.
@@ -598,26 +595,26 @@ pub fn prune(file: Path, first_kept: Number, edit events: List<Event>) {
     last file_changes.snapshot returned seen and is_measured(now, seen.bytes else [])
   }
 
-  backups = store.open_to_edit(file) catch io.Error { reason: :missing, .. } {
+  store = Store.open_to_edit(file) catch io.Error { reason: :missing, .. } {
     fail NoSuchBackup { number: first_kept }
   }
 
-  _ = read_numbered(backups, first_kept)
-  backups.sync_copy(first_kept)
+  _ = read_numbered(store, first_kept)
+  store.sync_copy(first_kept)
 
   current = file_changes.snapshot(file).bytes
-  loaded = load_and_recheck(backups, edit events)
+  loaded = load_and_recheck(store, edit events)
 
   // A mishap may show only once a copy is known to be damaged, so all are read before any goes.
   var history = copy loaded, unreadable = Map<Number, io.Error>()
   for backup in loaded.backups {
     if backup.number >= first_kept { break }
-    check_copies(backups, edit history, [backup], edit events) catch e {
+    check_copies(store, edit history, [backup], edit events) catch e {
       unreadable[backup.number] = e
     }
   }
 
-  notice_mishaps(backups, edit history, current else [], edit events)
+  notice_mishaps(store, edit history, current else [], edit events)
   for edit event in events {
     if event is :damaged(damaged) and damaged.number < first_kept {
       event = :left(damaged.number, :damaged(damaged))
@@ -629,16 +626,16 @@ pub fn prune(file: Path, first_kept: Number, edit events: List<Event>) {
   }
 
   recorded = recorded_protections(loaded, events)
-  remove_older(backups, edit history, first_kept, recorded, unreadable, edit events)
+  remove_older(store, edit history, first_kept, recorded, unreadable, edit events)
 
   // The index goes last, since a copy that outlived its entry would be taken in and protected.
-  backups.sync_removals()
-  backups.save_index(history)
+  store.sync_removals()
+  store.save_index(history)
 }
 
 // Removes each good backup before `first_kept` that may go, oldest first.
 fn remove_older(
-  backups: Store,
+  store: Store,
   edit history: History,
   first_kept: Number,
   recorded: Set<Number>,
@@ -660,7 +657,7 @@ fn remove_older(
       continue
     }
 
-    backups.remove_copy(history, at) catch e {
+    store.remove_copy(history, at) catch e {
       events.push(:left(backup.number, :not_removed(e)))
       continue
     }
@@ -711,12 +708,12 @@ fn obstacle_to_pruning(
 }
 
 pub fn overview(file: Path, edit events: List<Event>) -> Overview fails io.Error | DamagedIndex {
-  claim never uses files except [files.read, store.open_to_read]
+  claim never uses files except [files.read, Store.open_to_read]
 
-  backups = store.open_to_read(file)
+  store = Store.open_to_read(file)
   current = file_changes.snapshot(file).bytes
   var history = History.new(), unrecorded = List<Number>()
-  if backups is some(opened) {
+  if store is some(opened) {
     recorded = load_and_recheck(opened, edit events)
     history = recorded
     check_copies(opened, edit history, recorded.backups, edit events)
@@ -735,10 +732,10 @@ pub fn overview(file: Path, edit events: List<Event>) -> Overview fails io.Error
 }
 
 pub fn read_backup(file: Path, number: Int) -> List<u8> {
-  claim never uses files except [files.read, store.open_to_read]
+  claim never uses files except [files.read, Store.open_to_read]
 
-  backups = store.open_to_read(file) else fail NoSuchBackup { number }
-  read_numbered(backups, number)
+  store = Store.open_to_read(file) else fail NoSuchBackup { number }
+  read_numbered(store, number)
 }
 
 // Whether the command has fetched this copy by the number that the user gave.
@@ -746,13 +743,13 @@ pub spec fn was_asked_for(name: Str) -> Bool {
   any read_numbered(_, number) returned _ { name == "{number}" }
 }
 
-fn read_numbered(backups: Store, number: Int) -> List<u8> {
+fn read_numbered(store: Store, number: Int) -> List<u8> {
   claim if succeeds {
     any Store.read_copy(_, backup) returned contents {
       backup.number == number and contents == result
     }
   }
 
-  backup = backups.load().find(number) else fail NoSuchBackup { number }
-  backups.read_copy(backup)
+  backup = store.load().find(number) else fail NoSuchBackup { number }
+  store.read_copy(backup)
 }

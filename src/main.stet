@@ -124,8 +124,8 @@ claim never uses History.release except [document.release]
 claim never uses io.Folder.read except [Store.read_copy, Store.read_index]
 
 // There is no other way to change a file.
-claim never uses io.Folder.open_to_edit except [store.open_to_edit]
-claim never uses io.Folder.save_new except [Store.keep]
+claim never uses io.Folder.open_to_edit except [Store.open_to_edit]
+claim never uses io.Folder.save_new except [Store.add_copy]
 claim never uses io.Folder.save except [Store.save_index]
 
 claim never uses files except [

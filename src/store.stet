@@ -41,13 +41,13 @@ fn number_of(name: Str) -> Number? {
 }
 
 // Opens the folder to edit it, and makes it if it's missing, but not the folders above it.
-pub fn open_or_create(file: Path) -> Store {
+pub fn Store.open_or_create(file: Path) -> Store {
   path = folder_path(file)
   file_details.make_folder(path, 0o700, durable: false) catch io.Error { reason: :exists, .. } {}
-  open_to_edit(file)
+  Store.open_to_edit(file)
 }
 
-pub fn open_to_edit(file: Path) -> Store {
+pub fn Store.open_to_edit(file: Path) -> Store {
   // It has the folder to itself, and has since made durable whatever the last command left.
   claim if succeeds {
     any io.Folder.lock(folder, _, shared) returned lock {
@@ -74,7 +74,7 @@ pub fn open_to_edit(file: Path) -> Store {
 }
 
 // Returns none if the file has never had backups.
-pub fn open_to_read(file: Path) -> Store? {
+pub fn Store.open_to_read(file: Path) -> Store? {
   claim never uses files except [files.read, io.Folder.lock, refuse_planted]
 
   path = folder_path(file)
@@ -219,7 +219,7 @@ pub spec fn is_stored(file: Path, number: Int, contents: [u8]) -> Bool {
 pub fn Store.sync_copy(self, number: Number) { @folder.sync(copy_name(number)) }
 
 // Stores `contents` durably under a new number, and returns the number.
-pub fn Store.keep(self, edit history: History, contents: [u8]) -> Number {
+pub fn Store.add_copy(self, edit history: History, contents: [u8]) -> Number {
   claim if succeeds {
     any io.Folder.save_new(folder, name, data, _, durable) returned _ {
       identical(folder, @folder) and name == copy_name(result) and data == contents and durable
