@@ -1,17 +1,15 @@
 // What each command does to a file and its backups.
-import cores
 import file_changes
 import file_details
 import io
 import ./change { Change }
 import ./event { Event, Obstacle }
 import ./history { Backup, History, Number, OutOfNumbers, rises_throughout }
+import ./session { Session, carries_on, is_measured, measure }
 import ./stamp { Stamp, stamp_of }
 import ./store {
   DamagedCopy, DamagedIndex, NotOwner, Store, folder_path, has_passed_check, is_reserved, is_stored,
 }
-
-const large_comparison_bytes = 256 * 1024
 
 // A file's backups, each good one compared with the next, and the file itself unless it's missing.
 pub data Overview {
@@ -36,339 +34,6 @@ pub fn locate(name: Path) -> Path {
 
   if is_reserved(file) { fail Reserved { path: file.display() } }
   file
-}
-
-// Whether the newest good backup, if any, records the change from its copy to `contents`.
-pub spec fn is_measured(history: History, contents: [u8]) -> Bool {
-  if history.backups.last() is some(newest) {
-    any Store.read_copy(_, backup) returned kept {
-      backup.number == newest.number and newest.accounts_for(change.measure(kept, contents))
-    }
-  }
-}
-
-// Whether it has every number that was loaded, and every protection but those that were released.
-pub spec fn carries_on(history: History) -> Bool {
-  last Store.load returned loaded
-    and history.last_number >= loaded.last_number
-    and every number: Int {
-      if loaded.protects(number) {
-        history.protects(number) or History.release(_, number) called
-      }
-    }
-}
-
-pub spec fn has_failed_check(number: Int) -> Bool {
-  any Store.read_copy(_, backup) failed DamagedCopy(_) { backup.number == number }
-}
-
-// Loads the history, and compares it with the file. That finds a mishap that another program
-// made, or that a save made just before a crash. A missing file counts as an empty one.
-fn load(store: Store, current: [u8]?, edit events: List<Event>) -> History {
-  claim if succeeds { result.is_fully_measured() }
-  claim if succeeds { is_measured(result, current else []) }
-  claim if succeeds {
-    last Store.load returned loaded and result.follows(loaded, released: [])
-  }
-
-  var history = load_and_recheck(store, edit events)
-  notice_mishaps(store, edit history, current else [], edit events)
-  history
-}
-
-// Loads the history, and takes back each damaged copy that has been put back.
-fn load_and_recheck(store: Store, edit events: List<Event>) -> History {
-  claim if succeeds {
-    last Store.load returned loaded and result.follows(loaded, released: [])
-  }
-
-  var history = store.load()
-  for backup in copy history.damaged {
-    // One that can't be read hasn't been put back, and mustn't stop the command either.
-    _ = store.read_copy(backup) catch _ {
-      events.push_unique(:damaged(store.damage_to(backup)))
-      continue
-    }
-
-    history.put_back(backup.number)
-  }
-
-  history
-}
-
-// Sets aside any of these backups whose copy has changed.
-fn check_copies(store: Store, edit history: History, suspects: [Backup], edit events: List<Event>) {
-  claim history.follows(old history, released: [])
-
-  for backup in suspects {
-    _ = store.read_copy(backup) catch DamagedCopy(damaged) {
-      set_aside(edit history, damaged, edit events)
-    }
-  }
-}
-
-fn set_aside(edit history: History, damaged: DamagedCopy, edit events: List<Event>) {
-  history.set_aside(damaged.number)
-  events.push_unique(:damaged(damaged))
-}
-
-// Brings the comparisons up to date, and records any mishap at once, since the command may yet fail
-// and the file may have changed again by the next one.
-fn notice_mishaps(store: Store, edit history: History, contents: [u8], edit events: List<Event>) {
-  claim if succeeds { is_measured(history, contents) }
-  claim if succeeds { history.is_fully_measured() }
-  claim if fails { has_met_disk_trouble() }
-  claim history.follows(old history, released: []) and history.budget == (old history).budget
-  claim before Store.save_index(_, now) { now.follows(old history, released: []) }
-
-  found = find_mishaps(store, edit history, contents, edit events)
-  if found.is_empty() { return }
-
-  // A full disk mustn't stop `budget` from freeing space. The index is saved again after that.
-  store.save_index(history) catch io.Error { reason: :full, .. } { return }
-  for (number, mishap) in found { events.push(:protected(number, mishap)) }
-}
-
-// Compares each good copy with the next and the last with the file, and sets aside any that it
-// finds to be damaged. Returns the new mishaps, with the backups that they protect.
-fn find_mishaps(
-  store: Store,
-  edit history: History,
-  contents: [u8],
-  edit events: List<Event>,
-) -> List<(Number, Change)> {
-  claim if succeeds { is_measured(history, contents) }
-  claim if succeeds { history.is_fully_measured() }
-  claim if fails { Store.read_copy failed io.Error(_) }
-  claim history.follows(old history, released: []) and history.budget == (old history).budget
-  claim before History.set_aside(_, number) { has_failed_check(number) }
-
-  known = Set.of(history.mishaps())
-  loop {
-    {
-      compare_neighbors(store, edit history)
-      compare_with_file(store, edit history, contents)
-    } catch DamagedCopy(damaged) {
-      set_aside(edit history, damaged, edit events)
-      continue
-    }
-
-    history.confirm_damaged(contents)
-    return history.mishaps().filter(mishap => not known.has(mishap))
-  }
-}
-
-// A large file takes seconds, so another thread measures it while `watch` sees to its other files.
-fn measure(before: [u8], after: [u8]) -> Change {
-  claim result == change.measure(before, after)
-
-  if before.size + after.size < large_comparison_bytes { return change.measure(before, after) }
-  cores.compute(() => change.measure(before, after)) else panic("a command is never canceled")
-}
-
-fn compare_with_file(store: Store, edit history: History, contents: [u8]) {
-  claim if succeeds { is_measured(history, contents) }
-  claim if fails DamagedCopy(damaged) { has_failed_check(damaged.number) }
-  claim if (old history).has_measured_neighbors() { history.has_measured_neighbors() }
-  claim history.follows(old history, released: [])
-
-  newest = history.backups.last() else return
-  kept = store.read_copy(newest)
-  if kept != contents { history.confirm_newest() }
-  history.compare_with_file(measure(kept, contents))
-}
-
-// Measures each pair of backups that have become neighbors.
-fn compare_neighbors(store: Store, edit history: History) {
-  claim if succeeds { history.has_measured_neighbors() }
-  claim if fails DamagedCopy(damaged) { has_failed_check(damaged.number) }
-  claim history.backups.last() == (old history).backups.last()
-  claim history.follows(old history, released: [])
-
-  for at in 0..history.backups.size - 1 {
-    if history.change_after(at) is not none { continue }
-    earlier = store.read_copy(history.backups[at])
-    later = store.read_copy(history.backups[at + 1])
-    history.compare_with_next(at, measure(earlier, later))
-  }
-}
-
-// A damaged copy doesn't count as trouble, and nor does the full disk that `notice_mishaps` allows.
-pub spec fn has_met_disk_trouble() -> Bool {
-  Store.read_copy failed io.Error(_)
-    or io.Folder.remove failed _
-    or Store.sync_removals failed _
-    or any Store.save_index failed e { e.reason is not :full }
-}
-
-// Whether it fits the budget, or nothing more may go but a backup that the user has asked for.
-pub spec fn meets_budget(history: History) -> Bool {
-  history.is_thinned(spared: none)
-    or any read_numbered(_, number) returned _ { history.is_thinned(spared: Number.of(number)) }
-}
-
-// Drops backups other than `spared` until they fit the budget or no more may go. `contents` is what
-// the file holds.
-fn thin(
-  store: Store,
-  edit history: History,
-  contents: [u8],
-  spared: Number?,
-  edit events: List<Event>,
-) {
-  claim if succeeds {
-    history.is_thinned(spared)
-      and history.has_measured_neighbors()
-      and history.budget == (old history).budget
-      and (history.backups.last() == (old history).backups.last() or is_measured(history, contents))
-  } else {
-    has_met_disk_trouble()
-  }
-
-  claim history.follows(old history, released: [])
-
-  // The rules in main.stet are proved from these, without looking inside the loops.
-  claim before Store.remove_copy(_, now, _) {
-    now.follows(old history, released: [])
-      and (now.backups.last() == (old history).backups.last() or is_measured(now, contents))
-  }
-
-  claim before Store.save_index(_, now) { now.follows(old history, released: []) }
-  claim before History.set_aside(_, number) { has_failed_check(number) }
-
-  loop {
-    invariant history.follows(old history, released: []) and history.budget == (old history).budget
-    invariant history.backups.last() == (old history).backups.last()
-      or is_measured(history, contents)
-
-    drop_good_copies(store, edit history, spared, edit events) catch DamagedCopy(damaged) {
-      set_aside(edit history, damaged, edit events)
-      notice_mishaps(store, edit history, contents, edit events)
-      continue
-    }
-
-    return
-  }
-}
-
-// Does that until it meets a damaged copy.
-fn drop_good_copies(
-  store: Store,
-  edit history: History,
-  spared: Number?,
-  edit events: List<Event>,
-) {
-  claim if succeeds {
-    history.is_thinned(spared) and history.has_measured_neighbors()
-  }
-
-  claim if fails DamagedCopy(damaged) { has_failed_check(damaged.number) }
-  claim if fails io.Error(_) { has_met_disk_trouble() }
-  claim history.backups.last() == (old history).backups.last()
-  claim history.follows(old history, released: []) and history.budget == (old history).budget
-  claim before Store.remove_copy(_, now, _) {
-    now.follows(old history, released: []) and now.backups.last() == (old history).backups.last()
-  }
-
-  loop {
-    invariant history.backups.last() == (old history).backups.last()
-    invariant history.follows(old history, released: []) and history.budget == (old history).budget
-
-    compare_neighbors(store, edit history)
-    number = store.drop_one(edit history, spared) else return
-    events.push(:dropped(number))
-  }
-}
-
-// Commands that didn't finish have left their thinning undone, and mustn't pile up copies. Trouble
-// with an old copy is no reason to refuse a new one, and the thinning after it reports that.
-fn make_room(
-  store: Store,
-  edit history: History,
-  contents: [u8],
-  spared: Number?,
-  edit events: List<Event>,
-) {
-  claim if succeeds {
-    history.backups.last() == (old history).backups.last() or is_measured(history, contents)
-  }
-
-  first_event = events.size
-  var has_failed = false
-  thin(store, edit history, contents, spared, edit events) catch _ { has_failed = true }
-  record_drops(store, history, events[first_event..])
-  if has_failed { history = load(store, contents, edit events) }
-}
-
-// The command may not get to save the index again, and a dropped copy that's still in it would seem
-// to have been removed by hand. That costs at most an extra protection, so a failure here is
-// ignored.
-fn record_drops(store: Store, history: History, events: [Event]) {
-  if events.any(event => event is :dropped(_)) {
-    store.save_index(history) catch _ {}
-  }
-}
-
-fn thin_and_record(
-  store: Store,
-  edit history: History,
-  contents: [u8],
-  spared: Number?,
-  edit events: List<Event>,
-) {
-  claim if succeeds {
-    last Store.save_index(_, saved) returned _
-      and saved.is_thinned(spared)
-      and saved.budget == (old history).budget
-  }
-
-  thin(store, edit history, contents, spared, edit events) catch e {
-    record_drops(store, history, events)
-    fail e
-  }
-
-  store.save_index(history)
-  if history.is_over_budget() {
-    events.push(:over_budget(history.used_bytes(), history.budget))
-  }
-}
-
-// Returns the newest good backup's number if its copy has exactly the file's contents, and records
-// that it has.
-fn notice_match(store: Store, edit history: History, contents: [u8]) -> Number? {
-  claim history.backups.last() == (old history).backups.last() or is_measured(history, contents)
-  claim every spared: Number? {
-    if (old history).is_thinned(spared) { history.is_thinned(spared) }
-  }
-
-  claim history.follows(old history, released: [])
-
-  newest = try history.backups.last()
-  if not newest.matches(contents) { return none }
-
-  // Different contents can have the same checksum.
-  kept = store.read_copy(newest) catch DamagedCopy(_) { return none }
-  if kept != contents { return none }
-  history.compare_with_file(change.measure(kept, contents))
-  history.match_newest(contents)
-  newest.number
-}
-
-// Makes sure that the newest backup durably has the file's contents, and returns its number. It
-// adds one unless the newest is good and has them already.
-fn back_up(store: Store, edit history: History, contents: [u8]) -> Number {
-  claim if succeeds { store.has_stored(result, contents) }
-
-  if notice_match(store, edit history, contents) is some(number)
-      and not history.has_damage_after(number) {
-    store.sync_copy(number)
-
-    // Once the file is replaced, nothing else would show that it had matched.
-    store.save_index(history)
-    return number
-  }
-
-  store.add_copy(edit history, contents)
 }
 
 // When a keep goes ahead, for a caller that may have caught an editor in the middle of a save.
@@ -417,19 +82,20 @@ pub fn keep(name: Path, condition: Condition, edit events: List<Event>) -> Bool
   }
 
   if not is_met { return false }
-  var history = load(store, current, edit events)
-  if current is some(contents) {
-    make_room(store, edit history, contents, spared: none, edit events)
-    last_number = history.last_number
-    number = back_up(store, edit history, contents)
+  var session = Session.start(store, current, edit events)
+  session.notice_mishaps(edit events)
+  if current is not none {
+    session.make_room(spared: none, edit events)
+    last_number = session.history.last_number
+    number = session.back_up()
     report_kept(number, number > last_number, edit events)
-    notice_mishaps(store, edit history, contents, edit events)
+    session.notice_mishaps(edit events)
   } else {
-    if history.all().is_empty() { fail io.error(name, :missing) }
+    if session.history.all().is_empty() { fail io.error(name, :missing) }
     events.push(:nothing_to_keep)
   }
 
-  thin_and_record(store, edit history, current else [], spared: none, edit events)
+  session.thin_and_record(spared: none, edit events)
   true
 }
 
@@ -484,14 +150,15 @@ fn install(
       and last file_changes.snapshot(file) returned latest
       and identical(latest, seen)
       and if seen.bytes is some(previous) {
-        last back_up returned number and store.has_stored(number, previous)
+        last Session.back_up returned number and store.has_stored(number, previous)
       } else {
         last Store.save_index(_, saved) returned _ and is_measured(saved, seen.bytes else [])
       }
   }
 
   current = file_changes.snapshot(file)
-  var history = load(store, current.bytes, edit events), spared = source
+  var session = Session.start(store, current.bytes, edit events), spared = source
+  session.notice_mishaps(edit events)
 
   if current.bytes is some(previous) and previous == contents {
     // Whoever wrote these contents may not have synced them.
@@ -499,28 +166,29 @@ fn install(
     io.sync_parent(file)
     events.push(:unchanged)
   } else {
-    make_room(store, edit history, current.bytes else [], spared, edit events)
-    prove is_measured(history, current.bytes else [])
-    kept: Number? = if current.bytes is some(previous) {
-      back_up(store, edit history, previous)
+    session.make_room(spared, edit events)
+    prove is_measured(session.history, current.bytes else [])
+    kept: Number? = if current.bytes is not none {
+      session.back_up()
     } else {
       // That the file went missing has to be recorded while it can still be seen.
-      store.save_index(history)
-      prove last Store.save_index(_, saved) returned _ and identical(saved, history)
+      store.save_index(session.history)
+      prove last Store.save_index(_, saved) returned _ and identical(saved, session.history)
       prove last Store.save_index(_, saved) returned _ and is_measured(saved, current.bytes else [])
       none
     }
 
     // This fails if another program has written to the file, since its work isn't in the backup.
     current.replace_if_unchanged(file, contents, mode)
+    session.contents = contents
     spared = none
     events.push(:saved(kept))
-    notice_mishaps(store, edit history, contents, edit events)
+    session.notice_mishaps(edit events)
   }
 
   // This is recorded at once, since the thinning may fail.
-  if notice_match(store, edit history, contents) is not none { store.save_index(history) }
-  thin_and_record(store, edit history, contents, spared, edit events)
+  if session.notice_match() is not none { store.save_index(session.history) }
+  session.thin_and_record(spared, edit events)
 }
 
 // Releases all of these backups, or none if one doesn't exist.
@@ -534,36 +202,39 @@ pub fn release(file: Path, numbers: [Number], edit events: List<Event>)
 
   store = Store.open_to_edit(file)
   current = file_changes.snapshot(file).bytes
-  var history = load_and_recheck(store, edit events)
+  var session = Session.start(store, current, edit events)
 
   // A release also covers a mishap that shows only once the next copy is known to be damaged.
-  next_copies = numbers.filter_map(number => history.after(number))
-  check_copies(store, edit history, next_copies, edit events)
-  notice_mishaps(store, edit history, current else [], edit events)
-  if numbers.first_where(number => not history.has(number)) is some(number) {
+  next_copies = numbers.filter_map(number => session.history.after(number))
+  session.check_copies(next_copies, edit events)
+  session.notice_mishaps(edit events)
+  if numbers.first_where(number => not session.history.has(number)) is some(number) {
     fail NoSuchBackup { number }
   }
 
   var outcomes = List<Event>()
   for number in numbers {
-    invariant carries_on(history)
-    invariant is_measured(history, current else [])
+    invariant carries_on(session.history)
+    invariant is_measured(session.history, current else [])
 
-    outcomes.push(if history.release(number) { :released(number) } else { :not_protected(number) })
+    outcomes.push(
+      if session.history.release(number) { :released(number) } else { :not_protected(number) }
+    )
   }
 
-  store.save_index(history)
+  store.save_index(session.history)
   events.append(outcomes)
-  thin_and_record(store, edit history, current else [], spared: none, edit events)
+  session.thin_and_record(spared: none, edit events)
 }
 
 pub fn set_budget(file: Path, budget: Size, edit events: List<Event>)
     fails io.Error | DamagedIndex | NotOwner {
   store = Store.open_or_create(file)
   current = file_changes.snapshot(file).bytes
-  var history = load(store, current, edit events)
-  history.set_budget(budget)
-  thin_and_record(store, edit history, current else [], spared: none, edit events)
+  var session = Session.start(store, current, edit events)
+  session.notice_mishaps(edit events)
+  session.history.set_budget(budget)
+  session.thin_and_record(spared: none, edit events)
 }
 
 // Removes the backups before `first_kept`, and reports each one that it has to leave.
@@ -603,34 +274,33 @@ pub fn prune(file: Path, first_kept: Number, edit events: List<Event>) {
   store.sync_copy(first_kept)
 
   current = file_changes.snapshot(file).bytes
-  loaded = load_and_recheck(store, edit events)
+  var session = Session.start(store, current, edit events)
+  loaded = copy session.history
 
   // A mishap may show only once a copy is known to be damaged, so all are read before any goes.
-  var history = copy loaded, unreadable = Map<Number, io.Error>()
+  var unreadable = Map<Number, io.Error>()
   for backup in loaded.backups {
     if backup.number >= first_kept { break }
-    check_copies(store, edit history, [backup], edit events) catch e {
-      unreadable[backup.number] = e
-    }
+    session.check_copies([backup], edit events) catch e { unreadable[backup.number] = e }
   }
 
-  notice_mishaps(store, edit history, current else [], edit events)
+  session.notice_mishaps(edit events)
   for edit event in events {
     if event is :damaged(damaged) and damaged.number < first_kept {
       event = :left(damaged.number, :damaged(damaged))
     }
   }
 
-  if history.all().all(backup => backup.number >= first_kept) {
+  if session.history.all().all(backup => backup.number >= first_kept) {
     events.push(:nothing_before(first_kept))
   }
 
   recorded = recorded_protections(loaded, events)
-  remove_older(store, edit history, first_kept, recorded, unreadable, edit events)
+  remove_older(store, edit session.history, first_kept, recorded, unreadable, edit events)
 
   // The index goes last, since a copy that outlived its entry would be taken in and protected.
   store.sync_removals()
-  store.save_index(history)
+  store.save_index(session.history)
 }
 
 // Removes each good backup before `first_kept` that may go, oldest first.
@@ -714,12 +384,14 @@ pub fn overview(file: Path, edit events: List<Event>) -> Overview fails io.Error
   current = file_changes.snapshot(file).bytes
   var history = History.new(), unrecorded = List<Number>()
   if store is some(opened) {
-    recorded = load_and_recheck(opened, edit events)
-    history = recorded
-    check_copies(opened, edit history, recorded.backups, edit events)
-    for (number, _) in find_mishaps(opened, edit history, current else [], edit events) {
+    var session = Session.start(opened, current, edit events)
+    recorded = copy session.history
+    session.check_copies(recorded.backups, edit events)
+    for (number, _) in session.find_mishaps(edit events) {
       if not recorded.protects(number) { unrecorded.push(number) }
     }
+
+    history = take session.history
   }
 
   if current is none and history.all().is_empty() { fail io.error(file, :missing) }

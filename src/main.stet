@@ -11,6 +11,7 @@ import ./document
 import ./event { Event }
 import ./history { History, Number }
 import ./report
+import ./session { Session }
 import ./store { Store }
 import ./watch
 
@@ -54,9 +55,9 @@ claim before file_changes.Snapshot.replace_if_unchanged(seen, file, _, _) inside
   last file_changes.snapshot(file) returned latest
     and identical(latest, seen)
     and if seen.bytes is some(previous) {
-      last document.back_up returned number and store.is_stored(file, number, previous)
+      last Session.back_up returned number and store.is_stored(file, number, previous)
     } else {
-      last Store.save_index(_, saved) returned _ and document.is_measured(saved, seen.bytes else [])
+      last Store.save_index(_, saved) returned _ and session.is_measured(saved, seen.bytes else [])
     }
 }
 
@@ -68,9 +69,9 @@ claim before Store.remove_copy(_, history, _) inside run, document.keep { is_up_
 spec fn is_up_to_date(history: History) -> Bool {
   if file_changes.Snapshot.replace_if_unchanged called {
     last file_changes.Snapshot.replace_if_unchanged(_, _, contents, _) returned _
-      and document.is_measured(history, contents)
+      and session.is_measured(history, contents)
   } else {
-    last file_changes.snapshot returned seen and document.is_measured(history, seen.bytes else [])
+    last file_changes.snapshot returned seen and session.is_measured(history, seen.bytes else [])
   }
 }
 
@@ -78,7 +79,7 @@ spec fn is_up_to_date(history: History) -> Bool {
 // disk refused to read or remove a copy, or to record a protection. A restore passes over its
 // backup.
 claim before History.add(history, _, _) inside run, document.keep {
-  document.meets_budget(history) or document.has_met_disk_trouble()
+  session.meets_budget(history) or session.has_met_disk_trouble()
 }
 
 // A backup is removed only when the budget's rule has chosen it, as `drop_one` claims, or by
@@ -93,15 +94,15 @@ claim before io.Folder.remove(_, name, _) inside run, document.keep {
 
 // Only a copy that has failed its check is left out of the comparisons.
 claim before History.set_aside(_, number) inside run, document.keep {
-  document.has_failed_check(number)
+  session.has_failed_check(number)
 }
 
 // What's saved, thinned or pruned has every number and protection that was loaded, apart from the
 // backups that were released.
-claim before Store.save_index(_, history) inside run, document.keep { document.carries_on(history) }
+claim before Store.save_index(_, history) inside run, document.keep { session.carries_on(history) }
 
 claim before Store.remove_copy(_, history, _) inside run, document.keep {
-  document.carries_on(history)
+  session.carries_on(history)
 }
 
 // Only the user ends a protection, changes the budget or says how far to prune.
