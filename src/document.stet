@@ -6,7 +6,6 @@ import ./change { Change }
 import ./event { Event, Obstacle }
 import ./history { Backup, History, Number, OutOfNumbers, rises_throughout }
 import ./session { Session, carries_on, is_measured, measure }
-import ./stamp { Stamp, stamp_of }
 import ./store {
   DamagedCopy, DamagedIndex, NotOwner, Store, folder_path, has_passed_check, is_reserved, is_stored,
 }
@@ -34,161 +33,6 @@ pub fn locate(name: Path) -> Path {
 
   if is_reserved(file) { fail Reserved { path: file.display() } }
   file
-}
-
-// When a keep goes ahead, for a caller that may have caught an editor in the middle of a save.
-pub type Condition =
-  | always
-  // The file still has this stamp once it has been read.
-  | if_still(Stamp?)
-  // The file is there, and shows no large deletion or scramble.
-  | if_intact
-
-// Stores the file as it stands, unless the newest backup has its contents already. Returns false,
-// and records nothing, if the condition isn't met.
-pub fn keep(name: Path, condition: Condition, edit events: List<Event>) -> Bool
-    fails io.Error | Reserved | NotOwner | DamagedIndex | OutOfNumbers {
-  // It changes nothing outside the folder of backups, so it never writes to the file.
-  claim never uses file_changes.Snapshot.replace_if_unchanged
-  claim never uses files except [
-    files.read,
-    Store.open_or_create,
-    io.Folder.remove,
-    io.Folder.save,
-    io.Folder.save_new,
-    io.Folder.sync,
-  ]
-
-  // A backup that it reports durably has what was read from the file.
-  claim before report_kept(number, _, _) {
-    last locate(name) returned file
-      and last file_changes.snapshot(file) returned seen
-      and seen.bytes is some(contents)
-      and is_stored(file, number, contents)
-  }
-
-  file = locate(name)
-  if not io.exists(file) and not io.exists(folder_path(file)) {
-    if condition is :if_intact { return false }
-    fail io.error(name, :missing)
-  }
-
-  store = Store.open_or_create(file)
-  current = file_changes.snapshot(file).bytes
-  is_met = match condition {
-    :always => true
-    :if_still(seen) => stamp_of(name) == seen
-    :if_intact => current is some(contents) and looks_intact(store, contents)
-  }
-
-  if not is_met { return false }
-  var session = Session.start(store, current, edit events)
-  session.notice_mishaps(edit events)
-  if current is not none {
-    session.make_room(spared: none, edit events)
-    last_number = session.history.last_number
-    number = session.back_up()
-    report_kept(number, number > last_number, edit events)
-    session.notice_mishaps(edit events)
-  } else {
-    if session.history.all().is_empty() { fail io.error(name, :missing) }
-    events.push(:nothing_to_keep)
-  }
-
-  session.thin_and_record(spared: none, edit events)
-  true
-}
-
-fn report_kept(number: Number, is_new: Bool, edit events: List<Event>) {
-  events.push(if is_new { :kept(number) } else { :already_kept(number) })
-}
-
-// Whether these contents show no mishap since the newest good copy.
-fn looks_intact(store: Store, contents: [u8]) -> Bool {
-  for backup in reverse store.load().all() {
-    kept = store.read_copy(backup) catch _ { continue }
-    return not measure(kept, contents).is_mishap()
-  }
-
-  true
-}
-
-pub fn save(file: Path, contents: [u8], edit events: List<Event>) {
-  install(Store.open_or_create(file), file, contents, mode: none, source: none, edit events)
-}
-
-// A restore is a save like any other, so it can be undone too. If the file is missing, nothing says
-// who could read it, so it comes back private.
-pub fn restore(file: Path, number: Number, edit events: List<Event>) {
-  store = Store.open_to_edit(file)
-  install(store, file, read_numbered(store, number), mode: 0o600, source: number, edit events)
-}
-
-// Replaces the file, after keeping its old contents. `mode` is for a file that doesn't exist yet.
-// `source` is the backup that has the new contents, which stays unless the file is replaced.
-// The failures are listed here and below so that a damaged copy can't become one of them.
-fn install(
-  store: Store,
-  file: Path,
-  contents: [u8],
-  mode: Int?,
-  source: Number?,
-  edit events: List<Event>,
-) fails io.Error | DamagedIndex | OutOfNumbers {
-  // On success the file durably has these contents. `replace_if_unchanged` does its own syncing.
-  claim if succeeds {
-    file_changes.Snapshot.replace_if_unchanged(path: file, data: contents) returned _
-      or (last file_changes.snapshot(file) returned seen
-        and seen.bytes == contents
-        and io.sync(file) returned _
-        and io.sync_parent(file) returned _)
-  }
-
-  // This restates a rule from main.stet, whose proof needs it here.
-  claim before file_changes.Snapshot.replace_if_unchanged(seen, path, _, _) {
-    path == file
-      and last file_changes.snapshot(file) returned latest
-      and identical(latest, seen)
-      and if seen.bytes is some(previous) {
-        last Session.back_up returned number and store.has_stored(number, previous)
-      } else {
-        last Store.save_index(_, saved) returned _ and is_measured(saved, seen.bytes else [])
-      }
-  }
-
-  current = file_changes.snapshot(file)
-  var session = Session.start(store, current.bytes, edit events), spared = source
-  session.notice_mishaps(edit events)
-
-  if current.bytes is some(previous) and previous == contents {
-    // Whoever wrote these contents may not have synced them.
-    io.sync(file)
-    io.sync_parent(file)
-    events.push(:unchanged)
-  } else {
-    session.make_room(spared, edit events)
-    prove is_measured(session.history, current.bytes else [])
-    kept: Number? = if current.bytes is not none {
-      session.back_up()
-    } else {
-      // That the file went missing has to be recorded while it can still be seen.
-      store.save_index(session.history)
-      prove last Store.save_index(_, saved) returned _ and identical(saved, session.history)
-      prove last Store.save_index(_, saved) returned _ and is_measured(saved, current.bytes else [])
-      none
-    }
-
-    // This fails if another program has written to the file, since its work isn't in the backup.
-    current.replace_if_unchanged(file, contents, mode)
-    session.contents = contents
-    spared = none
-    events.push(:saved(kept))
-    session.notice_mishaps(edit events)
-  }
-
-  // This is recorded at once, since the thinning may fail.
-  if session.notice_match() is not none { store.save_index(session.history) }
-  session.thin_and_record(spared, edit events)
 }
 
 // Releases all of these backups, or none if one doesn't exist.
@@ -415,7 +259,7 @@ pub spec fn was_asked_for(name: Str) -> Bool {
   any read_numbered(_, number) returned _ { name == "{number}" }
 }
 
-fn read_numbered(store: Store, number: Int) -> List<u8> {
+pub fn read_numbered(store: Store, number: Int) -> List<u8> {
   claim if succeeds {
     any Store.read_copy(_, backup) returned contents {
       backup.number == number and contents == result

@@ -7,6 +7,8 @@ import settings
 import system
 import unix { Process }
 import zone
+import ./commands/keeping
+import ./commands/saving
 import ./document
 import ./event { Event }
 import ./history { History, Number }
@@ -15,7 +17,7 @@ import ./session { Session }
 import ./store { Store }
 import ./watch
 
-// `watch` keeps several files side by side, so a rule that's `inside run, document.keep` is about
+// `watch` keeps several files side by side, so a rule that's `inside run, keeping.keep` is about
 // one of its keeps, or the whole of any other command.
 
 // Every file that's read or replaced is one that the command names, and so are its backups.
@@ -23,12 +25,12 @@ claim before document.locate(name) {
   last cli.read<Command> returned command and command.names(name)
 }
 
-claim before file_changes.snapshot(file, _) inside run, document.keep {
+claim before file_changes.snapshot(file, _) inside run, keeping.keep {
   last document.locate returned file
 }
 
-claim before io.Folder.open_to_edit(path) inside run, document.keep { is_trusted_folder(path) }
-claim before io.Folder.open_to_read(path) inside run, document.keep { is_trusted_folder(path) }
+claim before io.Folder.open_to_edit(path) inside run, keeping.keep { is_trusted_folder(path) }
+claim before io.Folder.open_to_read(path) inside run, keeping.keep { is_trusted_folder(path) }
 
 // `make_private_folders` fails for a folder that another user may have planted.
 spec fn is_trusted_folder(path: Path) -> Bool {
@@ -39,8 +41,8 @@ spec fn is_trusted_folder(path: Path) -> Bool {
 
 // Nothing in a folder of backups is changed, and so no file is replaced, unless the folder belongs
 // to the user who runs the command. What anyone else left there could lock its owner out.
-claim before io.Folder.open_to_edit(path) inside run, document.keep { is_own_folder(path) }
-claim before file_changes.remove_temps(path) inside run, document.keep { is_own_folder(path) }
+claim before io.Folder.open_to_edit(path) inside run, keeping.keep { is_own_folder(path) }
+claim before file_changes.remove_temps(path) inside run, keeping.keep { is_own_folder(path) }
 
 spec fn is_own_folder(path: Path) -> Bool {
   last file_details.metadata(path, true) returned found
@@ -50,8 +52,7 @@ spec fn is_own_folder(path: Path) -> Bool {
 
 // The file is replaced only after the contents that it replaces are durable among its own backups.
 // If it was missing, the index has recorded that instead.
-claim before file_changes.Snapshot.replace_if_unchanged(seen, file, _, _) inside run,
-    document.keep {
+claim before file_changes.Snapshot.replace_if_unchanged(seen, file, _, _) inside run, keeping.keep {
   last file_changes.snapshot(file) returned latest
     and identical(latest, seen)
     and if seen.bytes is some(previous) {
@@ -63,8 +64,8 @@ claim before file_changes.Snapshot.replace_if_unchanged(seen, file, _, _) inside
 
 // Before a backup is added, dropped or pruned, the file as it then stands has been measured against
 // the newest copy, and any large deletion or scramble has been recorded.
-claim before History.add(history, _, _) inside run, document.keep { is_up_to_date(history) }
-claim before Store.remove_copy(_, history, _) inside run, document.keep { is_up_to_date(history) }
+claim before History.add(history, _, _) inside run, keeping.keep { is_up_to_date(history) }
+claim before Store.remove_copy(_, history, _) inside run, keeping.keep { is_up_to_date(history) }
 
 spec fn is_up_to_date(history: History) -> Bool {
   if file_changes.Snapshot.replace_if_unchanged called {
@@ -78,7 +79,7 @@ spec fn is_up_to_date(history: History) -> Bool {
 // However earlier commands ended, a backup is added only to ones that meet the budget, unless the
 // disk refused to read or remove a copy, or to record a protection. A restore passes over its
 // backup.
-claim before History.add(history, _, _) inside run, document.keep {
+claim before History.add(history, _, _) inside run, keeping.keep {
   session.meets_budget(history) or session.has_met_disk_trouble()
 }
 
@@ -88,20 +89,20 @@ claim never uses io.Folder.remove except [Store.remove_copy]
 claim never uses Store.remove_copy except [Store.drop_one, document.prune]
 
 // However a restore ends, its backup isn't removed unless the file has been durably replaced.
-claim before io.Folder.remove(_, name, _) inside run, document.keep {
+claim before io.Folder.remove(_, name, _) inside run, keeping.keep {
   not document.was_asked_for(name) or file_changes.Snapshot.replace_if_unchanged returned _
 }
 
 // Only a copy that has failed its check is left out of the comparisons.
-claim before History.set_aside(_, number) inside run, document.keep {
+claim before History.set_aside(_, number) inside run, keeping.keep {
   session.has_failed_check(number)
 }
 
 // What's saved, thinned or pruned has every number and protection that was loaded, apart from the
 // backups that were released.
-claim before Store.save_index(_, history) inside run, document.keep { session.carries_on(history) }
+claim before Store.save_index(_, history) inside run, keeping.keep { session.carries_on(history) }
 
-claim before Store.remove_copy(_, history, _) inside run, document.keep {
+claim before Store.remove_copy(_, history, _) inside run, keeping.keep {
   session.carries_on(history)
 }
 
@@ -201,16 +202,16 @@ fn run(command: Command, edit events: List<Event>) {
     :save(file, options) => {
       path = document.locate(file.path())
       contents = io.reader_or_stdin(options.from?.path()).read_all()
-      document.save(path, contents, edit events)
+      saving.save(path, contents, edit events)
     }
-    :keep(file) => _ = document.keep(file.path(), :always, edit events)
+    :keep(file) => _ = keeping.keep(file.path(), :always, edit events)
     :watch(_) => never
     :list(file) => {
       overview = document.overview(document.locate(file.path()), edit events)
       print(report.listing(overview, zone.local(system.time_zone())))
     }
     :show(file, number) => print(document.read_backup(document.locate(file.path()), number))
-    :restore(file, number) => document.restore(document.locate(file.path()), number, edit events)
+    :restore(file, number) => saving.restore(document.locate(file.path()), number, edit events)
     :release(file, numbers) => document.release(document.locate(file.path()), numbers, edit events)
     :budget(file, size) =>
       document.set_budget(document.locate(file.path()), size.bytes, edit events)

@@ -8,7 +8,8 @@ import semaphore
 import sockets
 import tasks
 import unix
-import ./document { Condition }
+import ./commands/keeping { Condition }
+import ./document
 import ./event { Event }
 import ./outbox { Outbox }
 import ./report { Outcome }
@@ -84,7 +85,7 @@ pub fn run(files: [cli.File]) -> Bool
     uses files, network.io, tasks, Clock, Exec.standard_stream, Log.implement, Path.parent, Process,
       Random, Signals.open_queue, Signals.received, Signals.release, Stderr,
       Stdout.write_unbuffered, Terminal, Timer, file_details.resolve_link {
-  claim never uses files except [files.read, document.keep]
+  claim never uses files except [files.read, keeping.keep]
   claim never uses Stderr except [outbox.deliver]
 
   with Keeps = semaphore.Semaphore.new(max_keeps_at_once),
@@ -232,7 +233,7 @@ fn Watched.keep_now(edit self) -> Outcome {
 fn Watched.keep(edit self, condition: Condition) -> Outcome? {
   var is_met = true
   outcome = semaphore.with_permit(Keeps, () => report.outcome_of((edit events) => {
-    is_met = document.keep(@file.path(), condition, edit events)
+    is_met = keeping.keep(@file.path(), condition, edit events)
   })) catch _ {
     panic("a keep is never canceled")
   }
