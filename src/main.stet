@@ -7,7 +7,10 @@ import settings
 import system
 import unix { Process }
 import zone
+import ./commands/freeing
 import ./commands/keeping
+import ./commands/pruning
+import ./commands/reading
 import ./commands/saving
 import ./document
 import ./event { Event }
@@ -86,7 +89,7 @@ claim before History.add(history, _, _) inside run, keeping.keep {
 // A backup is removed only when the budget's rule has chosen it, as `drop_one` claims, or by
 // `prune`.
 claim never uses io.Folder.remove except [Store.remove_copy]
-claim never uses Store.remove_copy except [Store.drop_one, document.prune]
+claim never uses Store.remove_copy except [Store.drop_one, pruning.prune]
 
 // However a restore ends, its backup isn't removed unless the file has been durably replaced.
 claim before io.Folder.remove(_, name, _) inside run, keeping.keep {
@@ -115,12 +118,12 @@ claim before History.set_budget(_, budget) {
   last cli.read<Command> returned :budget(_, size) and size.bytes == budget
 }
 
-claim before document.prune(_, first_kept, _) {
+claim before pruning.prune(_, first_kept, _) {
   last cli.read<Command> returned :prune(_, number) and number == first_kept
 }
 
 // No other command releases a backup.
-claim never uses History.release except [document.release]
+claim never uses History.release except [freeing.release]
 
 // No copy is read without being checked against the index.
 claim never uses io.Folder.read except [Store.read_copy, Store.read_index]
@@ -207,15 +210,14 @@ fn run(command: Command, edit events: List<Event>) {
     :keep(file) => _ = keeping.keep(file.path(), :always, edit events)
     :watch(_) => never
     :list(file) => {
-      overview = document.overview(document.locate(file.path()), edit events)
+      overview = reading.overview(document.locate(file.path()), edit events)
       print(report.listing(overview, zone.local(system.time_zone())))
     }
-    :show(file, number) => print(document.read_backup(document.locate(file.path()), number))
+    :show(file, number) => print(reading.read_backup(document.locate(file.path()), number))
     :restore(file, number) => saving.restore(document.locate(file.path()), number, edit events)
-    :release(file, numbers) => document.release(document.locate(file.path()), numbers, edit events)
-    :budget(file, size) =>
-      document.set_budget(document.locate(file.path()), size.bytes, edit events)
-    :prune(file, number) => document.prune(document.locate(file.path()), number, edit events)
+    :release(file, numbers) => freeing.release(document.locate(file.path()), numbers, edit events)
+    :budget(file, size) => freeing.set_budget(document.locate(file.path()), size.bytes, edit events)
+    :prune(file, number) => pruning.prune(document.locate(file.path()), number, edit events)
   }
 }
 

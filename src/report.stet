@@ -5,7 +5,8 @@ import system
 import unicode
 import zone { Zone }
 import ./change { Change }
-import ./document { NoSuchBackup, Overview, Reserved }
+import ./commands/reading { Overview }
+import ./document { NoSuchBackup, Reserved }
 import ./event { Event, Obstacle }
 import ./history { Backup, OutOfNumbers }
 import ./store { DamagedCopy, DamagedIndex, NotOwner }

@@ -1,0 +1,148 @@
+// The command `prune`.
+import file_changes
+import io
+import ../document { NoSuchBackup, read_numbered }
+import ../event { Event, Obstacle }
+import ../history { History, Number, rises_throughout }
+import ../session { Session, is_measured }
+import ../store { Store, has_passed_check }
+
+// Removes the backups before `first_kept`, and reports each one that it has to leave.
+pub fn prune(file: Path, first_kept: Number, edit events: List<Event>) {
+  // It changes nothing outside the folder of backups, so it never writes to the file.
+  claim never uses file_changes.Snapshot.replace_if_unchanged
+  claim never uses files except [
+    files.read,
+    Store.open_to_edit,
+    io.Folder.remove,
+    io.Folder.save,
+    io.Folder.sync,
+  ]
+
+  // It never removes that backup or a later one.
+  claim before io.Folder.remove(_, name, _) {
+    every number: Int {
+      if number >= first_kept { name != "{number}" }
+    }
+  }
+
+  // Nothing goes until that backup has passed its check and been synced.
+  claim before io.Folder.remove(_, _, _) {
+    has_passed_check(first_kept) and Store.sync_copy(_, first_kept) returned _
+  }
+
+  // This restates a rule from main.stet, whose proof needs it here.
+  claim before Store.remove_copy(_, now, _) {
+    last file_changes.snapshot returned seen and is_measured(now, seen.bytes else [])
+  }
+
+  store = Store.open_to_edit(file) catch io.Error { reason: :missing, .. } {
+    fail NoSuchBackup { number: first_kept }
+  }
+
+  _ = read_numbered(store, first_kept)
+  store.sync_copy(first_kept)
+
+  current = file_changes.snapshot(file).bytes
+  var session = Session.start(store, current, edit events)
+  loaded = copy session.history
+
+  // A mishap may show only once a copy is known to be damaged, so all are read before any goes.
+  var unreadable = Map<Number, io.Error>()
+  for backup in loaded.backups {
+    if backup.number >= first_kept { break }
+    session.check_copies([backup], edit events) catch e { unreadable[backup.number] = e }
+  }
+
+  session.notice_mishaps(edit events)
+  for edit event in events {
+    if event is :damaged(damaged) and damaged.number < first_kept {
+      event = :left(damaged.number, :damaged(damaged))
+    }
+  }
+
+  if session.history.all().all(backup => backup.number >= first_kept) {
+    events.push(:nothing_before(first_kept))
+  }
+
+  recorded = recorded_protections(loaded, events)
+  remove_older(store, edit session.history, first_kept, recorded, unreadable, edit events)
+
+  // The index goes last, since a copy that outlived its entry would be taken in and protected.
+  store.sync_removals()
+  store.save_index(session.history)
+}
+
+// Removes each good backup before `first_kept` that may go, oldest first.
+fn remove_older(
+  store: Store,
+  edit history: History,
+  first_kept: Number,
+  recorded: Set<Number>,
+  unreadable: Map<Number, io.Error>,
+  edit events: List<Event>,
+) {
+  claim history.follows(old history, released: [])
+
+  var on_disk = Set.of(history.all().map(backup => backup.number))
+  proof rises_throughout(history.backups)
+  for at, backup in history.backups {
+    invariant every number: Int {
+      if history.protects(number) { on_disk.has(number) }
+    }
+
+    if backup.number >= first_kept { break }
+    if obstacle_to_pruning(history, at, recorded, unreadable) is some(obstacle) {
+      events.push(:left(backup.number, obstacle))
+      continue
+    }
+
+    store.remove_copy(history, at) catch e {
+      events.push(:left(backup.number, :not_removed(e)))
+      continue
+    }
+
+    _ = on_disk.swap_remove(backup.number)
+    events.push(:removed(backup.number))
+  }
+
+  history.forget_missing(on_disk)
+}
+
+// The backups that the index on the disk protects.
+fn recorded_protections(loaded: History, events: [Event]) -> Set<Number> {
+  var numbers =
+    Set.of(loaded.backups.filter(backup => backup.is_protected).map(backup => backup.number))
+  for event in events {
+    if event is :protected(number, _) { numbers.add(number) }
+  }
+
+  numbers
+}
+
+// Returns none if the good backup at this position may go.
+fn obstacle_to_pruning(
+  history: History,
+  at: Size,
+  recorded: Set<Number>,
+  unreadable: Map<Number, io.Error>,
+) -> Obstacle? {
+  require at < history.backups.size
+  claim if history.must_stay(at) { result is not none }
+  claim if not history.must_stay(at) and unreadable.is_empty() { result is none }
+
+  backup = history.backups[at]
+  if backup.is_protected {
+    return if recorded.has(backup.number) { :protected } else { :unrecorded_mishap }
+  }
+
+  if at == history.backups.size - 1 or history.undoes_latest_save(at) { return :undoes_latest_save }
+
+  // A copy that can't be read may be damaged. And if it had a new neighbor, every later command
+  // would fail to compare them.
+  for near in history.around(at) {
+    if unreadable.get(near.number) is some(e) { return :unreadable(e) }
+  }
+
+  none
+}
