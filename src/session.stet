@@ -16,6 +16,8 @@ pub type Session {
   pub history: History,
   // What the file holds. A missing file counts as an empty one.
   pub contents: [u8],
+  // Whether the budget has dropped a backup in this command.
+  has_dropped: Bool = false,
 }
 
 // Loads the history, but doesn't yet compare it with the file. `current` is none if that's missing.

@@ -51,7 +51,7 @@ fn install(
   }
 
   current = file_changes.snapshot(file)
-  var session = Session.start(store, current.bytes, edit events), spared = source
+  var session = Session.start(store, current.bytes, edit events)
   session.notice_mishaps(edit events)
 
   if current.bytes is some(previous) and previous == contents {
@@ -59,28 +59,32 @@ fn install(
     io.sync(file)
     io.sync_parent(file)
     events.push(:unchanged)
-  } else {
-    session.make_room(spared, edit events)
-    prove is_measured(session.history, current.bytes else [])
-    kept: Number? = if current.bytes is not none {
-      session.back_up()
-    } else {
-      // That the file went missing has to be recorded while it can still be seen.
-      store.save_index(session.history)
-      prove last Store.save_index(_, saved) returned _ and identical(saved, session.history)
-      prove last Store.save_index(_, saved) returned _ and is_measured(saved, current.bytes else [])
-      none
-    }
-
-    // This fails if another program has written to the file, since its work isn't in the backup.
-    current.replace_if_unchanged(file, contents, mode)
-    session.contents = contents
-    spared = none
-    events.push(:saved(kept))
-    session.notice_mishaps(edit events)
+    return finish(edit session, spared: source, edit events)
   }
 
+  session.make_room(spared: source, edit events)
+  prove is_measured(session.history, current.bytes else [])
+  kept: Number? = if current.bytes is not none {
+    session.back_up()
+  } else {
+    // That the file went missing has to be recorded while it can still be seen.
+    store.save_index(session.history)
+    prove last Store.save_index(_, saved) returned _ and identical(saved, session.history)
+    prove last Store.save_index(_, saved) returned _ and is_measured(saved, current.bytes else [])
+    none
+  }
+
+  // This fails if another program has written to the file, since its work isn't in the backup.
+  current.replace_if_unchanged(file, contents, mode)
+  events.push(:saved(kept))
+  session.contents = contents
+  session.notice_mishaps(edit events)
+  finish(edit session, spared: none, edit events)
+}
+
+// Ends a save, once the file has the new contents.
+fn finish(edit session: Session, spared: Number?, edit events: List<Event>) {
   // This is recorded at once, since the thinning may fail.
-  if session.notice_match() is not none { store.save_index(session.history) }
+  if session.notice_match() is not none { session.store.save_index(session.history) }
   session.thin_and_record(spared, edit events)
 }

@@ -23,17 +23,23 @@ pub fn Session.make_room(edit self, spared: Number?, edit events: List<Event>) {
     @history.backups.last() == (old @history).backups.last() or is_measured(@history, @contents)
   }
 
-  first_event = events.size
-  var has_failed = false
-  @thin(spared, edit events) catch _ { has_failed = true }
-  @record_drops(events[first_event..])
-  if has_failed {
-    @history = @store.load()
-    @take_back_copies(edit events)
-    @notice_mishaps(edit events)
+  @thin(spared, edit events) catch _ {
+    @record_drops()
+    return @start_again(edit events)
   }
+
+  @record_drops()
 }
 
+// Thinning that failed may have left copies uncompared, or a protection unrecorded, so this goes
+// back to what the disk says.
+fn Session.start_again(edit self, edit events: List<Event>) {
+  @history = @store.load()
+  @take_back_copies(edit events)
+  @notice_mishaps(edit events)
+}
+
+// Meets the budget and saves the index, as a command finishes.
 pub fn Session.thin_and_record(edit self, spared: Number?, edit events: List<Event>) {
   claim if succeeds {
     last Store.save_index(_, saved) returned _
@@ -42,7 +48,7 @@ pub fn Session.thin_and_record(edit self, spared: Number?, edit events: List<Eve
   }
 
   @thin(spared, edit events) catch e {
-    @record_drops(events)
+    @record_drops()
     fail e
   }
 
@@ -55,8 +61,8 @@ pub fn Session.thin_and_record(edit self, spared: Number?, edit events: List<Eve
 // The command may not get to save the index again, and a dropped copy that's still in it would seem
 // to have been removed by hand. That costs at most an extra protection, so a failure here is
 // ignored.
-fn Session.record_drops(self, events: [Event]) {
-  if events.any(event => event is :dropped(_)) {
+fn Session.record_drops(self) {
+  if @has_dropped {
     @store.save_index(@history) catch _ {}
   }
 }
@@ -121,6 +127,7 @@ fn Session.drop_good_copies(edit self, spared: Number?, edit events: List<Event>
 
     @compare_neighbors()
     number = @store.drop_one(edit @history, spared) else return
+    @has_dropped = true
     events.push(:dropped(number))
   }
 }
