@@ -20,7 +20,7 @@ import ./session { Session }
 import ./store { Store }
 import ./watch
 
-// `watch` keeps several files side by side, so a rule that's `inside run, keeping.keep` is about
+// `watch` keeps several files side by side, so a rule that's `inside run, keeping.keep_if` is about
 // one of its keeps, or the whole of any other command.
 
 // Every file that's read or replaced is one that the command names, and so are its backups.
@@ -28,12 +28,12 @@ claim before document.locate(name) {
   last cli.read<Command> returned command and command.names(name)
 }
 
-claim before file_changes.snapshot(file, _) inside run, keeping.keep {
+claim before file_changes.snapshot(file, _) inside run, keeping.keep_if {
   last document.locate returned file
 }
 
-claim before io.Folder.open_to_edit(path) inside run, keeping.keep { is_trusted_folder(path) }
-claim before io.Folder.open_to_read(path) inside run, keeping.keep { is_trusted_folder(path) }
+claim before io.Folder.open_to_edit(path) inside run, keeping.keep_if { is_trusted_folder(path) }
+claim before io.Folder.open_to_read(path) inside run, keeping.keep_if { is_trusted_folder(path) }
 
 // `make_private_folders` fails for a folder that another user may have planted.
 spec fn is_trusted_folder(path: Path) -> Bool {
@@ -44,8 +44,8 @@ spec fn is_trusted_folder(path: Path) -> Bool {
 
 // Nothing in a folder of backups is changed, and so no file is replaced, unless the folder belongs
 // to the user who runs the command. What anyone else left there could lock its owner out.
-claim before io.Folder.open_to_edit(path) inside run, keeping.keep { is_own_folder(path) }
-claim before file_changes.remove_temps(path) inside run, keeping.keep { is_own_folder(path) }
+claim before io.Folder.open_to_edit(path) inside run, keeping.keep_if { is_own_folder(path) }
+claim before file_changes.remove_temps(path) inside run, keeping.keep_if { is_own_folder(path) }
 
 spec fn is_own_folder(path: Path) -> Bool {
   last file_details.metadata(path, true) returned found
@@ -55,7 +55,8 @@ spec fn is_own_folder(path: Path) -> Bool {
 
 // The file is replaced only after the contents that it replaces are durable among its own backups.
 // If it was missing, the index has recorded that instead.
-claim before file_changes.Snapshot.replace_if_unchanged(seen, file, _, _) inside run, keeping.keep {
+claim before file_changes.Snapshot.replace_if_unchanged(seen, file, _, _) inside run,
+    keeping.keep_if {
   last file_changes.snapshot(file) returned latest
     and identical(latest, seen)
     and if seen.bytes is some(previous) {
@@ -67,8 +68,8 @@ claim before file_changes.Snapshot.replace_if_unchanged(seen, file, _, _) inside
 
 // Before a backup is added, dropped or pruned, the file as it then stands has been measured against
 // the newest copy, and any large deletion or scramble has been recorded.
-claim before History.add(history, _, _) inside run, keeping.keep { is_up_to_date(history) }
-claim before Store.remove_copy(_, history, _) inside run, keeping.keep { is_up_to_date(history) }
+claim before History.add(history, _, _) inside run, keeping.keep_if { is_up_to_date(history) }
+claim before Store.remove_copy(_, history, _) inside run, keeping.keep_if { is_up_to_date(history) }
 
 spec fn is_up_to_date(history: History) -> Bool {
   if file_changes.Snapshot.replace_if_unchanged called {
@@ -82,7 +83,7 @@ spec fn is_up_to_date(history: History) -> Bool {
 // However earlier commands ended, a backup is added only to ones that meet the budget, unless the
 // disk refused to read or remove a copy, or to record a protection. A restore passes over its
 // backup.
-claim before History.add(history, _, _) inside run, keeping.keep {
+claim before History.add(history, _, _) inside run, keeping.keep_if {
   session.meets_budget(history) or session.has_met_disk_trouble()
 }
 
@@ -92,20 +93,22 @@ claim never uses io.Folder.remove except [Store.remove_copy]
 claim never uses Store.remove_copy except [Store.drop_one, pruning.prune]
 
 // However a restore ends, its backup isn't removed unless the file has been durably replaced.
-claim before io.Folder.remove(_, name, _) inside run, keeping.keep {
+claim before io.Folder.remove(_, name, _) inside run, keeping.keep_if {
   not document.was_asked_for(name) or file_changes.Snapshot.replace_if_unchanged returned _
 }
 
 // Only a copy that has failed its check is left out of the comparisons.
-claim before History.set_aside(_, number) inside run, keeping.keep {
+claim before History.set_aside(_, number) inside run, keeping.keep_if {
   session.has_failed_check(number)
 }
 
 // What's saved, thinned or pruned has every number and protection that was loaded, apart from the
 // backups that were released.
-claim before Store.save_index(_, history) inside run, keeping.keep { session.carries_on(history) }
+claim before Store.save_index(_, history) inside run, keeping.keep_if {
+  session.carries_on(history)
+}
 
-claim before Store.remove_copy(_, history, _) inside run, keeping.keep {
+claim before Store.remove_copy(_, history, _) inside run, keeping.keep_if {
   session.carries_on(history)
 }
 
@@ -207,7 +210,7 @@ fn run(command: Command, edit events: List<Event>) {
       contents = io.reader_or_stdin(options.from?.path()).read_all()
       saving.save(path, contents, edit events)
     }
-    :keep(file) => _ = keeping.keep(file.path(), :always, edit events)
+    :keep(file) => keeping.keep(file.path(), edit events)
     :watch(_) => never
     :list(file) => {
       overview = reading.overview(document.locate(file.path()), edit events)

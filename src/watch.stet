@@ -11,6 +11,7 @@ import unix
 import ./commands/keeping { Condition }
 import ./document
 import ./event { Event }
+import ./history { Number }
 import ./outbox { Outbox }
 import ./report { Outcome }
 import ./stamp { Stamp, stamp_of }
@@ -85,7 +86,7 @@ pub fn run(files: [cli.File]) -> Bool
     uses files, network.io, tasks, Clock, Exec.standard_stream, Log.implement, Path.parent, Process,
       Random, Signals.open_queue, Signals.received, Signals.release, Stderr,
       Stdout.write_unbuffered, Terminal, Timer, file_details.resolve_link {
-  claim never uses files except [files.read, keeping.keep]
+  claim never uses files except [files.read, keeping.keep_if]
   claim never uses Stderr except [outbox.deliver]
 
   with Keeps = semaphore.Semaphore.new(max_keeps_at_once),
@@ -231,21 +232,15 @@ fn Watched.keep_now(edit self) -> Outcome {
 
 // Returns none if the condition wasn't met.
 fn Watched.keep(edit self, condition: Condition) -> Outcome? {
-  var is_met = true
+  var is_met = true, backup: Number? = none
   outcome = semaphore.with_permit(Keeps, () => report.outcome_of((edit events) => {
-    is_met = keeping.keep(@file.path(), condition, edit events)
+    is_met = keeping.keep_if(@file.path(), condition, edit backup, edit events)
   })) catch _ {
     panic("a keep is never canceled")
   }
 
   if not is_met { return none }
-  @newest = none
-  for event in outcome.events {
-    if event is :kept(number) | :already_kept(number) {
-      @newest = NewestCopy.new(@file.path(), number)
-    }
-  }
-
+  @newest = backup.map(number => NewestCopy.new(@file.path(), number))
   outcome
 }
 

@@ -16,10 +16,20 @@ pub type Condition =
   // The file is there, and shows no large deletion or scramble.
   | if_intact
 
-// Stores the file as it stands, unless the newest backup has its contents already. Returns false,
-// and records nothing, if the condition isn't met.
-pub fn keep(name: Path, condition: Condition, edit events: List<Event>) -> Bool
-    fails io.Error | Reserved | NotOwner | DamagedIndex | OutOfNumbers {
+// Stores the file as it stands, unless the newest backup has its contents already.
+pub fn keep(name: Path, edit events: List<Event>) {
+  var backup: Number? = none
+  _ = keep_if(name, :always, edit backup, edit events)
+}
+
+// Does that if the condition is met. Otherwise it returns false, and records nothing. `backup` is
+// set as soon as one has the file's contents, so the caller learns it even if a later step fails.
+pub fn keep_if(
+  name: Path,
+  condition: Condition,
+  edit backup: Number?,
+  edit events: List<Event>,
+) -> Bool fails io.Error | Reserved | NotOwner | DamagedIndex | OutOfNumbers {
   // It changes nothing outside the folder of backups, so it never writes to the file.
   claim never uses file_changes.Snapshot.replace_if_unchanged
   claim never uses files except [
@@ -60,6 +70,7 @@ pub fn keep(name: Path, condition: Condition, edit events: List<Event>) -> Bool
     session.make_room(spared: none, edit events)
     last_number = session.history.last_number
     number = session.back_up()
+    backup = number
     report_kept(number, number > last_number, edit events)
     session.notice_mishaps(edit events)
   } else {
