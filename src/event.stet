@@ -1,4 +1,5 @@
-// What the commands have to tell the user. report.stet puts it into words.
+// What the commands have to tell the user. report.stet puts it into words. No step of a command
+// reads an event back: what it has to remember is in its Session.
 import io
 import ./change { Change }
 import ./history { Number }

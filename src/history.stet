@@ -181,6 +181,11 @@ pub fn History.protects(self, number: Int) -> Bool {
     or @damaged.any(backup => backup.number == number and backup.is_protected)
 }
 
+// The good backups that are protected.
+pub fn History.protected_numbers(self) -> Set<Number> {
+  Set.of(@backups.filter(backup => backup.is_protected).map(backup => backup.number))
+}
+
 // Each mishap that's recorded and hasn't been undone, with the backup from before it.
 pub fn History.mishaps(self) -> List<(Number, Change)> {
   @all().filter_map(backup => (backup.number, try backup.standing_mishap()))

@@ -16,29 +16,31 @@ pub type Session {
   pub history: History,
   // What the file holds. A missing file counts as an empty one.
   pub contents: [u8],
+  // The damaged copies that have been met, in that order, and that the user hasn't been told of.
+  pub readonly unnamed_damage: List<DamagedCopy> = [],
   // Whether the budget has dropped a backup in this command.
   has_dropped: Bool = false,
 }
 
 // Loads the history, but doesn't yet compare it with the file. `current` is none if that's missing.
-pub fn Session.start(store: Store, current: [u8]?, edit events: List<Event>) -> Session {
+pub fn Session.start(store: Store, current: [u8]?) -> Session {
   claim if succeeds {
     last Store.load returned loaded and result.history.follows(loaded, released: [])
   }
 
   var session = Session { store, history: store.load(), contents: current else [] }
-  session.take_back_copies(edit events)
+  session.take_back_copies()
   session
 }
 
 // Takes back each damaged copy that has been put back.
-fn Session.take_back_copies(edit self, edit events: List<Event>) {
+fn Session.take_back_copies(edit self) {
   claim @history.follows(old @history, released: [])
 
   for backup in copy @history.damaged {
     // One that can't be read hasn't been put back, and mustn't stop the command either.
     _ = @store.read_copy(backup) catch _ {
-      events.push_unique(:damaged(@store.damage_to(backup)))
+      @unnamed_damage.push(@store.damage_to(backup))
       continue
     }
 
@@ -47,17 +49,23 @@ fn Session.take_back_copies(edit self, edit events: List<Event>) {
 }
 
 // Sets aside any of these backups whose copy has changed.
-pub fn Session.check_copies(edit self, suspects: [Backup], edit events: List<Event>) {
+pub fn Session.check_copies(edit self, suspects: [Backup]) {
   claim @history.follows(old @history, released: [])
 
   for backup in suspects {
-    _ = @store.read_copy(backup) catch DamagedCopy(damaged) { @set_aside(damaged, edit events) }
+    _ = @store.read_copy(backup) catch DamagedCopy(damaged) { @set_aside(damaged) }
   }
 }
 
-fn Session.set_aside(edit self, damaged: DamagedCopy, edit events: List<Event>) {
+fn Session.set_aside(edit self, damaged: DamagedCopy) {
   @history.set_aside(damaged.number)
-  events.push_unique(:damaged(damaged))
+  @unnamed_damage.push(damaged)
+}
+
+// Tells the user of each damaged copy that has been met, even if the step that met it then failed.
+pub fn Session.name_damage(edit self, edit events: List<Event>) {
+  for damaged in @unnamed_damage { events.push_unique(:damaged(damaged)) }
+  @unnamed_damage.clear()
 }
 
 // Whether it has every number that was loaded, and every protection but those that were released.

@@ -18,11 +18,15 @@ pub fn release(file: Path, numbers: [Number], edit events: List<Event>)
 
   store = Store.open_to_edit(file)
   current = file_changes.snapshot(file).bytes
-  var session = Session.start(store, current, edit events)
+  var session = Session.start(store, current)
 
   // A release also covers a mishap that shows only once the next copy is known to be damaged.
   next_copies = numbers.filter_map(number => session.history.after(number))
-  session.check_copies(next_copies, edit events)
+  session.check_copies(next_copies) catch e {
+    session.name_damage(edit events)
+    fail e
+  }
+
   session.notice_mishaps(edit events)
   if numbers.first_where(number => not session.history.has(number)) is some(number) {
     fail NoSuchBackup { number }
@@ -47,7 +51,7 @@ pub fn set_budget(file: Path, budget: Size, edit events: List<Event>)
     fails io.Error | DamagedIndex | NotOwner {
   store = Store.open_or_create(file)
   current = file_changes.snapshot(file).bytes
-  var session = Session.start(store, current, edit events)
+  var session = Session.start(store, current)
   session.notice_mishaps(edit events)
   session.history.set_budget(budget)
   session.thin_and_record(spared: none, edit events)

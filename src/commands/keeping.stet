@@ -64,7 +64,7 @@ pub fn keep_if(
   }
 
   if not is_met { return false }
-  var session = Session.start(store, current, edit events)
+  var session = Session.start(store, current)
   session.notice_mishaps(edit events)
   if current is not none {
     session.make_room(spared: none, edit events)

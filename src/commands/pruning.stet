@@ -44,28 +44,31 @@ pub fn prune(file: Path, first_kept: Number, edit events: List<Event>) {
   store.sync_copy(first_kept)
 
   current = file_changes.snapshot(file).bytes
-  var session = Session.start(store, current, edit events)
-  loaded = copy session.history
+  var session = Session.start(store, current)
+  var recorded = session.history.protected_numbers()
+  unreadable = check_older(edit session, first_kept)
 
-  // A mishap may show only once a copy is known to be damaged, so all are read before any goes.
-  var unreadable = Map<Number, io.Error>()
-  for backup in loaded.backups {
-    if backup.number >= first_kept { break }
-    session.check_copies([backup], edit events) catch e { unreadable[backup.number] = e }
+  // A prune that fails here hasn't chosen to leave anything, so it names damage as any command
+  // does.
+  protections = session.record_mishaps() catch e {
+    session.name_damage(edit events)
+    fail e
   }
 
-  session.notice_mishaps(edit events)
-  for edit event in events {
-    if event is :damaged(damaged) and damaged.number < first_kept {
-      event = :left(damaged.number, :damaged(damaged))
-    }
+  for damaged in session.unnamed_damage {
+    is_older = damaged.number < first_kept
+    events.push(if is_older { :left(damaged.number, :damaged(damaged)) } else { :damaged(damaged) })
+  }
+
+  for (number, mishap) in protections {
+    recorded.add(number)
+    events.push(:protected(number, mishap))
   }
 
   if session.history.all().all(backup => backup.number >= first_kept) {
     events.push(:nothing_before(first_kept))
   }
 
-  recorded = recorded_protections(loaded, events)
   remove_older(store, edit session.history, first_kept, recorded, unreadable, edit events)
 
   // The index goes last, since a copy that outlived its entry would be taken in and protected.
@@ -73,7 +76,21 @@ pub fn prune(file: Path, first_kept: Number, edit events: List<Event>) {
   store.save_index(session.history)
 }
 
-// Removes each good backup before `first_kept` that may go, oldest first.
+// A mishap may show only once a copy is known to be damaged, so all the older ones are read before
+// any goes. Returns those that can't be.
+fn check_older(edit session: Session, first_kept: Number) -> Map<Number, io.Error> {
+  claim session.history.follows(old session.history, released: [])
+
+  var unreadable = Map<Number, io.Error>()
+  for backup in session.history.backups.filter(good => good.number < first_kept) {
+    session.check_copies([backup]) catch e { unreadable[backup.number] = e }
+  }
+
+  unreadable
+}
+
+// Removes each good backup before `first_kept` that may go, oldest first. `recorded` has the
+// backups that the index on the disk protects.
 fn remove_older(
   store: Store,
   edit history: History,
@@ -107,17 +124,6 @@ fn remove_older(
   }
 
   history.forget_missing(on_disk)
-}
-
-// The backups that the index on the disk protects.
-fn recorded_protections(loaded: History, events: [Event]) -> Set<Number> {
-  var numbers =
-    Set.of(loaded.backups.filter(backup => backup.is_protected).map(backup => backup.number))
-  for event in events {
-    if event is :protected(number, _) { numbers.add(number) }
-  }
-
-  numbers
 }
 
 // Returns none if the good backup at this position may go.

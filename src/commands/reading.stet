@@ -25,10 +25,18 @@ pub fn overview(file: Path, edit events: List<Event>) -> Overview fails io.Error
   current = file_changes.snapshot(file).bytes
   var history = History.new(), unrecorded = List<Number>()
   if store is some(opened) {
-    var session = Session.start(opened, current, edit events)
+    var session = Session.start(opened, current)
     recorded = copy session.history
-    session.check_copies(recorded.backups, edit events)
-    for (number, _) in session.find_mishaps(edit events) {
+    found = {
+      session.check_copies(recorded.backups)
+      session.find_mishaps()
+    } catch e {
+      session.name_damage(edit events)
+      fail e
+    }
+
+    session.name_damage(edit events)
+    for (number, _) in found {
       if not recorded.protects(number) { unrecorded.push(number) }
     }
 

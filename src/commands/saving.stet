@@ -51,7 +51,7 @@ fn install(
   }
 
   current = file_changes.snapshot(file)
-  var session = Session.start(store, current.bytes, edit events)
+  var session = Session.start(store, current.bytes)
   session.notice_mishaps(edit events)
 
   if current.bytes is some(previous) and previous == contents {

@@ -12,9 +12,8 @@ pub spec fn is_measured(history: History, contents: [u8]) -> Bool {
   }
 }
 
-// Brings the comparisons up to date, which also finds a mishap that another program made, or that a
-// save made just before a crash. It records any at once, since the command may yet fail and the
-// file may have changed again by the next one.
+// Brings the comparisons up to date, and reports the damage and the protections that this finds.
+// That includes a mishap that another program made, or that a save made just before a crash.
 pub fn Session.notice_mishaps(edit self, edit events: List<Event>) {
   claim if succeeds { is_measured(@history, @contents) }
   claim if succeeds { @history.is_fully_measured() }
@@ -22,17 +21,35 @@ pub fn Session.notice_mishaps(edit self, edit events: List<Event>) {
   claim @history.follows(old @history, released: []) and @history.budget == (old @history).budget
   claim before Store.save_index(_, now) { now.follows(old @history, released: []) }
 
-  found = @find_mishaps(edit events)
-  if found.is_empty() { return }
+  recorded = @record_mishaps() catch e {
+    @name_damage(edit events)
+    fail e
+  }
+
+  @name_damage(edit events)
+  for (number, mishap) in recorded { events.push(:protected(number, mishap)) }
+}
+
+// Finds new mishaps and saves the index at once, since the command may yet fail and the file may
+// have changed again by the next one. Returns them only if the index now has them.
+pub fn Session.record_mishaps(edit self) -> List<(Number, Change)> {
+  claim if succeeds { is_measured(@history, @contents) }
+  claim if succeeds { @history.is_fully_measured() }
+  claim if fails { has_met_disk_trouble() }
+  claim @history.follows(old @history, released: []) and @history.budget == (old @history).budget
+  claim before Store.save_index(_, now) { now.follows(old @history, released: []) }
+
+  found = @find_mishaps()
+  if found.is_empty() { return [] }
 
   // A full disk mustn't stop `budget` from freeing space. The index is saved again after that.
-  @store.save_index(@history) catch io.Error { reason: :full, .. } { return }
-  for (number, mishap) in found { events.push(:protected(number, mishap)) }
+  @store.save_index(@history) catch io.Error { reason: :full, .. } { return [] }
+  found
 }
 
 // Compares each good copy with the next and the last with the file, and sets aside any that it
 // finds to be damaged. Returns the new mishaps, with the backups that they protect.
-pub fn Session.find_mishaps(edit self, edit events: List<Event>) -> List<(Number, Change)> {
+pub fn Session.find_mishaps(edit self) -> List<(Number, Change)> {
   claim if succeeds { is_measured(@history, @contents) }
   claim if succeeds { @history.is_fully_measured() }
   claim if fails { Store.read_copy failed io.Error(_) }
@@ -45,7 +62,7 @@ pub fn Session.find_mishaps(edit self, edit events: List<Event>) -> List<(Number
       @compare_neighbors()
       @compare_with_file()
     } catch DamagedCopy(damaged) {
-      @set_aside(damaged, edit events)
+      @set_aside(damaged)
       continue
     }
 

@@ -1,7 +1,7 @@
 // Drops backups to meet the budget.
 part of session
 
-// A damaged copy doesn't count as trouble, and nor does the full disk that `notice_mishaps` allows.
+// A damaged copy doesn't count as trouble, and nor does the full disk that `record_mishaps` allows.
 pub spec fn has_met_disk_trouble() -> Bool {
   Store.read_copy failed io.Error(_)
     or io.Folder.remove failed _
@@ -35,7 +35,7 @@ pub fn Session.make_room(edit self, spared: Number?, edit events: List<Event>) {
 // back to what the disk says.
 fn Session.start_again(edit self, edit events: List<Event>) {
   @history = @store.load()
-  @take_back_copies(edit events)
+  @take_back_copies()
   @notice_mishaps(edit events)
 }
 
@@ -97,7 +97,7 @@ fn Session.thin(edit self, spared: Number?, edit events: List<Event>) {
       or is_measured(@history, @contents)
 
     @drop_good_copies(spared, edit events) catch DamagedCopy(damaged) {
-      @set_aside(damaged, edit events)
+      @set_aside(damaged)
       @notice_mishaps(edit events)
       continue
     }
