@@ -3,7 +3,7 @@ import server/scenarios { CommandResult, read_file, remove_file, run_command, wr
 import ../main { room_for_two, with_backups, with_doc }
 import ./helpers/commands {
   called_protected, keep, kill_when, listed_numbers, output_despite, output_of, partly_pruned,
-  removals, save, warning, why_damaged, why_protected,
+  refusal, removals, save, warning, why_damaged, why_protected,
 }
 import ./helpers/disk { Damage, chmod, damage_copy, names_in, put_back, remove_tree }
 import ./helpers/texts { LineCount, Reordering, counted, lines }
@@ -313,5 +313,19 @@ test "prune goes on past an unreadable copy, which still doesn't hold up saves" 
 
     chmod("doc.backups/3", 0o400)
     expect output_of("prune doc 6") == removals([2, 3, 4])
+  })
+}
+
+test "a command that an unreadable copy stops still names the damaged one that it met"
+    with scenarios {
+  with_backups(4, () => {
+    damage_copy(2)
+    _ = output_despite(2, "release doc 1")
+    chmod("doc.backups/4", 0)
+    command = each("save doc", "list doc", "release doc 3", "prune doc 3")
+    expect run_command(command) == CommandResult {
+      exit_code: 1,
+      stderr: warning(2) + refusal(`"doc.backups/4": access is denied`).stderr,
+    }
   })
 }
