@@ -3,6 +3,8 @@ import crc
 import json { Json }
 import ./change { Change }
 
+part history/gaps
+
 const default_budget = 10 * 1024 * 1024
 
 pub type Number = Int where it >= 1
@@ -11,7 +13,7 @@ pub type Number = Int where it >= 1
 // change to another one once the neighbor is gone.
 pub type Comparison =
   | unmeasured
-  // What followed it is damaged or missing, so its change to the next good copy may show a mishap.
+  // A gap follows it, so it's due to be judged against the next good copy (history/gaps.stet).
   | unjudged
   | with_backup(Number, Change)
   | with_file(Change)
@@ -30,7 +32,7 @@ pub data Backup {
   is_protected: Bool = false,
   // Whether the file has matched this copy again since that mishap, so that any later one is new.
   is_mishap_undone: Bool = false,
-  // Whether the copy before it went missing while this one was damaged.
+  // Whether the copy before it went missing while this one was damaged (history/gaps.stet).
   is_after_gap: Bool = false,
 }
 
@@ -110,10 +112,10 @@ pub type History {
   claim every i in 1..@damaged.size { @damaged[i - 1].number < @damaged[i].number }
   claim every method { @last_number >= old @last_number }
   claim every method except [set_budget] { @budget == old @budget }
-  claim every method except [forget_missing, drop] {
+  claim every method except [forget_missing, forget_removed, drop] {
     @backups.size + @damaged.size >= old @backups.size + old @damaged.size
   }
-  claim every method except [release, forget_missing] {
+  claim every method except [release, forget_missing, forget_removed] {
     every number: Int {
       if (old self).protects(number) { @protects(number) }
     }
@@ -288,37 +290,6 @@ pub fn History.match_newest(edit self, contents: [u8]) {
   newest.checksum = checksum_of(contents)
 }
 
-// Takes a backup whose copy has changed out of the comparisons and the ranking.
-pub fn History.set_aside(edit self, number: Number) {
-  at = @backups.find_where(backup => backup.number == number) else return
-  var backup = @backups.remove(at)
-  if at > 0 { @backups[at - 1].comparison = :unjudged }
-
-  // The newest can't be compared with the file, which may be saved before it's put back.
-  if at == @backups.size { backup.comparison = :unjudged }
-  @damaged.insert(@damaged.partition_point(other => other.number < number), backup)
-}
-
-// Makes a damaged backup an ordinary one again.
-pub fn History.put_back(edit self, number: Number) {
-  var backup = @damaged.remove(@damaged.find_where(other => other.number == number) else return)
-  at = @backups.partition_point(other => other.number < number)
-
-  // It may now be the good copy on one side of other damage, or of a missing copy.
-  next = @backups.get(at)?.number else Int.max_value()
-  if @has_damage_between(number, next) { backup.comparison = :unjudged }
-  if at > 0 and (backup.is_after_gap or @has_damage_between(@backups[at - 1].number, number)) {
-    @backups[at - 1].comparison = :unjudged
-  }
-
-  backup.is_after_gap = false
-  @backups.insert(at, backup)
-}
-
-fn History.has_damage_between(self, earlier: Int, later: Int) -> Bool {
-  @damaged.any(backup => earlier < backup.number < later)
-}
-
 // Ends a backup's protection. Returns false if it had none.
 pub fn History.release(edit self, number: Int) -> Bool {
   claim result == (old self).protects(number) and not @protects(number)
@@ -478,42 +449,6 @@ pub fn History.adopt(edit self, number: Number, size: Size, kept_at: Moment) {
   if @backups.get(at)?.number == number or @is_damaged(number) { return }
   @last_number = max(@last_number, number)
   @backups.insert(at, Backup { number, kept_at, size, is_protected: true })
-}
-
-// Has the good copies on either side of each missing one judged, as they would be across damage. If
-// it was known to be damaged they already have been, and doing it again could undo a release.
-pub fn History.mark_gaps(edit self, on_disk: Set<Number>) {
-  for at in 1..@backups.size {
-    if not on_disk.has(@backups[at].number) { @backups[at - 1].comparison = :unjudged }
-  }
-
-  // A damaged copy beside the gap has its turn if it's put back.
-  if @damaged.is_empty() { return }
-  numbers = @all().map(backup => backup.number)
-  for edit backup in @damaged {
-    at = numbers.partition_point(number => number < backup.number)
-    if numbers.get(at - 1) is some(previous) and not on_disk.has(previous) {
-      backup.is_after_gap = true
-    }
-
-    if numbers.get(at + 1) is some(next) and not on_disk.has(next) { backup.comparison = :unjudged }
-  }
-}
-
-// Forgets the backups whose copies aren't on the disk. Their numbers stay used.
-pub fn History.forget_missing(edit self, on_disk: Set<Number>) {
-  claim every backup in old @backups {
-    if on_disk.has(backup.number) { @backups.has(backup) }
-  }
-
-  claim every backup in old @damaged {
-    if on_disk.has(backup.number) { @damaged.has(backup) }
-  }
-
-  proof rises_throughout(@backups)
-  proof rises_throughout(@damaged)
-  @backups.retain(backup => on_disk.has(backup.number))
-  @damaged.retain(backup => on_disk.has(backup.number))
 }
 
 // History's claim only compares neighbors, since it's tested each time that an index is read.

@@ -114,13 +114,7 @@ pub fn Store.load(self) -> History {
 
   var history = @read_index()
   on_disk = @folder.list_names().filter_map(name => number_of(name)).sorted()
-  present = Set.of(on_disk)
-  history.mark_gaps(present)
-  spec marked = history
-  history.forget_missing(present)
-  prove every number: Int {
-    if marked.protects(number) and present.has(number) { history.protects(number) }
-  }
+  history.forget_missing(Set.of(on_disk))
 
   indexed = Set.of(history.all().map(backup => backup.number))
   for number in on_disk {

@@ -123,7 +123,8 @@ fn remove_older(
     events.push(:removed(backup.number))
   }
 
-  history.forget_missing(on_disk)
+  // These mustn't count as gaps, or a prune could protect a backup for what it removed.
+  history.forget_removed(on_disk)
 }
 
 // Returns none if the good backup at this position may go.
