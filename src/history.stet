@@ -263,15 +263,17 @@ pub fn History.compare_with_file(edit self, change: Change) {
   newest.comparison = :with_file(change)
 }
 
-// Records that the file differs from the newest good backup, so that one undoes the change.
-pub fn History.confirm_newest(edit self) {
+// Chooses the newest good backup as the one that undoes the latest save. Call it when the file
+// differs from that backup.
+pub fn History.choose_newest_as_undo(edit self) {
   require @backups.size > 0
 
   @undo_number = @backups[@backups.size - 1].number
 }
 
-// Does the same for a later backup that's damaged, by its checksum, since it may be put back.
-pub fn History.confirm_damaged(edit self, file: [u8]) {
+// Chooses a later backup that's damaged instead, if its checksum shows that the file differs from
+// it, since it may be put back.
+pub fn History.choose_damaged_as_undo(edit self, file: [u8]) {
   newest = @damaged.last_where(backup => not backup.matches(file)) else return
   @undo_number = max(@undo_number, newest.number)
 }

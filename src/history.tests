@@ -4,7 +4,7 @@ test "the index reads back as it was written" (changes: List<Change>, budget: Si
   history.adopt(7, 0, Clock.now())
   for at, change in changes {
     history.compare_with_file(change)
-    history.confirm_newest()
+    history.choose_newest_as_undo()
     if at % 3 == 1 { _ = history.release(history.last_number) }
     if at % 2 == 1 { history.match_newest("copy {at - 1}") }
     number = history.add("copy {at}", Clock.now())

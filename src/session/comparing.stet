@@ -66,7 +66,7 @@ pub fn Session.find_mishaps(edit self) -> List<(Number, Change)> {
       continue
     }
 
-    @history.confirm_damaged(@contents)
+    @history.choose_damaged_as_undo(@contents)
     return @history.mishaps().filter(mishap => not known.has(mishap))
   }
 }
@@ -94,7 +94,7 @@ fn Session.compare_with_file(edit self) {
 
   newest = @history.backups.last() else return
   kept = @store.read_copy(newest)
-  if kept != @contents { @history.confirm_newest() }
+  if kept != @contents { @history.choose_newest_as_undo() }
   @history.compare_with_file(measure(kept, @contents))
 }
 
