@@ -1,7 +1,12 @@
 // Measures how one copy of a file differs from the next.
 
-// Losing this many lines is a large deletion, whatever else happens.
+// Losing this many lines or bytes is a large deletion, in a file of any size.
 const many_lines = 20
+const many_bytes = 2000
+
+// So is losing these fewer, if the lines are a quarter of the file, or the bytes half of it.
+const several_lines = 5
+const several_bytes = 200
 
 // It's a scramble if this many lines change order. Moving one block changes three at most.
 const scrambled_lines = 20
@@ -15,7 +20,8 @@ pub data Change {
   lines_before: Size,
   bytes_before: Size,
   bytes_after: Size,
-  // How many bytes of the lost lines are gone, as opposed to living on in an edited line.
+  // How many bytes of the lost lines are gone, as opposed to living on in an edited line. Once
+  // `many_lines` are lost, nothing is looked for, and this is the whole size of those lines.
   bytes_gone: Size = 0,
   // Of the lines that each copy has exactly once, how many are followed by a different one.
   reordered: Size = 0,
@@ -39,11 +45,16 @@ pub fn Change.is_large_deletion(self) -> Bool {
   // No amount of new text makes up for a lot that's gone.
   claim if @lost > 0 and @bytes_gone >= 2000 { result }
 
-  by_lines = @lost >= many_lines or (@lost >= 5 and @lost * 4 >= @lines_before)
-  by_size = @shrinkage() >= 2000 or @shrinkage() * 2 >= @bytes_before
-  by_text = @bytes_gone >= 2000 or (@bytes_gone >= 200 and @bytes_gone * 2 >= @bytes_before)
+  by_lines = @lost >= many_lines or (@lost >= several_lines and @is_quarter_of_lines(@lost))
+  by_size = @shrinkage() >= many_bytes or @is_half_of_bytes(@shrinkage())
+  by_text =
+    @bytes_gone >= many_bytes or (@bytes_gone >= several_bytes and @is_half_of_bytes(@bytes_gone))
   by_lines or (@lost > 0 and (by_size or by_text))
 }
+
+fn Change.is_quarter_of_lines(self, lines: Size) -> Bool { lines * 4 >= @lines_before }
+
+fn Change.is_half_of_bytes(self, bytes: Int) -> Bool { bytes * 2 >= @bytes_before }
 
 pub fn Change.is_scramble(self) -> Bool {
   claim result == (@reordered >= 20)
@@ -118,7 +129,7 @@ pub fn measure(before: [u8], after: [u8]) -> Change {
     lines_before: count_lines(before),
     bytes_before: before.size,
     bytes_after: after.size,
-    // The search is slow, and can't matter once that many lines are lost.
+    // The search is slow, and it's a large deletion anyway once that many lines are lost.
     bytes_gone: if lost < many_lines { unmatched_bytes(tallies) } else { lost_bytes(tallies) },
     reordered: count_reordered(tallies),
   }
