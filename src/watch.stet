@@ -14,6 +14,7 @@ import ./event { Event }
 import ./history { Number }
 import ./outbox { Outbox }
 import ./report { Outcome }
+import ./schedule { Schedule, rest_time }
 import ./stamp { Stamp, stamp_of }
 import ./store
 
@@ -22,13 +23,6 @@ const poll_interval = 200ms
 // This is for a file that may be in the middle of a save, and be whole only briefly before the
 // next.
 const close_poll_interval = 10ms
-
-// A file is kept once it has been still for this long, or has gone on changing for the longest
-// wait.
-const rest_time = 1s
-const longest_wait = 30s
-
-const retry_interval = 2s
 
 // Two writes within this time of each other may leave the same stamp.
 const clock_tick = 20ms
@@ -40,21 +34,16 @@ shared port Keeps = semaphore.Semaphore
 
 type Watched {
   file: cli.File,
-  stamp: Stamp?,
-  // When that stamp was first seen.
-  still_since: MonotonicTime,
-  // When it has to be kept even if it hasn't come to rest. This is none if no keep is due.
-  keep_by: MonotonicTime? = none,
+  schedule: Schedule,
   // The copy that the last keep made or found.
   newest: NewestCopy? = none,
-  retry_at: MonotonicTime = MonotonicTime.distant_past(),
   // The kinds of failure that have been reported since a keep last passed.
   reported: List<Text> = [],
 }
   claim every method { identical(@file, old @file) }
 
 fn Watched.new(file: cli.File) -> Watched {
-  Watched { file, stamp: stamp_of(file.path()), still_since: Clock.monotonic() }
+  Watched { file, schedule: Schedule.new(stamp_of(file.path()), Clock.monotonic()) }
 }
 
 // A copy, and what shows without reading it that it's still there.
@@ -66,15 +55,14 @@ fn NewestCopy.new(name: Path, number: Int) -> NewestCopy {
   NewestCopy { folder, number, inode: inode_of(folder, number) }
 }
 
-// Returns whether it's still there, and moves on to the next if another command has added one.
-fn NewestCopy.look(edit self) -> Bool {
-  if @inode is none or inode_of(@folder, @number) != @inode { return false }
+fn NewestCopy.is_there(self) -> Bool { @inode is not none and inode_of(@folder, @number) == @inode }
+
+// Moves on to any later copies that other commands have added.
+fn NewestCopy.catch_up(edit self) {
   while @number.checked_add(1) is some(next) and inode_of(@folder, next) is some(inode) {
     @number = next
     @inode = inode
   }
-
-  true
 }
 
 fn inode_of(folder: Path, number: Int) -> Int? { stamp_of("{folder}/{number}")?.inode }
@@ -116,7 +104,7 @@ fn watch_until_signal(files: [cli.File], signals: sockets.SignalQueue) -> Bool {
   for edit one in watched {
     invariant every at in 0..files.size { identical(watched[at].file, files[at]) }
 
-    outcome = one.keep_now()
+    outcome = one.force_keep()
     one.print(outcome)
     if outcome.problem is not none { is_ready = false }
   }
@@ -141,7 +129,7 @@ fn Watched.follow(take self) -> Bool {
   }
 
   tasks.uncanceled(forever, () => {
-    outcome = @keep_now()
+    outcome = @force_keep()
     @print_news(outcome)
     outcome.problem is none
   })
@@ -150,13 +138,13 @@ fn Watched.follow(take self) -> Bool {
 // Waits until a missing file is back, or has been gone for the rest time. This listens to its
 // folder, since a file that came and went between two looks would seem to have stayed away.
 fn Watched.wait_while_just_gone(edit self) {
-  if @look() or @stamp is not none { return }
+  if @check_for_rest() or @schedule.stamp is not none { return }
   target = file_details.resolve_link(@file.path())
   name = "{target.name() else return}"
   var folder =
     file_watch.watch_tree_filtered(target.parent() else ".", [], (other, _) => other != name.bytes)
 
-  while not @look() and @stamp is none and not tasks.is_canceled() {
+  while not @check_for_rest() and @schedule.stamp is none and not tasks.is_canceled() {
     changes = tasks.limit_waits(
       poll_interval,
       () => folder.next_skipping((other, _) => other != name.bytes),
@@ -164,44 +152,45 @@ fn Watched.wait_while_just_gone(edit self) {
 
     // Changes to the folder itself are never skipped.
     if changes is some(seen) and seen.any(change => change.name == name.bytes) {
-      @still_since = Clock.monotonic()
+      @schedule.note_brief_return(Clock.monotonic())
     }
   }
 }
 
-// Notes any change to the file, and returns whether it has come to rest.
-fn Watched.look(edit self) -> Bool {
-  now = Clock.monotonic()
+// Notes any change to the file, and returns whether it's at rest.
+fn Watched.check_for_rest(edit self) -> Bool {
+  // An unchanged stamp only shows that the file was still until just before it was read.
+  began = Clock.monotonic()
   stamp = stamp_of(@file.path())
-  if stamp == @stamp { return now - @still_since >= rest_time }
-  @stamp = stamp
-  @still_since = Clock.monotonic()
-  if @keep_by is none { @keep_by = now + longest_wait }
+  if stamp == @schedule.stamp { return @schedule.has_rested(began) }
+  @schedule.note_change(stamp, Clock.monotonic())
   false
 }
 
-// If the file's copy has gone, a keep is due. Whatever is removing the folder gets the rest time to
-// finish, and perhaps to remove the file too.
-fn Watched.look_at_backups(edit self) {
-  if edit @newest is some(newest) and not newest.look() {
-    @newest = none
-    @still_since = Clock.monotonic()
-    @keep_by = @still_since + rest_time
-  }
+fn Watched.check_newest_copy(edit self) {
+  edit newest = @newest else return
+  if newest.is_there() { return newest.catch_up() }
+  @newest = none
+  @schedule.note_copy_gone(Clock.monotonic())
 }
 
 fn Watched.keep_if_due(edit self) {
-  @look_at_backups()
-  is_still = @look()
-  keep_by = @keep_by else return
-  now = Clock.monotonic()
-  if now < @retry_at or (not is_still and now < keep_by) { return }
+  @check_newest_copy()
+  is_at_rest = @check_for_rest()
+  began = Clock.monotonic()
+  if not @schedule.is_due(is_at_rest, began) { return }
 
-  outcome = if is_still { @keep(:if_still(@stamp)) else return } else { @keep_now() }
-  if outcome.problem is none {
-    @keep_by = if is_still { none } else { now + longest_wait }
+  // If a file at rest changes before it has been read, a later poll tries again.
+  outcome = if is_at_rest {
+    @try_keep(:if_still(@schedule.stamp)) else return
   } else {
-    @retry_at = Clock.monotonic() + retry_interval
+    @force_keep()
+  }
+
+  if outcome.problem is none {
+    @schedule.note_kept(is_at_rest, began)
+  } else {
+    @schedule.note_failure(Clock.monotonic())
   }
 
   @print_news(outcome)
@@ -209,29 +198,29 @@ fn Watched.keep_if_due(edit self) {
 
 // Keeps a file that may not be at rest. If it looks as it would in the middle of an editor's save,
 // it first gets the rest time to come right.
-fn Watched.keep_now(edit self) -> Outcome {
+fn Watched.force_keep(edit self) -> Outcome {
   claim before document.locate(name) { name == (old @file).path() }
 
   var deadline = MonotonicTime.distant_future(), refused = List<Stamp?>()
   loop {
-    condition: Condition = if @look() {
-      :if_still(@stamp)
-    } else if Clock.monotonic() < deadline or @stamp is none {
+    condition: Condition = if @check_for_rest() {
+      :if_still(@schedule.stamp)
+    } else if Clock.monotonic() < deadline or @schedule.stamp is none {
       :if_intact
     } else {
       :always
     }
 
-    is_worth_trying = condition is not :if_intact or not refused.has(@stamp)
-    if is_worth_trying and @keep(condition) is some(outcome) { return outcome }
-    refused.push_unique(@stamp)
+    is_worth_trying = condition is not :if_intact or not refused.has(@schedule.stamp)
+    if is_worth_trying and @try_keep(condition) is some(outcome) { return outcome }
+    refused.push_unique(@schedule.stamp)
     deadline = min(deadline, Clock.monotonic() + rest_time)
     _ = tasks.sleep(close_poll_interval)
   }
 }
 
-// Returns none if the condition wasn't met.
-fn Watched.keep(edit self, condition: Condition) -> Outcome? {
+// Runs one keep. Returns none if the condition wasn't met.
+fn Watched.try_keep(edit self, condition: Condition) -> Outcome? {
   var is_met = true, backup: Number? = none
   outcome = semaphore.with_permit(Keeps, () => report.outcome_of((edit events) => {
     is_met = keeping.keep_if(@file.path(), condition, edit backup, edit events)
