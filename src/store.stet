@@ -34,6 +34,8 @@ pub fn is_reserved(path: Path) -> Bool {
 
 pub fn copy_name(number: Int) -> Text { "{number}" }
 
+pub fn copy_path(folder: Path, number: Int) -> Path { "{folder}/{copy_name(number)}" }
+
 // Returns none for any name that `copy_name` doesn't give, such as 007.
 fn number_of(name: Str) -> Number? {
   number = try Number.of(try name.to_int())

@@ -1,5 +1,6 @@
 // Keeps files as they change. It polls their metadata by name, which works the same however an
-// editor saves, and whatever becomes of a file's folder or of a link to it.
+// editor saves, and whatever becomes of a file's folder or of a link to it. Only while a file has
+// just gone missing does it also listen to that folder. schedule.stet says when a keep is due.
 import cli
 import exec { Exec }
 import file_details
@@ -65,7 +66,7 @@ fn NewestCopy.catch_up(edit self) {
   }
 }
 
-fn inode_of(folder: Path, number: Int) -> Int? { stamp_of("{folder}/{number}")?.inode }
+fn inode_of(folder: Path, number: Int) -> Int? { stamp_of(store.copy_path(folder, number))?.inode }
 
 // Watches until a signal arrives. Returns false if a file's first or last keep failed.
 // Its list leaves out Log, Console and the rest of Stdout, which would stop every task
@@ -141,14 +142,11 @@ fn Watched.wait_while_just_gone(edit self) {
   if @check_for_rest() or @schedule.stamp is not none { return }
   target = file_details.resolve_link(@file.path())
   name = "{target.name() else return}"
-  var folder =
-    file_watch.watch_tree_filtered(target.parent() else ".", [], (other, _) => other != name.bytes)
+  skips = is_other_entry(name, _, _)
+  var folder = file_watch.watch_tree_filtered(target.parent() else ".", [], skips)
 
   while not @check_for_rest() and @schedule.stamp is none and not tasks.is_canceled() {
-    changes = tasks.limit_waits(
-      poll_interval,
-      () => folder.next_skipping((other, _) => other != name.bytes),
-    )
+    changes = tasks.limit_waits(poll_interval, () => folder.next_skipping(skips))
 
     // Changes to the folder itself are never skipped.
     if changes is some(seen) and seen.any(change => change.name == name.bytes) {
@@ -156,6 +154,8 @@ fn Watched.wait_while_just_gone(edit self) {
     }
   }
 }
+
+fn is_other_entry(name: Str, entry: [u8], _is_folder: Bool) -> Bool { entry != name.bytes }
 
 // Notes any change to the file, and returns whether it's at rest.
 fn Watched.check_for_rest(edit self) -> Bool {
