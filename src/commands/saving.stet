@@ -63,9 +63,17 @@ fn install(
   }
 
   session.make_room(spared: source, edit events)
+  prove session.contents == (current.bytes else [])
+  prove identical(session.store, store)
   prove is_measured(session.history, current.bytes else [])
-  kept: Number? = if current.bytes is not none {
-    session.back_up()
+  kept: Number? = if current.bytes is some(previous) {
+    number = session.back_up()
+    prove session.store.has_stored(number, session.contents)
+    prove identical(session.store, store)
+    prove session.contents == previous
+    prove store.has_stored(number, session.contents)
+    prove store.has_stored(number, previous)
+    number
   } else {
     // That the file went missing has to be recorded while it can still be seen.
     store.save_index(session.history)
