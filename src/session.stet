@@ -25,6 +25,10 @@ pub type Session {
 // Loads the history, but doesn't yet compare it with the file. `current` is none if that's missing.
 pub fn Session.start(store: Store, current: [u8]?) -> Session {
   claim if succeeds {
+    identical(result.store, store) and result.contents == (current else [])
+  }
+
+  claim if succeeds {
     last Store.load returned loaded and result.history.follows(loaded, released: [])
   }
 

@@ -63,23 +63,23 @@ fn install(
   }
 
   session.make_room(spared: source, edit events)
-  prove session.contents == (current.bytes else [])
-  prove identical(session.store, store)
   prove is_measured(session.history, current.bytes else [])
-  kept: Number? = if current.bytes is some(previous) {
-    number = session.back_up()
-    prove session.store.has_stored(number, session.contents)
-    prove identical(session.store, store)
-    prove session.contents == previous
-    prove store.has_stored(number, session.contents)
-    prove store.has_stored(number, previous)
-    number
+  kept: Number? = if current.bytes is not none {
+    session.back_up()
   } else {
     // That the file went missing has to be recorded while it can still be seen.
     store.save_index(session.history)
     prove last Store.save_index(_, saved) returned _ and identical(saved, session.history)
-    prove last Store.save_index(_, saved) returned _ and is_measured(saved, current.bytes else [])
     none
+  }
+
+  // The old contents are safe, or their loss is recorded.
+  prove if current.bytes is some(previous) {
+    last Session.back_up returned backup and store.has_stored(backup, previous)
+  }
+
+  prove if current.bytes is none {
+    last Store.save_index(_, saved) returned _ and is_measured(saved, current.bytes else [])
   }
 
   // This fails if another program has written to the file, since its work isn't in the backup.
