@@ -18,6 +18,8 @@ pub type Condition =
 
 // Stores the file as it stands, unless the newest backup has its contents already.
 pub fn keep(name: Path, edit events: List<Event>) {
+  claim never uses files except [keep_if]
+
   var backup: Number? = none
   _ = keep_if(name, :always, edit backup, edit events)
 }
