@@ -66,7 +66,8 @@ fn Session.set_aside(edit self, damaged: DamagedCopy) {
   @unnamed_damage.push(damaged)
 }
 
-// Tells the user of each damaged copy that has been met, even if the step that met it then failed.
+// Tells the user of the damaged copies that have been met. A step that takes no events leaves that
+// to its caller, whether it succeeds or fails, since `prune` has its own words for them.
 pub fn Session.name_damage(edit self, edit events: List<Event>) {
   for damaged in @unnamed_damage { events.push_unique(:damaged(damaged)) }
   @unnamed_damage.clear()
